@@ -1,0 +1,35 @@
+// Times of day, counted in whole minutes from midnight.
+
+pub const day_minutes = 1440
+
+pub type Minute = Int where 0 <= it <= day_minutes
+
+// A stretch of one day. It includes its start and not its end.
+pub data Span { start: Minute, end: Minute }
+
+pub fn Span.minutes(self) -> Int { @end - @start }
+
+pub fn Span.has(self, minute: Int) -> Bool { @start <= minute < @end }
+
+pub fn Span.is_clear_of(self, other: Span) -> Bool { @end <= other.start or other.end <= @start }
+
+pub fn Span.label(self) -> Text { "{clock_text(@start)}–{clock_text(@end)}" }
+
+pub fn clock_text(minute: Int) -> Text { "{(minute / 60).zero_pad(2)}:{(minute % 60).zero_pad(2)}" }
+
+pub fn length_text(minutes: Int) -> Text {
+  (hours, rest) = (minutes / 60, minutes % 60)
+  if hours == 0 { return "{rest} min" }
+  if rest == 0 { "{hours} h" } else { "{hours} h {rest} min" }
+}
+
+// Reads 04:21, or 4.21 as it's written in Indonesia. A spreadsheet may add :00 for the seconds.
+// Any other seconds are refused, since rounding them would move a prayer.
+pub fn read_clock(text: Str) -> Minute? {
+  parts = text.replace(".", ":").split(':').list()
+  if not (parts.size == 2 or (parts.size == 3 and parts[2] == "00")) { return none }
+  if parts[0].size > 2 or parts[1].size != 2 { return none }
+  (hour, minute) = (try parts[0].parse_digits(10), try parts[1].parse_digits(10))
+  if hour > 23 or minute > 59 { return none }
+  Minute.of(hour * 60 + minute)
+}
