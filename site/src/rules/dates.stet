@@ -1,0 +1,89 @@
+// Dates as the page writes them, and as prayer tables do.
+import time { Date }
+
+const weekday_names: [Str; 7] = [
+  "Monday", "Tuesday", "Wednesday", "Thursday", "Friday", "Saturday", "Sunday",
+]
+
+const indonesian_months: [Str; 12] = [
+  "januari", "februari", "maret", "april", "mei", "juni",
+  "juli", "agustus", "september", "oktober", "november", "desember",
+]
+
+pub fn is_friday(date: Date) -> Bool { date.weekday() == 5 }
+
+pub fn days_after(date: Date, days: Int) -> Date {
+  date.plus_days(days) else panic("a table's dates are far from the calendar's ends")
+}
+
+pub fn weekday_name(date: Date) -> Str { weekday_names[date.weekday() - 1] }
+
+pub fn short_month(date: Date) -> Text { time.month_names[date.month - 1].first_bytes(3) }
+
+pub fn short_date(date: Date) -> Text { "{date.day} {short_month(date)}" }
+
+pub fn long_date(date: Date) -> Text { "{date.day} {time.month_names[date.month - 1]} {date.year}" }
+
+pub fn date_range(first: Date, last: Date) -> Text {
+  if first == last { return long_date(last) }
+  if first.year != last.year { return "{long_date(first)} – {long_date(last)}" }
+  "{first.day} {time.month_names[first.month - 1]} – {long_date(last)}"
+}
+
+// Reads a month's English or Indonesian name, or the first three or more of its letters.
+fn read_month(word: Str) -> Int? {
+  name = word.lower_ascii()
+  if name.size < 3 { return none }
+  if name == "agt" or name == "ags" { return 8 }
+  for at in 0..12 {
+    english = time.month_names[at].lower_ascii()
+    if english.starts_with(name) or indonesian_months[at].starts_with(name) { return at + 1 }
+  }
+
+  none
+}
+
+fn read_year(word: Str) -> Int? {
+  number = try word.parse_digits(10)
+  if word.size == 2 { return 2000 + number }
+  if 1900 <= number <= 2199 { number } else { none }
+}
+
+fn day_month_year(day: Str, month: Str, year: Str) -> Date? {
+  month_number = month.parse_digits(10) else try read_month(month)
+  Date.of(try read_year(year), month_number, try day.parse_digits(10))
+}
+
+// Reads 2027-03-09, 9/3/2027, 09.03.27 or 9-Mar-27. The day comes first, as it does in Indonesia.
+fn read_joined_date(word: Str) -> Date? {
+  joined = word.replace("/", "-").replace(".", "-")
+  [first, month, last] = joined.split('-').list() else return none
+  if first.size == 4 {
+    day_month_year(last, month, first)
+  } else {
+    day_month_year(first, month, last)
+  }
+}
+
+// Finds a date among a line's words, where it may also be spelled out, as in 9 Maret 2027.
+pub fn find_date(words: [Str]) -> Date? {
+  for at, word in words {
+    if read_joined_date(word) is some(date) { return date }
+    if at + 2 < words.size and read_month(words[at + 1]) is not none {
+      if day_month_year(word, words[at + 1], words[at + 2]) is some(date) { return date }
+    }
+  }
+
+  none
+}
+
+// Finds a heading such as "Maret 2027", and gives the first day of that month.
+pub fn find_month(words: [Str]) -> Date? {
+  for at in 1..words.size {
+    if read_month(words[at - 1]) is not none and words[at].size == 4 {
+      if day_month_year("1", words[at - 1], words[at]) is some(date) { return date }
+    }
+  }
+
+  none
+}

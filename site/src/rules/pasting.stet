@@ -1,0 +1,137 @@
+// Reads a prayer table that was pasted from a spreadsheet, a web page or a PDF. A doubtful row is
+// refused rather than guessed at, since a wrong guess would move a prayer.
+import time { Date }
+import ./clock { Minute, clock_text, read_clock }
+import ./dates { days_after, find_date, find_month, long_date }
+import ./prayers { Adhan, Prayer, PrayerTimes }
+import ./timetable { Timetable, max_days }
+
+// `line` counts from 1, and is none if the trouble is with the whole text.
+pub data Unreadable { line: Int?, reason: Text }
+
+pub fn Unreadable.message(self) -> Text {
+  if @line is some(number) { "Line {number}: {@reason}" } else { @reason }
+}
+
+// A column of times is either a prayer's or one that the page has no use for, such as sunrise.
+type Column = prayer(Prayer) | other
+
+table column_named(word: Str) -> Column? {
+  "subuh" or "shubuh" or "fajr" or "fajar" => Column.prayer(:subuh)
+  "dzuhur" or "zuhur" or "dhuhur" or "duhur" or "zhuhur" => Column.prayer(:dzuhur)
+  "dhuhr" or "zuhr" or "lohor" or "zohor"  => Column.prayer(:dzuhur)
+  "ashar" or "asar" or "ashr" or "asr"     => Column.prayer(:ashar)
+  "maghrib" or "magrib"                    => Column.prayer(:maghrib)
+  "isya" or "isyak" or "isha"              => Column.prayer(:isya)
+  "imsak" or "terbit" or "syuruq" or "syuruk" or "dhuha" => Column.other
+  "duha" or "sunrise" or "sunset" or "terbenam" or "midnight" => Column.other
+  else                                     => none
+}
+
+// What the lines so far have said.
+type Reader {
+  line: Int = 0,
+  columns: List<Column> = [],
+  month: Date? = none,
+  first: Date? = none,
+  rows: List<PrayerTimes> = [],
+}
+
+pub fn read_table(text: Str) -> Timetable {
+  var reader = Reader {}
+  for line in text.lines() { reader.read_line(line) }
+  first = reader.first else fail Unreadable {
+    line: none,
+    reason: "No prayer times were found. Each line needs a date and five times, such as 04:21.",
+  }
+
+  Timetable { first, rows: reader.rows }
+}
+
+fn Reader.problem(self, reason: Str) -> Unreadable { Unreadable { line: @line, reason } }
+
+fn Reader.read_line(edit self, line: Str) {
+  @line += 1
+  spaced = with_spaces(line)
+  words = spaced.words().list()
+  times = words.filter_map(read_clock)
+  if times.is_empty() { return @read_heading(words) }
+
+  date = @date_in(words) else fail @problem("there's no date that I can read, such as 31/01/2027.")
+  @expect_next(date)
+  if @columns.is_empty() { @columns = usual_columns(times) }
+  if times.size != @columns.size {
+    fail @problem("there should be {@columns.size} times, but I can read {times.size}.")
+  }
+
+  @rows.push(@prayer_times(times))
+}
+
+// Turns whatever separates the cells into spaces, and drops the apostrophe of Isya' or 'Ashar.
+fn with_spaces(line: Str) -> Text {
+  var spaced: Text = line
+  for mark in [",", ";", "|", "\"", "'", "’", "(", ")", "\u{a0}", "\u{feff}"] {
+    spaced = spaced.replace(mark, " ")
+  }
+
+  spaced
+}
+
+fn Reader.read_heading(edit self, words: [Str]) {
+  if find_month(words) is some(month) { @month = month }
+  columns = words.filter_map(word => column_named(word.lower_ascii()))
+  if Prayer.all.all(prayer => columns.has(:prayer(prayer))) { @columns = columns }
+}
+
+// Under a month's heading, a row may give only its day.
+fn Reader.date_in(self, words: [Str]) -> Date? {
+  if find_date(words) is some(date) { return date }
+  month = try @month
+  [day] = words.filter_map(word => word.parse_digits(10)) else return none
+  Date.of(month.year, month.month, day)
+}
+
+fn Reader.expect_next(edit self, date: Date) {
+  first = @first else date
+  @first = first
+  next = days_after(first, @rows.size)
+  if date != next {
+    fail @problem("{long_date(next)} should come next, but this is {long_date(date)}.")
+  }
+
+  if @rows.size == max_days { fail @problem("a table can cover two years at most.") }
+}
+
+// Without headings, a table is taken to be in the Ministry's order: perhaps Imsak, which is just
+// before Subuh, then Subuh, perhaps sunrise and Dhuha, and the other four prayers.
+fn usual_columns(times: [Minute]) -> List<Column> {
+  var columns = Prayer.all.map(prayer => Column.prayer(prayer))
+  if times.size > 5 and times[1] - times[0] <= 20 { columns.insert(0, :other) }
+  while columns.size < times.size { columns.insert(columns.size - 4, :other) }
+  columns
+}
+
+fn Reader.prayer_times(self, times: [Minute]) -> PrayerTimes {
+  var found = List<Adhan>()
+  for prayer in Prayer.all {
+    minute = times[@columns.find(:prayer(prayer)) else panic("every prayer has a column")]
+    named = "{prayer.label} at {clock_text(minute)}"
+    if found.last() is some(previous) and minute <= previous {
+      fail @problem("{named} isn't after the prayer before it. Use the 24-hour clock.")
+    }
+
+    if prayer == :dzuhur and not (600 <= minute <= 840) {
+      fail @problem("{named} isn't near noon. Add a line of headings to name the columns.")
+    }
+
+    found.push(Adhan.of(minute) else fail @problem("{named} isn't between 01:00 and 21:00."))
+  }
+
+  PrayerTimes {
+    subuh: found[0],
+    dzuhur: found[1],
+    ashar: found[2],
+    maghrib: found[3],
+    isya: found[4],
+  }
+}

@@ -1,0 +1,107 @@
+const two_days = """
+  Date\tSubuh\tDzuhur\tAshar\tMaghrib\tIsya
+  2027-01-31\t04:10\t11:48\t15:04\t18:00\t19:12
+  2027-02-01\t04:11\t11:49\t15:03\t18:01\t19:11
+
+  """
+
+fn refusal(text: Str) -> Text {
+  _ = read_table(text) catch problem { return problem.message() }
+  "accepted"
+}
+
+test "the Ministry's table is read, with or without its headings" {
+  rows = """
+    1\tMinggu, 31/01/2027\t04:00\t04:10\t05:26\t05:55\t11:48\t15:04\t18:00\t19:12
+    2\tSenin, 01/02/2027\t04:01\t04:11\t05:27\t05:55\t11:49\t15:03\t18:01\t19:11
+    """
+  headings = each("", "No\tTanggal\tImsak\tSubuh\tTerbit\tDuha\tZuhur\tAsar\tMagrib\tIsya'\n")
+  expect read_table(headings + rows).as_text() == two_days
+}
+
+test "without headings, an extra column is Imsak or sunrise by how near it is to Subuh" {
+  morning = each("04:00 04:10", "04:10 05:26", "04:10 05:26 05:55", "04:00 04:10 05:26")
+  expect read_table("31/1/2027 {morning} 11:48 15:04 18:00 19:12").rows[0].subuh == 250
+}
+
+test "headings can put the columns in any order" {
+  text = """
+    \u{feff}"Isha","Fajr","Sunrise","Dhuhr","Asr","Sunset","Maghrib","Date"\r
+    "19:12","04:10","05:26","11:48","15:04","17:57","18:00","31 Jan 2027"\r
+    "19:11","04:11","05:27","11:49","15:03","17:58","18:01","01 Feb 2027"\r
+    """
+  expect read_table(text).as_text() == two_days
+}
+
+test "monthly pages that give only the day can be pasted one after another" {
+  text = """
+    JADWAL SHALAT JANUARI 2027
+    31 Ahad 4.10 11.48 15.04 18.00 19.12
+
+    Februari 2027
+    Tgl Hari Shubuh Dhuhur Ashar Maghrib Isya
+    1 Senin 4.11 11.49 15.03 18.01 19.11
+    """
+  expect read_table(text).as_text() == two_days
+}
+
+test "a doubtful row is refused, with its line and the reason" {
+  (row, reason) = each(
+    (
+      "3/2/2027 4:11 11:49 15:03 18:01 19:11",
+      "2 February 2027 should come next, but this is 3 February 2027.",
+    ),
+    (
+      "1/2/2027 4:11 11:49 15:03 18:01 19:11",
+      "2 February 2027 should come next, but this is 1 February 2027.",
+    ),
+    ("Selasa 4:11 11:49 15:03 18:01 19:11", "there's no date that I can read, such as 31/01/2027."),
+    ("2/2/2027 4:11 11:49 15:O3 18:01 19:11", "there should be 5 times, but I can read 4."),
+    (
+      "2/2/2027 4:11 11:49 3:03 6:01 7:11",
+      "Ashar at 03:03 isn't after the prayer before it. Use the 24-hour clock.",
+    ),
+    (
+      "2/2/2027 4:11 5:27 11:49 15:03 18:01",
+      "Dzuhur at 05:27 isn't near noon. Add a line of headings to name the columns.",
+    ),
+    ("2/2/2027 4:11 11:49 15:03 18:01 21:11", "Isya at 21:11 isn't between 01:00 and 21:00."),
+  )
+  expect refusal(two_days + row) == "Line 4: {reason}"
+}
+
+expect refusal(each("", "Assalamu'alaikum")).starts_with("No prayer times were found.")
+
+test "two years are read, and a day more is refused" {
+  rows = List.filled(max_days, read_table(two_days).rows[0])
+  text = Timetable { first: Date { year: 2027, month: 1, day: 1 }, rows }.as_text()
+  expect refusal(text) == "accepted"
+  more = "1/1/2029 4:11 11:49 15:03 18:01 19:11"
+  expect refusal(text + more) == "Line 733: a table can cover two years at most."
+}
+
+test "a time that jumps is pointed out, and kept" {
+  table = read_table(two_days + "2/2/2027 4:11 11:49 15:03 18:11 19:11")
+  expect table.jumps().map(jump => "{jump.date} {jump.prayer.label} {jump.minutes}")
+    == ["2027-02-02 Maghrib 10"]
+  expect table.rows[2].maghrib == 18 * 60 + 11
+}
+
+test "any table reads back with every time as it was" (
+  offsets: List<(u8, u8, u8, u8, u8)>,
+  day: u16,
+) {
+  if offsets.is_empty() { return }
+  rows = offsets.map(((a, b, c, d, e)) => PrayerTimes {
+    subuh: 100 + Int(a),
+    dzuhur: 600 + Int(b) / 2,
+    ashar: 800 + Int(c) / 2,
+    maghrib: 950 + Int(d) / 2,
+    isya: 1100 + Int(e) / 2,
+  })
+
+  table = Timetable { first: days_after(Date { year: 2000, month: 1, day: 1 }, day), rows }
+  expect read_table(table.as_text()) == table
+}
+
+test "no text makes the reader panic" (text: Text) { _ = refusal(two_days + text) }
