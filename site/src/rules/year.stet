@@ -1,0 +1,96 @@
+// Works out every date in the prayer table: its bells, and the day that they make.
+import ./chain { Session, fits }
+import ./day { Day, are_orderly }
+import ./demand { Demand }
+import ./layout { are_safe, lay_out }
+import ./prayers { PrayerDay }
+import ./routine { Activity }
+import ./school { Occasion, School }
+import ./sheets { Sheet, fewest_sheets }
+import ./ties { obeys }
+
+// `sheet` is the place in the year's sheets of the one that's on the wall that day.
+pub data SchoolDay { occasion: Occasion, sheet: Size, day: Day }
+
+// There's a day for each row of the prayer table.
+pub data Year { days: List<SchoolDay>, sheets: List<Sheet> }
+
+// The prayers are at the times that were entered, and each has the reserve that was chosen.
+spec fn is_as_entered(prayers: PrayerDay, occasion: Occasion, school: School, row: Int) -> Bool {
+  prayers.times == school.table.rows[row] and prayers.honors(occasion.reserves(school.reserves))
+}
+
+// Each session keeps its tie and its length, and stays out of the prayers' reserved time.
+spec fn all_obey(sessions: [Session], activities: [Activity], prayers: PrayerDay) -> Bool {
+  every session in sessions {
+    session.activity < activities.size
+      and obeys(session.span, activities[session.activity], prayers)
+  }
+}
+
+// The day goes by the bells that are printed for it.
+spec fn is_printed(today: SchoolDay, row: Int, sheets: [Sheet]) -> Bool {
+  today.sheet < sheets.size
+    and sheets[today.sheet].first <= row < sheets[today.sheet].end
+    and today.day.sessions == sheets[today.sheet].bells(today.occasion.is_friday)
+}
+
+pub fn plan_year(school: School) -> Year {
+  claim result.days.size == school.table.rows.size
+  claim every row, today in result.days {
+    is_as_entered(today.day.prayers, today.occasion, school, row)
+      and all_obey(today.day.sessions, school.activities, today.day.prayers)
+      and is_printed(today, row, result.sheets)
+  }
+
+  needs = needs_of(school)
+  sheets = fewest_sheets(needs.map(need => need.demand))
+  var days = List<SchoolDay>(), sheet: Size = 0
+  for row, need in needs {
+    invariant days.size == row
+      and sheet < sheets.size
+      and sheets[sheet].first <= row <= sheets[sheet].end
+
+    if row == sheets[sheet].end { sheet += 1 }
+    bells = sheets[sheet].bells(need.occasion.is_friday)
+    days.push(SchoolDay { occasion: need.occasion, sheet, day: Day(need.prayers, bells) })
+  }
+
+  Year { days, sheets }
+}
+
+// How many sheets the year needs, without the work of laying out its days.
+pub fn count_sheets(school: School) -> Int {
+  fewest_sheets(needs_of(school).map(need => need.demand)).size
+}
+
+data Need { occasion: Occasion, prayers: PrayerDay, demand: Demand }
+
+spec fn is_sound(need: Need, school: School, row: Int) -> Bool {
+  is_as_entered(need.prayers, need.occasion, school, row)
+    and need.demand.is_friday == need.occasion.is_friday
+    and every bells: List<Session> {
+      if fits(bells, need.demand.slots) {
+        are_orderly(bells, need.prayers) and all_obey(bells, school.activities, need.prayers)
+      }
+    }
+}
+
+fn needs_of(school: School) -> List<Need> {
+  claim result.size == school.table.rows.size
+  claim every row, need in result { is_sound(need, school, row) }
+
+  ramadans = school.ramadans()
+  List.filled_by(school.table.rows.size, row => {
+    need_on(Occasion.on(school.table.date(row), ramadans), school, row)
+  })
+}
+
+fn need_on(occasion: Occasion, school: School, row: Size) -> Need {
+  require row < school.table.rows.size
+  claim is_sound(result, school, row)
+
+  prayers = PrayerDay(school.table.rows[row], occasion.reserves(school.reserves))
+  layout = lay_out(school.activities, occasion.kind(), prayers)
+  Need { occasion, prayers, demand: Demand(layout, occasion.is_friday, school.leeway) }
+}
