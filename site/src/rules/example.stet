@@ -53,7 +53,7 @@ fn example_routine() -> List<Activity> {
     activity("Kitab kuning", :study, :after(:ashar, 0), 60, 45, not_fridays),
     activity("Sport and bath", :living, :before(:maghrib, 0), 60, 30, not_fasting),
     activity("Tadarus", :recitation, :before(:maghrib, 0), 45, 30, fasting),
-    activity("Iftar", :meal, :after(:maghrib, 0), 40, 25, fasting),
+    activity("Iftar dinner", :meal, :after(:maghrib, 0), 40, 25, fasting),
     activity("Tahfiz", :recitation, :after(:maghrib, 0), 45, 25, not_fasting),
     activity("Dinner", :meal, :after(:isya, 0), 25, 20, not_fasting),
     activity("Evening study", :study, :after(:isya, 0), 75, 15, all_days),

@@ -3,14 +3,7 @@ import json { Json }
 import ./clock { clock_text, day_minutes, length_text }
 import ./prayers { Prayer, Reserve }
 
-pub table Kind | label: Str {
-  lesson       | "Lessons"
-  recitation   | "Recitation"
-  study        | "Study"
-  meal         | "Meals"
-  rest         | "Rest"
-  living       | "Chores and sport"
-}
+pub type Kind = lesson | recitation | study | meal | rest | living
 
 pub table DayKind | label: Str       | plural: Str {
   ordinary        | "Ordinary"       | "ordinary days"

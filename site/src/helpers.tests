@@ -1,0 +1,85 @@
+// A school that's small enough to work out by hand.
+import json
+import test_tabs { BrowserTab, open_blank_tab }
+import time { Date }
+import ./rules/prayers { PrayerTimes, Reserve }
+import ./rules/routine { Activity, DayKind }
+import ./rules/school { School }
+import ./rules/timetable { Timetable }
+
+// It has ten days from Monday 7 June 2027. Subuh starts at 04:00 and is a minute earlier each day,
+// and Ashar starts at 15:00 and is a minute later. So with 5 minutes' leeway, the first sheet lasts
+// for six days and the second for four:
+//
+//   7 to 12 June    Wake 03:25, Tahfiz 15:25, but on Friday 03:26 and 15:24
+//   13 to 16 June   Wake 03:20, Tahfiz 15:30
+pub fn small_school() -> School {
+  rows = List.filled_by(10, day => PrayerTimes {
+    subuh: 240 - day,
+    dzuhur: 690,
+    ashar: 900 + day,
+    maghrib: 1060,
+    isya: 1130,
+  })
+
+  usual = Reserve { before: 10, after: 20 }
+  days: List<DayKind> = [:ordinary, :friday]
+  School {
+    name: "Darul Hikmah",
+    table: Timetable { first: Date { year: 2027, month: 6, day: 7 }, rows },
+    reserves: [
+      usual,
+      usual,
+      usual,
+      usual,
+      usual,
+      Reserve { before: 30, after: 50 },
+      Reserve { before: 10, after: 80 },
+    ],
+    activities: [
+      Activity { id: 1, name: "Wake", kind: :living, tie: :before(:subuh, 0), minutes: 20, days },
+      Activity {
+        id: 2,
+        name: "Fiqh",
+        kind: :lesson,
+        tie: :clock(570),
+        minutes: 110,
+        shorten_to: 60,
+        days,
+      },
+      Activity {
+        id: 3,
+        name: "Nap",
+        kind: :rest,
+        tie: :clock(780),
+        minutes: 30,
+        days: [:ordinary],
+      },
+      Activity {
+        id: 4,
+        name: "Tahfiz",
+        kind: :recitation,
+        tie: :after(:ashar, 0),
+        minutes: 60,
+        days,
+      },
+      Activity { id: 5, name: "Homework", kind: :study, tie: :clock(1200), minutes: 70, days },
+    ],
+    leeway: 5,
+    sleep_goal: 405,
+    rest_counts_as_sleep: true,
+  }
+}
+
+pub fn open_school(school: School = small_school()) -> BrowserTab {
+  tab = open_blank_tab()
+  tab.store(:local, "school", json.encode(school))
+  tab.visit("/")
+  tab
+}
+
+// A field's entry takes effect at Enter.
+pub fn enter(tab: BrowserTab, field: Str, text: Str) {
+  tab.type(field, text)
+  tab.press("enter")
+}

@@ -1,0 +1,45 @@
+// The chosen day as a list, and how its hours add up.
+import ../rules/clock { clock_text, length_text }
+import ../rules/day { Block }
+import ../rules/legend { Tone, minutes_in, name_of, tone_of }
+import ../saved
+import ../viewing
+
+pub view Agenda() {
+  <ol class="agenda" aria-label="The day in order" on.pointerleave={viewing.point_at(none)}>
+    for at, block in viewing.today.day.blocks key at { <Entry block={block}/> }
+  </ol>
+}
+
+view Entry(block: Block) {
+  live activities = saved.school.activities
+  live lost = match block.use {
+    :activity(position) => @activities[position].minutes - block.span.minutes()
+    else => 0
+  }
+
+  <li
+    data-tone={tone_of(block, @activities).name}
+    class.pointed={viewing.pointed_block == block}
+    on.pointerenter={viewing.point_at(block.span.start)}
+  >
+    <span class="start">"{clock_text(block.span.start)} "</span>
+    <span class="name">"{name_of(block, viewing.today.occasion, @activities)} "</span>
+    if @lost > 0 {
+      <span class="lost" title="Shortened by {length_text(@lost)}">"−{@lost} "</span>
+    }
+    <span class="length">{length_text(block.span.minutes())}</span>
+  </li>
+}
+
+// This is the key to the colors too.
+pub view Totals() {
+  live totals = Tone.all.map(tone => minutes_in(tone, viewing.today.day, saved.school.activities))
+
+  <ul class="totals" aria-label="How the day adds up">
+    for at, tone in Tone.all key tone {
+      <li data-tone={tone.name}><span>"{tone.label} "</span><b>{length_text(@totals[at])}</b></li>
+    }
+    <li class="sum"><span>"In all "</span><b>{length_text(@totals.sum())}</b></li>
+  </ul>
+}

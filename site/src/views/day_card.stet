@@ -1,0 +1,72 @@
+// The chosen day: its date, its dial and its list.
+import icons { Icon }
+import ../rules/clashes { is_left_out }
+import ../rules/clock { length_text }
+import ../rules/dates { long_date, weekday_name }
+import ../saved
+import ../viewing
+import ./agenda { Agenda, Totals }
+import ./dial { Dial }
+
+pub view DayCard() {
+  live date = viewing.today.occasion.date
+
+  <section class="card day" aria-label="The day">
+    <header>
+      <h2>"{weekday_name(@date)} {long_date(@date)}"</h2>
+      <Findings/>
+      <DateControls/>
+    </header>
+    <Dial/>
+    <div class="details"><Agenda/><Totals/></div>
+  </section>
+}
+
+view Findings() {
+  live sleep = viewing.night.minutes()
+  live shortfall = saved.school.sleep_goal - @sleep
+  live with_rest = if viewing.night.rest > 0 { ", with rest" } else { "" }
+
+  <ul class="findings">
+    <li class="badge" class.danger={@shortfall > 0}>
+      "Sleep that night: {length_text(@sleep)}{@with_rest}"
+      if @shortfall > 0 { " ({length_text(@shortfall)} short)" }
+    </li>
+    for position, activity in saved.school.activities {
+      if is_left_out(position, activity, viewing.today) {
+        <li class="badge warning">"No room for {activity.title()}"</li>
+      }
+    }
+  </ul>
+}
+
+view DateControls() {
+  live table = saved.school.table
+
+  <div class="controls">
+    <button
+      class="icon ghost"
+      aria-label="Day before"
+      disabled={viewing.row == 0}
+      on.click={viewing.show_row(viewing.row - 1)}
+    >
+      <Icon name={icons.chevron_left}/>
+    </button>
+    <input
+      type="date"
+      aria-label="Date"
+      min="{@table.first}"
+      max="{@table.last()}"
+      value={viewing.today.occasion.date}
+      on.change={viewing.show_date(value)}
+    />
+    <button
+      class="icon ghost"
+      aria-label="Day after"
+      disabled={viewing.row == @table.rows.size - 1}
+      on.click={viewing.show_row(viewing.row + 1)}
+    >
+      <Icon name={icons.chevron_right}/>
+    </button>
+  </div>
+}
