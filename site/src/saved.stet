@@ -4,7 +4,7 @@ import storage
 import time { Date }
 import ./rules/clashes { clashes_in }
 import ./rules/example { example_school }
-import ./rules/sleep { short_nights }
+import ./rules/nights { short_nights }
 import ./rules/year { plan_year }
 
 pub var opened_on = local_date()

@@ -1,6 +1,6 @@
 // What the head is looking at. None of it is saved.
 import time { Date }
-import ./rules/sleep { night_of }
+import ./rules/nights { night_of }
 import ./saved
 
 // This is a date and not a row, so that it still means the same day after another table is pasted.
@@ -26,3 +26,28 @@ pub fn show_date(wanted: Date) {
 
 pub live pointed_block =
   @today.day.blocks.first_where(block => @pointed_at is some(minute) and block.span.has(minute))
+
+type Motion = still | scrubbing | playing
+
+var motion = Motion.still
+
+pub live is_scrubbing = @motion == :scrubbing
+pub live is_playing = @motion == :playing
+
+pub fn begin_scrubbing() { @motion = :scrubbing }
+
+pub fn come_to_rest() { @motion = :still }
+
+pub fn play_or_pause() {
+  @motion = if @is_playing { :still } else { :playing }
+}
+
+// It moves a week at a time, so that the dial doesn't flash between Fridays and other days.
+task play {
+  run while @is_playing
+
+  loop {
+    await sleep(200ms)
+    show_row(if @row + 7 < saved.year.days.size { @row + 7 } else { @row % 7 })
+  }
+}

@@ -32,3 +32,14 @@ pub fn clashes_in(year: Year, activities: [Activity]) -> List<Clash> {
 
   clashes.sorted_by(clash => clash.first)
 }
+
+// The rows of the prayer table on which anything is left out.
+pub fn crowded_rows(year: Year, activities: [Activity]) -> List<Int> {
+  var rows = List<Int>()
+  for row, today in year.days {
+    due = activities.count(activity => activity.days.has(today.occasion.kind()))
+    if today.day.sessions.size < due { rows.push(row) }
+  }
+
+  rows
+}

@@ -1,0 +1,63 @@
+import test_tabs { BrowserTab, css, open_tab, wait }
+import ../helpers { open_school, small_school }
+
+with test_tabs
+
+fn shown_date(tab: BrowserTab) -> Text { tab.texts(css(".day h2")).join("") }
+
+fn marks(tab: BrowserTab, strip: Str) -> List<Text> {
+  List.filled_by(tab.count(css("{strip} .mark")), at => {
+    style = tab.attribute(css("{strip} .mark:nth-child({at + 1})"), "style") else ""
+    style.replace(" ", "").replace(";", "")
+  })
+}
+
+test "the band has each date's activities, and the prayer times as they were entered" {
+  tab = open_school()
+  expect tab.attribute(css(".area[data-tone=recitation]"), "d")
+    == "M0 925h4v60h-4zM4 924h1v60h-1zM5 925h1v60h-1zM6 930h4v60h-4z"
+  expect tab.attribute(css(".area[data-tone=rest]"), "d") == "M0 780h4v30h-4zM5 780h5v30h-5z"
+  line = tab.attribute(css(".adhan-line[data-prayer=subuh]"), "d") else ""
+  expect line.starts_with("M0 240L0.5 240L1.5 239L2.5 238") and line.ends_with("L9.5 231h.5")
+}
+
+test "sheets, short nights and crowded days are marked at their dates" {
+  var school = small_school()
+  school.activities[1].shorten_to = none
+  tab = open_school(school)
+  expect marks(tab, ".sheets") == ["left:0%width:60%", "left:60%width:40%"]
+  expect marks(tab, ".short") == ["left:40%width:60%"]
+  expect marks(tab, ".crowded") == ["left:40%width:10%"]
+}
+
+test "dragging along the band chooses the day, until the pointer is let go" {
+  tab = open_school()
+  width = tab.bounding_box("Day of the year").width
+  tab.point_at("Day of the year", width * 0.25, 100.0)
+  tab.pointer_down()
+  expect shown_date(tab) == "Wednesday 9 June 2027"
+  tab.point_at("Day of the year", width + 30.0, 100.0)
+  expect shown_date(tab) == "Wednesday 16 June 2027"
+  tab.pointer_up()
+  tab.point_at("Day of the year", 5.0, 100.0)
+  expect shown_date(tab) == "Wednesday 16 June 2027"
+}
+
+test "the keys move by a day or a week" {
+  tab = open_school()
+  tab.press_in("Day of the year", "up")
+  tab.press("left")
+  expect shown_date(tab) == "Sunday 13 June 2027"
+  tab.press("up")
+  expect shown_date(tab) == "Wednesday 16 June 2027"
+}
+
+test "Play goes round the year a week at a time, until it's paused" {
+  tab = open_tab("/")
+  tab.press_in("Day of the year", "end")
+  tab.click("Play")
+  wait(500ms)
+  tab.click("Pause")
+  wait(1s)
+  expect shown_date(tab) == "Friday 8 January 2027"
+}

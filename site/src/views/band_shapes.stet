@@ -1,0 +1,64 @@
+// The band's geometry. A unit across is a row of the prayer table, and a unit down is a minute.
+import ../rules/day { Block }
+import ../rules/legend { Tone, tone_of }
+import ../rules/prayers { Prayer }
+import ../rules/routine { Activity }
+import ../rules/timetable { Timetable }
+import ../rules/year { SchoolDay }
+
+// The rows from `first` up to, but not including, `end`.
+pub data Stretch { first: Int, end: Int }
+
+// The outline of each tone, in the order of `Tone.all`. A block that stays put from one day to the
+// next is drawn as one rectangle.
+pub fn areas(days: [SchoolDay], activities: [Activity]) -> List<Text> {
+  var paths = List.filled(Tone.all.size, Text())
+  for row, today in days {
+    for block in today.day.blocks {
+      if block.use == :free or (row > 0 and has(days[row - 1], block)) { continue }
+      var end = row + 1
+      while end < days.size and has(days[end], block) { end += 1 }
+      (top, height, width) = (block.span.start, block.span.minutes(), end - row)
+      paths[Int(tone_of(block, activities))].add("M{row} {top}h{width}v{height}h-{width}z")
+    }
+  }
+
+  paths
+}
+
+fn has(today: SchoolDay, block: Block) -> Bool {
+  today.day.blocks.first_where(it => it.span.start >= block.span.start) == block
+}
+
+// A line through one prayer's times as they were entered.
+pub fn adhan_line(table: Timetable, prayer: Prayer) -> Text {
+  var line = "M0 {table.rows[0].at(prayer)}"
+  for row, times in table.rows { line.add("L{row}.5 {times.at(prayer)}") }
+  line + "h.5"
+}
+
+// Joins rows that follow one another. They have to be in order.
+pub fn stretches(rows: [Int]) -> List<Stretch> {
+  var found = List<Stretch>()
+  for row in rows {
+    if found.last()?.end == row {
+      found[found.size - 1].end += 1
+    } else {
+      found.push(Stretch { first: row, end: row + 1 })
+    }
+  }
+
+  found
+}
+
+pub fn months(table: Timetable) -> List<Stretch> {
+  var found = List<Stretch>()
+  for row in 0..table.rows.size {
+    if row == 0 or table.date(row).day == 1 { found.push(Stretch { first: row, end: row }) }
+    found[found.size - 1].end += 1
+  }
+
+  found
+}
+
+expect stretches([2, 3, 5]) == [Stretch { first: 2, end: 4 }, Stretch { first: 5, end: 6 }]
