@@ -28,3 +28,27 @@ h2 { margin: 0; font: 600 1.4rem/1.25 var(--font-heading) }
 [data-tone="sleep"] { --tone: light-dark(#27305a, #2b3568) }
 
 .drawings { container-type: inline-size; display: grid; gap: 1rem; min-width: 0 }
+.editable { cursor: pointer }
+.note { margin: 0; font-size: 0.8rem; color: var(--muted-foreground) }
+
+main { max-width: 100rem; margin-inline: auto; padding: 1rem }
+
+.masthead {
+  display: flex; flex-wrap: wrap; gap: 0.5rem 2rem; align-items: center;
+  padding: 0.7rem max(1.25rem, 50vw - 49rem);
+  color: #fff; background: #0b4a3c url(./stars.svg); border-bottom: 3px solid var(--gold);
+}
+.masthead hgroup { display: block; min-width: 0 }
+.masthead h1 { margin: 0; font: 600 1.4rem/1.2 var(--font-heading) }
+.masthead p { margin: 0; font-size: 0.85rem; color: #cfe5dc; overflow-wrap: anywhere }
+.masthead .tools { display: flex; margin-left: auto }
+.masthead .ghost { color: inherit }
+.masthead .ghost:hover { background: #ffffff22 }
+.masthead :focus-visible { outline: 2px solid var(--gold) }
+
+.planner { display: grid; grid-template-columns: minmax(0, 1fr); gap: 1rem; align-items: start }
+
+@media (width >= 62rem) {
+  .planner { grid-template-columns: minmax(0, 1fr) 23rem }
+  .planner > .routine { position: sticky; top: 1rem; max-height: calc(100dvh - 2rem) }
+}

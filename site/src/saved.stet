@@ -2,18 +2,53 @@
 import locale
 import storage
 import time { Date }
+import extra/undo
 import ./rules/clashes { clashes_in }
 import ./rules/example { example_school }
 import ./rules/nights { short_nights }
+import ./rules/routine { Activity }
+import ./rules/school { School }
 import ./rules/year { plan_year }
 
 pub var opened_on = local_date()
 
-live slot = storage.slot("school", example_school(@opened_on.year))
+var history = undo.History<School>.new(max_steps: 100)
+
+// Undo mustn't take back what another tab has done.
+live slot =
+  storage.slot("school", example_school(@opened_on.year), on.outside_change: @history.clear())
 
 pub live school = @slot.value
 pub live year = plan_year(@school)
 pub live short = short_nights(@year, @school)
 pub live left_out = clashes_in(@year, @school.activities)
+
+pub live can_undo = @history.can_undo()
+pub live can_redo = @history.can_redo()
+
+// Saves a change, as one step for Undo.
+pub fn change(make_change: pure fn(edit School)) {
+  before = copy @school
+  @slot.change(it => make_change(edit it))
+  if @school != before { @history.record(before) }
+}
+
+pub fn change_activity(id: Int, make_change: pure fn(edit Activity)) {
+  change(it => {
+    if edit it.activities.first_where(activity => activity.id == id) is some(found) {
+      make_change(edit found)
+    }
+  })
+}
+
+pub fn step_back() {
+  var earlier = copy @school
+  if @history.undo(edit earlier) { @slot.set(earlier) }
+}
+
+pub fn step_forward() {
+  var later = copy @school
+  if @history.redo(edit later) { @slot.set(later) }
+}
 
 fn local_date() -> Date { locale.local_date(Clock.now()) else time.date(Clock.now()) }

@@ -1,6 +1,9 @@
 // What the head is looking at. None of it is saved.
 import time { Date }
+import ./rules/day { Block }
 import ./rules/nights { night_of }
+import ./rules/routine { DayKind }
+import ./rules/year { nearest_row }
 import ./saved
 
 // This is a date and not a row, so that it still means the same day after another table is pasted.
@@ -18,10 +21,11 @@ pub fn point_at(minute: Int?) { @pointed_at = minute }
 pub fn show_row(wanted: Int) {
   table = saved.school.table
   @date = table.date(wanted.clamp(0, table.rows.size - 1))
+  if not @is_scrubbing { @held_kind = none }
 }
 
 pub fn show_date(wanted: Date) {
-  if saved.school.table.row_of(wanted) is not none { @date = wanted }
+  if saved.school.table.row_of(wanted) is some(found) { show_row(found) }
 }
 
 pub live pointed_block =
@@ -34,9 +38,11 @@ var motion = Motion.still
 pub live is_scrubbing = @motion == :scrubbing
 pub live is_playing = @motion == :playing
 
-pub fn begin_scrubbing() { @motion = :scrubbing }
+pub fn begin_scrubbing() { (@motion, @held_kind) = (:scrubbing, @listed_kind) }
 
-pub fn come_to_rest() { @motion = :still }
+pub fn end_scrubbing() {
+  if @is_scrubbing { (@motion, @held_kind) = (:still, none) }
+}
 
 pub fn play_or_pause() {
   @motion = if @is_playing { :still } else { :playing }
@@ -49,5 +55,35 @@ task play {
   loop {
     await sleep(200ms)
     show_row(if @row + 7 < saved.year.days.size { @row + 7 } else { @row % 7 })
+  }
+}
+
+// The routine that's listed is the chosen day's. It's held still during a drag along the year, and
+// can be held on a kind of day that the table has no date for.
+var held_kind: DayKind? = none
+
+pub live listed_kind = @held_kind else @today.occasion.kind()
+
+// The id of the activity whose fields are showing.
+pub var open_activity: Int? = none
+
+pub fn open(id: Int?) { @open_activity = id }
+
+// Opens an activity from outside the list, and brings it into view.
+pub fn reveal_activity(id: Int) {
+  @open_activity = id
+  Window.focus("activity-{id}")
+}
+
+pub fn reveal_block(block: Block) {
+  if block.use is :activity(position) { reveal_activity(saved.school.activities[position].id) }
+}
+
+pub fn show_kind(kind: DayKind) {
+  @open_activity = none
+  if nearest_row(saved.year, kind, @row) is some(found) {
+    show_row(found)
+  } else {
+    @held_kind = kind
   }
 }

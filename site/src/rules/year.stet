@@ -4,7 +4,7 @@ import ./day { Day, are_orderly }
 import ./demand { Demand }
 import ./layout { are_safe, lay_out }
 import ./prayers { PrayerDay }
-import ./routine { Activity }
+import ./routine { Activity, DayKind }
 import ./school { Occasion, School }
 import ./sheets { Sheet, fewest_sheets }
 import ./ties { obeys }
@@ -62,6 +62,16 @@ pub fn plan_year(school: School) -> Year {
 // How many sheets the year needs, without the work of laying out its days.
 pub fn count_sheets(school: School) -> Int {
   fewest_sheets(needs_of(school).map(need => need.demand)).size
+}
+
+// The row nearest to `from` that's of this kind.
+pub fn nearest_row(year: Year, kind: DayKind, from: Int) -> Int? {
+  var rows = List<Int>()
+  for row, today in year.days {
+    if today.occasion.kind() == kind { rows.push(row) }
+  }
+
+  rows.min_by(row => (row - from).abs())
 }
 
 data Need { occasion: Occasion, prayers: PrayerDay, demand: Demand }

@@ -1,17 +1,17 @@
 ol, ul { list-style: none; margin: 0; padding: 0; font-variant-numeric: tabular-nums }
 
-.agenda { columns: 2 14rem; column-gap: 1.25rem; font-size: 0.85rem }
-.agenda li { display: flex; gap: 0.5rem; margin: 0; padding: 0.1rem 0.25rem; break-inside: avoid; border-radius: 4px }
+.agenda { columns: 2 14rem; column-gap: 0.75rem; font-size: 0.83rem }
+.agenda li { display: flex; gap: 0.4rem; margin: 0; padding: 0.1rem 0.25rem; break-inside: avoid; border-radius: 4px }
 .agenda .pointed { background: var(--muted) }
-.start, .length { color: var(--muted-foreground); white-space: nowrap }
+.span { color: var(--muted-foreground); white-space: nowrap }
 .name {
   flex: 1; min-width: 0; overflow: hidden; text-overflow: ellipsis; white-space: nowrap;
   padding-left: 0.5rem; border-left: 4px solid var(--tone);
 }
-.lost { color: var(--caution); white-space: nowrap }
+.lost { font-size: 0.72rem; align-self: center; color: var(--caution); white-space: nowrap }
 .agenda [data-tone="prayer"] .name { font-weight: 600; color: var(--primary-text) }
 .agenda [data-tone="free"] .name { color: var(--muted-foreground) }
 
-.totals { display: grid; grid-template-columns: repeat(auto-fill, minmax(6.2rem, 1fr)); gap: 0.5rem 0.4rem; font-size: 0.8rem }
+.totals { display: grid; grid-template-columns: repeat(auto-fill, minmax(6rem, 1fr)); gap: 0.5rem 0.4rem; font-size: 0.76rem }
 .totals li { display: grid; margin: 0; padding-top: 0.2rem; border-top: 5px solid var(--tone, var(--foreground)); line-height: 1.3 }
 .totals span { color: var(--muted-foreground); white-space: nowrap }

@@ -1,5 +1,5 @@
 // The chosen day as a list, and how its hours add up.
-import ../rules/clock { clock_text, length_text }
+import ../rules/clock { length_text }
 import ../rules/day { Block }
 import ../rules/legend { Tone, minutes_in, name_of, tone_of }
 import ../saved
@@ -7,7 +7,9 @@ import ../viewing
 
 pub view Agenda() {
   <ol class="agenda" aria-label="The day in order" on.pointerleave={viewing.point_at(none)}>
-    for at, block in viewing.today.day.blocks key at { <Entry block={block}/> }
+    for at, block in viewing.today.day.blocks key at {
+      if block.use != :free { <Entry block={block}/> }
+    }
   </ol>
 }
 
@@ -21,14 +23,15 @@ view Entry(block: Block) {
   <li
     data-tone={tone_of(block, @activities).name}
     class.pointed={viewing.pointed_block == block}
+    class.editable={block.use is :activity(_)}
+    on.click={viewing.reveal_block(block)}
     on.pointerenter={viewing.point_at(block.span.start)}
   >
-    <span class="start">"{clock_text(block.span.start)} "</span>
+    <span class="span">"{block.span.label()} "</span>
     <span class="name">"{name_of(block, viewing.today.occasion, @activities)} "</span>
     if @lost > 0 {
-      <span class="lost" title="Shortened by {length_text(@lost)}">"−{@lost} "</span>
+      <span class="lost" title="Shortened by {length_text(@lost)}">"−{@lost} min"</span>
     }
-    <span class="length">{length_text(block.span.minutes())}</span>
   </li>
 }
 

@@ -1,8 +1,9 @@
 .year { display: grid; gap: 0.6rem }
 header { display: flex; flex-wrap: wrap; gap: 0.25rem 1rem; align-items: center }
+h2 { flex: none }
 header p { margin: 0; max-width: none; flex: 1 1 12rem; font-size: 0.85rem }
 
-.band { --height: 21rem; display: grid; grid-template-columns: auto minmax(0, 1fr) 3rem; gap: 0.4rem; font-size: 0.72rem; color: var(--muted-foreground) }
+.band { --height: 19rem; display: grid; grid-template-columns: auto minmax(0, 1fr) 3rem; gap: 0.4rem; font-size: 0.72rem; color: var(--muted-foreground) }
 .scrubber { position: relative; cursor: ew-resize; touch-action: pan-y; user-select: none }
 svg { display: block; width: 100%; height: var(--height); margin-bottom: 0.25rem; background: var(--tone); border-radius: 4px }
 .area { fill: var(--tone) }

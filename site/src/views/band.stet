@@ -85,8 +85,8 @@ view Scrubber(children: view()) {
       follow(event)
     }
     on.pointermove={if viewing.is_scrubbing { follow(event) }}
-    on.pointerup={viewing.come_to_rest()}
-    on.pointercancel={viewing.come_to_rest()}
+    on.pointerup={viewing.end_scrubbing()}
+    on.pointercancel={viewing.end_scrubbing()}
     on.keydown={step(event)}
   >
     children()

@@ -18,7 +18,7 @@ pub view DayCard() {
       <DateControls/>
     </header>
     <Dial/>
-    <div class="details"><Agenda/><Totals/></div>
+    <div class="details"><div class="list"><Agenda/></div><Totals/></div>
   </section>
 }
 

@@ -14,12 +14,9 @@ test "a first visit shows today in the example school" {
 test "the day is listed in order, and adds up" {
   tab = open_school()
   expect tab.texts(css(".agenda li")) == [
-    "00:00 Sleep 3 h 25 min", "03:25 Wake 20 min", "03:45 Free time 5 min", "03:50 Subuh 30 min",
-    "04:20 Free time 5 h 10 min", "09:30 Fiqh 1 h 50 min", "11:20 Dzuhur 30 min",
-    "11:50 Free time 1 h 10 min", "13:00 Nap 30 min", "13:30 Free time 1 h 20 min",
-    "14:50 Ashar 30 min", "15:20 Free time 5 min", "15:25 Tahfiz 1 h", "16:25 Free time 1 h 5 min",
-    "17:30 Maghrib 30 min", "18:00 Free time 40 min", "18:40 Isya 30 min", "19:10 Free time 50 min",
-    "20:00 Homework 1 h 10 min", "21:10 Sleep 2 h 50 min",
+    "00:00–03:25 Sleep", "03:25–03:45 Wake", "03:50–04:20 Subuh", "09:30–11:20 Fiqh",
+    "11:20–11:50 Dzuhur", "13:00–13:30 Nap", "14:50–15:20 Ashar", "15:25–16:25 Tahfiz",
+    "17:30–18:00 Maghrib", "18:40–19:10 Isya", "20:00–21:10 Homework", "21:10–24:00 Sleep",
   ]
   expect tab.texts(css(".totals li")) == [
     "Prayer 2 h 30 min",
@@ -39,8 +36,7 @@ test "the day is listed in order, and adds up" {
 test "on Friday, Jumu’ah shortens the lesson, and the lack of a nap makes the night short" {
   tab = open_school()
   enter(tab, "Date", "2027-06-11")
-  expect tab.texts(css(".agenda li"))[4..6]
-    == ["09:30 Fiqh −20 1 h 30 min", "11:00 Jumu’ah 1 h 20 min"]
+  expect tab.texts(css(".agenda li"))[3..5] == ["09:30–11:00 Fiqh −20 min", "11:00–12:20 Jumu’ah"]
   expect tab.texts(css(".findings li")) == ["Sleep that night: 6 h 15 min (30 min short)"]
 }
 

@@ -41,6 +41,8 @@ view Sector(block: Block) {
     class="sector"
     class.pointed={@is_pointed_at}
     data-tone={tone_of(block, saved.school.activities).name}
+    class.editable={block.use is :activity(_)}
+    on.click={viewing.reveal_block(block)}
     on.pointerenter={viewing.point_at(block.span.start)}
   >
     <path d={sector(block.span, inner_radius, @radius)}/>

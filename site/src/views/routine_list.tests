@@ -1,0 +1,122 @@
+import test_tabs { BrowserTab, css, open_tab, role }
+import ../helpers { enter, open_school, small_school }
+
+with test_tabs
+
+fn listed(tab: BrowserTab) -> List<Text> { tab.texts(css(".summary .title")) }
+
+fn times_of(tab: BrowserTab, name: Str) -> List<Text> {
+  tab.texts(css(".agenda li", showing: name))
+}
+
+test "each activity says what it's tied to, and how long it is" {
+  expect open_school().texts(css(".summary")) == [
+    "Wake Before Subuh · 20 min",
+    "Fiqh At 09:30 · 1 h 50 min, at least 1 h",
+    "Nap At 13:00 · 30 min",
+    "Tahfiz After Ashar · 1 h",
+    "Homework At 20:00 · 1 h 10 min",
+  ]
+}
+
+test "tying an activity to another prayer moves it, and is saved" {
+  tab = open_school()
+  tab.click("Edit Tahfiz")
+  tab.type("Tied to", "Before Maghrib")
+  enter(tab, "Minutes between", "10")
+  tab.reload()
+  expect times_of(tab, "Tahfiz") == ["16:20–17:20 Tahfiz"]
+}
+
+test "tying an activity to the clock leaves it where it was, until its time is changed" {
+  tab = open_school()
+  tab.click(css(".agenda li", showing: "Tahfiz"))
+  tab.type("Tied to", "The clock")
+  expect times_of(tab, "Tahfiz") == ["15:25–16:25 Tahfiz"]
+  enter(tab, "Starts at", "16:05")
+  expect times_of(tab, "Tahfiz") == ["16:05–17:05 Tahfiz"]
+}
+
+test "an activity with no room says so, until it may shorten enough" {
+  tab = open_school()
+  tab.click("Edit Tahfiz")
+  tab.type("Tied to", "After Maghrib")
+  expect tab.texts(css(".summary .badge")) == ["No room on 10 dates"]
+  expect tab.has_text(css(".findings"), "No room for Tahfiz") and times_of(tab, "Tahfiz").is_empty()
+  tab.click("May shorten")
+  expect times_of(tab, "Tahfiz") == ["18:00–18:40 Tahfiz −20 min"]
+  enter(tab, "Fewest minutes", "41")
+  expect times_of(tab, "Tahfiz").is_empty()
+}
+
+test "a length that's blank, too short or too long changes nothing" {
+  tab = open_school()
+  tab.click("Edit Nap")
+  enter(tab, "Minutes long", each("", "0", "481", "-5"))
+  expect times_of(tab, "Nap") == ["13:00–13:30 Nap"] and tab.is_disabled("Undo")
+}
+
+test "a Friday variation changes Fridays alone" {
+  tab = open_school()
+  tab.click("Friday")
+  expect listed(tab) == ["Wake", "Fiqh", "Tahfiz", "Homework"]
+  tab.click("Edit Homework")
+  tab.click("Vary on Fridays")
+  enter(tab, "Minutes long", "30")
+  expect times_of(tab, "Homework") == ["20:00–20:30 Homework"]
+  tab.click(role(:button, "Ordinary"))
+  expect times_of(tab, "Homework") == ["20:00–21:10 Homework"]
+}
+
+test "an activity that's taken off this kind of day stays listed while it's open" {
+  tab = open_school()
+  tab.click("Edit Wake")
+  tab.click(css("fieldset label", text: "Ordinary"))
+  expect times_of(tab, "Wake").is_empty() and listed(tab).has("Wake")
+  tab.click("Edit Wake")
+  expect not listed(tab).has("Wake")
+}
+
+test "Ramadan's routine can be written though the table has no Ramadan" {
+  tab = open_school()
+  tab.click("Ramadan")
+  expect tab.is_visible("The prayer table has no Ramadan days, so they can't be drawn.")
+  expect tab.is_visible("There's nothing on Ramadan days yet but the prayers.")
+  tab.click("Add activity")
+  expect tab.is_focused("Name")
+  enter(tab, "Name", " Sahur ")
+  expect listed(tab) == ["Sahur"] and times_of(tab, "Sahur").is_empty()
+}
+
+test "moving an activity up puts it first among those with the same tie" {
+  var school = small_school()
+  school.activities[4].tie = :after(:ashar, 0)
+  school.activities[4].minutes = 30
+  tab = open_school(school)
+  tab.press_in("Move Homework", "space")
+  tab.press("up")
+  tab.press("space")
+  expect times_of(tab, "Homework") == ["15:25–15:55 Homework"]
+  expect times_of(tab, "Tahfiz") == ["15:55–16:55 Tahfiz"]
+}
+
+test "a removal can be undone and redone" {
+  tab = open_school()
+  tab.click("Edit Fiqh")
+  tab.click("Remove")
+  expect times_of(tab, "Fiqh").is_empty()
+  tab.press("ctrl+z")
+  expect times_of(tab, "Fiqh") == ["09:30–11:20 Fiqh"] and tab.is_disabled("Undo")
+  tab.click("Redo")
+  expect listed(tab) == ["Wake", "Nap", "Tahfiz", "Homework"]
+}
+
+test "two tabs keep each other's changes, and neither can undo the other's" {
+  (first, second) = (open_school(), open_tab("/"))
+  first.click("Edit Nap")
+  enter(first, "Minutes long", "45")
+  second.click("Edit Wake")
+  second.click("Remove")
+  expect first.is_disabled("Undo") and listed(first) == ["Fiqh", "Nap", "Tahfiz", "Homework"]
+  expect times_of(second, "Nap") == ["13:00–13:45 Nap"]
+}
