@@ -46,6 +46,19 @@ main { max-width: 100rem; margin-inline: auto; padding: 1rem }
 .masthead .ghost:hover { background: #ffffff22 }
 .masthead :focus-visible { outline: 2px solid var(--gold) }
 
+.masthead .link { color: var(--gold); font-size: inherit; text-decoration: underline }
+.masthead [role="tablist"] { gap: 0.2rem; max-width: 100%; border: 0; box-shadow: none; overflow-x: auto }
+.masthead [role="tab"] { padding: 0.4rem 0.85rem; color: #cfe5dc; border: 0; border-radius: 2rem; box-shadow: none }
+.masthead [role="tab"]:hover { color: #fff; background: #ffffff1a }
+.masthead [role="tab"][aria-selected="true"] { color: #0b3a30; background: #f6f2e8 }
+
+main > .alert { margin-bottom: 1rem }
+[role="tabpanel"] { margin: 0; padding: 0 }
+
+.halves { display: grid; grid-template-columns: repeat(auto-fit, minmax(min(30rem, 100%), 1fr)); gap: 1rem; align-items: start; max-width: 80rem; margin-inline: auto }
+.halves > *, .halves .stack > * { min-width: 0 }
+.pasted { width: 100%; height: 10rem; field-sizing: fixed; font: 0.8rem/1.5 ui-monospace, monospace }
+
 .planner { display: grid; grid-template-columns: minmax(0, 1fr); gap: 1rem; align-items: start }
 
 @media (width >= 62rem) {

@@ -1,45 +1,84 @@
 // School Day Around Prayers: a boarding school's routine, fitted around its own prayer table.
 import icons { Icon }
+import widgets/tabs
+import widgets/toasts
 import ./saved
+import ./viewing { Screen }
 import ./views/band { BandCard }
 import ./views/day_card { DayCard }
+import ./views/prayer_table { PrayerTable }
 import ./views/routine_list { RoutineCard }
+import ./views/table_form { TableForm }
 
 view Page() {
   <div class="page" on.keydown={undo_by_key(event)}>
-    <header class="masthead">
-      <hgroup>
-        <h1>"School Day Around Prayers"</h1>
-        <p>{saved.school.name}</p>
-      </hgroup>
-      <div class="tools">
-        <button
-          class="icon ghost"
-          aria-label="Undo"
-          title="Undo"
-          disabled={not saved.can_undo}
-          on.click={saved.step_back()}
-        >
-          <Icon name={icons.undo_2}/>
-        </button>
-        <button
-          class="icon ghost"
-          aria-label="Redo"
-          title="Redo"
-          disabled={not saved.can_redo}
-          on.click={saved.step_forward()}
-        >
-          <Icon name={icons.redo_2}/>
-        </button>
-      </div>
-    </header>
+    <Masthead/>
     <main>
-      <div class="planner">
-        <div class="drawings"><DayCard/><BandCard/></div>
-        <RoutineCard/>
-      </div>
+      if saved.is_unreadable {
+        <p class="alert warning" role="alert">
+          "What this browser had saved couldn't be read, so this is the example school."
+        </p>
+      }
+      <tabs.Panel id="screens">
+        match viewing.screen {
+          :planner => <div class="planner">
+            <div class="drawings"><DayCard/><BandCard/></div>
+            <RoutineCard/>
+          </div>
+          :prayers => <div class="halves">
+            <div class="stack"><TableForm/></div>
+            <PrayerTable/>
+          </div>
+        }
+      </tabs.Panel>
     </main>
+    <toasts.ToastList/>
   </div>
+}
+
+view Masthead() {
+  <header class="masthead">
+    <hgroup>
+      <h1>"School Day Around Prayers"</h1>
+      <p>
+        if saved.school.is_example_table {
+          "These prayer times are an example. "
+          <button class="link" on.click={viewing.go_to(:prayers)}>"Paste your own"</button>
+        } else {
+          {saved.school.name}
+        }
+      </p>
+    </hgroup>
+    <tabs.Tabs
+      id="screens"
+      aria-label="Screens"
+      items={Screen.all}
+      selected={viewing.screen}
+      on.select={viewing.go_to(value)}
+    >
+      view label(screen) { {screen.label} }
+    </tabs.Tabs>
+    <div class="tools">
+      <button
+        class="icon ghost"
+        aria-label="Undo"
+        title="Undo"
+        disabled={not saved.can_undo}
+        on.click={saved.step_back()}
+      >
+        <Icon name={icons.undo_2}/>
+      </button>
+      <button
+        class="icon ghost"
+        aria-label="Redo"
+        title="Redo"
+        disabled={not saved.can_redo}
+        on.click={saved.step_forward()}
+      >
+        <Icon name={icons.redo_2}/>
+      </button>
+    </div>
+  </header>
 }
 
 // A field keeps these keys for its own text.

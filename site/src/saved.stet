@@ -19,6 +19,7 @@ live slot =
   storage.slot("school", example_school(@opened_on.year), on.outside_change: @history.clear())
 
 pub live school = @slot.value
+pub live is_unreadable = @slot.is_unreadable
 pub live year = plan_year(@school)
 pub live short = short_nights(@year, @school)
 pub live left_out = clashes_in(@year, @school.activities)

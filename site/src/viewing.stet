@@ -6,6 +6,15 @@ import ./rules/routine { DayKind }
 import ./rules/year { nearest_row }
 import ./saved
 
+pub table Screen | label: Str {
+  planner        | "Day and year"
+  prayers        | "Prayer times"
+}
+
+pub var screen = Screen.planner
+
+pub fn go_to(wanted: Screen) { (@screen, @motion, @pointed_at) = (wanted, :still, none) }
+
 // This is a date and not a row, so that it still means the same day after another table is pasted.
 var date: Date = saved.opened_on
 

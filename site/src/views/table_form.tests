@@ -1,0 +1,64 @@
+import test_tabs { BrowserTab, css, open_tab, role }
+import ../helpers { open_school }
+
+with test_tabs
+
+const two_days = "Kamis, 01/07/2027 04:11 04:21 11:38 14:58 17:28 18:42\nJumat, 02/07/2027 04:11 04:21 11:38 14:58 17:38 18:43"
+
+fn at_prayer_times(tab: BrowserTab) -> BrowserTab {
+  tab.click("Prayer times")
+  tab
+}
+
+test "a pasted table is read back, and then replaces the example" {
+  tab = open_tab("/")
+  tab.click("Paste your own")
+  tab.paste("Prayer table", two_days)
+  expect tab.texts(css(".alert.success")) == [
+    "2 days, 1 July – 2 July 2027. The first has Subuh 04:21, Dzuhur 11:38, Ashar 14:58, Maghrib 17:28, Isya 18:42.",
+  ]
+  tab.click("Use this table")
+  expect tab.value("Prayer table") == "" and not tab.is_visible("Paste your own")
+  expect tab.texts(css("tbody tr")) == [
+    "Thu 1 Jul 2027 04:21 11:38 14:58 17:28 18:42",
+    "Fri 2 Jul 2027 04:21 11:38 14:58 17:38 18:43",
+  ]
+  expect tab.texts(css(".jumps li")) == ["Maghrib moves by 10 minutes on 2 July 2027."]
+  tab.click("Day and year")
+  expect tab.texts(css(".adhan text:last-child")) == ["04:21", "11:38", "14:58", "17:28", "18:42"]
+  tab.click("Undo")
+  expect tab.is_visible("Paste your own")
+}
+
+test "a table with a mistake can't be used, and stays in the box to be mended" {
+  tab = at_prayer_times(open_school())
+  tab.paste("Prayer table", two_days.replace("02/07", "03/07"))
+  tab.click("Day and year")
+  tab.click(role(:tab, "Prayer times"))
+  expect tab.texts(role(:alert))
+    == ["Line 2: 2 July 2027 should come next, but this is 3 July 2027."]
+  expect tab.is_disabled("Use this table") and tab.is_disabled("Correct the current table")
+}
+
+test "the current table can be put back in the box" {
+  tab = at_prayer_times(open_school())
+  tab.click("Correct the current table")
+  expect tab.has_text(css(".alert.success"), "10 days, 7 June – 16 June 2027.")
+}
+
+test "a dropped file is read, unless it isn't text" {
+  tab = at_prayer_times(open_school())
+  tab.add_file("jadwal.xlsx", "application/zip", [0x50, 0x4b, 0xff, 0xfe])
+  tab.add_file("jadwal.csv", "text/csv", two_days.bytes)
+  tab.drop_files("Prayer table", ["jadwal.xlsx"])
+  expect tab.has_text(css(".toast"), "That isn't a text file.")
+  tab.drop_files("Prayer table", ["jadwal.csv"])
+  expect tab.value("Prayer table") == two_days
+}
+
+test "damaged storage gives the example, and says so" {
+  tab = open_school()
+  tab.store(:local, "school", `{"name": 3}`)
+  tab.reload()
+  expect tab.has_text(role(:alert), "couldn't be read") and tab.is_visible("Paste your own")
+}
