@@ -28,6 +28,7 @@ h2 { margin: 0; font: 600 1.4rem/1.25 var(--font-heading) }
 [data-tone="sleep"] { --tone: light-dark(#27305a, #2b3568) }
 
 .drawings { container-type: inline-size; display: grid; gap: 1rem; min-width: 0 }
+.card.stack { gap: 0.75rem }
 .editable { cursor: pointer }
 .note { margin: 0; font-size: 0.8rem; color: var(--muted-foreground) }
 
@@ -57,7 +58,7 @@ main > .alert { margin-bottom: 1rem }
 
 .halves { display: grid; grid-template-columns: repeat(auto-fit, minmax(min(30rem, 100%), 1fr)); gap: 1rem; align-items: start; max-width: 80rem; margin-inline: auto }
 .halves > *, .halves .stack > * { min-width: 0 }
-.pasted { width: 100%; height: 10rem; field-sizing: fixed; font: 0.8rem/1.5 ui-monospace, monospace }
+.pasted { width: 100%; height: 10rem; field-sizing: fixed; tab-size: 12; font: 0.8rem/1.5 ui-monospace, monospace }
 
 .planner { display: grid; grid-template-columns: minmax(0, 1fr); gap: 1rem; align-items: start }
 

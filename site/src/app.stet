@@ -7,6 +7,7 @@ import ./viewing { Screen }
 import ./views/band { BandCard }
 import ./views/day_card { DayCard }
 import ./views/prayer_table { PrayerTable }
+import ./views/reserves { RamadanCard, ReservesCard }
 import ./views/routine_list { RoutineCard }
 import ./views/table_form { TableForm }
 
@@ -26,8 +27,8 @@ view Page() {
             <RoutineCard/>
           </div>
           :prayers => <div class="halves">
-            <div class="stack"><TableForm/></div>
-            <PrayerTable/>
+            <div class="stack"><TableForm/><ReservesCard/></div>
+            <div class="stack"><RamadanCard/><PrayerTable/></div>
           </div>
         }
       </tabs.Panel>

@@ -24,6 +24,10 @@ pub fn short_date(date: Date) -> Text { "{date.day} {short_month(date)}" }
 
 pub fn long_date(date: Date) -> Text { "{date.day} {time.month_names[date.month - 1]} {date.year}" }
 
+pub fn listed_date(date: Date) -> Text {
+  "{weekday_name(date).first_bytes(3)} {short_date(date)} {date.year}"
+}
+
 pub fn date_range(first: Date, last: Date) -> Text {
   if first == last { return long_date(last) }
   if first.year != last.year { return "{long_date(first)} – {long_date(last)}" }

@@ -3,7 +3,8 @@ import fields
 import time { Date }
 import extra/data_table
 import ../rules/clock { clock_text }
-import ../rules/dates { date_range, long_date, short_date, weekday_name }
+import ../rules/dates { date_range, listed_date, long_date }
+import ../rules/prayers { Prayer }
 import ../rules/timetable { Timetable }
 import ../saved
 
@@ -28,9 +29,8 @@ fn lines_of(table: Timetable) -> List<Line> {
 
 pub view PrayerTable() {
   live timetable = saved.school.table
-  live columns = ["Date", "Subuh", "Dzuhur", "Ashar", "Maghrib", "Isya"].map(
-    label => data_table.column(label.lower_ascii(), label)
-  )
+  live columns = [data_table.column("date", "Date", width: 150)]
+    + Prayer.all.map(prayer => data_table.column(prayer.name, prayer.label, width: 86))
   live table =
     data_table.table(lines_of(@timetable), line => "{line.date}", @columns, is_paged: false)
 
@@ -47,13 +47,9 @@ pub view PrayerTable() {
       }
     </p>
     <Jumps/>
-    <data_table.Table table={@table} label="Prayer times" cards={false} style.max-height="44rem">
+    <data_table.Table table={@table} label="Prayer times" cards={false} style.max-height="33rem">
       view cell(line, field) {
-        if field == "date" {
-          "{weekday_name(line.date).first_bytes(3)} {short_date(line.date)} {line.date.year}"
-        } else {
-          "{@table.cell_text(line, field)}"
-        }
+        if field == "date" { {listed_date(line.date)} } else { "{@table.cell_text(line, field)}" }
       }
     </data_table.Table>
   </section>

@@ -74,13 +74,15 @@ pub view TableForm() {
       >
         <Icon name={icons.file_up}/>"Open a CSV file"
       </uploads.FileButton>
-      <button
-        class="ghost"
-        disabled={not @pasted.is_blank()}
-        on.click={@pasted = saved.school.table.as_text()}
-      >
-        "Correct the current table"
-      </button>
+      if not saved.school.is_example_table {
+        <button
+          class="ghost"
+          disabled={not @pasted.is_blank()}
+          on.click={@pasted = saved.school.table.as_text()}
+        >
+          "Correct the current table"
+        </button>
+      }
     </div>
   </section>
 }
