@@ -11,7 +11,7 @@
   --short: light-dark(#c2383d, #ff8589);
 }
 
-body { background: var(--paper) }
+html, body { background: var(--paper) }
 h2 { margin: 0; font: 600 1.4rem/1.25 var(--font-heading) }
 .card { background: var(--card) }
 
@@ -29,6 +29,8 @@ h2 { margin: 0; font: 600 1.4rem/1.25 var(--font-heading) }
 
 .drawings { container-type: inline-size; display: grid; gap: 1rem; min-width: 0 }
 .card.stack { gap: 0.75rem }
+.settings { gap: 0.5rem 1.5rem; align-items: center }
+.verdict { margin: 0 }
 .editable { cursor: pointer }
 .note { margin: 0; font-size: 0.8rem; color: var(--muted-foreground) }
 
@@ -52,6 +54,7 @@ main { max-width: 100rem; margin-inline: auto; padding: 1rem }
 .masthead [role="tab"] { padding: 0.4rem 0.85rem; color: #cfe5dc; border: 0; border-radius: 2rem; box-shadow: none }
 .masthead [role="tab"]:hover { color: #fff; background: #ffffff1a }
 .masthead [role="tab"][aria-selected="true"] { color: #0b3a30; background: #f6f2e8 }
+.masthead .count { margin-left: 0.4rem; padding: 0 0.4rem; font-size: 0.75rem; color: #fff; background: #c2383d; border-radius: 1rem }
 
 main > .alert { margin-bottom: 1rem }
 [role="tabpanel"] { margin: 0; padding: 0 }

@@ -5,10 +5,12 @@ import widgets/toasts
 import ./saved
 import ./viewing { Screen }
 import ./views/band { BandCard }
+import ./views/clash_card { ClashCard }
 import ./views/day_card { DayCard }
 import ./views/prayer_table { PrayerTable }
 import ./views/reserves { RamadanCard, ReservesCard }
 import ./views/routine_list { RoutineCard }
+import ./views/sleep_card { ShortDatesCard, SleepCard }
 import ./views/table_form { TableForm }
 
 view Page() {
@@ -30,6 +32,10 @@ view Page() {
             <div class="stack"><TableForm/><ReservesCard/></div>
             <div class="stack"><RamadanCard/><PrayerTable/></div>
           </div>
+          :checks => <div class="halves">
+            <div class="stack"><SleepCard/><ClashCard/></div>
+            <ShortDatesCard/>
+          </div>
         }
       </tabs.Panel>
     </main>
@@ -38,6 +44,8 @@ view Page() {
 }
 
 view Masthead() {
+  live troubles = Set.of(saved.short.map(night => Int(night.row)) + saved.crowded).size
+
   <header class="masthead">
     <hgroup>
       <h1>"School Day Around Prayers"</h1>
@@ -57,7 +65,18 @@ view Masthead() {
       selected={viewing.screen}
       on.select={viewing.go_to(value)}
     >
-      view label(screen) { {screen.label} }
+      view label(screen) {
+        {screen.label}
+        if screen == :checks and @troubles > 0 {
+          <span
+            class="count"
+            aria-hidden="true"
+            title="{@troubles} dates have short sleep or a clash"
+          >
+            "{@troubles}"
+          </span>
+        }
+      }
     </tabs.Tabs>
     <div class="tools">
       <button

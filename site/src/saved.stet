@@ -3,7 +3,7 @@ import locale
 import storage
 import time { Date }
 import extra/undo
-import ./rules/clashes { clashes_in }
+import ./rules/clashes { clashes_in, crowded_rows }
 import ./rules/example { example_school }
 import ./rules/nights { short_nights }
 import ./rules/routine { Activity }
@@ -22,6 +22,7 @@ pub live school = @slot.value
 pub live is_unreadable = @slot.is_unreadable
 pub live year = plan_year(@school)
 pub live short = short_nights(@year, @school)
+pub live crowded = crowded_rows(@year, @school.activities)
 pub live left_out = clashes_in(@year, @school.activities)
 
 pub live can_undo = @history.can_undo()

@@ -9,6 +9,7 @@ import ./saved
 pub table Screen | label: Str {
   planner        | "Day and year"
   prayers        | "Prayer times"
+  checks         | "Sleep and clashes"
 }
 
 pub var screen = Screen.planner
@@ -35,6 +36,11 @@ pub fn show_row(wanted: Int) {
 
 pub fn show_date(wanted: Date) {
   if saved.school.table.row_of(wanted) is some(found) { show_row(found) }
+}
+
+pub fn look_at(wanted: Date) {
+  go_to(:planner)
+  show_date(wanted)
 }
 
 pub live pointed_block =

@@ -1,6 +1,5 @@
 // The whole year as a band, with a column for each date. Pointing along it chooses the day.
 import icons { Icon }
-import ../rules/clashes { crowded_rows }
 import ../rules/clock { clock_text, day_minutes }
 import ../rules/dates { date_range, long_date, short_month }
 import ../rules/legend { Tone }
@@ -125,7 +124,7 @@ view Mark(stretch: Stretch, children: view() = view() {}, ...div) {
 
 view Troubles() {
   live short = stretches(saved.short.map(night => Int(night.row)))
-  live crowded = stretches(crowded_rows(saved.year, saved.school.activities))
+  live crowded = stretches(saved.crowded)
 
   <div class="strip thin short">
     for stretch in @short key stretch.first { <Mark stretch={stretch}/> }

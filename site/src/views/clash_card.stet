@@ -1,0 +1,59 @@
+// The activities that there's no room for, and when.
+import fields
+import time { Date }
+import extra/data_table
+import ../rules/clashes { Clash }
+import ../rules/dates { date_range }
+import ../rules/school { School }
+import ../saved
+import ../viewing
+
+data Line { id: Int, activity: Text, first: Date, last: Date, dates: Int }
+Line is fields.Fields
+
+fn line_for(clash: Clash, school: School) -> Line {
+  activity = school.activities[clash.activity]
+  (first, last) = (school.table.date(clash.first), school.table.date(clash.last))
+  Line { id: activity.id, activity: activity.title(), first, last, dates: clash.dates }
+}
+
+pub view ClashCard() {
+  <section class="card stack">
+    <h2>"Clashes"</h2>
+    <p class="note">
+      "An activity that can't fit, even at its shortest, is left out of that day. To make room, "
+      "move it, or let it or a neighbor shorten further."
+    </p>
+    if saved.left_out.is_empty() {
+      <p class="alert success">"Every activity fits on every date."</p>
+    } else {
+      <ClashTable/>
+    }
+  </section>
+}
+
+view ClashTable() {
+  live columns = [
+    data_table.column("activity", "No room for"),
+    data_table.column("first", "When"),
+    data_table.column("dates", "Dates", numeric: true),
+  ]
+  live lines = saved.left_out.map(clash => line_for(clash, saved.school))
+  live table = data_table.table(@lines, line => "{line.id} {line.first}", @columns)
+
+  fn show(line: Line) {
+    viewing.look_at(line.first)
+    viewing.reveal_activity(line.id)
+  }
+
+  <data_table.Table table={@table} label="Clashes" class="clashes">
+    view cell(line, field) {
+      match field {
+        "activity" => <button class="link" on.click={show(line)}>{line.activity}</button>
+        "first" => "{date_range(line.first, line.last)}"
+        else => "{line.dates}"
+      }
+    }
+  </data_table.Table>
+  if @table.page_count > 1 { <data_table.Footer table={@table}/> }
+}
