@@ -31,7 +31,6 @@ h2 { margin: 0; font: 600 1.4rem/1.25 var(--font-heading) }
 .card.stack { gap: 0.75rem }
 .settings { gap: 0.5rem 1.5rem; align-items: center }
 .verdict { margin: 0 }
-.editable { cursor: pointer }
 .note { margin: 0; font-size: 0.8rem; color: var(--muted-foreground) }
 
 main { max-width: 100rem; margin-inline: auto; padding: 1rem }
@@ -68,4 +67,12 @@ main > .alert { margin-bottom: 1rem }
 @media (width >= 62rem) {
   .planner { grid-template-columns: minmax(0, 1fr) 23rem }
   .planner > .routine { position: sticky; top: 1rem; max-height: calc(100dvh - 2rem) }
+}
+
+@page { margin: 14mm }
+
+@media print {
+  html, body { background: none }
+  main { padding: 0 }
+  .masthead { display: none }
 }

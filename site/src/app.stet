@@ -5,6 +5,7 @@ import widgets/toasts
 import ./saved
 import ./viewing { Screen }
 import ./views/band { BandCard }
+import ./views/bell_sheets { BellSheets }
 import ./views/clash_card { ClashCard }
 import ./views/day_card { DayCard }
 import ./views/prayer_table { PrayerTable }
@@ -36,6 +37,7 @@ view Page() {
             <div class="stack"><SleepCard/><ClashCard/></div>
             <ShortDatesCard/>
           </div>
+          :sheets => <BellSheets/>
         }
       </tabs.Panel>
     </main>

@@ -10,6 +10,7 @@ pub table Screen | label: Str {
   planner        | "Day and year"
   prayers        | "Prayer times"
   checks         | "Sleep and clashes"
+  sheets         | "Bell sheets"
 }
 
 pub var screen = Screen.planner

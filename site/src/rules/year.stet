@@ -1,8 +1,8 @@
 // Works out every date in the prayer table: its bells, and the day that they make.
 import ./chain { Session, fits }
 import ./day { Day, are_orderly }
-import ./demand { Demand }
-import ./layout { are_safe, lay_out }
+import ./demand { Demand, Leeway }
+import ./layout { Layout, lay_out }
 import ./prayers { PrayerDay }
 import ./routine { Activity, DayKind }
 import ./school { Occasion, School }
@@ -59,9 +59,12 @@ pub fn plan_year(school: School) -> Year {
   Year { days, sheets }
 }
 
-// How many sheets the year needs, without the work of laying out its days.
-pub fn count_sheets(school: School) -> Int {
-  fewest_sheets(needs_of(school).map(need => need.demand)).size
+// How many sheets the year would need with each of these leeways.
+pub fn count_sheets(school: School, leeways: [Leeway]) -> List<Int> {
+  needs = needs_of(school)
+  leeways.map(leeway => {
+    Int(fewest_sheets(needs.map(need => Demand(need.layout, need.occasion.is_friday, leeway))).size)
+  })
 }
 
 // The row nearest to `from` that's of this kind.
@@ -74,7 +77,7 @@ pub fn nearest_row(year: Year, kind: DayKind, from: Int) -> Int? {
   rows.min_by(row => (row - from).abs())
 }
 
-data Need { occasion: Occasion, prayers: PrayerDay, demand: Demand }
+data Need { occasion: Occasion, prayers: PrayerDay, layout: Layout, demand: Demand }
 
 spec fn is_sound(need: Need, school: School, row: Int) -> Bool {
   is_as_entered(need.prayers, need.occasion, school, row)
@@ -102,5 +105,5 @@ fn need_on(occasion: Occasion, school: School, row: Size) -> Need {
 
   prayers = PrayerDay(school.table.rows[row], occasion.reserves(school.reserves))
   layout = lay_out(school.activities, occasion.kind(), prayers)
-  Need { occasion, prayers, demand: Demand(layout, occasion.is_friday, school.leeway) }
+  Need { occasion, prayers, layout, demand: Demand(layout, occasion.is_friday, school.leeway) }
 }

@@ -22,8 +22,7 @@ test "Jumu’ah is on Fridays, and Tarawih is on the night before each fast" {
 }
 
 test "more leeway never takes more sheets" {
-  counts =
-    [0, 5, 15, 60].map(leeway => count_sheets(School { ..example_school(example_year), leeway }))
+  counts = count_sheets(example_school(example_year), [0, 5, 15, 60])
   expect counts == counts.sorted().reversed() and counts[0] > 10 * counts[2]
 }
 

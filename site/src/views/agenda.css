@@ -5,12 +5,12 @@ ol, ul { list-style: none; margin: 0; padding: 0; font-variant-numeric: tabular-
 .agenda .pointed { background: var(--muted) }
 .span { color: var(--muted-foreground); white-space: nowrap }
 .name {
-  flex: 1; min-width: 0; overflow: hidden; text-overflow: ellipsis; white-space: nowrap;
+  display: block; flex: 1; min-width: 0; min-height: 0; text-align: start; font: inherit; border-radius: 0;
+  overflow: hidden; text-overflow: ellipsis; white-space: nowrap;
   padding-left: 0.5rem; border-left: 4px solid var(--tone);
 }
 .lost { font-size: 0.72rem; align-self: center; color: var(--caution); white-space: nowrap }
 .agenda [data-tone="prayer"] .name { font-weight: 600; color: var(--primary-text) }
-.agenda [data-tone="free"] .name { color: var(--muted-foreground) }
 
 .totals { display: grid; grid-template-columns: repeat(auto-fill, minmax(6rem, 1fr)); gap: 0.5rem 0.4rem; font-size: 0.76rem }
 .totals li { display: grid; margin: 0; padding-top: 0.2rem; border-top: 5px solid var(--tone, var(--foreground)); line-height: 1.3 }

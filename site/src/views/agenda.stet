@@ -15,6 +15,7 @@ pub view Agenda() {
 
 view Entry(block: Block) {
   live activities = saved.school.activities
+  live name = name_of(block, viewing.today.occasion, @activities)
   live lost = match block.use {
     :activity(position) => @activities[position].minutes - block.span.minutes()
     else => 0
@@ -23,12 +24,14 @@ view Entry(block: Block) {
   <li
     data-tone={tone_of(block, @activities).name}
     class.pointed={viewing.pointed_block == block}
-    class.editable={block.use is :activity(_)}
-    on.click={viewing.reveal_block(block)}
     on.pointerenter={viewing.point_at(block.span.start)}
   >
     <span class="span">"{block.span.label()} "</span>
-    <span class="name">"{name_of(block, viewing.today.occasion, @activities)} "</span>
+    if block.use is :activity(_) {
+      <button class="plain name" on.click={viewing.reveal_block(block)}>"{@name} "</button>
+    } else {
+      <span class="name">{@name}</span>
+    }
     if @lost > 0 {
       <span class="lost" title="Shortened by {length_text(@lost)}">"−{@lost} min"</span>
     }

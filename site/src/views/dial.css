@@ -4,6 +4,7 @@ text { text-anchor: middle; dominant-baseline: central; fill: var(--foreground);
 .sector path { fill: var(--tone); stroke: var(--card); stroke-width: 1; transition: filter 0.12s }
 .sector text { fill: var(--tone-ink); font-size: 10.5px }
 .sector[data-tone="sleep"] path { stroke: var(--tone) }
+.editable { cursor: pointer }
 .sector.pointed path { filter: brightness(1.12) saturate(1.3) }
 
 .adhan path { stroke: var(--gold); stroke-width: 2; stroke-linecap: round; pointer-events: none }

@@ -38,6 +38,7 @@ view Sector(block: Block) {
   live radius = if block.use is :prayer(_) { prayer_radius } else { outer_radius }
 
   <g
+    role="presentation"
     class="sector"
     class.pointed={@is_pointed_at}
     data-tone={tone_of(block, saved.school.activities).name}

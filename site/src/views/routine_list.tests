@@ -30,7 +30,7 @@ test "tying an activity to another prayer moves it, and is saved" {
 
 test "tying an activity to the clock leaves it where it was, until its time is changed" {
   tab = open_school()
-  tab.click(css(".agenda li", showing: "Tahfiz"))
+  tab.click(css(".agenda button", showing: "Tahfiz"))
   tab.type("Tied to", "The clock")
   expect times_of(tab, "Tahfiz") == ["15:25–16:25 Tahfiz"]
   enter(tab, "Starts at", "16:05")

@@ -1,0 +1,80 @@
+import test_tabs { BrowserTab, css, open_tab }
+import ../helpers { enter, open_school, small_school }
+
+with test_tabs
+
+fn at_sheets(tab: BrowserTab) -> BrowserTab {
+  tab.click("Bell sheets")
+  tab
+}
+
+fn column(tab: BrowserTab, number: Int) -> List<Text> {
+  tab.texts(css(".bells:nth-child({number}) tbody tr"))
+}
+
+test "a sheet has its bells, a column for Friday, and the range of each adhan" {
+  tab = at_sheets(open_school())
+  expect tab.texts(css(".paper header > *"))
+    == ["Darul Hikmah", "7 June – 12 June 2027", "Bell sheet 1 of 2"]
+  expect tab.texts(css(".bells h3")) == ["Saturday to Thursday", "Friday"]
+  expect column(tab, 1) == [
+    "03:25–03:45 Wake",
+    "03:55 to 04:00 Subuh",
+    "09:30–11:20 Fiqh",
+    "11:30 Dzuhur",
+    "13:00–13:30 Nap",
+    "15:00 to 15:05 Ashar",
+    "15:25–16:25 Tahfiz",
+    "17:40 Maghrib",
+    "18:50 Isya",
+    "20:00–21:10 Homework",
+    "21:10 Lights out",
+  ]
+  expect column(tab, 2) == [
+    "03:26–03:46 Wake", "03:56 Subuh", "09:30–11:00 Fiqh", "11:30 Jumu’ah", "15:04 Ashar",
+    "15:24–16:24 Tahfiz", "17:40 Maghrib", "18:50 Isya", "20:00–21:10 Homework", "21:10 Lights out",
+  ]
+}
+
+test "the next sheet marks the bells that have changed" {
+  tab = at_sheets(open_school())
+  tab.click("2 13 June – 16 June 2027")
+  expect tab.texts(css(".bells h3")) == ["Saturday to Thursday"]
+  expect column(tab, 1).filter(line => line.contains("●"))
+    == ["03:20–03:40 ● Wake", "15:30–16:30 ● Tahfiz"]
+}
+
+test "each leeway says how many sheets it takes, and then takes that many" {
+  tab = at_sheets(open_school())
+  expect tab.texts(css(".leeways button"))[..3]
+    == ["0 min 9 sheets", "5 min 2 sheets", "10 min 1 sheet"]
+  tab.click("2 13 June – 16 June 2027")
+  tab.click("10 min 1 sheet")
+  expect tab.texts(css(".index li")) == ["1 7 June – 16 June 2027"]
+  expect column(tab, 1).has("15:30–16:30 Tahfiz") and column(tab, 1).has("03:20–03:40 Wake")
+}
+
+test "a sheet names what it leaves out" {
+  var school = small_school()
+  school.activities[1].shorten_to = none
+  expect at_sheets(open_school(school)).texts(css(".bells:nth-child(2) .omitted"))
+    == ["No room for: Fiqh"]
+}
+
+test "Ramadan's sheets are named, and an example's say that they're one" {
+  tab = at_sheets(open_tab("/"))
+  expect tab.texts(css(".index small")).filter(it => it != "")
+    == ["Eve of Ramadan", "Ramadan", "Ramadan", "Last day of Ramadan"]
+  expect tab.is_visible("These prayer times are only an example.")
+}
+
+test "a printout has the sheets that are showing, and nothing else" {
+  tab = at_sheets(open_school())
+  enter(tab, "School's name", "Nurul Huda")
+  tab.click("Show all")
+  expect tab.is_visible("Print all the sheets") and tab.is_visible("Undo")
+  tab.set_printing(true)
+  expect tab.texts(css(".paper .school")).map(it => it.lower_ascii())
+    == ["nurul huda", "nurul huda"]
+  expect not tab.is_visible("Print all the sheets") and not tab.is_visible("Undo")
+}
