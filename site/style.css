@@ -6,7 +6,7 @@
   --font-heading: "Iowan Old Style", "Palatino Linotype", Palatino, Georgia, serif;
   --spacing: 3.5px;
   --gold: #f2c14e;
-  --paper: light-dark(#f6f2e8, #14171a);
+  --paper: light-dark(#f6f2e8, #0f0e0c);
   --caution: light-dark(#9a5b00, #f0b95c);
   --short: light-dark(#c2383d, #ff8589);
 }
@@ -67,6 +67,20 @@ main > .alert { margin-bottom: 1rem }
 @media (width >= 62rem) {
   .planner { grid-template-columns: minmax(0, 1fr) 23rem }
   .planner > .routine { position: sticky; top: 1rem; max-height: calc(100dvh - 2rem) }
+}
+
+@media (width < 62rem) {
+  .masthead { flex-flow: row wrap; gap: 0.5rem }
+  .masthead hgroup { flex: 1 }
+  .masthead [role="tablist"] { order: 1; flex-basis: 100% }
+}
+
+@media (width < 34rem) {
+  main { padding: 0.5rem }
+  .masthead h1 { font-size: 1.15rem }
+  .masthead p { font-size: 0.75rem }
+  .masthead [role="tablist"] { display: grid; grid-template-columns: 1fr 1fr }
+  .masthead [role="tab"] { justify-content: center; padding-inline: 0.3rem; font-size: 0.85rem }
 }
 
 @page { margin: 14mm }

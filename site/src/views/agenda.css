@@ -1,7 +1,7 @@
 ol, ul { list-style: none; margin: 0; padding: 0; font-variant-numeric: tabular-nums }
 
-.agenda { columns: 2 14rem; column-gap: 0.75rem; font-size: 0.83rem }
-.agenda li { display: flex; gap: 0.4rem; margin: 0; padding: 0.1rem 0.25rem; break-inside: avoid; border-radius: 4px }
+.agenda { columns: 2 12rem; column-gap: 0.5rem; font-size: clamp(0.76rem, 1.35cqw, 0.9rem) }
+.agenda li { display: flex; gap: 0.4rem; margin: 0; padding: 0.17rem 0.2rem; break-inside: avoid; border-radius: 4px }
 .agenda .pointed { background: var(--muted) }
 .span { color: var(--muted-foreground); white-space: nowrap }
 .name {
@@ -9,9 +9,9 @@ ol, ul { list-style: none; margin: 0; padding: 0; font-variant-numeric: tabular-
   overflow: hidden; text-overflow: ellipsis; white-space: nowrap;
   padding-left: 0.5rem; border-left: 4px solid var(--tone);
 }
-.lost { font-size: 0.72rem; align-self: center; color: var(--caution); white-space: nowrap }
+.lost { font-size: 0.85em; align-self: center; color: var(--caution); white-space: nowrap }
 .agenda [data-tone="prayer"] .name { font-weight: 600; color: var(--primary-text) }
 
-.totals { display: grid; grid-template-columns: repeat(auto-fill, minmax(6rem, 1fr)); gap: 0.5rem 0.4rem; font-size: 0.76rem }
-.totals li { display: grid; margin: 0; padding-top: 0.2rem; border-top: 5px solid var(--tone, var(--foreground)); line-height: 1.3 }
+.totals { display: flex; flex-wrap: wrap; gap: 0.5rem 0.4rem; font-size: 0.76rem }
+.totals li { display: grid; flex: 1 0 4.3rem; margin: 0; padding-top: 0.2rem; border-top: 5px solid var(--tone, var(--foreground)); line-height: 1.3 }
 .totals span { color: var(--muted-foreground); white-space: nowrap }

@@ -36,4 +36,6 @@ svg { display: block; width: 100%; height: var(--height); margin-bottom: 0.25rem
 @media (width < 40rem) {
   .band { grid-template-columns: auto minmax(0, 1fr); font-size: 0.6rem }
   .right { display: none }
+  header { justify-content: space-between }
+  header p { order: 1; flex-basis: 100% }
 }

@@ -18,7 +18,8 @@ pub view DayCard() {
       <DateControls/>
     </header>
     <Dial/>
-    <div class="details"><div class="list"><Agenda/></div><Totals/></div>
+    <div class="list"><Agenda/></div>
+    <div class="key"><Totals/></div>
   </section>
 }
 

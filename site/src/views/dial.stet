@@ -20,7 +20,7 @@ const max_label_letters = 17
 pub view Dial() {
   live day = viewing.today.day
 
-  <svg class="dial" viewBox="-285 -258 570 480" role="img" aria-label="The day on a 24-hour dial">
+  <svg class="dial" viewBox="-285 -260 570 474" role="img" aria-label="The day on a 24-hour dial">
     <g on.pointerleave={viewing.point_at(none)}>
       for at, block in @day.blocks key at { <Sector block={block}/> }
     </g>
@@ -63,7 +63,7 @@ fn shortened(name: Str) -> Text {
 view AdhanMark(prayer: Prayer, minute: Int) {
   // The labels are wider than they're tall, so those at the sides stand further out.
   live side = point_on(F64(minute), 252.0).x
-  live height = point_on(F64(minute), 240.0).y
+  live height = point_on(F64(minute), 244.0).y
 
   <g class="adhan">
     <path d={spoke(minute, inner_radius, prayer_radius + 7.0)}/>

@@ -76,10 +76,10 @@ fn line_for(night: Night, school: School) -> Line {
 view ShortDates() {
   live columns = [
     data_table.column("date", "Date", width: 150),
-    data_table.column("night", "That night", width: 120),
+    data_table.column("short", "Short by", width: 100),
+    data_table.column("sleep", "Sleep", width: 100),
+    data_table.column("night", "That night", width: 130, numeric: true),
     data_table.column("rest", "Rest", width: 100),
-    data_table.column("sleep", "Sleep", width: 105),
-    data_table.column("short", "Short by", width: 105),
   ]
   live lines = saved.short.map(night => line_for(night, saved.school))
   live table = data_table.table(@lines, line => "{line.date}", @columns, is_paged: false)
@@ -89,7 +89,7 @@ view ShortDates() {
     label="Dates with short sleep"
     class="short-dates"
     cards={false}
-    style.max-height="40rem"
+    style.max-height="41.3rem"
   >
     view cell(line, field) {
       match field {

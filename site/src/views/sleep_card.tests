@@ -10,12 +10,12 @@ test "every short date is listed with its night, and leads to its day" {
   expect tab.texts(css(".verdict"))
     == ["Short of 6 h 45 min on 6 dates. The least is 6 h 15 min, on Fri 11 Jun 2027."]
   expect tab.texts(css(".short-dates tbody tr")) == [
-    "Fri 11 Jun 2027 21:10–03:25 0 min 6 h 15 min 30 min",
-    "Sat 12 Jun 2027 21:10–03:20 30 min 6 h 40 min 5 min",
-    "Sun 13 Jun 2027 21:10–03:20 30 min 6 h 40 min 5 min",
-    "Mon 14 Jun 2027 21:10–03:20 30 min 6 h 40 min 5 min",
-    "Tue 15 Jun 2027 21:10–03:20 30 min 6 h 40 min 5 min",
-    "Wed 16 Jun 2027 21:10–03:20 30 min 6 h 40 min 5 min",
+    "Fri 11 Jun 2027 30 min 6 h 15 min 21:10–03:25 0 min",
+    "Sat 12 Jun 2027 5 min 6 h 40 min 21:10–03:20 30 min",
+    "Sun 13 Jun 2027 5 min 6 h 40 min 21:10–03:20 30 min",
+    "Mon 14 Jun 2027 5 min 6 h 40 min 21:10–03:20 30 min",
+    "Tue 15 Jun 2027 5 min 6 h 40 min 21:10–03:20 30 min",
+    "Wed 16 Jun 2027 5 min 6 h 40 min 21:10–03:20 30 min",
   ]
   tab.click("Sat 12 Jun 2027")
   expect tab.texts(css(".day h2")) == ["Saturday 12 June 2027"]
