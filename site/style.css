@@ -42,13 +42,13 @@ main { max-width: 100rem; margin-inline: auto; padding: 1rem }
 }
 .masthead hgroup { display: block; min-width: 0 }
 .masthead h1 { margin: 0; font: 600 1.4rem/1.2 var(--font-heading) }
-.masthead p { margin: 0; font-size: 0.85rem; color: #cfe5dc; overflow-wrap: anywhere }
+.masthead hgroup p { margin: 0; font-size: 0.85rem; color: #cfe5dc; overflow-wrap: anywhere }
 .masthead .tools { display: flex; margin-left: auto }
-.masthead .ghost { color: inherit }
-.masthead .ghost:hover { background: #ffffff22 }
-.masthead :focus-visible { outline: 2px solid var(--gold) }
+.tools > .ghost { color: inherit }
+.tools > .ghost:hover { background: #ffffff22 }
+.masthead :focus-visible:not(dialog *) { outline: 2px solid var(--gold) }
 
-.masthead .link { color: var(--gold); font-size: inherit; text-decoration: underline }
+.masthead hgroup .link { color: var(--gold); font-size: inherit; text-decoration: underline }
 .masthead [role="tablist"] { gap: 0.2rem; max-width: 100%; border: 0; box-shadow: none; overflow-x: auto }
 .masthead [role="tab"] { padding: 0.4rem 0.85rem; color: #cfe5dc; border: 0; border-radius: 2rem; box-shadow: none }
 .masthead [role="tab"]:hover { color: #fff; background: #ffffff1a }
@@ -78,7 +78,7 @@ main > .alert { margin-bottom: 1rem }
 @media (width < 34rem) {
   main { padding: 0.5rem }
   .masthead h1 { font-size: 1.15rem }
-  .masthead p { font-size: 0.75rem }
+  .masthead hgroup p { font-size: 0.75rem }
   .masthead [role="tablist"] { display: grid; grid-template-columns: 1fr 1fr }
   .masthead [role="tab"] { justify-content: center; padding-inline: 0.3rem; font-size: 0.85rem }
 }

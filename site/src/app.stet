@@ -4,6 +4,7 @@ import widgets/tabs
 import widgets/toasts
 import ./saved
 import ./viewing { Screen }
+import ./views/backup { Backup }
 import ./views/band { BandCard }
 import ./views/bell_sheets { BellSheets }
 import ./views/clash_card { ClashCard }
@@ -81,6 +82,7 @@ view Masthead() {
       }
     </tabs.Tabs>
     <div class="tools">
+      <Backup/>
       <button
         class="icon ghost"
         aria-label="Undo"

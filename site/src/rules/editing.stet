@@ -4,6 +4,11 @@ import ./routine { Activity, DayKind, Length }
 
 pub fn unused_id(activities: [Activity]) -> Int { (activities.map(it => it.id).max() else 0) + 1 }
 
+// Gives each activity an id of its own, whatever ids they came with.
+pub fn renumber(activities: [Activity]) -> List<Activity> {
+  List.filled_by(activities.size, at => Activity { ..activities[at], id: at + 1 })
+}
+
 pub fn new_activity(id: Int, day: DayKind) -> Activity {
   Activity {
     id,

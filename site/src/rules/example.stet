@@ -1,4 +1,5 @@
 // The school that a first visit shows.
+import ./editing { renumber }
 import ./prayers { Reserve }
 import ./routine { Activity, DayKind, Kind, Length, Tie }
 import ./school { School }
@@ -11,9 +12,6 @@ const fridays: List<DayKind> = [:friday, :ramadan_friday]
 const not_fridays: List<DayKind> = [:ordinary, :ramadan]
 
 pub fn example_school(year: Int) -> School {
-  var activities = example_routine()
-  for at in 0..activities.size { activities[at].id = at + 1 }
-
   School {
     name: "Pondok Pesantren Al-Mitsal",
     table: example_table(year),
@@ -27,7 +25,7 @@ pub fn example_school(year: Int) -> School {
       Reserve { before: 30, after: 50 },
       Reserve { before: 5, after: 70 },
     ],
-    activities,
+    activities: renumber(example_routine()),
     leeway: 15,
     sleep_goal: 420,
     rest_counts_as_sleep: true,
