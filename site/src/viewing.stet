@@ -15,7 +15,9 @@ pub table Screen | label: Str {
 
 pub var screen = Screen.planner
 
-pub fn go_to(wanted: Screen) { (@screen, @motion, @pointed_at) = (wanted, :still, none) }
+pub fn go_to(wanted: Screen) {
+  (@screen, @motion, @pointed_at, @held_kind) = (wanted, :still, none, none)
+}
 
 // This is a date and not a row, so that it still means the same day after another table is pasted.
 var date: Date = saved.opened_on

@@ -13,7 +13,7 @@ const not_fridays: List<DayKind> = [:ordinary, :ramadan]
 
 pub fn example_school(year: Int) -> School {
   School {
-    name: "Pondok Pesantren Al-Mitsal",
+    name: "Pondok Pesantren",
     table: example_table(year),
     is_example_table: true,
     reserves: [

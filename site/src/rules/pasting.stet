@@ -57,11 +57,11 @@ fn Reader.read_line(edit self, line: Str) {
   times = words.filter_map(read_clock)
   if times.is_empty() { return @read_heading(words) }
 
-  date = @date_in(words) else fail @problem("there's no date that I can read, such as 31/01/2027.")
+  date = @date_in(words) else fail @problem("no date can be read. Write it as 31/01/2027.")
   @expect_next(date)
   if @columns.is_empty() { @columns = usual_columns(times) }
   if times.size != @columns.size {
-    fail @problem("there should be {@columns.size} times, but I can read {times.size}.")
+    fail @problem("there should be {@columns.size} times, but there are {times.size}.")
   }
 
   @rows.push(@prayer_times(times))

@@ -55,8 +55,8 @@ test "a doubtful row is refused, with its line and the reason" {
       "1/2/2027 4:11 11:49 15:03 18:01 19:11",
       "2 February 2027 should come next, but this is 1 February 2027.",
     ),
-    ("Selasa 4:11 11:49 15:03 18:01 19:11", "there's no date that I can read, such as 31/01/2027."),
-    ("2/2/2027 4:11 11:49 15:O3 18:01 19:11", "there should be 5 times, but I can read 4."),
+    ("Selasa 4:11 11:49 15:03 18:01 19:11", "no date can be read. Write it as 31/01/2027."),
+    ("2/2/2027 4:11 11:49 15:O3 18:01 19:11", "there should be 5 times, but there are 4."),
     (
       "2/2/2027 4:11 11:49 3:03 6:01 7:11",
       "Ashar at 03:03 isn't after the prayer before it. Use the 24-hour clock.",

@@ -29,8 +29,9 @@ fn lines_of(table: Timetable) -> List<Line> {
 
 pub view PrayerTable() {
   live timetable = saved.school.table
-  live columns = [data_table.column("date", "Date", width: 150)]
-    + Prayer.all.map(prayer => data_table.column(prayer.name, prayer.label, sortable: false, width: 86))
+  live columns = [data_table.column("date", "Date", width: 150)] + Prayer.all.map(
+    prayer => data_table.column(prayer.name, prayer.label, sortable: false, width: 86)
+  )
   live table =
     data_table.table(lines_of(@timetable), line => "{line.date}", @columns, is_paged: false)
 

@@ -35,7 +35,7 @@ pub view RoutineCard() {
         </button>
       }
     </div>
-    if viewing.listed_kind != viewing.today.occasion.kind() and not viewing.is_scrubbing {
+    if not saved.year.days.any(day => day.occasion.kind() == viewing.listed_kind) {
       <p class="note">
         "The prayer table has no {viewing.listed_kind.plural}, so they can't be drawn."
       </p>

@@ -40,6 +40,15 @@ test "a table with a mistake can't be used, and stays in the box to be mended" {
   expect tab.is_disabled("Use this table") and tab.is_disabled("Correct the current table")
 }
 
+test "a routine that had no dates is no longer held once a table is pasted" {
+  tab = open_school()
+  tab.click("Ramadan")
+  at_prayer_times(tab).paste("Prayer table", two_days)
+  tab.click("Use this table")
+  tab.click("Day and year")
+  expect tab.texts(css(".segmented [aria-pressed=true]")) == ["Ordinary"]
+}
+
 test "the current table can be put back in the box" {
   tab = at_prayer_times(open_school())
   tab.click("Correct the current table")
