@@ -49,6 +49,11 @@ pub type Day {
   // Every minute of the twenty-four hours is accounted for, and only once.
   claim tile(@blocks, day_minutes)
   claim every block in @blocks { is_true_to(block, @prayers, @sessions) }
+  claim every session in @sessions { @blocks.has(block_for(session)) }
+
+fn block_for(session: Session) -> Block {
+  Block { span: session.span, use: :activity(session.activity) }
+}
 
 pub fn Day.new(prayers: PrayerDay, sessions: [Session]) -> Day {
   proved require are_orderly(sessions, prayers)
@@ -57,10 +62,11 @@ pub fn Day.new(prayers: PrayerDay, sessions: [Session]) -> Day {
   var draft = Draft { prayers, sessions }
   for at, session in sessions {
     invariant draft.prayers == prayers and draft.sessions == sessions
+    invariant every done in 0..at { draft.blocks.has(block_for(sessions[done])) }
     invariant draft.reached == if at == 0 { 0 } else { sessions[at - 1].span.end }
 
     draft.fill_to(session.span.start)
-    draft.add(Block { span: session.span, use: :activity(session.activity) })
+    draft.add(block_for(session))
   }
 
   draft.fill_to(day_minutes)
@@ -81,6 +87,7 @@ fn Draft.add(edit self, block: Block) {
   proved require @reached == block.span.start < block.span.end
   proved require is_true_to(block, @prayers, @sessions)
   claim identical(self, Draft { ..old self, blocks: @blocks, reached: block.span.end })
+  claim @blocks == old @blocks + [block]
 
   @blocks.push(block)
   @reached = block.span.end
@@ -94,9 +101,11 @@ fn Draft.fill_to(edit self, end: Minute) {
   }
 
   claim identical(self, Draft { ..old self, blocks: @blocks, reached: end })
+  claim every block in old @blocks { @blocks.has(block) }
 
   for at, prayer in Prayer.all {
     invariant @prayers == old @prayers and @sessions == old @sessions and @reached <= end
+    invariant every block in old @blocks { @blocks.has(block) }
     invariant every other, span in @prayers.reserved {
       span.end <= @reached or span.start >= if other < at { end } else { @reached }
     }
@@ -115,6 +124,7 @@ fn Draft.idle_to(edit self, end: Minute) {
   proved require @reached <= end
   proved require every span in @prayers.reserved { span.end <= @reached or end <= span.start }
   claim identical(self, Draft { ..old self, blocks: @blocks, reached: end })
+  claim every block in old @blocks { @blocks.has(block) }
 
   if @reached == end { return }
   is_night = @reached == 0 or end == day_minutes
