@@ -53,7 +53,6 @@ pub fn Chain.of(take slots: List<Slot>) -> Chain? {
     slots.map(slot => Session { activity: slot.activity, span: Span { start: 0, end: 0 } })
   var limit: Minute = day_minutes
   for at in reverse 0..slots.size {
-    invariant latest.size == slots.size
     invariant every done in at..slots.size { slots[done].allows(latest[done]) }
     invariant every done in at + 1..slots.size {
       latest[done - 1].span.end <= latest[done].span.start

@@ -60,11 +60,7 @@ pub fn Day.new(prayers: PrayerDay, sessions: [Session]) -> Day {
   claim result.prayers == prayers and result.sessions == sessions
 
   var draft = Draft { prayers, sessions }
-  for at, session in sessions {
-    invariant draft.prayers == prayers and draft.sessions == sessions
-    invariant every done in 0..at { draft.blocks.has(block_for(sessions[done])) }
-    invariant draft.reached == if at == 0 { 0 } else { sessions[at - 1].span.end }
-
+  for session in sessions {
     draft.fill_to(session.span.start)
     draft.add(block_for(session))
   }
@@ -104,8 +100,6 @@ fn Draft.fill_to(edit self, end: Minute) {
   claim every block in old @blocks { @blocks.has(block) }
 
   for at, prayer in Prayer.all {
-    invariant @prayers == old @prayers and @sessions == old @sessions and @reached <= end
-    invariant every block in old @blocks { @blocks.has(block) }
     invariant every other, span in @prayers.reserved {
       span.end <= @reached or span.start >= if other < at { end } else { @reached }
     }

@@ -47,8 +47,6 @@ fn admit(ranked: [Size], activities: [Activity], prayers: PrayerDay) -> Chain {
 
   var chain = Chain.empty()
   for position in ranked {
-    invariant are_safe(chain.slots, activities, prayers)
-
     slot = slot_for(position, activities[position], prayers)
     place = chain.slots.count(other => anchor(other, activities) <= anchor(slot, activities))
     var slots = copy chain.slots

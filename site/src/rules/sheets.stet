@@ -49,8 +49,6 @@ pub fn fewest_sheets(days: [Demand]) -> List<Sheet> {
 
   var sheets = List<Sheet>(), next: Size = 0
   while next < days.size {
-    invariant next <= days.size and cover(sheets, days, next)
-
     // With the same number of sheets, no rival gets further through the year.
     invariant every rival: List<Sheet> {
       if cover(rival, days, days.size) {
@@ -101,7 +99,6 @@ fn longest_run(days: [Demand], first: Size, limit: Size, is_friday: Bool) -> Run
 
   var shared: Chain? = none, end = first
   while end < limit {
-    invariant first <= end <= limit
     invariant if shared is some(chain) {
       first < end and every bells: List<Session> {
         fits(bells, chain.slots) == serves(bells, days, first, end, is_friday)
