@@ -83,3 +83,10 @@ test "nothing is shortened while there's free time that it could use" (activitie
     expect session.span.end == min(after, slot.end.high)
   }
 }
+
+test "what follows a prayer stays ahead of a lesson that the prayer has run into" {
+  expect laid_out([
+    activity("lesson", :clock(700), 120, shorten_to: 60),
+    activity("lunch", :after(:dzuhur, 0), 30),
+  ]) == ["11:50–12:20 lunch", "12:20–13:40 lesson"]
+}

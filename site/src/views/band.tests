@@ -1,5 +1,7 @@
 import test_tabs { BrowserTab, css, open_tab, wait }
+import time { Date }
 import ../helpers { open_school, small_school }
+import ../rules/ramadan { Ramadan }
 
 with test_tabs
 
@@ -60,4 +62,28 @@ test "Play goes round the year a week at a time, until it's paused" {
   tab.click("Pause")
   wait(1s)
   expect shown_date(tab) == "Friday 8 January 2027"
+}
+
+test "the months, Ramadan and the chosen day are marked at their dates" {
+  var school = small_school()
+
+  // These ten days run from 28 February, and Ramadan ends on 8 March.
+  school.table.first = Date { year: 2027, month: 2, day: 28 }
+  school.corrected_ramadans = [Ramadan { year: 1448, days: 29 }]
+  tab = open_school(school)
+  expect tab.texts(css(".months span")) == ["Feb", "Mar"]
+  expect marks(tab, ".months") == ["left:0%width:10%", "left:10%width:90%"]
+  expect marks(tab, ".fasts") == ["left:0%width:90%"]
+  expect (tab.attribute(css(".cursor"), "style") else "").contains("15%")
+}
+
+test "the routine's list holds still during a drag, and catches up if that's interrupted" {
+  tab = open_school()
+  width = tab.bounding_box("Day of the year").width
+  tab.finger_down("Day of the year", width * 0.05, 100.0)
+  tab.finger_move("Day of the year", width * 0.45, 100.0)
+  expect shown_date(tab) == "Friday 11 June 2027"
+  expect tab.texts(css(".segmented [aria-pressed=true]")) == ["Ordinary"]
+  tab.cancel_touch()
+  expect tab.texts(css(".segmented [aria-pressed=true]")) == ["Friday"]
 }

@@ -120,3 +120,11 @@ test "two tabs keep each other's changes, and neither can undo the other's" {
   expect first.is_disabled("Undo") and listed(first) == ["Fiqh", "Nap", "Tahfiz", "Homework"]
   expect times_of(second, "Nap") == ["13:00–13:45 Nap"]
 }
+
+test "a nap that's made a meal no longer counts as sleep" {
+  tab = open_school()
+  tab.click("Edit Nap")
+  tab.type("Kind", "Meals")
+  expect tab.texts(css(".totals li"))[4..6] == ["Meals 30 min", "Rest 0 min"]
+  expect tab.texts(css(".findings li")) == ["Sleep that night: 6 h 15 min (30 min short)"]
+}
