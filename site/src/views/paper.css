@@ -1,4 +1,4 @@
-.paper { --background: #fff; display: grid; gap: 1.25rem; padding: clamp(1rem, 4vw, 2.5rem); color: #1c1c1a; background: #fff; box-shadow: 0 1px 3px #0002, 0 8px 24px #0001; print-color-adjust: exact }
+.paper { display: grid; gap: 1.25rem; padding: clamp(1rem, 4vw, 2.5rem); color: #1c1c1a; background: #fff; box-shadow: 0 1px 3px #0002, 0 8px 24px #0001; print-color-adjust: exact }
 p { margin: 0 }
 header { display: grid; justify-content: stretch; gap: 0.15rem; padding-bottom: 1rem; text-align: center; border-bottom: 4px double #0f6b55 }
 header > * { margin-inline: auto }
@@ -10,6 +10,8 @@ footer { font-size: 0.78rem }
 .timetables { display: grid; grid-template-columns: repeat(auto-fit, minmax(min(18rem, 100%), 1fr)); gap: 1.5rem }
 .bells { min-width: 0; font-variant-numeric: tabular-nums }
 h3 { margin: 0; font: 600 1.15rem var(--font-heading) }
+.bells :global(tr) { --row-background: #fff }
+.bells :global(th) { background: #fff }
 .bells :global(td) { height: auto; padding-block: 0.28rem }
 .bells :global(td:first-child) { width: 8.5rem }
 .bells :global(tr:has([data-tone="prayer"])) { --row-background: #e6f2ed; font-weight: 600; color: #0b4a3c }
