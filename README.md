@@ -27,7 +27,7 @@ These are proved, for any table and routine, of the plan that the page draws fro
 - **Prayer times are never moved.** Each day has the times in its row of the table. Reading the
   pasted text into that table is only tested.
 - **No activity overlaps a prayer's reserved time,** on any date that its sheet covers. A prayer has
-  the minutes that were chosen, unless it runs into the next or the last prayer's. Telling which
+  the minutes that were chosen, unless they run into a neighboring prayer's. Telling which
   dates are Fridays or in Ramadan is only tested.
 - **An activity that takes place keeps its tie and its length,** or shortens no further than it may.
   Choosing which activities fit, their order and their ideal times is only tested, and so is listing
