@@ -32,6 +32,8 @@ table column_named(word: Str) -> Column? {
 type Reader {
   line: Int = 0,
   columns: List<Column> = [],
+  // What's wrong with the latest headings. It only matters if a row comes under them.
+  doubt: Unreadable? = none,
   month: Date? = none,
   first: Date? = none,
   rows: List<PrayerTimes> = [],
@@ -57,6 +59,7 @@ fn Reader.read_line(edit self, line: Str) {
   times = words.filter_map(read_clock)
   if times.is_empty() { return @read_heading(words) }
 
+  if @doubt is some(problem) { fail problem }
   date = @date_in(words) else fail @problem("no date can be read. Write it as 31/01/2027.")
   @expect_next(date)
   if @columns.is_empty() { @columns = usual_columns(times) }
@@ -80,7 +83,26 @@ fn with_spaces(line: Str) -> Text {
 fn Reader.read_heading(edit self, words: [Str]) {
   if find_month(words) is some(month) { @month = month }
   columns = words.filter_map(word => column_named(word.lower_ascii()))
-  if Prayer.all.all(prayer => columns.has(:prayer(prayer))) { @columns = columns }
+
+  // One name is likely to be in a title, such as "Jadwal Imsak".
+  if columns.size < 2 { return }
+  @columns = columns
+  @doubt = flaw_in(columns).map(flaw => @problem(flaw))
+}
+
+fn flaw_in(columns: [Column]) -> Text? {
+  for prayer in Prayer.all {
+    count = columns.count(column => column == :prayer(prayer))
+    if count > 1 {
+      return "more than one heading means {prayer.label}. Keep only one such column."
+    }
+
+    if count == 0 {
+      return "no heading says {prayer.label}. Spell it that way, or delete this line if it's a note."
+    }
+  }
+
+  none
 }
 
 // Under a month's heading, a row may give only its day.

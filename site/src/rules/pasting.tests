@@ -70,6 +70,31 @@ test "a doubtful row is refused, with its line and the reason" {
   expect refusal(two_days + row) == "Line 4: {reason}"
 }
 
+test "headings with an unknown spelling are refused, at the top or further down" {
+  headed =
+    "Tanggal Subuh Imsak Dluhur Ashar Maghrib Isya\n02/02/2027 03:55 03:45 11:38 15:04 17:55 19:10"
+  reason = "no heading says Dzuhur. Spell it that way, or delete this line if it's a note."
+  expect refusal(headed) == "Line 1: {reason}"
+  expect refusal(two_days + headed) == "Line 4: {reason}"
+  expect read_table(two_days + headed.replace("Dluhur", "Dzuhur")).rows[2].subuh == 3 * 60 + 55
+}
+
+test "headings that name a prayer twice are refused" {
+  text = each(
+    "Tgl Fajar Subuh Dzuhur Ashar Maghrib Isya\n1/1/2027 3:45 3:55 11:38 15:04 17:55 19:10",
+    """
+      Tgl Subuh Dzuhur Ashar Maghrib Isya Tgl Subuh Dzuhur Ashar Maghrib Isya
+      1/1/2027 3:55 11:38 15:04 17:55 19:10 2/1/2027 3:55 11:38 15:04 17:55 19:10
+      """,
+  )
+  expect refusal(text) == "Line 1: more than one heading means Subuh. Keep only one such column."
+}
+
+test "a title above the headings, or a note below the rows, may name prayers" {
+  text = "Jadwal Imsak, Subuh dan Maghrib\n{two_days}Subuh dan Isya ditambah 2 menit"
+  expect read_table(text).as_text() == two_days
+}
+
 expect refusal(each("", "Assalamu'alaikum")).starts_with("No prayer times were found.")
 
 test "two years are read, and a day more is refused" {
