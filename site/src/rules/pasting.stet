@@ -37,7 +37,12 @@ type Reader {
   month: Date? = none,
   first: Date? = none,
   rows: List<PrayerTimes> = [],
+  // The lines that have a date and no times, by their numbers.
+  bare_dates: List<(Int, Date)> = [],
 }
+
+const unreadable_row =
+  "no times can be read. Write each as 04:21, with no seconds, or delete this line."
 
 pub fn read_table(text: Str) -> Timetable {
   var reader = Reader {}
@@ -45,6 +50,12 @@ pub fn read_table(text: Str) -> Timetable {
   first = reader.first else fail Unreadable {
     line: none,
     reason: "No prayer times were found. Each line needs a date and five times, such as 04:21.",
+  }
+
+  // A title may name the table's own dates, but a date just outside them has lost its times.
+  for (line, date) in reader.bare_dates {
+    row = time.days_between(first, date)
+    if row == -1 or row == reader.rows.size { fail Unreadable { line, reason: unreadable_row } }
   }
 
   Timetable { first, rows: reader.rows }
@@ -57,7 +68,11 @@ fn Reader.read_line(edit self, line: Str) {
   spaced = with_spaces(line)
   words = spaced.words().list()
   times = words.filter_map(read_clock)
-  if times.is_empty() { return @read_heading(words) }
+  if times.is_empty() {
+    if has_a_row_of_numbers(words) { fail @problem(unreadable_row) }
+    if @date_in(words) is some(date) { @bare_dates.push((@line, date)) }
+    return @read_heading(words)
+  }
 
   if @doubt is some(problem) { fail problem }
   date = @date_in(words) else fail @problem("no date can be read. Write it as 31/01/2027.")
@@ -78,6 +93,12 @@ fn with_spaces(line: Str) -> Text {
   }
 
   spaced
+}
+
+// Five times in some other spelling: each a word such as 0421 or 04:21:30, or two such as 04 21.
+fn has_a_row_of_numbers(words: [Str]) -> Bool {
+  digits = words.map(word => word.bytes.count(byte => byte.is_digit()))
+  digits.count(count => count >= 3) >= 5 or digits.count(count => count >= 1) >= 10
 }
 
 fn Reader.read_heading(edit self, words: [Str]) {

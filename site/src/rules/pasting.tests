@@ -95,6 +95,37 @@ test "a title above the headings, or a note below the rows, may name prayers" {
   expect read_table(text).as_text() == two_days
 }
 
+test "a first or last line whose times can't be read is refused, and not dropped" {
+  times = each(
+    "0355 1138 1504 1755 1910",
+    "03:55:12 11:38:20 15:04:11 17:55:03 19:10:44",
+    "03,55 11,38 15,04 17,55 19,10",
+    "- - - - -",
+    "",
+  )
+  row = "31/1/2027 4:10 11:48 15:04 18:00 19:12"
+  expect refusal("30/01/2027 {times}\n{row}") == "Line 1: {unreadable_row}"
+  expect refusal("{row}\n01/02/2027 {times}") == "Line 2: {unreadable_row}"
+}
+
+test "so is one that gives only its day" {
+  line =
+    each("2 Selasa 355 1138 1504 1755 1910", "2 Selasa 3 55 11 38 15 04 17 55 19 10", "2 Selasa")
+  expect refusal("Februari 2027\n1 Senin 4.11 11.49 15.03 18.01 19.11\n{line}")
+    == "Line 3: {unreadable_row}"
+}
+
+test "titles and notes may have dates and numbers in them" {
+  note = each(
+    "Berlaku 31 Januari 2027 - 1 Februari 2027 / 1448 H",
+    "Sampai 01/02/2027",
+    "Dicetak 08/01/2027",
+    "Jl. Merdeka 12, Jombang 61419, Telp. (0321) 861234",
+    "1 2 3 4 5 6 7 8 9",
+  )
+  expect read_table("{note}\n{two_days}{note}").as_text() == two_days
+}
+
 expect refusal(each("", "Assalamu'alaikum")).starts_with("No prayer times were found.")
 
 test "two years are read, and a day more is refused" {
