@@ -32,6 +32,7 @@ table column_named(word: Str) -> Column? {
 type Reader {
   line: Int = 0,
   columns: List<Column> = [],
+  has_headings: Bool = false,
   // What's wrong with the latest headings. It only matters if a row comes under them.
   doubt: Unreadable? = none,
   month: Date? = none,
@@ -82,7 +83,12 @@ fn Reader.read_line(edit self, line: Str) {
     fail @problem("there should be {@columns.size} times, but there are {times.size}.")
   }
 
-  @rows.push(@prayer_times(times))
+  prayers = @prayer_times(times)
+  if not @has_headings and not (@columns == usual_columns(times) and is_usual(words, prayers)) {
+    fail @problem("it isn't clear which time is which. Check them, or add a line of headings.")
+  }
+
+  @rows.push(prayers)
 }
 
 // Turns whatever separates the cells into spaces, and drops the apostrophe of Isya' or 'Ashar.
@@ -107,7 +113,7 @@ fn Reader.read_heading(edit self, words: [Str]) {
 
   // One name is likely to be in a title, such as "Jadwal Imsak".
   if columns.size < 2 { return }
-  @columns = columns
+  (@columns, @has_headings) = (copy columns, true)
   @doubt = flaw_in(columns).map(flaw => @problem(flaw))
 }
 
@@ -152,6 +158,23 @@ fn usual_columns(times: [Minute]) -> List<Column> {
   if times.size > 5 and times[1] - times[0] <= 20 { columns.insert(0, :other) }
   while columns.size < times.size { columns.insert(columns.size - 4, :other) }
   columns
+}
+
+// Whether a row bears out that guess. All over Indonesia, Subuh is seven or eight hours before
+// Dzuhur, and the sun rises more than an hour after it.
+fn is_usual(words: [Str], prayers: PrayerTimes) -> Bool {
+  var latest: Minute? = none, has_stray_number = false
+  for word in words {
+    if read_clock(word) is some(minute) {
+      if latest is some(previous) and (has_stray_number or minute <= previous) { return false }
+      if prayers.subuh < minute < prayers.subuh + 45 { return false }
+      (latest, has_stray_number) = (minute, false)
+    } else if word.bytes.any(byte => byte.is_digit()) {
+      has_stray_number = true
+    }
+  }
+
+  400 <= prayers.dzuhur - prayers.subuh <= 500
 }
 
 fn Reader.prayer_times(self, times: [Minute]) -> PrayerTimes {

@@ -24,6 +24,33 @@ test "without headings, an extra column is Imsak or sunrise by how near it is to
   expect read_table("31/1/2027 {morning} 11:48 15:04 18:00 19:12").rows[0].subuh == 250
 }
 
+const unclear = "it isn't clear which time is which. Check them, or add a line of headings."
+
+test "without headings, a row is refused if another time could be taken for Subuh" {
+  morning = each(
+    "03:55 03:45",     // Imsak comes second.
+    "03:45 03:55:12",  // Subuh can't be read, and Imsak can.
+    "03:5S 05:10",     // Subuh can't be read, and sunrise can.
+    "02:30 03:55",     // Tahajud comes first.
+    "03:25 03:55",     // This is too early for Imsak, and too late for Subuh.
+  )
+  expect refusal("01/01/2027 {morning} 11:38 15:04 17:55 19:10") == "Line 1: {unclear}"
+}
+
+test "without headings, the columns can't change partway" {
+  text = """
+    01/01/2027 03:55 05:10 11:38 15:04 17:55 19:10
+    02/01/2027 03:45 03:55 11:38 15:04 17:55 19:10
+    """
+  expect refusal(text) == "Line 2: {unclear}"
+}
+
+test "the shortest and longest mornings in Indonesia need no headings" {
+  // These are about Rote's in June and December.
+  row = each("04:40 11:50 15:09 17:36 18:50", "03:57 11:47 15:14 18:10 19:27")
+  expect refusal("21/06/2027 {row}") == "accepted"
+}
+
 test "headings can put the columns in any order" {
   text = """
     \u{feff}"Isha","Fajr","Sunrise","Dhuhr","Asr","Sunset","Maghrib","Date"\r
@@ -158,6 +185,84 @@ test "any table reads back with every time as it was" (
 
   table = Timetable { first: days_after(Date { year: 2000, month: 1, day: 1 }, day), rows }
   expect read_table(table.as_text()) == table
+}
+
+// A page as the Ministry lays it out, with a choice of its extra columns.
+data Page { has_headings: Bool, has_imsak: Bool, has_sunrise: Bool, has_dhuha: Bool }
+
+type Slip = seconds | no_colon | letter | comma | blank
+
+fn slipped(minute: Int, slip: Slip) -> Text {
+  text = clock_text(minute)
+  match slip {
+    :seconds => "{text}:12"
+    :no_colon => text.replace(":", "")
+    :letter => "{text[..4]}O"
+    :comma => text.replace(":", ",")
+    :blank => ""
+  }
+}
+
+// Three days, in which `is_spoiled` picks the cells that have the slip, by their day and heading.
+fn written(page: Page, slip: Slip, is_spoiled: fn(Int, Str) -> Bool) -> Text {
+  var cells: List<(Text, Int)> = [("Subuh", 235)]
+  if page.has_imsak { cells.insert(0, ("Imsak", 225)) }
+  if page.has_sunrise { cells.push(("Terbit", 312)) }
+  if page.has_dhuha { cells.push(("Dhuha", 340)) }
+  cells.extend([("Dzuhur", 698), ("Ashar", 904), ("Maghrib", 1075), ("Isya", 1150)])
+
+  var text = if page.has_headings { "Tanggal\t{cells.map(it => it.0).join("\t")}" } else { Text() }
+  for day in 1..=3 {
+    text.add("\n{day}/1/2027")
+    for (heading, minute) in cells {
+      is_slip = is_spoiled(day, heading)
+      text.add("\t{if is_slip { slipped(minute + day, slip) } else { clock_text(minute + day) }}")
+    }
+  }
+
+  text
+}
+
+const three_days = """
+  Date\tSubuh\tDzuhur\tAshar\tMaghrib\tIsya
+  2027-01-01\t03:56\t11:39\t15:05\t17:56\t19:11
+  2027-01-02\t03:57\t11:40\t15:06\t17:57\t19:12
+  2027-01-03\t03:58\t11:41\t15:07\t17:58\t19:13
+
+  """
+
+fn is_right_or_refused(text: Str) -> Bool {
+  table = read_table(text) catch _ { return true }
+  table.as_text() == three_days
+}
+
+test "a slip in a cell, a row or a column never moves a prayer or drops a date" {
+  page = Page {
+    has_headings: each(false, true),
+    has_imsak: each(false, true),
+    has_sunrise: each(false, true),
+    has_dhuha: each(false, true),
+  }
+
+  expect read_table(written(page, :blank, (_, _) => false)).as_text() == three_days
+  for slip in Slip.all {
+    for day in 1..=3 {
+      expect is_right_or_refused(written(page, slip, (row, _) => row == day))
+    }
+
+    for heading in ["Imsak", "Subuh", "Terbit", "Dhuha", "Dzuhur", "Ashar", "Maghrib", "Isya"] {
+      for day in 1..=3 {
+        expect is_right_or_refused(written(page, slip, (row, it) => row == day and it == heading))
+      }
+
+      // With no headings and no Subuh at all, a table just has Imsak where Subuh would be.
+      if slip == :blank and heading == "Subuh" and page.has_imsak and not page.has_headings {
+        continue
+      }
+
+      expect is_right_or_refused(written(page, slip, (_, it) => it == heading))
+    }
+  }
 }
 
 test "no text makes the reader panic" (text: Text) { _ = refusal(two_days + text) }
