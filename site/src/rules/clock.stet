@@ -7,6 +7,18 @@ pub type Minute = Int where 0 <= it <= day_minutes
 // A stretch of one day. It includes its start and not its end.
 pub data Span { start: Minute, end: Minute }
 
+// The claims elsewhere are written with these, so this says what they mean, minute by minute.
+pub proof fn spans_are_their_minutes(ours: Span, theirs: Span, minute: Int) {
+  claim day_minutes == 24 * 60
+  claim ours.start + ours.minutes() == ours.end
+  claim ours.has(minute) == (ours.start <= minute and minute < ours.end)
+  claim if ours.is_clear_of(theirs) { not (ours.has(minute) and theirs.has(minute)) }
+  claim if ours.minutes() > 0 and theirs.minutes() > 0 and not ours.is_clear_of(theirs) {
+    shared = max(ours.start, theirs.start)
+    ours.has(shared) and theirs.has(shared)
+  }
+}
+
 pub fn Span.minutes(self) -> Int { @end - @start }
 
 pub fn Span.has(self, minute: Int) -> Bool { @start <= minute < @end }

@@ -13,6 +13,8 @@ const indonesian_months: [Str; 12] = [
 pub fn is_friday(date: Date) -> Bool { date.weekday() == 5 }
 
 pub fn days_after(date: Date, days: Int) -> Date {
+  claim result.day_number() == date.day_number() + days
+
   date.plus_days(days) else panic("a table's dates are far from the calendar's ends")
 }
 

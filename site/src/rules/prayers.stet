@@ -24,6 +24,8 @@ pub data PrayerTimes { subuh: Adhan, dzuhur: Adhan, ashar: Adhan, maghrib: Adhan
 pub PrayerTimes is Json
 
 pub fn PrayerTimes.at(self, prayer: Prayer) -> Adhan {
+  claim result == [@subuh, @dzuhur, @ashar, @maghrib, @isya][Int(prayer)]
+
   match prayer {
     :subuh => @subuh
     :dzuhur => @dzuhur
@@ -90,7 +92,11 @@ pub spec fn PrayerDay.honors(self, reserves: [Reserve; 5]) -> Bool {
   }
 }
 
-pub fn PrayerDay.span(self, prayer: Prayer) -> Span { @reserved[Int(prayer)] }
+pub fn PrayerDay.span(self, prayer: Prayer) -> Span {
+  claim @reserved.has(result) and result.has(@times.at(prayer))
+
+  @reserved[Int(prayer)]
+}
 
 // The prayers divide a day into six gaps. Gap 0 is before Subuh, and gap 5 is after Isya.
 pub type Gap = Int where 0 <= it <= 5
@@ -99,6 +105,8 @@ pub const evening: Gap = 5
 
 pub fn PrayerDay.gap(self, gap: Gap) -> Span {
   claim every span in @reserved { result.is_clear_of(span) }
+  claim result.start == if gap == 0 { 0 } else { @reserved[gap - 1].end }
+  claim result.end == if gap == 5 { day_minutes } else { @reserved[gap].start }
 
   Span {
     start: if gap == 0 { 0 } else { @reserved[gap - 1].end },

@@ -24,8 +24,31 @@ pub fn Ramadan.first(self) -> Date {
 
 pub fn Ramadan.last(self) -> Date { days_after(@first(), @days - 1) }
 
+// The school's own dates for a year's Ramadan, or else the estimate.
+spec fn observed(year: HijriYear, corrected: [Ramadan]) -> Ramadan {
+  corrected.first_where(ramadan => ramadan.year == year) else Ramadan { year }
+}
+
+spec fn Ramadan.has(self, day: Int) -> Bool { 0 <= day - @first().day_number() < @days }
+
+// `day` is a date's number, counted from 1970.
+pub spec fn is_fast_on(day: Int, corrected: [Ramadan]) -> Bool {
+  any year in 1300..=1700 { observed(year, corrected).has(day) }
+}
+
+// It has no fast from `first` to the day after `last`.
+spec fn Ramadan.misses(self, first: Date, last: Date) -> Bool {
+  begins = @first().day_number()
+  begins > last.day_number() + 1 or begins + @days <= first.day_number()
+}
+
 // Every Ramadan that touches these dates, or could once it's corrected.
 pub fn ramadans_near(first: Date, last: Date, corrected: [Ramadan]) -> List<Ramadan> {
+  claim every ramadan in result { ramadan == observed(ramadan.year, corrected) }
+  claim every year in 1300..=1700 {
+    result.has(observed(year, corrected)) or observed(year, corrected).misses(first, last)
+  }
+
   var found = List<Ramadan>()
   for year in 1300..=1700 {
     eve = days_after(Ramadan { year, shift: -max_shift }.first(), -1)
@@ -38,6 +61,8 @@ pub fn ramadans_near(first: Date, last: Date, corrected: [Ramadan]) -> List<Rama
 
 // Which day of the fast this is, counting from 1.
 pub fn day_of_fast(date: Date, ramadans: [Ramadan]) -> Int? {
+  claim (result is not none) == any ramadan in ramadans { ramadan.has(date.day_number()) }
+
   ramadan = try ramadans.first_where(it => it.first() <= date <= it.last())
   time.days_between(ramadan.first(), date) + 1
 }

@@ -4,8 +4,8 @@ import time { Date }
 import ./dates { days_after, is_friday }
 import ./demand { Leeway }
 import ./prayers { Reserve }
-import ./ramadan { Ramadan, day_of_fast, ramadans_near }
-import ./routine { Activity, DayKind, Reserves, day_kind, reserves_on }
+import ./ramadan { Ramadan, day_of_fast, ramadans_near, is_fast_on }
+import ./routine { Activity, DayKind, Reserves, Service, day_kind, reserves_on }
 import ./timetable { Timetable }
 
 pub type SleepGoal = Int where 240 <= it <= 600
@@ -31,7 +31,25 @@ pub fn School.ramadans(self) -> List<Ramadan> {
 // What sets a date apart from the others.
 pub data Occasion { date: Date, is_friday: Bool, fast: Int?, is_eve_of_fast: Bool }
 
-pub fn Occasion.on(date: Date, ramadans: [Ramadan]) -> Occasion {
+// The occasion is that of the date in this row of the school's table.
+pub spec fn is_occasion_of(occasion: Occasion, school: School, row: Int) -> Bool {
+  day = school.table.first.day_number() + row
+  occasion.date.day_number() == day
+    and occasion.is_friday == (occasion.date.weekday() == 5)
+    and (occasion.fast is not none) == is_fast_on(day, school.corrected_ramadans)
+    and occasion.is_eve_of_fast == is_fast_on(day + 1, school.corrected_ramadans)
+}
+
+// There's one for each row of the table.
+pub fn School.occasions(self) -> List<Occasion> {
+  claim result.size == @table.rows.size
+  claim every row, occasion in result { is_occasion_of(occasion, self, row) }
+
+  ramadans = @ramadans()
+  List.filled_by(@table.rows.size, row => Occasion.on(@table.date(row), ramadans))
+}
+
+fn Occasion.on(date: Date, ramadans: [Ramadan]) -> Occasion {
   Occasion {
     date,
     is_friday: is_friday(date),
@@ -40,9 +58,20 @@ pub fn Occasion.on(date: Date, ramadans: [Ramadan]) -> Occasion {
   }
 }
 
-pub fn Occasion.kind(self) -> DayKind { day_kind(@is_friday, @fast is not none) }
+pub fn Occasion.kind(self) -> DayKind {
+  claim (result is :friday | :ramadan_friday) == @is_friday
+  claim (result is :ramadan | :ramadan_friday) == (@fast is not none)
+
+  day_kind(@is_friday, @fast is not none)
+}
 
 pub fn Occasion.reserves(self, reserves: Reserves) -> [Reserve; 5] {
+  claim result[0] == reserves[Int(Service.subuh)]
+  claim result[1] == reserves[Int(if @is_friday { Service.jumuah } else { Service.dzuhur })]
+  claim result[2] == reserves[Int(Service.ashar)]
+  claim result[3] == reserves[Int(Service.maghrib)]
+  claim result[4] == reserves[Int(if @is_eve_of_fast { Service.tarawih } else { Service.isya })]
+
   reserves_on(reserves, @is_friday, @is_eve_of_fast)
 }
 

@@ -5,7 +5,7 @@ import ./demand { Demand, Leeway }
 import ./layout { Layout, lay_out }
 import ./prayers { PrayerDay }
 import ./routine { Activity, DayKind }
-import ./school { Occasion, School }
+import ./school { Occasion, School, is_occasion_of }
 import ./sheets { Sheet, fewest_sheets }
 import ./ties { obeys }
 
@@ -37,6 +37,7 @@ spec fn is_printed(today: SchoolDay, row: Int, sheets: [Sheet]) -> Bool {
 
 pub fn plan_year(school: School) -> Year {
   claim result.days.size == school.table.rows.size
+  claim every row, today in result.days { is_occasion_of(today.occasion, school, row) }
   claim every row, today in result.days {
     is_as_entered(today.day.prayers, today.occasion, school, row)
       and all_obey(today.day.sessions, school.activities, today.day.prayers)
@@ -91,17 +92,16 @@ spec fn is_sound(need: Need, school: School, row: Int) -> Bool {
 
 fn needs_of(school: School) -> List<Need> {
   claim result.size == school.table.rows.size
+  claim every row, need in result { is_occasion_of(need.occasion, school, row) }
   claim every row, need in result { is_sound(need, school, row) }
 
-  ramadans = school.ramadans()
-  List.filled_by(school.table.rows.size, row => {
-    need_on(Occasion.on(school.table.date(row), ramadans), school, row)
-  })
+  occasions = school.occasions()
+  List.filled_by(occasions.size, row => need_on(occasions[row], school, row))
 }
 
 fn need_on(occasion: Occasion, school: School, row: Size) -> Need {
   require row < school.table.rows.size
-  claim is_sound(result, school, row)
+  claim result.occasion == occasion and is_sound(result, school, row)
 
   prayers = PrayerDay(school.table.rows[row], occasion.reserves(school.reserves))
   layout = lay_out(school.activities, occasion.kind(), prayers)
