@@ -47,9 +47,21 @@ undo and backups are only tested, mostly against a ten-day school that was worke
 
 - A night runs from a date's last activity or prayer to the next date's first, so there's no activity
   for sleep. The table's last night borrows that date's own morning.
-- When time is short, what's tied to the clock comes first, and then what's higher in the list. An
-  activity is never split, and doesn't cross a prayer or midnight. One that can't fit is left out,
-  and listed.
+- **Where an activity may be.** It's never split, and doesn't cross a prayer or midnight. One that's
+  tied to the clock stays within its own times, and if a prayer falls in them, on the longer side
+  (the earlier, if they're equal). One that's tied to a prayer may be anywhere between that prayer
+  and its neighbor, apart from its pause, and goes as near to its own prayer as it can.
+- **Who comes first.** Activities are fitted in one at a time: those tied to the clock, and then the
+  rest, each from the top of the list. They may all shorten to let another in, and get their
+  minutes back in the same order.
+- **The order of the day.** An activity after a prayer goes by its earliest start, one before a
+  prayer by its latest end, and one on the clock by its middle. Those that are level run in list
+  order. An activity shortens, if it may, to keep that place. If it still can't fit there, it's tried
+  at each later place, and then at each earlier one. So if Isya's time ends at 19:10 and there's a
+  10-minute snack at 19:30, 75 minutes of study after Isya starts at 19:40. If the study may
+  shorten to 20 minutes, it runs from 19:10 to 19:30 instead.
+- **"No room"** means that it fits at no place among those that were fitted before it, even with
+  everything at its shortest. Those are never reordered or dropped for it. It's left out, and listed.
 - Ramadan is estimated by the arithmetical Hijri calendar. Tarawih is on the night before each fast,
   so the eve of Ramadan and its last day often have a sheet each.
 - A table has up to two years of dates, day first and with none missing, and adhans from 01:00 to

@@ -114,3 +114,36 @@ pub fn Chain.try_slot(edit self, at: Size, slot: Slot) {
   slots[at] = slot
   if Chain.of(slots) is some(changed) { self = changed }
 }
+
+// Adds a slot at the `usual` place if it fits there, or else at the first later place where it
+// does, or else at the nearest earlier one. Returns its place, or none if it fits nowhere.
+pub fn Chain.add(edit self, slot: Slot, usual: Size) -> Size? {
+  require usual <= @slots.size
+
+  for place in usual..=@slots.size {
+    if @with_slot(slot, place) is some(longer) {
+      self = longer
+      return place
+    }
+  }
+
+  for place in reverse 0..usual {
+    if @with_slot(slot, place) is some(longer) {
+      self = longer
+      return place
+    }
+  }
+
+  none
+}
+
+fn Chain.with_slot(self, slot: Slot, place: Size) -> Chain? {
+  require place <= @slots.size
+
+  // Most places are in another part of the day, which is quick to see.
+  if place > 0 and @slots[place - 1].end.low > slot.start.high { return none }
+  if place < @slots.size and slot.end.low > @slots[place].start.high { return none }
+  var slots = copy @slots
+  slots.insert(place, slot)
+  Chain.of(slots)
+}

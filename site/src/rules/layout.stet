@@ -48,17 +48,16 @@ fn admit(ranked: [Size], activities: [Activity], prayers: PrayerDay) -> Chain {
   var chain = Chain.empty()
   for position in ranked {
     slot = slot_for(position, activities[position], prayers)
-    place = chain.slots.count(other => anchor(other, activities) <= anchor(slot, activities))
-    var slots = copy chain.slots
-    slots.insert(place, slot)
-    if Chain.of(slots) is some(longer) { chain = longer }
+    ahead = chain.slots.find_last_where(it => anchor(it, activities) <= anchor(slot, activities))
+    _ = chain.add(slot, if ahead is some(at) { at + 1 } else { 0 })
   }
 
   chain
 }
 
-// Activities run in the order of these times. A fixed one goes by its middle, so that a prayer that
-// drifts over its start or its end doesn't swap it with what's tied to that prayer.
+// Activities run in the order of these times, where they fit that way. A fixed one goes by its
+// middle, so that a prayer that drifts over its start or its end doesn't swap it with what's tied
+// to that prayer.
 fn anchor(slot: Slot, activities: [Activity]) -> Int {
   match activities[slot.activity].tie {
     :clock(_) => (slot.start.low + slot.end.high) / 2

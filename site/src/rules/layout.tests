@@ -73,6 +73,10 @@ test "only the activities for this kind of day are laid out" {
 }
 
 test "nothing is shortened while there's free time that it could use" (activities: List<Activity>) {
+  expect_no_idle_shortening(activities)
+}
+
+fn expect_no_idle_shortening(activities: [Activity]) {
   layout = lay_out(activities, :ordinary, sample_day)
   for at, session in layout.ideal {
     slot = layout.slots[at]
@@ -89,4 +93,72 @@ test "what follows a prayer stays ahead of a lesson that the prayer has run into
     activity("lesson", :clock(700), 120, shorten_to: 60),
     activity("lunch", :after(:dzuhur, 0), 30),
   ]) == ["11:50–12:20 lunch", "12:20–13:40 lesson"]
+}
+
+test "an activity that can't fit beside its prayer goes past what's in its way" {
+  expect laid_out([activity("study", :after(:isya, 0), 75), activity("snack", :clock(1170), 10)])
+    == ["19:30–19:40 snack", "19:40–20:55 study"]
+  expect laid_out([activity("sport", :before(:maghrib, 0), 75), activity("tea", :clock(1020), 10)])
+    == ["15:45–17:00 sport", "17:00–17:10 tea"]
+}
+
+test "it shortens to stay beside its prayer, if it may" {
+  expect laid_out([
+    activity("study", :after(:isya, 0), 75, shorten_to: 20),
+    activity("snack", :clock(1170), 10),
+  ]) == ["19:10–19:30 study", "19:30–19:40 snack"]
+}
+
+test "what's listed below it still follows it, unless there's only room ahead" {
+  (study, snack) = (activity("study", :after(:isya, 0), 75), activity("snack", :clock(1170), 10))
+  wash = activity("wash", :after(:isya, 0), 15)
+  expect laid_out([study, snack, wash])
+    == ["19:30–19:40 snack", "19:40–20:55 study", "20:55–21:10 wash"]
+  expect laid_out([study, snack, wash, activity("watch", :clock(1260), 180)])
+    == ["19:10–19:25 wash", "19:30–19:40 snack", "19:40–20:55 study", "21:00–24:00 watch"]
+}
+
+// Activities that crowd the afternoon, so that they often get in one another's way.
+type Notch = Int where 0 <= it <= 12
+type Hook = clock | after | before
+data Crowder { hook: Hook, offset: Notch, least: Notch, spare: Notch }
+type Crowd = List<Crowder> where it.size <= 8
+
+fn crowding(crowd: Crowd) -> List<Activity> {
+  crowd.map(it => {
+    tie: Tie = match it.hook {
+      :clock => :clock(920 + 10 * it.offset)
+      :after => :after(:ashar, 5 * it.offset)
+      :before => :before(:maghrib, 5 * it.offset)
+    }
+
+    activity("", tie, 5 + 5 * (it.least + it.spare), shorten_to: 5 + 5 * it.least)
+  })
+}
+
+fn admitted(activities: [Activity]) -> List<Size> {
+  lay_out(activities, :ordinary, sample_day).ideal.map(session => session.activity)
+}
+
+test "nothing is left out for the sake of what comes after it in priority" (crowd: Crowd) {
+  activities = crowding(crowd)
+  for position, ours in crowd {
+    // The others are taken off this kind of day, so that the positions stay the same.
+    var first = copy activities
+    for at, other in crowd {
+      is_ahead = if (other.hook == :clock) == (ours.hook == :clock) {
+        at <= position
+      } else {
+        other.hook == :clock
+      }
+
+      if not is_ahead { first[at].days = [:friday] }
+    }
+
+    expect admitted(first).has(position) == admitted(activities).has(position)
+  }
+}
+
+test "nor is anything shortened beside free time, in a crowded afternoon" (crowd: Crowd) {
+  expect_no_idle_shortening(crowding(crowd))
 }

@@ -21,8 +21,8 @@ pub view ClashCard() {
   <section class="card stack">
     <h2>"Clashes"</h2>
     <p class="note">
-      "An activity that can't fit, even at its shortest, is left out of that day. To make room, "
-      "move it, or let it or a neighbor shorten further."
+      "An activity is left out of a day if no stretch that its tie allows is free for long enough, "
+      "even at its shortest. To make room, move it, or let it or a neighbor shorten further."
     </p>
     if saved.left_out.is_empty() {
       <p class="alert success">"Every activity fits on every date."</p>
