@@ -32,6 +32,13 @@ pub spec fn fits(sessions: [Session], slots: [Slot]) -> Bool {
     and (every at in 1..slots.size { sessions[at - 1].span.end <= sessions[at].span.start })
 }
 
+// Unlike a List, this has no greatest size, so a proof can always put one more session in it.
+spec data Filling { sessions: [Session] }
+
+pub spec fn is_stuck(slots: [Slot]) -> Bool {
+  every filling: Filling { not fits(filling.sessions, slots) }
+}
+
 // Slots that can all be filled. `latest` fills them with everything as late as it can be.
 pub type Chain { pub readonly slots: List<Slot>, pub readonly latest: List<Session> }
   claim fits(@latest, @slots)
@@ -45,6 +52,7 @@ pub fn Chain.empty() -> Chain {
 // Returns none only if there's no way at all to fill the slots.
 pub fn Chain.of(take slots: List<Slot>) -> Chain? {
   claim if result is some(chain) { chain.slots == slots }
+  claim if result is none { is_stuck(slots) }
   claim if result is none {
     every sessions: List<Session> { not fits(sessions, slots) }
   }
@@ -61,8 +69,8 @@ pub fn Chain.of(take slots: List<Slot>) -> Chain? {
     invariant at == slots.size or limit == latest[at].span.start
 
     // No way of filling the slots runs later than this one, so if this one is stuck, they all are.
-    invariant every sessions: List<Session> {
-      if at > 0 and fits(sessions, slots) { sessions[at - 1].span.end <= limit }
+    invariant every filling: Filling {
+      if at > 0 and fits(filling.sessions, slots) { filling.sessions[at - 1].span.end <= limit }
     }
 
     span = try slots[at].latest_by(limit)
@@ -115,30 +123,68 @@ pub fn Chain.try_slot(edit self, at: Size, slot: Slot) {
   if Chain.of(slots) is some(changed) { self = changed }
 }
 
+// However the slots are filled, no free time is left that `extra` could use.
+pub spec fn leave_no_room(slots: [Slot], extra: Slot) -> Bool {
+  every sessions: List<Session> {
+    every session: Session {
+      if fits(sessions, slots) and extra.allows(session) {
+        any other in sessions { not session.span.is_clear_of(other.span) }
+      }
+    }
+  }
+}
+
+pub spec fn inserted(slots: [Slot], place: Int, slot: Slot) -> [Slot] {
+  if 0 <= place <= slots.size { slots[..place] + [slot] + slots[place..] } else { slots }
+}
+
 // Adds a slot at the `usual` place if it fits there, or else at the first later place where it
 // does, or else at the nearest earlier one. Returns its place, or none if it fits nowhere.
 pub fn Chain.add(edit self, slot: Slot, usual: Size) -> Size? {
   require usual <= @slots.size
+  claim if result is some(place) {
+    place <= old @slots.size and @slots == inserted(old @slots, place, slot)
+  } else {
+    identical(self, old self) and leave_no_room(@slots, slot)
+  }
 
-  for place in usual..=@slots.size {
+  claim every extra: Slot {
+    if leave_no_room(old @slots, extra) { leave_no_room(@slots, extra) }
+  }
+
+  for place in usual..@slots.size + 1 {
+    invariant identical(self, old self)
+    invariant every tried in usual..place { is_stuck(inserted(@slots, tried, slot)) }
+
     if @with_slot(slot, place) is some(longer) {
+      proof adding_makes_no_room(@slots, place, slot)
       self = longer
       return place
     }
   }
 
   for place in reverse 0..usual {
+    invariant identical(self, old self)
+    invariant every tried in place..=@slots.size { is_stuck(inserted(@slots, tried, slot)) }
+
     if @with_slot(slot, place) is some(longer) {
+      proof adding_makes_no_room(@slots, place, slot)
       self = longer
       return place
     }
   }
 
+  proof no_place_means_no_room(@slots, slot)
   none
 }
 
 fn Chain.with_slot(self, slot: Slot, place: Size) -> Chain? {
   require place <= @slots.size
+  claim if result is some(longer) {
+    longer.slots == inserted(@slots, place, slot)
+  } else {
+    is_stuck(inserted(@slots, place, slot))
+  }
 
   // Most places are in another part of the day, which is quick to see.
   if place > 0 and @slots[place - 1].end.low > slot.start.high { return none }
@@ -146,4 +192,41 @@ fn Chain.with_slot(self, slot: Slot, place: Size) -> Chain? {
   var slots = copy @slots
   slots.insert(place, slot)
   Chain.of(slots)
+}
+
+// A session in free time has a place in the order, just ahead of the first one after it.
+proof fn free_time_has_a_place(slots: [Slot], extra: Slot, sessions: [Session], session: Session) {
+  require fits(sessions, slots) and extra.allows(session)
+  require every place in 0..=slots.size { is_stuck(inserted(slots, place, extra)) }
+  claim any other in sessions { not session.span.is_clear_of(other.span) }
+
+  place = sessions.find_where(other => session.span.end <= other.span.start) else sessions.size
+  longer = Filling { sessions: sessions[..place] + [session] + sessions[place..] }
+  prove is_stuck(inserted(slots, place, extra))
+  prove not fits(longer.sessions, inserted(slots, place, extra))
+}
+
+proof fn no_place_means_no_room(slots: [Slot], extra: Slot) {
+  require every place in 0..=slots.size { is_stuck(inserted(slots, place, extra)) }
+  claim leave_no_room(slots, extra)
+
+  prove every sessions: List<Session>, session: Session {
+    if fits(sessions, slots) and extra.allows(session) {
+      any other in sessions { not session.span.is_clear_of(other.span) }
+    }
+  } by {
+    free_time_has_a_place(slots, extra, sessions, session)
+  }
+}
+
+// Adding a slot never makes room for another.
+proof fn adding_makes_no_room(slots: [Slot], place: Size, slot: Slot) {
+  require place <= slots.size
+  claim every extra: Slot {
+    if leave_no_room(slots, extra) { leave_no_room(inserted(slots, place, slot), extra) }
+  }
+
+  prove every sessions: List<Session> {
+    if fits(sessions, inserted(slots, place, slot)) { fits(sessions.without(place), slots) }
+  }
 }

@@ -1,37 +1,104 @@
 // Lays out one day by its own sun, before any thought of keeping the bells steady.
-import ./chain { Chain, Range, Session, Slot, fits }
+import ./chain { Chain, Range, Session, Slot, fits, leave_no_room }
 import ./clock { Span, day_minutes }
 import ./prayers { PrayerDay }
 import ./routine { Activity, DayKind }
-import ./ties { obeys, slot_for }
+import ./ties { may_take, slot_for }
 
 // The activities that fit in a day, in order, and the times that would suit that day best.
 pub type Layout { pub readonly slots: List<Slot>, pub readonly ideal: List<Session> }
   claim fits(@ideal, @slots)
 
-// Whatever fills these slots keeps the rules.
-pub spec fn are_safe(slots: [Slot], activities: [Activity], prayers: PrayerDay) -> Bool {
-  every slot in slots {
-    slot.activity < activities.size and every session: Session {
-      if slot.allows(session) { obeys(session.span, activities[slot.activity], prayers) }
+// Only what's due takes place, and only once. What's due and doesn't would have had to overlap
+// another activity, wherever it went and however short it was.
+pub spec fn is_complete(
+  sessions: [Session],
+  activities: [Activity],
+  kind: DayKind,
+  prayers: PrayerDay,
+) -> Bool {
+  (every session in sessions {
+    session.activity < activities.size and activities[session.activity].days.has(kind)
+  })
+    and (every at, session in sessions {
+      every other in 0..at { sessions[other].activity != session.activity }
+    })
+    and every position, activity in activities {
+      not activity.days.has(kind)
+        or (any session in sessions { session.activity == position })
+        or every span: Span {
+          if may_take(span, activity, prayers) {
+            any session in sessions { not span.is_clear_of(session.span) }
+          }
+        }
     }
-  }
+}
+
+// Each slot is that of an activity that's due, and no activity has two.
+pub spec fn are_due(
+  slots: [Slot],
+  activities: [Activity],
+  kind: DayKind,
+  prayers: PrayerDay,
+) -> Bool {
+  (every slot in slots {
+    slot.activity < activities.size
+      and activities[slot.activity].days.has(kind)
+      and slot == slot_for(slot.activity, activities[slot.activity], prayers)
+  })
+    and every at, slot in slots {
+      every other in 0..at { slots[other].activity != slot.activity }
+    }
+}
+
+// The activity has a slot, or there's no room for one.
+spec fn is_settled(
+  position: Size,
+  slots: [Slot],
+  activities: [Activity],
+  prayers: PrayerDay,
+) -> Bool {
+  position < activities.size
+    and ((any slot in slots { slot.activity == position })
+      or leave_no_room(slots, slot_for(position, activities[position], prayers)))
 }
 
 pub fn lay_out(activities: [Activity], kind: DayKind, prayers: PrayerDay) -> Layout {
-  claim are_safe(result.slots, activities, prayers)
+  claim are_due(result.slots, activities, kind, prayers)
+  claim every sessions: List<Session> {
+    if fits(sessions, result.slots) { is_complete(sessions, activities, kind, prayers) }
+  }
 
   ranked = by_priority(activities, kind)
-  chain = admit(ranked, activities, prayers)
+  chain = admit(ranked, activities, kind, prayers)
+  prove every sessions: List<Session> {
+    if fits(sessions, chain.slots) { is_complete(sessions, activities, kind, prayers) }
+  } by {
+    settled_is_complete(sessions, chain.slots, activities, kind, prayers)
+  }
+
   grown = grow(chain, ranked)
   wishes = List.filled_by(chain.slots.size, at => wish_for(grown.slots[at], activities))
   ideal = grown.settle(wishes).map(session => session.span)
   Layout { slots: chain.slots, ideal: chain.settle(ideal) }
 }
 
+spec fn are_each_due_once(ranked: [Size], activities: [Activity], kind: DayKind) -> Bool {
+  every at, position in ranked {
+    position < activities.size
+      and activities[position].days.has(kind)
+      and every other in 0..at { ranked[other] != position }
+  }
+}
+
 // The places in the routine of this day's activities. When time is short, those that are fixed to
 // the clock come first, and then those that are higher in the list.
 fn by_priority(activities: [Activity], kind: DayKind) -> List<Size> {
+  claim are_each_due_once(result, activities, kind)
+  claim every position, activity in activities {
+    if activity.days.has(kind) { result.has(position) }
+  }
+
   var ranked = List<Size>()
   for position, activity in activities {
     if activity.days.has(kind) { ranked.push(position) }
@@ -42,11 +109,19 @@ fn by_priority(activities: [Activity], kind: DayKind) -> List<Size> {
 }
 
 // Takes in each activity that can fit, if need be with everything at its shortest.
-fn admit(ranked: [Size], activities: [Activity], prayers: PrayerDay) -> Chain {
-  claim are_safe(result.slots, activities, prayers)
+fn admit(ranked: [Size], activities: [Activity], kind: DayKind, prayers: PrayerDay) -> Chain {
+  proved require are_each_due_once(ranked, activities, kind)
+  claim are_due(result.slots, activities, kind, prayers)
+  claim every position in ranked { is_settled(position, result.slots, activities, prayers) }
 
   var chain = Chain.empty()
-  for position in ranked {
+  for done, position in ranked {
+    invariant are_due(chain.slots, activities, kind, prayers)
+    invariant every slot in chain.slots { ranked[..done].has(slot.activity) }
+    invariant every earlier in ranked[..done] {
+      is_settled(earlier, chain.slots, activities, prayers)
+    }
+
     slot = slot_for(position, activities[position], prayers)
     ahead = chain.slots.find_last_where(it => anchor(it, activities) <= anchor(slot, activities))
     _ = chain.add(slot, if ahead is some(at) { at + 1 } else { 0 })
@@ -85,4 +160,42 @@ fn grow(chain: Chain, ranked: [Size]) -> Chain {
 fn wish_for(slot: Slot, activities: [Activity]) -> Span {
   minute = if activities[slot.activity].tie is :before(_, _) { day_minutes } else { 0 }
   Span { start: minute, end: minute }
+}
+
+proof fn settled_is_complete(
+  sessions: List<Session>,
+  slots: [Slot],
+  activities: [Activity],
+  kind: DayKind,
+  prayers: PrayerDay,
+) {
+  require fits(sessions, slots) and are_due(slots, activities, kind, prayers)
+  require every position, activity in activities {
+    if activity.days.has(kind) { is_settled(position, slots, activities, prayers) }
+  }
+
+  claim is_complete(sessions, activities, kind, prayers)
+
+  prove every position in 0..activities.size, span: Span {
+    if activities[position].days.has(kind) and may_take(span, activities[position], prayers) {
+      (any slot in slots { slot.activity == position })
+        or any session in sessions { not span.is_clear_of(session.span) }
+    }
+  } by {
+    spec extra = slot_for(position, activities[position], prayers)
+    prove extra.allows(Session { activity: position, span })
+    no_room_means_overlap(slots, extra, sessions, Session { activity: position, span })
+  }
+}
+
+proof fn no_room_means_overlap(
+  slots: [Slot],
+  extra: Slot,
+  sessions: List<Session>,
+  session: Session,
+) {
+  require fits(sessions, slots) and extra.allows(session)
+  claim if leave_no_room(slots, extra) {
+    any other in sessions { not session.span.is_clear_of(other.span) }
+  }
 }

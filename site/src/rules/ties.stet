@@ -19,11 +19,35 @@ pub spec fn obeys(span: Span, activity: Activity, prayers: PrayerDay) -> Bool {
     and (every reserved in prayers.reserved { span.is_clear_of(reserved) })
 }
 
+// How many of the minutes from `start` to `end` are in this gap, if that's above 0.
+spec fn shared(gap: Span, start: Int, end: Int) -> Int { min(end, gap.end) - max(start, gap.start) }
+
+spec fn is_widest(gap: Gap, start: Int, end: Int, prayers: PrayerDay) -> Bool {
+  every other in 0..=5 {
+    (ours, theirs) = (shared(prayers.gap(gap), start, end), shared(prayers.gap(other), start, end))
+    theirs < ours or (theirs == ours and gap <= other)
+  }
+}
+
+// All that an activity may do: it obeys, and if a prayer cuts its fixed time, takes the longer
+// side.
+pub spec fn may_take(span: Span, activity: Activity, prayers: PrayerDay) -> Bool {
+  obeys(span, activity, prayers)
+    and if activity.tie is :clock(start) {
+      any gap in 0..=5 {
+        is_widest(gap, start, start + activity.minutes, prayers)
+          and prayers.gap(gap).start <= span.start
+          and span.end <= prayers.gap(gap).end
+      }
+    }
+}
+
 // `position` is the activity's place in the routine.
 pub fn slot_for(position: Size, activity: Activity, prayers: PrayerDay) -> Slot {
   claim result.activity == position
   claim every session: Session {
-    if result.allows(session) { obeys(session.span, activity, prayers) }
+    result.allows(session)
+      == (session.activity == position and may_take(session.span, activity, prayers))
   }
 
   room = room_for(activity, prayers)
@@ -54,6 +78,9 @@ fn gap_for(activity: Activity, prayers: PrayerDay) -> Gap {
 }
 
 fn widest_overlap(start: Int, end: Int, prayers: PrayerDay) -> Gap {
+  claim is_widest(result, start, end, prayers)
+    or every gap in 0..=5 { shared(prayers.gap(gap), start, end) <= 0 }
+
   var widest: Gap = 0, most = 0
   for gap in 0..=5 {
     span = prayers.gap(gap)

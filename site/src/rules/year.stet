@@ -2,7 +2,7 @@
 import ./chain { Session, fits }
 import ./day { Day, are_orderly }
 import ./demand { Demand, Leeway }
-import ./layout { Layout, lay_out }
+import ./layout { Layout, is_complete, lay_out }
 import ./prayers { PrayerDay }
 import ./routine { Activity, DayKind }
 import ./school { Occasion, School, is_occasion_of }
@@ -41,6 +41,12 @@ pub fn plan_year(school: School) -> Year {
   claim every row, today in result.days {
     is_as_entered(today.day.prayers, today.occasion, school, row)
       and all_obey(today.day.sessions, school.activities, today.day.prayers)
+      and is_complete(
+        today.day.sessions,
+        school.activities,
+        today.occasion.kind(),
+        today.day.prayers,
+      )
       and is_printed(today, row, result.sheets)
   }
 
@@ -85,7 +91,9 @@ spec fn is_sound(need: Need, school: School, row: Int) -> Bool {
     and need.demand.is_friday == need.occasion.is_friday
     and every bells: List<Session> {
       if fits(bells, need.demand.slots) {
-        are_orderly(bells, need.prayers) and all_obey(bells, school.activities, need.prayers)
+        are_orderly(bells, need.prayers)
+          and all_obey(bells, school.activities, need.prayers)
+          and is_complete(bells, school.activities, need.occasion.kind(), need.prayers)
       }
     }
 }
