@@ -34,6 +34,22 @@ pub spec fn is_complete(
     }
 }
 
+// These are the same activities as the ideal's, in its order, and each is where it may be.
+pub spec fn are_like(
+  sessions: [Session],
+  ideal: [Session],
+  activities: [Activity],
+  prayers: PrayerDay,
+) -> Bool {
+  sessions.size == ideal.size
+    and (every at, session in sessions {
+      session.activity == ideal[at].activity
+        and session.activity < activities.size
+        and may_take(session.span, activities[session.activity], prayers)
+    })
+    and every at in 1..sessions.size { sessions[at - 1].span.end <= sessions[at].span.start }
+}
+
 // Each slot is that of an activity that's due, and no activity has two.
 pub spec fn are_due(
   slots: [Slot],
@@ -67,6 +83,10 @@ pub fn lay_out(activities: [Activity], kind: DayKind, prayers: PrayerDay) -> Lay
   claim are_due(result.slots, activities, kind, prayers)
   claim every sessions: List<Session> {
     if fits(sessions, result.slots) { is_complete(sessions, activities, kind, prayers) }
+  }
+
+  claim every sessions: List<Session> {
+    fits(sessions, result.slots) == are_like(sessions, result.ideal, activities, prayers)
   }
 
   ranked = by_priority(activities, kind)

@@ -8,6 +8,8 @@ import ./tidying { tidy_wishes }
 pub data Sheet { first: Size, end: Size, weekday: List<Session>, friday: List<Session> }
 
 pub fn Sheet.bells(self, is_friday: Bool) -> read List<Session> {
+  claim if is_friday { result == @friday } else { result == @weekday }
+
   if is_friday { @friday } else { @weekday }
 }
 
@@ -30,15 +32,19 @@ pub spec fn suits(sheet: Sheet, days: [Demand]) -> Bool {
     and serves(sheet.friday, days, sheet.first, sheet.end, true)
 }
 
-// The sheets follow on from one another, from the first row up to `end`, and each suits its days.
-pub spec fn cover(sheets: [Sheet], days: [Demand], end: Int) -> Bool {
-  (every sheet in sheets { suits(sheet, days) })
+// The sheets follow on from one another, from the first row up to `end`.
+pub spec fn divide(sheets: [Sheet], end: Int) -> Bool {
+  (every sheet in sheets { sheet.first < sheet.end <= end })
     and (every at in 1..sheets.size { sheets[at - 1].end == sheets[at].first })
     and if sheets.is_empty() {
       end == 0
     } else {
       sheets[0].first == 0 and sheets[sheets.size - 1].end == end
     }
+}
+
+pub spec fn cover(sheets: [Sheet], days: [Demand], end: Int) -> Bool {
+  divide(sheets, end) and every sheet in sheets { suits(sheet, days) }
 }
 
 pub fn fewest_sheets(days: [Demand]) -> List<Sheet> {

@@ -1,12 +1,12 @@
 // Works out every date in the prayer table: its bells, and the day that they make.
 import ./chain { Session, fits }
 import ./day { Day, are_orderly }
-import ./demand { Demand, Leeway }
-import ./layout { Layout, is_complete, lay_out }
+import ./demand { Demand, Leeway, are_near }
+import ./layout { Layout, are_like, is_complete, lay_out }
 import ./prayers { PrayerDay }
 import ./routine { Activity, DayKind }
 import ./school { Occasion, School, is_occasion_of }
-import ./sheets { Sheet, fewest_sheets }
+import ./sheets { Sheet, cover, divide, fewest_sheets }
 import ./ties { obeys }
 
 // `sheet` is the place in the year's sheets of the one that's on the wall that day.
@@ -35,6 +35,22 @@ spec fn is_printed(today: SchoolDay, row: Int, sheets: [Sheet]) -> Bool {
     and today.day.sessions == sheets[today.sheet].bells(today.occasion.is_friday)
 }
 
+// These bells have the day's activities, and keep its rules, within the leeway of its ideal times.
+spec fn would_do(bells: [Session], occasion: Occasion, prayers: PrayerDay, school: School) -> Bool {
+  ideal = lay_out(school.activities, occasion.kind(), prayers).ideal
+  are_like(bells, ideal, school.activities, prayers) and are_near(bells, ideal, school.leeway)
+}
+
+// The school could live by these sheets on all of these days.
+spec fn would_all_do(sheets: [Sheet], days: [SchoolDay], school: School) -> Bool {
+  divide(sheets, days.size) and every sheet in sheets {
+    every row in sheet.first..sheet.end {
+      today = days[row]
+      would_do(sheet.bells(today.occasion.is_friday), today.occasion, today.day.prayers, school)
+    }
+  }
+}
+
 pub fn plan_year(school: School) -> Year {
   claim result.days.size == school.table.rows.size
   claim every row, today in result.days { is_occasion_of(today.occasion, school, row) }
@@ -50,6 +66,11 @@ pub fn plan_year(school: School) -> Year {
       and is_printed(today, row, result.sheets)
   }
 
+  claim would_all_do(result.sheets, result.days, school)
+  claim every rival: List<Sheet> {
+    if would_all_do(rival, result.days, school) { result.sheets.size <= rival.size }
+  }
+
   needs = needs_of(school)
   sheets = fewest_sheets(needs.map(need => need.demand))
   var days = List<SchoolDay>(), sheet: Size = 0
@@ -58,9 +79,17 @@ pub fn plan_year(school: School) -> Year {
       and sheet < sheets.size
       and sheets[sheet].first <= row <= sheets[sheet].end
 
+    invariant every done, today in days {
+      today.occasion == needs[done].occasion and today.day.prayers == needs[done].prayers
+    }
+
     if row == sheets[sheet].end { sheet += 1 }
     bells = sheets[sheet].bells(need.occasion.is_friday)
     days.push(SchoolDay { occasion: need.occasion, sheet, day: Day(need.prayers, bells) })
+  }
+
+  prove every rival: List<Sheet> {
+    would_all_do(rival, days, school) == cover(rival, needs.map(need => need.demand), days.size)
   }
 
   Year { days, sheets }
@@ -89,6 +118,9 @@ data Need { occasion: Occasion, prayers: PrayerDay, layout: Layout, demand: Dema
 spec fn is_sound(need: Need, school: School, row: Int) -> Bool {
   is_as_entered(need.prayers, need.occasion, school, row)
     and need.demand.is_friday == need.occasion.is_friday
+    and (every bells: List<Session> {
+      fits(bells, need.demand.slots) == would_do(bells, need.occasion, need.prayers, school)
+    })
     and every bells: List<Session> {
       if fits(bells, need.demand.slots) {
         are_orderly(bells, need.prayers)

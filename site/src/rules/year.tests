@@ -51,3 +51,14 @@ test "in any routine, every minute is used once and no activity is in a prayer" 
     }
   }
 }
+
+test "the count beside each leeway is the number of sheets that it then gives" (
+  activities: List<Activity>,
+  leeway: Leeway,
+) {
+  usual = example_school(example_year)
+  table = Timetable { first: usual.table.date(30), rows: usual.table.rows[30..50] }
+  school = School { ..usual, table, activities: activities + usual.activities[..3] }
+  expect count_sheets(school, [leeway, 0])
+    == [leeway, 0].map(chosen => Int(plan_year(School { ..school, leeway: chosen }).sheets.size))
+}
