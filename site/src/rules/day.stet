@@ -50,9 +50,14 @@ pub type Day {
   claim tile(@blocks, day_minutes)
   claim every block in @blocks { is_true_to(block, @prayers, @sessions) }
   claim every session in @sessions { @blocks.has(block_for(session)) }
+  claim every prayer: Prayer { @blocks.has(prayer_block(prayer, @prayers)) }
 
 fn block_for(session: Session) -> Block {
   Block { span: session.span, use: :activity(session.activity) }
+}
+
+fn prayer_block(prayer: Prayer, prayers: PrayerDay) -> Block {
+  Block { span: prayers.span(prayer), use: :prayer(prayer) }
 }
 
 pub fn Day.new(prayers: PrayerDay, sessions: [Session]) -> Day {
@@ -78,6 +83,9 @@ type Draft {
 }
   claim tile(@blocks, @reached)
   claim every block in @blocks { is_true_to(block, @prayers, @sessions) }
+  claim every prayer: Prayer {
+    @prayers.span(prayer).start >= @reached or @blocks.has(prayer_block(prayer, @prayers))
+  }
 
 fn Draft.add(edit self, block: Block) {
   proved require @reached == block.span.start < block.span.end
@@ -107,7 +115,7 @@ fn Draft.fill_to(edit self, end: Minute) {
     span = copy @prayers.span(prayer)
     if span.start < @reached or span.end > end { continue }
     @idle_to(span.start)
-    @add(Block { span, use: :prayer(prayer) })
+    @add(prayer_block(prayer, @prayers))
   }
 
   @idle_to(end)

@@ -17,6 +17,7 @@ pub spec fn is_complete(
   kind: DayKind,
   prayers: PrayerDay,
 ) -> Bool {
+  opaque
   (every session in sessions {
     session.activity < activities.size and activities[session.activity].days.has(kind)
   })
@@ -184,7 +185,7 @@ fn wish_for(slot: Slot, activities: [Activity]) -> Span {
 
 proof fn settled_is_complete(
   sessions: List<Session>,
-  slots: [Slot],
+  slots: List<Slot>,
   activities: [Activity],
   kind: DayKind,
   prayers: PrayerDay,

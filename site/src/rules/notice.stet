@@ -1,26 +1,82 @@
 // The words on a bell sheet.
+import ./chain { Session }
 import ./clashes { is_left_out }
-import ./clock { clock_text }
+import ./clock { Span, clock_text }
 import ./dates { date_range, weekday_name }
-import ./day { Block }
+import ./day { Block, Use }
 import ./legend { Tone, name_of, tone_of }
 import ./prayers { Prayer }
 import ./routine { Activity, service_for }
 import ./year { SchoolDay, Year }
 
-// `has_changed` is true of a bell that's not as it was on the sheet before.
-pub data Line { time: Text, name: Text, tone: Tone, has_changed: Bool = false }
+// A bell is rung at the same time every day. An adhan or lights out may move between two times.
+pub type When = rung(Span) | between(earliest: Int, latest: Int)
 
-pub data Column { title: Text, lines: List<Line>, left_out: List<Text> }
+pub fn When.label(self) -> Text {
+  match self {
+    :rung(span) => span.label()
+    :between(earliest, latest) if earliest == latest => clock_text(earliest)
+    :between(earliest, latest) => "{clock_text(earliest)} to {clock_text(latest)}"
+  }
+}
+
+// `has_changed` is true of a bell that's not as it was on the sheet before.
+pub data Line { use: Use, when: When, name: Text, tone: Tone, has_changed: Bool = false }
+
+pub data Column { is_friday: Bool, title: Text, lines: List<Line>, left_out: List<Text> }
 
 pub data Notice { dates: Text, season: Text, columns: List<Column> }
 
-pub fn notice_for(sheet: Size, year: Year, activities: [Activity]) -> Notice {
-  Notice {
-    dates: dates_of(sheet, year),
-    season: season_of(sheet, year),
-    columns: [false, true].filter_map(is_friday => column_for(sheet, is_friday, year, activities)),
+spec fn When.includes(self, minute: Int) -> Bool {
+  self is :between(earliest, latest) and earliest <= minute <= latest
+}
+
+// Someone who went by this line on this day wouldn't be misled.
+spec fn Line.is_true_of(self, today: SchoolDay, activities: [Activity]) -> Bool {
+  match @use {
+    :activity(activity) => @when is :rung(span)
+      and today.day.sessions.has(Session { activity, span })
+      and activity < activities.size
+      and @name == activities[activity].title()
+    :prayer(prayer) => @when.includes(today.day.prayers.times.at(prayer))
+    :sleep => @when.includes(today.day.lights_out())
+    :free => false
   }
+}
+
+// Every line is true of the day, and the column has all of its bells and prayers, and its clashes.
+spec fn Column.tells(self, today: SchoolDay, activities: [Activity]) -> Bool {
+  (every line in @lines { line.is_true_of(today, activities) })
+    and (every session in today.day.sessions {
+      any line in @lines {
+        line.use == :activity(session.activity) and line.when == :rung(session.span)
+      }
+    })
+    and (every prayer: Prayer {
+      any line in @lines { line.use == :prayer(prayer) }
+    })
+    and (any line in @lines { line.use == :sleep })
+    and every position, activity in activities {
+      if is_left_out(position, activity, today) { @left_out.has(activity.title()) }
+    }
+}
+
+pub fn notice_for(sheet: Size, year: Year, activities: [Activity]) -> Notice {
+  require sheet < year.sheets.size
+  spec first = year.sheets[sheet].first
+  spec end = year.sheets[sheet].end
+  claim result.dates == date_range(year.days[first].occasion.date, year.days[end - 1].occasion.date)
+  claim every today in year.days[first..end] {
+    (any column in result.columns { column.is_friday == today.occasion.is_friday })
+      and every column in result.columns {
+        if column.is_friday == today.occasion.is_friday { column.tells(today, activities) }
+      }
+  }
+
+  var columns = List<Column>()
+  if column_for(sheet, false, year, activities) is some(weekdays) { columns.push(weekdays) }
+  if column_for(sheet, true, year, activities) is some(fridays) { columns.push(fridays) }
+  Notice { dates: dates_of(sheet, year), season: season_of(sheet, year), columns }
 }
 
 fn days_of(sheet: Size, year: Year) -> [SchoolDay] {
@@ -43,13 +99,61 @@ pub fn season_of(sheet: Size, year: Year) -> Text {
 
 // It's none if the sheet has no such days.
 fn column_for(sheet: Size, is_friday: Bool, year: Year, activities: [Activity]) -> Column? {
+  require sheet < year.sheets.size
+  claim if result is some(column) { column.is_friday == is_friday }
+  claim every today in year.days[year.sheets[sheet].first..year.sheets[sheet].end] {
+    if today.occasion.is_friday == is_friday {
+      result is some(column) and column.tells(today, activities)
+    }
+  }
+
   days = days_of(sheet, year).filter(it => it.occasion.is_friday == is_friday)
   first = try days.first()
   before: read SchoolDay? =
     year.days[..year.sheets[sheet].first].last_where(it => it.occasion.is_friday == is_friday)
 
+  lines = lines_for(days, before, activities)
+  title = if is_friday or days.size == 1 {
+    weekday_name(first.occasion.date)
+  } else {
+    "Saturday to Thursday"
+  }
+
+  Column { is_friday, title, lines, left_out: left_out_of(days, activities) }
+}
+
+fn lines_for(days: [SchoolDay], before: read SchoolDay?, activities: [Activity]) -> List<Line> {
+  proved require days.size > 0
+    and every today in days { today.day.sessions == days[0].day.sessions }
+  claim every line in result {
+    every today in days { line.is_true_of(today, activities) }
+  }
+
+  claim every session in days[0].day.sessions {
+    any line in result {
+      line.use == :activity(session.activity) and line.when == :rung(session.span)
+    }
+  }
+
+  claim every prayer: Prayer {
+    any line in result { line.use == :prayer(prayer) }
+  }
+
+  claim any line in result { line.use == :sleep }
+
+  first = days[0]
   var lines = List<Line>()
-  for block in first.day.blocks {
+  for at, block in first.day.blocks {
+    invariant every line in lines {
+      every today in days { line.is_true_of(today, activities) }
+    }
+
+    invariant every done in first.day.blocks[..at] {
+      done.use is :free | :sleep or any line in lines {
+        line.use == done.use and (done.use is :prayer(_) or line.when == :rung(done.span))
+      }
+    }
+
     match block.use {
       :prayer(prayer) => lines.push(prayer_line(prayer, days))
       :activity(_) => lines.push(bell_line(block, first, before, activities))
@@ -58,14 +162,8 @@ fn column_for(sheet: Size, is_friday: Bool, year: Year, activities: [Activity]) 
   }
 
   lights_out = spread(days.map(it => Int(it.day.lights_out())))
-  lines.push(Line { time: lights_out, name: "Lights out", tone: :sleep })
-  title = if is_friday or days.size == 1 {
-    weekday_name(first.occasion.date)
-  } else {
-    "Saturday to Thursday"
-  }
-
-  Column { title, lines, left_out: left_out_of(days, activities) }
+  lines.push(Line { use: :sleep, when: lights_out, name: "Lights out", tone: :sleep })
+  lines
 }
 
 fn bell_line(
@@ -75,7 +173,8 @@ fn bell_line(
   activities: [Activity],
 ) -> Line {
   Line {
-    time: block.span.label(),
+    use: block.use,
+    when: :rung(block.span),
     name: name_of(block, today.occasion, activities),
     tone: tone_of(block, activities),
     has_changed: before is some(earlier) and not earlier.day.blocks.has(block),
@@ -84,6 +183,9 @@ fn bell_line(
 
 // A prayer isn't rung by the sheet, so its line only says between what times it's called.
 fn prayer_line(prayer: Prayer, days: [SchoolDay]) -> Line {
+  claim result.use == :prayer(prayer)
+  claim every today in days { result.when.includes(today.day.prayers.times.at(prayer)) }
+
   var names = List<Text>()
   for today in days {
     name = service_for(prayer, today.occasion.is_friday, today.occasion.is_eve_of_fast).label
@@ -91,16 +193,24 @@ fn prayer_line(prayer: Prayer, days: [SchoolDay]) -> Line {
   }
 
   adhans = days.map(it => Int(it.day.prayers.times.at(prayer)))
-  Line { time: spread(adhans), name: names.join(", or "), tone: :prayer }
+  Line { use: :prayer(prayer), when: spread(adhans), name: names.join(", or "), tone: :prayer }
 }
 
-fn spread(minutes: [Int]) -> Text {
+fn spread(minutes: [Int]) -> When {
+  claim every minute in minutes { result.includes(minute) }
+  claim result is :between(earliest, latest) and minutes.has(earliest) and minutes.has(latest)
+
   sorted = minutes.sorted()
-  (earliest, latest) = (clock_text(sorted[0]), clock_text(sorted[sorted.size - 1]))
-  if earliest == latest { earliest } else { "{earliest} to {latest}" }
+  :between(sorted[0], sorted[sorted.size - 1])
 }
 
 fn left_out_of(days: [SchoolDay], activities: [Activity]) -> List<Text> {
+  claim every position, activity in activities {
+    every today in days {
+      if is_left_out(position, activity, today) { result.has(activity.title()) }
+    }
+  }
+
   var names = List<Text>()
   for position, activity in activities {
     if days.any(today => is_left_out(position, activity, today)) { names.push(activity.title()) }

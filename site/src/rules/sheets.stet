@@ -43,6 +43,13 @@ pub spec fn divide(sheets: [Sheet], end: Int) -> Bool {
     }
 }
 
+pub proof fn sheets_never_overlap(sheets: [Sheet], end: Int) {
+  require divide(sheets, end)
+  claim every later in 0..sheets.size {
+    every earlier in 0..later { sheets[earlier].end <= sheets[later].first }
+  }
+}
+
 pub spec fn cover(sheets: [Sheet], days: [Demand], end: Int) -> Bool {
   divide(sheets, end) and every sheet in sheets { suits(sheet, days) }
 }

@@ -6,14 +6,23 @@ import ./layout { Layout, are_like, is_complete, lay_out }
 import ./prayers { PrayerDay }
 import ./routine { Activity, DayKind }
 import ./school { Occasion, School, is_occasion_of }
-import ./sheets { Sheet, cover, divide, fewest_sheets }
+import ./sheets { Sheet, cover, divide, fewest_sheets, sheets_never_overlap }
 import ./ties { obeys }
 
-// `sheet` is the place in the year's sheets of the one that's on the wall that day.
-pub data SchoolDay { occasion: Occasion, sheet: Size, day: Day }
+// `sheet` is the place in the year's sheets of the one that's on the wall that day. `ideal`
+// is what that day would have if it had a sheet to itself.
+pub data SchoolDay { occasion: Occasion, sheet: Size, day: Day, ideal: ProofOnly<List<Session>> }
 
 // There's a day for each row of the prayer table.
-pub data Year { days: List<SchoolDay>, sheets: List<Sheet> }
+pub type Year { pub readonly days: List<SchoolDay>, pub readonly sheets: List<Sheet> }
+  claim divide(@sheets, @days.size)
+  claim every row, today in @days { is_printed(today, row, @sheets) }
+  // No date is on a sheet whose bells aren't its own.
+  claim every sheet in @sheets {
+    every row in sheet.first..sheet.end {
+      @days[row].day.sessions == sheet.bells(@days[row].occasion.is_friday)
+    }
+  }
 
 // The prayers are at the times that were entered, and each has the reserve that was chosen.
 spec fn is_as_entered(prayers: PrayerDay, occasion: Occasion, school: School, row: Int) -> Bool {
@@ -36,8 +45,8 @@ spec fn is_printed(today: SchoolDay, row: Int, sheets: [Sheet]) -> Bool {
 }
 
 // These bells have the day's activities, and keep its rules, within the leeway of its ideal times.
-spec fn would_do(bells: [Session], occasion: Occasion, prayers: PrayerDay, school: School) -> Bool {
-  ideal = lay_out(school.activities, occasion.kind(), prayers).ideal
+spec fn would_do(bells: [Session], ideal: [Session], prayers: PrayerDay, school: School) -> Bool {
+  opaque
   are_like(bells, ideal, school.activities, prayers) and are_near(bells, ideal, school.leeway)
 }
 
@@ -46,7 +55,7 @@ spec fn would_all_do(sheets: [Sheet], days: [SchoolDay], school: School) -> Bool
   divide(sheets, days.size) and every sheet in sheets {
     every row in sheet.first..sheet.end {
       today = days[row]
-      would_do(sheet.bells(today.occasion.is_friday), today.occasion, today.day.prayers, school)
+      would_do(sheet.bells(today.occasion.is_friday), today.ideal, today.day.prayers, school)
     }
   }
 }
@@ -63,7 +72,10 @@ pub fn plan_year(school: School) -> Year {
         today.occasion.kind(),
         today.day.prayers,
       )
-      and is_printed(today, row, result.sheets)
+  }
+
+  claim every today in result.days {
+    today.ideal == lay_out(school.activities, today.occasion.kind(), today.day.prayers).ideal
   }
 
   claim would_all_do(result.sheets, result.days, school)
@@ -72,26 +84,43 @@ pub fn plan_year(school: School) -> Year {
   }
 
   needs = needs_of(school)
-  sheets = fewest_sheets(needs.map(need => need.demand))
+  demands = needs.map(need => need.demand)
+  year = live_by(fewest_sheets(demands), needs, demands)
+  prove every row, today in year.days { fits(today.day.sessions, needs[row].demand.slots) }
+  prove every rival: List<Sheet> {
+    would_all_do(rival, year.days, school) == cover(rival, demands, demands.size)
+  }
+
+  year
+}
+
+// Gives each date the bells of the sheet that it's on.
+fn live_by(take sheets: List<Sheet>, needs: [Need], demands: [Demand]) -> Year {
+  proved require cover(sheets, demands, demands.size) and 0 < demands.size == needs.size
+  proved require every row, need in needs { demands[row] == need.demand and is_livable(need) }
+  claim result.sheets == sheets and result.days.size == needs.size
+  claim every row, today in result.days { is_met_by(needs[row], today) }
+
   var days = List<SchoolDay>(), sheet: Size = 0
   for row, need in needs {
     invariant days.size == row
       and sheet < sheets.size
       and sheets[sheet].first <= row <= sheets[sheet].end
-
     invariant every done, today in days {
-      today.occasion == needs[done].occasion and today.day.prayers == needs[done].prayers
+      is_met_by(needs[done], today) and is_printed(today, done, sheets)
     }
 
     if row == sheets[sheet].end { sheet += 1 }
     bells = sheets[sheet].bells(need.occasion.is_friday)
-    days.push(SchoolDay { occasion: need.occasion, sheet, day: Day(need.prayers, bells) })
+    days.push(SchoolDay {
+      occasion: need.occasion,
+      sheet,
+      day: Day(need.prayers, bells),
+      ideal: proof_only(need.layout.ideal),
+    })
   }
 
-  prove every rival: List<Sheet> {
-    would_all_do(rival, days, school) == cover(rival, needs.map(need => need.demand), days.size)
-  }
-
+  proof sheets_never_overlap(sheets, days.size)
   Year { days, sheets }
 }
 
@@ -115,16 +144,30 @@ pub fn nearest_row(year: Year, kind: DayKind, from: Int) -> Int? {
 
 data Need { occasion: Occasion, prayers: PrayerDay, layout: Layout, demand: Demand }
 
+// Any bells that meet the demand make a day.
+spec fn is_livable(need: Need) -> Bool {
+  need.demand.is_friday == need.occasion.is_friday and every bells: List<Session> {
+    if fits(bells, need.demand.slots) { are_orderly(bells, need.prayers) }
+  }
+}
+
+spec fn is_met_by(need: Need, today: SchoolDay) -> Bool {
+  today.occasion == need.occasion
+    and today.day.prayers == need.prayers
+    and today.ideal == need.layout.ideal
+    and fits(today.day.sessions, need.demand.slots)
+}
+
 spec fn is_sound(need: Need, school: School, row: Int) -> Bool {
   is_as_entered(need.prayers, need.occasion, school, row)
-    and need.demand.is_friday == need.occasion.is_friday
+    and need.layout.ideal == lay_out(school.activities, need.occasion.kind(), need.prayers).ideal
+    and is_livable(need)
     and (every bells: List<Session> {
-      fits(bells, need.demand.slots) == would_do(bells, need.occasion, need.prayers, school)
+      fits(bells, need.demand.slots) == would_do(bells, need.layout.ideal, need.prayers, school)
     })
     and every bells: List<Session> {
       if fits(bells, need.demand.slots) {
-        are_orderly(bells, need.prayers)
-          and all_obey(bells, school.activities, need.prayers)
+        all_obey(bells, school.activities, need.prayers)
           and is_complete(bells, school.activities, need.occasion.kind(), need.prayers)
       }
     }

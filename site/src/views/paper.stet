@@ -37,7 +37,13 @@ Row is fields.Fields
 view Bells(column: Column) {
   live rows = List.filled_by(column.lines.size, at => {
     line = column.lines[at]
-    Row { at, time: line.time, name: line.name, tone: line.tone, has_changed: line.has_changed }
+    Row {
+      at,
+      time: line.when.label(),
+      name: line.name,
+      tone: line.tone,
+      has_changed: line.has_changed,
+    }
   })
 
   live columns = [

@@ -1,0 +1,63 @@
+import ./demand { Leeway }
+import ./example { example_school }
+import ./legend { name_of }
+import ./school { School }
+import ./timetable { Timetable }
+import ./year { plan_year }
+
+// Three weeks from Monday 1 February 2027. Ramadan begins a week in.
+fn three_weeks(more: [Activity], leeway: Leeway) -> School {
+  usual = example_school(2027)
+  table = Timetable { first: usual.table.date(31), rows: usual.table.rows[31..52] }
+  School { ..usual, table, activities: usual.activities + more, leeway }
+}
+
+// The claims don't cover the lines' order, repeats, the prayers' names or the columns' titles.
+test "each date's column reads just as that day runs" (more: List<Activity>, leeway: Leeway) {
+  school = three_weeks(more, leeway)
+  year = plan_year(school)
+  for today in year.days {
+    notice = notice_for(today.sheet, year, school.activities)
+    weekday = weekday_name(today.occasion.date)
+    column = notice.columns.first_where(it => it.title == weekday)
+      else notice.columns.first_where(it => it.title == "Saturday to Thursday")
+      else panic("no column is for {weekday}")
+    expect column.is_friday == (weekday == "Friday")
+
+    blocks = today.day.blocks.filter(it => it.use is :prayer(_) | :activity(_))
+    expect column.lines.map(line => line.use) == blocks.map(it => it.use) + [Use.sleep]
+    for at, block in blocks {
+      name = name_of(block, today.occasion, school.activities)
+      if block.use is :activity(_) {
+        expect (column.lines[at].when.label(), column.lines[at].name) == (block.span.label(), name)
+      } else {
+        expect column.lines[at].name.split_text(", or ").list().has(name)
+      }
+    }
+  }
+}
+
+test "a sheet that runs over the eve of Ramadan names both Isya and Tarawih" {
+  school = School { ..three_weeks([], 0), activities: [] }
+  notice = notice_for(0, plan_year(school), [])
+  expect notice.dates == "1 February – 21 February 2027"
+  expect notice.columns.map(column => column.lines.map(line => line.name).join("; ")) == [
+    "Subuh; Dzuhur; Ashar; Maghrib; Isya, or Isya and Tarawih; Lights out",
+    "Subuh; Jumu’ah; Ashar; Maghrib; Isya, or Isya and Tarawih; Lights out",
+  ]
+}
+
+test "a column names only what's left out on its own days" {
+  noon = Activity {
+    id: 1,
+    name: "noon",
+    kind: :study,
+    tie: :clock(740),
+    minutes: 20,
+    days: [:ordinary, :friday],
+  }
+
+  school = School { ..three_weeks([], 0), activities: [noon] }
+  expect notice_for(0, plan_year(school), [noon]).columns.map(it => it.left_out.join(", "))
+    == ["", "noon"]
+}
