@@ -1,4 +1,5 @@
 // How long the students sleep, and the dates on which that isn't enough.
+import ./chain { Session }
 import ./clock { Minute, day_minutes }
 import ./day { Day }
 import ./routine { Activity }
@@ -8,14 +9,27 @@ import ./year { Year }
 // The night that begins on a date. `rest` is that day's rest, if it counts as sleep.
 pub data Night { row: Size, lights_out: Minute, wake_up: Minute, rest: Int }
 
-pub fn Night.minutes(self) -> Int { day_minutes - @lights_out + @wake_up + @rest }
+pub fn Night.minutes(self) -> Int {
+  claim result == (24 * 60 - @lights_out) + @wake_up + @rest
+
+  day_minutes - @lights_out + @wake_up + @rest
+}
+
+spec fn rest_in(session: Session, activities: [Activity]) -> Int {
+  is_rest = activities.get(session.activity) is some(activity) and activity.kind == :rest
+  if is_rest { session.span.end - session.span.start } else { 0 }
+}
 
 // The table doesn't say what follows its last date, so that night ends as the one before it did.
 pub fn night_of(row: Size, year: Year, school: School) -> Night {
   require row < year.days.size
   claim result.row == row and result.lights_out == year.days[row].day.lights_out()
   claim if row + 1 < year.days.size { result.wake_up == year.days[row + 1].day.wake_up() }
+  claim if row + 1 == year.days.size { result.wake_up == year.days[row].day.wake_up() }
   claim school.rest_counts_as_sleep or result.rest == 0
+  claim if school.rest_counts_as_sleep {
+    result.rest == year.days[row].day.sessions.sum(it => rest_in(it, school.activities))
+  }
 
   today = year.days[row].day
   tomorrow = year.days[min(row + 1, year.days.size - 1)].day
@@ -24,7 +38,14 @@ pub fn night_of(row: Size, year: Year, school: School) -> Night {
 }
 
 fn rest_on(day: Day, activities: [Activity]) -> Int {
-  day.sessions.sum(it => if activities[it.activity].kind == :rest { it.span.minutes() } else { 0 })
+  claim result == day.sessions.sum(it => rest_in(it, activities))
+
+  var total = 0
+  for session in day.sessions {
+    if activities[session.activity].kind == :rest { total += session.span.minutes() }
+  }
+
+  total
 }
 
 pub fn short_nights(year: Year, school: School) -> List<Night> {

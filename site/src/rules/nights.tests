@@ -1,6 +1,8 @@
 import time { Date }
 import ./example { example_school }
+import ./legend { Tone, minutes_in }
 import ./prayers { PrayerTimes }
+import ./school { SleepGoal }
 import ./timetable { Timetable }
 import ./year { plan_year }
 
@@ -49,4 +51,28 @@ test "a night runs to the next morning, and one that just meets the goal isn't s
 
 test "rest is added only if it counts" {
   expect four_days(439, true) == [(1, 438), (2, 437), (3, 437)]
+}
+
+// This goes by the blocks on the dial, which the claims about nights don't mention.
+test "the dates that are listed are those whose dials show too little sleep" (
+  more: List<Activity>,
+  sleep_goal: SleepGoal,
+  rest_counts_as_sleep: Bool,
+) {
+  usual = example_school(2027)
+  table = Timetable { first: usual.table.date(34), rows: usual.table.rows[34..44] }
+  activities = usual.activities + more
+  school = School { ..usual, table, activities, sleep_goal, rest_counts_as_sleep }
+  year = plan_year(school)
+  var short = List<(Size, Int)>()
+  for row, today in year.days {
+    tomorrow = year.days.get(row + 1) else today
+    evening = today.day.blocks.filter(it => it.use == :sleep and it.span.start >= 720)
+    morning = tomorrow.day.blocks.filter(it => it.use == :sleep and it.span.start < 720)
+    rest = if rest_counts_as_sleep { minutes_in(Tone.rest, today.day, activities) } else { 0 }
+    sleep = (evening + morning).sum(it => it.span.minutes()) + rest
+    if sleep < sleep_goal { short.push((row, sleep)) }
+  }
+
+  expect short_nights(year, school).map(night => (night.row, night.minutes())) == short
 }

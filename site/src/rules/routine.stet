@@ -56,6 +56,7 @@ pub fn Activity.shortest(self) -> Length {
   claim result <= @minutes
   claim if @shorten_to is none { result == @minutes }
   claim if @shorten_to is some(least) and least <= @minutes { result == least }
+  claim if @shorten_to is some(least) and least > @minutes { result == @minutes }
 
   min(@shorten_to else @minutes, @minutes)
 }
