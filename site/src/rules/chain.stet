@@ -125,10 +125,10 @@ pub fn Chain.try_slot(edit self, at: Size, slot: Slot) {
 
 // However the slots are filled, no free time is left that `extra` could use.
 pub spec fn leave_no_room(slots: [Slot], extra: Slot) -> Bool {
-  every sessions: List<Session> {
+  every filling: Filling {
     every session: Session {
-      if fits(sessions, slots) and extra.allows(session) {
-        any other in sessions { not session.span.is_clear_of(other.span) }
+      if fits(filling.sessions, slots) and extra.allows(session) {
+        any other in filling.sessions { not session.span.is_clear_of(other.span) }
       }
     }
   }
@@ -210,13 +210,26 @@ proof fn no_place_means_no_room(slots: [Slot], extra: Slot) {
   require every place in 0..=slots.size { is_stuck(inserted(slots, place, extra)) }
   claim leave_no_room(slots, extra)
 
-  prove every sessions: List<Session>, session: Session {
-    if fits(sessions, slots) and extra.allows(session) {
-      any other in sessions { not session.span.is_clear_of(other.span) }
+  prove every filling: Filling, session: Session {
+    if fits(filling.sessions, slots) and extra.allows(session) {
+      any other in filling.sessions { not session.span.is_clear_of(other.span) }
     }
   } by {
-    free_time_has_a_place(slots, extra, sessions, session)
+    free_time_has_a_place(slots, extra, filling.sessions, session)
   }
+}
+
+pub proof fn no_room_means_overlap(
+  slots: [Slot],
+  extra: Slot,
+  sessions: [Session],
+  session: Session,
+) {
+  claim if leave_no_room(slots, extra) and fits(sessions, slots) and extra.allows(session) {
+    any other in sessions { not session.span.is_clear_of(other.span) }
+  }
+
+  prove fits(Filling { sessions }.sessions, slots) == fits(sessions, slots)
 }
 
 // Adding a slot never makes room for another.
@@ -226,7 +239,9 @@ proof fn adding_makes_no_room(slots: [Slot], place: Size, slot: Slot) {
     if leave_no_room(slots, extra) { leave_no_room(inserted(slots, place, slot), extra) }
   }
 
-  prove every sessions: List<Session> {
-    if fits(sessions, inserted(slots, place, slot)) { fits(sessions.without(place), slots) }
+  prove every filling: Filling {
+    if fits(filling.sessions, inserted(slots, place, slot)) {
+      fits(Filling { sessions: filling.sessions.without(place) }.sessions, slots)
+    }
   }
 }

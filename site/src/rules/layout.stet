@@ -1,5 +1,5 @@
 // Lays out one day by its own sun, before any thought of keeping the bells steady.
-import ./chain { Chain, Range, Session, Slot, fits, leave_no_room }
+import ./chain { Chain, Range, Session, Slot, fits, leave_no_room, no_room_means_overlap }
 import ./clock { Span, day_minutes }
 import ./prayers { PrayerDay }
 import ./routine { Activity, DayKind }
@@ -184,8 +184,8 @@ fn wish_for(slot: Slot, activities: [Activity]) -> Span {
 }
 
 proof fn settled_is_complete(
-  sessions: List<Session>,
-  slots: List<Slot>,
+  sessions: [Session],
+  slots: [Slot],
   activities: [Activity],
   kind: DayKind,
   prayers: PrayerDay,
@@ -206,17 +206,5 @@ proof fn settled_is_complete(
     spec extra = slot_for(position, activities[position], prayers)
     prove extra.allows(Session { activity: position, span })
     no_room_means_overlap(slots, extra, sessions, Session { activity: position, span })
-  }
-}
-
-proof fn no_room_means_overlap(
-  slots: [Slot],
-  extra: Slot,
-  sessions: List<Session>,
-  session: Session,
-) {
-  require fits(sessions, slots) and extra.allows(session)
-  claim if leave_no_room(slots, extra) {
-    any other in sessions { not session.span.is_clear_of(other.span) }
   }
 }
