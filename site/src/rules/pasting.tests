@@ -60,6 +60,21 @@ test "headings can put the columns in any order" {
   expect read_table(text).as_text() == two_days
 }
 
+test "each spelling of a heading is read as its own prayer" {
+  spellings = [
+    "Shubuh Fajr Fajar",
+    "Zuhur Dhuhur Duhur Zhuhur Dhuhr Zuhr Lohor Zohor",
+    "Asar Ashr Asr",
+    "Magrib",
+    "Isyak Isha",
+  ]
+  for at, prayer in Prayer.all {
+    for word in spellings[at].words() {
+      expect read_table(two_days.replace(prayer.label, word)).as_text() == two_days
+    }
+  }
+}
+
 test "monthly pages that give only the day can be pasted one after another" {
   text = """
     JADWAL SHALAT JANUARI 2027

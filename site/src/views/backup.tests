@@ -1,5 +1,6 @@
+import json
 import test_tabs { BrowserTab, css, open_tab, role }
-import ../helpers { open_school }
+import ../helpers { open_school, small_school }
 
 with test_tabs
 
@@ -23,6 +24,32 @@ test "a file that isn't a backup changes nothing" {
   tab = open_school()
   open_backup(tab, `{"name": "Darul Ulum"}`)
   expect tab.has_text(role(:alert), "That isn't a backup") and tab.is_disabled("Undo")
+}
+
+// The proofs take it that a School is as its types say, so a file mustn't bring in one that isn't.
+test "a backup that's been edited to hold an impossible school changes nothing" {
+  (right, wrong) = each(
+    (`"subuh":240`, `"subuh":700`),
+    (`"isya":1130`, `"isya":1400`),
+    (`"before":30`, `"before":61`),
+    (`"minutes":110`, `"minutes":0`),
+    (`"leeway":5`, `"leeway":-1`),
+  )
+  backup = json.encode(small_school())
+  expect backup.contains(right)
+  tab = open_school()
+  open_backup(tab, backup.replace(right, wrong))
+  expect tab.has_text(role(:alert), "That isn't a backup") and tab.is_disabled("Undo")
+}
+
+test "activities that share an id in a backup are still edited one at a time" {
+  var school = small_school()
+  school.activities[2].id = school.activities[1].id
+  tab = open_tab("/")
+  open_backup(tab, json.encode(school))
+  tab.click("Edit Nap")
+  tab.click("Remove")
+  expect tab.texts(css(".summary .title")) == ["Wake", "Fiqh", "Tahfiz", "Homework"]
 }
 
 test "starting over can be undone" {

@@ -29,3 +29,21 @@ test "correcting Ramadan moves the fast and its Tarawih" {
   tab.click("Day after")
   expect not tab.has_text(css(".agenda"), "Sahur")
 }
+
+test "Jumu’ah's minutes change Friday's noon, and no other prayer" {
+  tab = open_school()
+  tab.click("Prayer times")
+  enter(tab, "Minutes before Jumu’ah", "40")
+  enter(tab, "Minutes after Jumu’ah", "65")
+  tab.click("Day and year")
+  prayers = css(".agenda li[data-tone=prayer]")
+  expect tab.texts(prayers)[1] == "11:20–11:50 Dzuhur"
+  for _ in 0..4 { tab.click("Day after") }
+  expect tab.texts(prayers) == [
+    "03:46–04:16 Subuh",
+    "10:50–12:35 Jumu’ah",
+    "14:54–15:24 Ashar",
+    "17:30–18:00 Maghrib",
+    "18:40–19:10 Isya",
+  ]
+}

@@ -128,3 +128,21 @@ test "a nap that's made a meal no longer counts as sleep" {
   expect tab.texts(css(".totals li"))[4..6] == ["Meals 30 min", "Rest 0 min"]
   expect tab.texts(css(".findings li")) == ["Sleep that night: 6 h 15 min (30 min short)"]
 }
+
+test "a pause after a prayer delays its activity" {
+  tab = open_school()
+  tab.click("Edit Tahfiz")
+  enter(tab, "Minutes between", "20")
+  expect times_of(tab, "Tahfiz") == ["15:45–16:45 Tahfiz"]
+  expect tab.texts(css(".summary")).has("Tahfiz 20 min after Ashar · 1 h")
+}
+
+test "Ctrl+Z undoes, and with Shift it redoes" {
+  tab = open_school()
+  tab.click("Edit Nap")
+  tab.click("Remove")
+  tab.press_in("Edit Fiqh", "ctrl+z")
+  expect listed(tab).has("Nap")
+  tab.press_in("Edit Fiqh", "ctrl+shift+z")
+  expect not listed(tab).has("Nap")
+}

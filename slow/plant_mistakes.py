@@ -1,0 +1,132 @@
+#!/usr/bin/env python3
+"""Plants one mistake at a time in a copy of the project, and sees that a check catches it.
+
+Run it from the project's top. Any arguments choose the mistakes whose names contain them.
+"""
+import shutil
+import subprocess
+import sys
+import tempfile
+from pathlib import Path
+
+
+def tests(name):
+    return ["test", "--thorough", f"site/src/{name}.tests"]
+
+
+def proof(function):
+    return ["prove", function]
+
+
+# Each has a name, a file under site/src, the right text, the wrong text, and what should catch it.
+MISTAKES = [
+    # Six mistakes once got past the tests. These are what the tests that were added then guard.
+    ("a fixed lesson is ordered by its start", "rules/layout",
+     "(slot.start.low + slot.end.high) / 2", "slot.start.low", tests("rules/layout")),
+    ("months are marked a day late", "views/band_shapes",
+     ".day == 1", ".day == 2", tests("views/band")),
+    ("Ramadan is marked by its eves", "views/band",
+     "day.occasion.fast is not none", "day.occasion.is_eve_of_fast", tests("views/band")),
+    ("the cursor is half a day early", "views/band",
+     "2 * viewing.row + 1", "2 * viewing.row", tests("views/band")),
+    ("an interrupted drag never ends", "views/band",
+     "    on.pointercancel={viewing.end_scrubbing()}\n", "", tests("views/band")),
+    ("choosing a kind does nothing", "views/activity_fields",
+     "it.kind = value", "it.kind = activity.kind", tests("views/routine_list")),
+    ("the routine's list follows a drag", "viewing",
+     "(:scrubbing, @listed_kind)", "(:scrubbing, none)", tests("views/band")),
+    # The plan.
+    ("every day has the ordinary routine", "rules/year",
+     "layout = lay_out(school.activities, occasion.kind()",
+     "layout = lay_out(school.activities, :ordinary", proof("need_on")),
+    ("the last activity is never fitted", "rules/layout",
+     "{ ranked.push(position) }", "{ if position + 1 < activities.size { ranked.push(position) } }",
+     proof("by_priority")),
+    ("earlier places aren't tried", "rules/chain",
+     "reverse 0..usual", "reverse usual..usual", proof("add")),
+    ("a row has the next date's occasion", "rules/school",
+     "@table.date(row)", "@table.date(row + 1)", proof("occasions")),
+    ("a Ramadan that begins just after the table is missed", "rules/ramadan",
+     "if eve > last", "if eve >= last", proof("ramadans_near")),
+    ("the chosen leeway is ignored", "rules/year",
+     "is_friday, school.leeway)", "is_friday, 0)", proof("need_on")),
+    ("the count of sheets ignores its leeway", "rules/year",
+     "is_friday, leeway)", "is_friday, min(leeway, 15))", tests("rules/year")),
+    ("the clock doesn't come first", "rules/layout",
+     "tie is not :clock(_)", "tie is :clock(_)", tests("rules/layout")),
+    ("a clash's last date isn't kept", "rules/clashes",
+     "      clash.last = row\n", "", proof("clashes_of")),
+    ("meals count as sleep", "rules/nights",
+     "activities[session.activity].kind == :rest", "activities[session.activity].kind != :study",
+     proof("rest_on")),
+    ("Ramadan is estimated a day late", "rules/ramadan",
+     "-491_912", "-491_911", tests("rules/ramadan")),
+    # The sheets.
+    ("Friday's column has a weekday's bells", "rules/notice",
+     ".filter(it => it.occasion.is_friday == is_friday)", ".filter(it => is_friday or not it.occasion.is_friday)",
+     proof("column_for")),
+    ("lights out goes by a sheet's first day", "rules/notice",
+     "spread(days.map(it => Int(it.day.lights_out())))", "spread([Int(first.day.lights_out())])",
+     proof("lines_for")),
+    ("a sheet's dates start a day late", "rules/notice",
+     "date_range(days[0].occasion.date", "date_range(days[min(1, days.size - 1)].occasion.date",
+     proof("notice_for")),
+    ("the paper has the first sheet's bells", "views/paper",
+     "notice_for(sheet,", "notice_for(0,", tests("views/bell_sheets")),
+    # The paste.
+    ("doubtful headings are let through", "rules/pasting",
+     "  if @doubt is some(problem) { fail problem }\n", "", tests("rules/pasting")),
+    ("a date with no times is dropped from the top", "rules/pasting",
+     "row == -1 or ", "", tests("rules/pasting")),
+    ("a stray number is stepped over", "rules/pasting",
+     "has_stray_number = true", "has_stray_number = false", tests("rules/pasting")),
+    ("a spelling names the wrong prayer", "rules/pasting",
+     '"maghrib" or "magrib" ', '"maghrib" or "magrib" or "isyak" ', tests("rules/pasting")),
+    # Editing and saving.
+    ("a pause after a prayer is saved as one before it", "views/activity_fields",
+     "set(:after(prayer, value))", "set(:before(prayer, value))", tests("views/routine_list")),
+    ("Jumu'ah's minutes are saved as Isya's", "views/reserves",
+     "it.reserves[Int(service)].after", "it.reserves[min(Int(service), 4)].after", tests("views/reserves")),
+    ("a backup keeps ids that repeat", "views/backup",
+     "renumber(school.activities)", "renumber([]) + school.activities", tests("views/backup")),
+    ("Shift and Ctrl+Z undoes", "app",
+     "if event.shift { saved.step_forward() }", "if event.shift { saved.step_back() }", tests("views/routine_list")),
+]
+
+
+def passes(folder, command):
+    return subprocess.run(["stet", *command], cwd=folder, capture_output=True).returncode == 0
+
+
+def try_mistake(folder, module, right, wrong, command):
+    path = folder / "site/src" / f"{module}.stet"
+    text = path.read_text()
+    if text.count(right) != 1:
+        return "OUT OF DATE"
+    if not passes(folder, command):
+        return "FAILS ALREADY"
+    path.write_text(text.replace(right, wrong))
+    try:
+        if not passes(folder, ["check"]):
+            return "DOESN'T COMPILE"
+        return "MISSED" if passes(folder, command) else "caught"
+    finally:
+        path.write_text(text)
+
+
+def main():
+    verdicts = []
+    with tempfile.TemporaryDirectory() as temporary:
+        folder = Path(temporary)
+        for name in subprocess.check_output(["git", "ls-files"], text=True).splitlines():
+            (folder / name).parent.mkdir(parents=True, exist_ok=True)
+            shutil.copy(name, folder / name)
+        for name, *mistake in MISTAKES:
+            if len(sys.argv) == 1 or any(word in name for word in sys.argv[1:]):
+                verdicts.append(try_mistake(folder, *mistake))
+                print(f"{verdicts[-1]}: {name}", flush=True)
+    return 0 if verdicts and set(verdicts) == {"caught"} else 1
+
+
+if __name__ == "__main__":
+    sys.exit(main())
