@@ -45,9 +45,31 @@ type Reader {
 const unreadable_row =
   "no times can be read. Write each as 04:21, with no seconds, or delete this line."
 
+// Each prayer is at one of these times, just as it was written.
+spec fn is_among(prayers: PrayerTimes, times: [Minute]) -> Bool {
+  every prayer: Prayer { times.has(prayers.at(prayer)) }
+}
+
+// There's a row for each line that has a time, in order, and it has only that line's times.
+spec fn are_read_from(rows: [PrayerTimes], lines: [List<Minute>]) -> Bool {
+  timed = lines.filter(times => not times.is_empty())
+  rows.size == timed.size and every at, prayers in rows { is_among(prayers, timed[at]) }
+}
+
 pub fn read_table(text: Str) -> Timetable {
+  claim if succeeds {
+    are_read_from(result.rows, text.lines().map(with_spaces).map(times_in))
+  }
+
+  lines = text.lines().map(with_spaces)
+  times = lines.map(times_in)
   var reader = Reader {}
-  for line in text.lines() { reader.read_line(line) }
+  for at, line in lines {
+    invariant are_read_from(reader.rows, times[..at])
+
+    reader.read_line(line, times[at])
+  }
+
   first = reader.first else fail Unreadable {
     line: none,
     reason: "No prayer times were found. Each line needs a date and five times, such as 04:21.",
@@ -64,11 +86,16 @@ pub fn read_table(text: Str) -> Timetable {
 
 fn Reader.problem(self, reason: Str) -> Unreadable { Unreadable { line: @line, reason } }
 
-fn Reader.read_line(edit self, line: Str) {
+fn times_in(line: Str) -> List<Minute> { line.words().list().filter_map(read_clock) }
+
+fn Reader.read_line(edit self, line: Str, times: [Minute]) {
+  claim if succeeds and times.is_empty() { @rows == old @rows }
+  claim if succeeds and not times.is_empty() {
+    @rows.last() is some(added) and @rows == old @rows + [added] and is_among(added, times)
+  }
+
   @line += 1
-  spaced = with_spaces(line)
-  words = spaced.words().list()
-  times = words.filter_map(read_clock)
+  words = line.words().list()
   if times.is_empty() {
     if has_a_row_of_numbers(words) { fail @problem(unreadable_row) }
     if @date_in(words) is some(date) { @bare_dates.push((@line, date)) }
@@ -178,6 +205,8 @@ fn is_usual(words: [Str], prayers: PrayerTimes) -> Bool {
 }
 
 fn Reader.prayer_times(self, times: [Minute]) -> PrayerTimes {
+  claim if succeeds { is_among(result, times) }
+
   var found = List<Adhan>()
   for prayer in Prayer.all {
     minute = times[@columns.find(:prayer(prayer)) else panic("every prayer has a column")]
