@@ -94,9 +94,12 @@ fn clashes_of(position: Size, activity: Activity, days: [SchoolDay]) -> List<Cla
 
 // The rows of the prayer table on which anything is left out.
 pub fn crowded_rows(year: Year, activities: [Activity]) -> List<Int> {
+  claim every row in result {
+    0 <= row < year.days.size and is_crowded(year.days[row], activities)
+  }
+
   claim every row, today in year.days {
-    result.has(row)
-      == any position, activity in activities { is_left_out(position, activity, today) }
+    if is_crowded(today, activities) { result.has(row) }
   }
 
   var rows = List<Int>()
@@ -108,6 +111,8 @@ pub fn crowded_rows(year: Year, activities: [Activity]) -> List<Int> {
 }
 
 fn is_crowded(today: SchoolDay, activities: [Activity]) -> Bool {
+  claim result == any position, activity in activities { is_left_out(position, activity, today) }
+
   for position, activity in activities {
     if is_left_out(position, activity, today) { return true }
   }
