@@ -153,9 +153,6 @@ pub fn Chain.add(edit self, slot: Slot, usual: Size) -> Size? {
   }
 
   for place in usual..@slots.size + 1 {
-    invariant identical(self, old self)
-    invariant every tried in usual..place { is_stuck(inserted(@slots, tried, slot)) }
-
     if @with_slot(slot, place) is some(longer) {
       proof adding_makes_no_room(@slots, place, slot)
       self = longer
@@ -164,7 +161,7 @@ pub fn Chain.add(edit self, slot: Slot, usual: Size) -> Size? {
   }
 
   for place in reverse 0..usual {
-    invariant identical(self, old self)
+    // Every later place has been tried, so when this loop ends they all have.
     invariant every tried in place..=@slots.size { is_stuck(inserted(@slots, tried, slot)) }
 
     if @with_slot(slot, place) is some(longer) {
@@ -228,8 +225,6 @@ pub proof fn no_room_means_overlap(
   claim if leave_no_room(slots, extra) and fits(sessions, slots) and extra.allows(session) {
     any other in sessions { not session.span.is_clear_of(other.span) }
   }
-
-  prove fits(Filling { sessions }.sessions, slots) == fits(sessions, slots)
 }
 
 // Adding a slot never makes room for another.

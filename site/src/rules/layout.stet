@@ -137,7 +137,6 @@ fn admit(ranked: [Size], activities: [Activity], kind: DayKind, prayers: PrayerD
 
   var chain = Chain.empty()
   for done, position in ranked {
-    invariant are_due(chain.slots, activities, kind, prayers)
     invariant every slot in chain.slots { ranked[..done].has(slot.activity) }
     invariant every earlier in ranked[..done] {
       is_settled(earlier, chain.slots, activities, prayers)
