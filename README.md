@@ -22,26 +22,45 @@ The dial, the band and the sleep figures all go by the printed bells.
 
 ## The rules, and how each is checked
 
-These are proved, for any table and routine, of the plan that the page draws from (site/src/rules):
+These are proved, for any table and routine, of the plan that the page draws from (`plan_year` in
+site/src/rules/year.stet, and the files beside it). Each says where its proof stops.
 
-- **Prayer times are never moved.** Each day has the times in its row of the table. Reading the
-  pasted text into that table is only tested.
+- **Prayer times are never moved.** Each day has the times in its row of the table. A paste that's
+  accepted gives one row for each line that has a readable time, in order, made of that line's own
+  times. Reading a time or a date, choosing which time is which prayer's, and refusing a doubtful
+  line are only tested.
+- **Each row has its own date,** and is a Friday, a fast or the eve of one just when that date is.
+  The estimate of when Ramadan begins, and which day of it a date is, are only tested.
 - **No activity overlaps a prayer's reserved time,** on any date that its sheet covers. A prayer has
-  the minutes that were chosen, unless they run into a neighboring prayer's. Telling which
-  dates are Fridays or in Ramadan is only tested.
+  the minutes that were chosen, unless they run into a neighboring prayer's. Those are Jumu’ah's on
+  a Friday, and Tarawih's on the eve of a fast.
 - **An activity that takes place keeps its tie and its length,** or shortens no further than it may.
-  Choosing which activities fit, their order and their ideal times is only tested, and so is listing
-  those that are left out.
+- **An activity that's due takes place once, or is listed as a clash,** and one that isn't due stays
+  away. It's never left out while the day has free time, where it may be, that's long enough for it.
+  A clash is listed only for dates on which it's left out. Which activity gives way, and the order of
+  the day, are only tested.
 - **Each day adds up to exactly twenty-four hours** of prayers, activities, free time and sleep, with
-  no gap and no overlap.
-- **Every date that falls short of the chosen sleep is listed,** and no other. Adding up a day's rest
-  is only tested.
-- **No division of the dates has fewer bell sheets,** given each day's activities, their order, their
-  limits and their ideal times. Those come from the step above that's only tested, as does passing
-  on the chosen leeway.
+  no gap and no overlap. Telling sleep from free time on the dial, and the totals by kind, are only
+  tested.
+- **Every date that falls short of the chosen sleep is listed,** and no other, with the day's rest
+  added just when it counts.
+- **Every bell is within the chosen leeway of its ideal time, and no division of the dates has fewer
+  sheets,** given each day's activities, their order and their ideal times. Choosing those ideal
+  times is only tested, as are rounding the bells and the counts that are shown beside each leeway.
+- **A sheet is true of every date that it covers.** That date's column has all of its activities, by
+  their names and at their times, and no others. Each adhan, and lights out, is within the range on
+  its line, and whatever is left out is named. It's only tested that the lines are in order and
+  don't repeat, that a range is no wider than it need be, and that nothing else is named as left
+  out. So are the prayers' names, the columns' titles, the ● marks, and writing times and dates as
+  text.
 
-The proofs say nothing of a calculation that panics. What's drawn and printed, the editing, saving,
-undo and backups are only tested, mostly against a ten-day school that was worked out by hand.
+The proofs say nothing of a calculation that panics. They rely on the limits in the types, such as
+that a day's five times are in order, and those are checked whenever a saved school or a backup is
+read. What's drawn and put on paper, the editing, saving, undo and backups are only tested, mostly
+against a ten-day school that was worked out by hand.
+
+    stet prove --thorough && stet test --thorough --scripts
+    slow/plant_mistakes.py    # plants mistakes in a copy, and sees that each is caught
 
 ## Where the brief was silent
 
@@ -52,8 +71,8 @@ undo and backups are only tested, mostly against a ten-day school that was worke
   (the earlier, if they're equal). One that's tied to a prayer may be anywhere between that prayer
   and its neighbor, apart from its pause, and goes as near to its own prayer as it can.
 - **Who comes first.** Activities are fitted in one at a time: those tied to the clock, and then the
-  rest, each from the top of the list. They may all shorten to let another in, and get their
-  minutes back in the same order.
+  rest, each from the top of the list. Those that may shorten do so to let another in, and get
+  their minutes back in the same order.
 - **The order of the day.** An activity after a prayer goes by its earliest start, one before a
   prayer by its latest end, and one on the clock by its middle. Those that are level run in list
   order. An activity shortens, if it may, to keep that place. If it still can't fit there, it's tried
@@ -65,7 +84,15 @@ undo and backups are only tested, mostly against a ten-day school that was worke
 - Ramadan is estimated by the arithmetical Hijri calendar. Tarawih is on the night before each fast,
   so the eve of Ramadan and its last day often have a sheet each.
 - A table has up to two years of dates, day first and with none missing, and adhans from 01:00 to
-  21:00. A doubtful line is refused. A time that jumps is pointed out, and kept.
+  21:00. A time that jumps is pointed out, and kept. These lines are refused as doubtful:
+  - Headings over a row, if they name two or more columns but miss a prayer or name one twice.
+  - A line with no readable time that looks like a row: it has a row's worth of numbers, or the date
+    just before or after the table. Any other line without a time is taken for a title or a note.
+  - A row with a missing or extra time, or with its date or its prayers out of order.
+  - With no headings, a row that doesn't bear out the Ministry's order: perhaps Imsak, then Subuh
+    about seven or eight hours before Dzuhur, perhaps sunrise and Dhuha, and the other prayers. A
+    table with no headings that has Imsak in place of Subuh can't be told from a right one, so the
+    first row is read back before the table is used.
 - The example table is a rough calculation for Jombang, and isn't for praying by.
 
 ## Stet's parts
