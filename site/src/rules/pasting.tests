@@ -281,3 +281,14 @@ test "a slip in a cell, a row or a column never moves a prayer or drops a date" 
 }
 
 test "no text makes the reader panic" (text: Text) { _ = refusal(two_days + text) }
+
+test "a time that an Indonesian spreadsheet writes as 04.10.00 isn't taken for a date" {
+  text = """
+    Januari 2027
+    31 04.10.00 11.48.00 15.04.00 18.00.00 19.12.00
+    Februari 2027
+    1 04.11.00 11.49.00 15.03.00 18.01.00 19.11.00
+    """
+  expect refusal(text) == "accepted"
+  expect read_table(text).as_text() == two_days
+}
