@@ -292,3 +292,53 @@ test "a time that an Indonesian spreadsheet writes as 04.10.00 isn't taken for a
   expect refusal(text) == "accepted"
   expect read_table(text).as_text() == two_days
 }
+
+type Drift = Int where 0 <= it <= 30
+
+// Three days that could be in Indonesia.
+fn table_from(first: Date, drift: Drift) -> Timetable {
+  rows = List.filled_by(3, day => PrayerTimes {
+    subuh: 230 + drift + day,
+    dzuhur: 690 + drift,
+    ashar: 890 + drift,
+    maghrib: 1060 + drift - day,
+    isya: 1130 + drift - day,
+  })
+
+  Timetable { first, rows }
+}
+
+fn times_of(prayers: PrayerTimes) -> List<Text> {
+  Prayer.all.map(prayer => clock_text(prayers.at(prayer)))
+}
+
+// In a form, D, M and Y stand for a date's numbers, N for its month's name, and T for the times.
+fn filled(form: Str, date: Date, times: [Text] = []) -> Text {
+  var text = ""
+  for letter in form.chars {
+    text.add(match letter {
+      'D' => "{date.day}"
+      'M' => "{date.month}"
+      'Y' => "{date.year}"
+      'N' => "{time.month_names[date.month - 1]}"
+      'T' => times.join(" ")
+      else => "{letter}"
+    })
+  }
+
+  text
+}
+
+test "a table is read the same however its times and dates are spelled" (day: u16, drift: Drift) {
+  table = table_from(days_after(Date { year: 2000, month: 1, day: 1 }, day / 2), drift)
+  for (mark, seconds) in [(":", ""), (".", ""), (":", ":00"), (".", ".00")] {
+    for form in ["Y-M-D T", "D/M/Y T", "D.M.Y T", "D N Y T", "T D/M/Y", "N Y\nD T"] {
+      lines = List.filled_by(3, row => {
+        times = times_of(table.rows[row]).map(it => it.replace(":", mark) + seconds)
+        filled(form, table.date(row), times)
+      })
+
+      expect read_table(lines.join("\n")) == table
+    }
+  }
+}
