@@ -1,5 +1,6 @@
 // Dates as the page writes them, and as prayer tables do.
 import time { Date }
+import ./clock { read_clock }
 
 const weekday_names: [Str; 7] = [
   "Monday", "Tuesday", "Wednesday", "Thursday", "Friday", "Saturday", "Sunday",
@@ -62,6 +63,8 @@ fn day_month_year(day: Str, month: Str, year: Str) -> Date? {
 
 // Reads 2027-03-09, 9/3/2027, 09.03.27 or 9-Mar-27. The day comes first, as it does in Indonesia.
 fn read_joined_date(word: Str) -> Date? {
+  // 04.10.00 is ten past four.
+  if read_clock(word) is not none { return none }
   joined = word.replace("/", "-").replace(".", "-")
   [first, month, last] = joined.split('-').list() else return none
   if first.size == 4 {
