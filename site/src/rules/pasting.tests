@@ -342,3 +342,23 @@ test "a table is read the same however its times and dates are spelled" (day: u1
     }
   }
 }
+
+test "Ramadan's days aren't taken for the days of a month that's named above them" {
+  text = """
+    JADWAL IMSAKIYAH RAMADAN 1448 H
+    Februari - Maret 2027
+    Ramadan Hari Imsak Subuh Dzuhur Ashar Maghrib Isya
+    1 Senin 04:04 04:14 11:49 15:00 17:59 19:10
+    2 Selasa 04:04 04:14 11:49 15:00 17:59 19:10
+    """
+  expect refusal(text).starts_with("Line 1: ")
+}
+
+test "a row's day isn't put in the month when the table was printed" {
+  text = "Jadwal Maret 2027\nDicetak 8 Januari 2027\n1 04:14 11:49 15:00 17:59 19:10"
+  expect refusal(text).starts_with("Line 1: ")
+}
+
+test "a row that gives its date twice isn't put on whichever comes first" {
+  expect refusal("1/9/48 8/2/27 04:14 11:49 15:00 17:59 19:10").starts_with("Line 1: ")
+}
