@@ -362,3 +362,56 @@ test "a row's day isn't put in the month when the table was printed" {
 test "a row that gives its date twice isn't put on whichever comes first" {
   expect refusal("1/9/48 8/2/27 04:14 11:49 15:00 17:59 19:10").starts_with("Line 1: ")
 }
+
+// Each title and row here is true of its table. K counts the rows, as the days of a Hijri month do.
+test "whatever its titles say, a table is put on its own dates or refused" (day: u16, other: u16) {
+  table = table_from(days_after(Date { year: 2000, month: 1, day: 1 }, day / 2), 0)
+  elsewhere = days_after(table.first, Int(other % 800) - 400)
+  (ours, theirs) = (filled("N Y", table.first), filled("N Y", elsewhere))
+  var pages = List<(Text, Text)>()
+  for title in [
+    "{ours} - {theirs}",
+    "{theirs} - {ours}",
+    "{filled("N", table.first)} - {theirs}",
+    "{ours}\nDicetak 8 {theirs}",
+    "Mulai {theirs}\n{filled("N", table.first)}",
+  ] {
+    // A month with no year of its own would be taken to be in the other's.
+    if title.contains(ours) or table.first.month != elsewhere.month { pages.push((title, "D T")) }
+  }
+
+  for hijri in [
+    "Jadwal Imsakiyah", "Ramadhan", "Romadlon", "Rajab", "Sya'ban", "dzulhijjah", "1448H",
+  ] {
+    pages.extend([
+      ("{hijri}\n{ours}", "K T"),
+      ("{ours} ({hijri})", "K T"),
+      (copy ours, "K {hijri} T"),
+    ])
+  }
+
+  for form in ["K D-N T", "K D/M T", "K/9/48 D/M/Y T", "D N Y K/9/48 T"] {
+    pages.push((copy ours, form))
+  }
+
+  for (title, form) in pages {
+    rows = List.filled_by(3, row => {
+      filled(form, table.date(row), times_of(table.rows[row])).replace("K", "{row + 1}")
+    })
+
+    read = read_table("{title}\n{rows.join("\n")}") catch _ { continue }
+    expect read == table
+  }
+}
+
+test "a title may name its month twice, and a later page may have anything above it" {
+  text = """
+    Jadwal Imsak dan Shalat, Januari 2027
+    Berlaku 1 - 31 Jan 2027, Telp. (0321) 861234
+    31 Jan 4.10 11.48 15.04 18.00 19.12
+    Dicetak 8 Desember 2026
+    Februari 2027 / Sya'ban 1448 H
+    1 Senin 4.11 11.49 15.03 18.01 19.11
+    """
+  expect read_table(text).as_text() == two_days
+}
