@@ -89,6 +89,10 @@ against a ten-day school that was worked out by hand.
   - A line with no readable time that looks like a row: it has a row's worth of numbers, or the date
     just before or after the table. Any other line without a time is taken for a title or a note.
   - A row with a missing or extra time, or with its date or its prayers out of order.
+  - A first row whose date is in doubt, since the rest follow on from it. It has two dates, or it
+    gives only its day and has another number, or another month or a Hijri one is named on or above
+    it. A column that just counts the rows from 1, under one month's title, can't be told from that
+    month's days, so the table's dates are shown before it's used.
   - With no headings, a row that doesn't bear out the Ministry's order: perhaps Imsak, then Subuh
     about seven or eight hours before Dzuhur, perhaps sunrise and Dhuha, and the other prayers. A
     table with no headings that has Imsak in place of Subuh can't be told from a right one, so the

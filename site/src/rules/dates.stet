@@ -74,16 +74,17 @@ fn read_joined_date(word: Str) -> Date? {
   }
 }
 
-// Finds a date among a line's words, where it may also be spelled out, as in 9 Maret 2027.
-pub fn find_date(words: [Str]) -> Date? {
+// Finds the dates among a line's words, where they may also be spelled out, as in 9 Maret 2027.
+pub fn find_dates(words: [Str]) -> List<Date> {
+  var dates = List<Date>()
   for at, word in words {
-    if read_joined_date(word) is some(date) { return date }
+    if read_joined_date(word) is some(date) { dates.push(date) }
     if at + 2 < words.size and read_month(words[at + 1]) is not none {
-      if day_month_year(word, words[at + 1], words[at + 2]) is some(date) { return date }
+      if day_month_year(word, words[at + 1], words[at + 2]) is some(date) { dates.push(date) }
     }
   }
 
-  none
+  dates
 }
 
 // Finds a heading such as "Maret 2027", and gives the first day of that month.
@@ -95,4 +96,37 @@ pub fn find_month(words: [Str]) -> Date? {
   }
 
   none
+}
+
+// Whether a line names any month but this date's. That may be the same month of another year, or
+// one in the Hijri calendar.
+pub fn names_another_month(line: Str, date: Date) -> Bool {
+  words = plain_words(line)
+  for at, word in words {
+    month = read_month(word) else continue
+    year = if words.get(at + 1) is some(next) and next.size == 4 { read_year(next) } else { none }
+    if month != date.month or (year else date.year) != date.year { return true }
+  }
+
+  words.any(is_hijri_year) or hijri_marks.any(mark => words.join(" ").contains(mark))
+}
+
+// Parts of the Hijri months' names in their many spellings, and of a fasting table's title.
+const hijri_marks: List<Text> = [
+  "hijri", "muhar", "safar", "shafar", "rabiul", "rabi ul", "jumadi", "rajab", "syaban", "sya ban",
+  "ramad", "romad", "syawa", "dzul", "zulka", "zulqa", "zulhij", "imsakiy", "puasa",
+]
+
+fn is_hijri_year(word: Str) -> Bool {
+  (word.strip_suffix("h") else word).parse_digits(10) is some(year) and 1400 <= year < 1600
+}
+
+// A line's runs of letters and digits, in lower case.
+fn plain_words(line: Str) -> List<Text> {
+  var spaced = ""
+  for letter in line.lower_ascii().chars {
+    spaced.push_char(if letter is 'a'..='z' | '0'..='9' { letter } else { ' ' })
+  }
+
+  spaced.words().list().map(word => "{word}")
 }

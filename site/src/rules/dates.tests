@@ -1,5 +1,5 @@
 fn found(line: Str) -> Text {
-  find_date(line.words().list()).map(date => "{date}") else "none"
+  find_dates(line.words().list()).first().map(date => "{date}") else "none"
 }
 
 test "a date is found in each of the usual spellings" {

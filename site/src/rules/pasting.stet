@@ -2,7 +2,7 @@
 // refused rather than guessed at, since a wrong guess would move a prayer.
 import time { Date }
 import ./clock { Minute, clock_text, read_clock }
-import ./dates { days_after, find_date, find_month, long_date }
+import ./dates { days_after, find_dates, find_month, long_date, names_another_month }
 import ./prayers { Adhan, Prayer, PrayerTimes }
 import ./timetable { Timetable, max_days }
 
@@ -36,6 +36,8 @@ type Reader {
   // What's wrong with the latest headings. It only matters if a row comes under them.
   doubt: Unreadable? = none,
   month: Date? = none,
+  // The lines from the top down to the first row.
+  opening: List<Text> = [],
   first: Date? = none,
   rows: List<PrayerTimes> = [],
   // The lines that have a date and no times, by their numbers.
@@ -95,6 +97,7 @@ fn Reader.read_line(edit self, line: Str, times: [Minute]) {
   }
 
   @line += 1
+  if @first is none { @opening.push(line) }
   words = line.words().list()
   if times.is_empty() {
     if has_a_row_of_numbers(words) { fail @problem(unreadable_row) }
@@ -104,6 +107,7 @@ fn Reader.read_line(edit self, line: Str, times: [Minute]) {
 
   if @doubt is some(problem) { fail problem }
   date = @date_in(words) else fail @problem("no date can be read. Write it as 31/01/2027.")
+  if @first is none { @expect_no_other_date(date, words) }
   @expect_next(date)
   if @columns.is_empty() { @columns = usual_columns(times) }
   if times.size != @columns.size {
@@ -161,11 +165,35 @@ fn flaw_in(columns: [Column]) -> Text? {
 
 // Under a month's heading, a row may give only its day.
 fn Reader.date_in(self, words: [Str]) -> Date? {
-  if find_date(words) is some(date) { return date }
+  if find_dates(words).first() is some(date) { return date }
   month = try @month
   [day] = words.filter_map(word => word.parse_digits(10)) else return none
   Date.of(month.year, month.month, day)
 }
+
+// Every later row has to follow on from the first, so the first one's date places the whole table.
+fn Reader.expect_no_other_date(self, date: Date, words: [Str]) {
+  written = find_dates(words)
+  if written.any(other => other != date) {
+    fail @problem("there are two dates. Keep only the Gregorian one.")
+  }
+
+  if not written.is_empty() { return }
+
+  // A number by itself may count the rows, or the days of some other month.
+  if words.count(word => has_digit(word) and read_clock(word) is none) > 1 {
+    fail @problem("it isn't clear which number is the date. Write each date as 31/01/2027.")
+  }
+
+  if @opening.find_where(line => names_another_month(line, date)) is some(at) {
+    fail Unreadable {
+      line: at + 1,
+      reason: "it isn't clear that the first row is {long_date(date)}. If it is, delete the other month or the Hijri words here. If not, write each date as 31/01/2027.",
+    }
+  }
+}
+
+fn has_digit(word: Str) -> Bool { word.bytes.any(byte => byte.is_digit()) }
 
 fn Reader.expect_next(edit self, date: Date) {
   first = @first else date
@@ -196,7 +224,7 @@ fn is_usual(words: [Str], prayers: PrayerTimes) -> Bool {
       if latest is some(previous) and (has_stray_number or minute <= previous) { return false }
       if prayers.subuh < minute < prayers.subuh + 45 { return false }
       (latest, has_stray_number) = (minute, false)
-    } else if word.bytes.any(byte => byte.is_digit()) {
+    } else if has_digit(word) {
       has_stray_number = true
     }
   }

@@ -351,16 +351,17 @@ test "Ramadan's days aren't taken for the days of a month that's named above the
     1 Senin 04:04 04:14 11:49 15:00 17:59 19:10
     2 Selasa 04:04 04:14 11:49 15:00 17:59 19:10
     """
-  expect refusal(text).starts_with("Line 1: ")
+  expect refusal(text).starts_with("Line 1: it isn't clear that the first row is 1 March 2027.")
 }
 
 test "a row's day isn't put in the month when the table was printed" {
   text = "Jadwal Maret 2027\nDicetak 8 Januari 2027\n1 04:14 11:49 15:00 17:59 19:10"
-  expect refusal(text).starts_with("Line 1: ")
+  expect refusal(text).starts_with("Line 1: it isn't clear that the first row is 1 January 2027.")
 }
 
 test "a row that gives its date twice isn't put on whichever comes first" {
-  expect refusal("1/9/48 8/2/27 04:14 11:49 15:00 17:59 19:10").starts_with("Line 1: ")
+  expect refusal("1/9/48 8/2/27 04:14 11:49 15:00 17:59 19:10")
+    == "Line 1: there are two dates. Keep only the Gregorian one."
 }
 
 // Each title and row here is true of its table. K counts the rows, as the days of a Hijri month do.
