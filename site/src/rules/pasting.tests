@@ -416,3 +416,12 @@ test "a title may name its month twice, and a later page may have anything above
     """
   expect read_table(text).as_text() == two_days
 }
+
+test "a blank Imsak column and a heading that isn't known don't make sunrise Subuh" {
+  text = """
+    Tanggal\tImsak\tSubuh\tSyuruq\tDluha\tDzuhur\tAshar\tMaghrib\tIsya
+    1/1/2027\t\t03:55\t05:12\t05:40\t11:38\t15:04\t17:55\t19:10
+    """
+  expect refusal(text)
+    == "Line 2: the times don't match their headings. Check them, or keep only the five prayers' columns."
+}
