@@ -425,3 +425,49 @@ test "a blank Imsak column and a heading that isn't known don't make sunrise Sub
   expect refusal(text)
     == "Line 2: the times don't match their headings. Check them, or keep only the five prayers' columns."
 }
+
+test "no mix of blank columns and unknown headings moves a prayer" (drift: Drift) {
+  table = table_from(Date { year: 2027, month: 1, day: 1 }, drift)
+  day = table.rows[0]
+  columns: List<(Text, Int)> = [
+    ("Tahajud", day.subuh - 75),
+    ("Imsak", day.subuh - 10),
+    ("Subuh", day.subuh),
+    ("Terbit", day.subuh + 77),
+    ("Dhuha", day.subuh + 105),
+    ("Istiwa", day.dzuhur - 4),
+    ("Dzuhur", day.dzuhur),
+    ("Ashar", day.ashar),
+    ("Sunset", day.maghrib - 3),
+    ("Maghrib", day.maghrib),
+    ("Isya", day.isya),
+    ("Tarawih", day.isya + 30),
+    ("Midnight", day.dzuhur + 720),
+  ]
+  is_prayer = columns.map(((heading, _)) => Prayer.all.any(prayer => prayer.label == heading))
+  for blank in 0..columns.size {
+    for unknown in 0..columns.size {
+      if is_prayer[blank] or is_prayer[unknown] or blank == unknown { continue }
+      for has_sunrise in [false, true] {
+        var headings = "Tanggal", row = "1/1/2027"
+        for at, (heading, minute) in columns {
+          if is_prayer[at]
+              or at == blank
+              or at == unknown
+              or (has_sunrise and heading == "Terbit") {
+            headings.add("\t{if at == unknown { "Lainnya" } else { heading[..] }}")
+            row.add(if at == blank { "\t" } else { "\t{clock_text(minute)}" })
+          }
+        }
+
+        read = read_table("{headings}\n{row}") catch _ { continue }
+        expect read.rows == [day]
+      }
+    }
+  }
+}
+
+test "with just the five prayers under their headings, the times needn't be like Indonesia's" {
+  text = "Date Fajr Dhuhr Asr Maghrib Isha\n21/12/2027 06:21 12:03 13:38 15:56 17:37"
+  expect refusal(text) == "accepted"
+}
