@@ -93,10 +93,11 @@ against a ten-day school that was worked out by hand.
     gives only its day and has another number, or another month or a Hijri one is named on or above
     it. A column that just counts the rows from 1, under one month's title, can't be told from that
     month's days, so the table's dates are shown before it's used.
-  - With no headings, a row that doesn't bear out the Ministry's order: perhaps Imsak, then Subuh
-    about seven or eight hours before Dzuhur, perhaps sunrise and Dhuha, and the other prayers. A
-    table with no headings that has Imsak in place of Subuh can't be told from a right one, so the
-    first row is read back before the table is used.
+  - With no headings, a row that isn't in the Ministry's order: perhaps Imsak, then Subuh, perhaps
+    sunrise and Dhuha, and the other prayers. A table with no headings that has Imsak in place of
+    Subuh can't be told from a right one, so the first row is read back before the table is used.
+  - A row whose prayers aren't spaced as in Indonesia, with Subuh seven or eight hours before Dzuhur
+    and Maghrib about six after it. A row of just five times under their headings is exempt.
 - The example table is a rough calculation for Jombang, and isn't for praying by.
 
 ## Stet's parts

@@ -47,6 +47,9 @@ type Reader {
 const unreadable_row =
   "no times can be read. Write each as 04:21, with no seconds, or delete this line."
 
+const mismatched_row =
+  "the times don't match their headings. Check them, or keep only the five prayers' columns."
+
 // Each prayer is at one of these times, just as it was written.
 spec fn is_among(prayers: PrayerTimes, times: [Minute]) -> Bool {
   every prayer: Prayer { times.has(prayers.at(prayer)) }
@@ -115,9 +118,16 @@ fn Reader.read_line(edit self, line: Str, times: [Minute]) {
   }
 
   prayers = @prayer_times(times)
-  if not @has_headings and not (@columns == usual_columns(times) and is_usual(words, prayers)) {
+  if not @has_headings
+      and not (@columns == usual_columns(times)
+        and is_in_order(words)
+        and is_usual(prayers, times)) {
     fail @problem("it isn't clear which time is which. Check them, or add a line of headings.")
   }
+
+  // A blank column and an unknown heading cancel out in the count, and shift the times between
+  // them.
+  if times.size > Prayer.all.size and not is_usual(prayers, times) { fail @problem(mismatched_row) }
 
   @rows.push(prayers)
 }
@@ -215,21 +225,30 @@ fn usual_columns(times: [Minute]) -> List<Column> {
   columns
 }
 
-// Whether a row bears out that guess. All over Indonesia, Subuh is seven or eight hours before
-// Dzuhur, and the sun rises more than an hour after it.
-fn is_usual(words: [Str], prayers: PrayerTimes) -> Bool {
+// Each time is later than the last, with no other number between them.
+fn is_in_order(words: [Str]) -> Bool {
   var latest: Minute? = none, has_stray_number = false
   for word in words {
     if read_clock(word) is some(minute) {
       if latest is some(previous) and (has_stray_number or minute <= previous) { return false }
-      if prayers.subuh < minute < prayers.subuh + 45 { return false }
       (latest, has_stray_number) = (minute, false)
     } else if has_digit(word) {
       has_stray_number = true
     }
   }
 
+  true
+}
+
+// Whether the right times were picked from a row. All over Indonesia, Subuh is seven or eight hours
+// before Dzuhur, and the sun rises more than an hour after it. Ashar is about three hours after
+// Dzuhur, Maghrib about six, and Isya more than an hour after that.
+fn is_usual(prayers: PrayerTimes, times: [Minute]) -> Bool {
   400 <= prayers.dzuhur - prayers.subuh <= 500
+    and not times.any(minute => prayers.subuh < minute < prayers.subuh + 45)
+    and prayers.ashar - prayers.dzuhur >= 120
+    and prayers.maghrib - prayers.dzuhur <= 410
+    and prayers.isya - prayers.maghrib >= 45
 }
 
 fn Reader.prayer_times(self, times: [Minute]) -> PrayerTimes {
