@@ -76,3 +76,23 @@ test "the dates that are listed are those whose dials show too little sleep" (
 
   expect short_nights(year, school).map(night => (night.row, night.minutes())) == short
 }
+
+// The example school, with only the rows of its table from `first` up to `end`.
+fn part_of_example(first: Int, end: Int) -> School {
+  usual = example_school(2027)
+  table = Timetable { first: usual.table.date(first), rows: usual.table.rows[first..end] }
+  School { ..usual, table }
+}
+
+fn short_dates(school: School) -> List<Text> {
+  short_nights(plan_year(school), school).map(night => "{school.table.date(night.row)}")
+}
+
+test "the eve of Ramadan is cut short by sahur, even if the table ends there" {
+  expect short_dates(part_of_example(31, each(39, 38))) == ["2027-02-07"]
+}
+
+test "the night after the last fast has no sahur, even if the table ends there" {
+  school = School { ..part_of_example(66, each(69, 68)), sleep_goal: 480 }
+  expect short_dates(school).has("2027-03-08") and not short_dates(school).has("2027-03-09")
+}
