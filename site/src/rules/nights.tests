@@ -96,3 +96,18 @@ test "the night after the last fast has no sahur, even if the table ends there" 
   school = School { ..part_of_example(66, each(69, 68)), sleep_goal: 480 }
   expect short_dates(school).has("2027-03-08") and not short_dates(school).has("2027-03-09")
 }
+
+// The dates are from 4 February to 13 March, which has Fridays and both ends of Ramadan.
+type LastRow = Int where 34 <= it <= 71
+
+// The extra date has the same prayer times, and with no leeway, each date has its own best bells.
+test "a night is as long whether or not the table goes on after it" (
+  more: List<Activity>,
+  last: LastRow,
+) {
+  part = part_of_example(last, last + 1)
+  ending = School { ..part, activities: more + part.activities, leeway: 0 }
+  rows = part.table.rows + part.table.rows
+  going_on = School { ..ending, table: Timetable { first: part.table.first, rows } }
+  expect night_of(0, plan_year(ending), ending) == night_of(0, plan_year(going_on), going_on)
+}
