@@ -43,7 +43,7 @@ site/src/rules/year.stet, and the files beside it). Each says where its proof st
   no gap and no overlap. Telling sleep from free time on the dial, and the totals by kind, are only
   tested.
 - **Every date that falls short of the chosen sleep is listed,** and no other, with the day's rest
-  added just when it counts.
+  added just when it counts. When the table's last night ends is only tested.
 - **Every bell is within the chosen leeway of its ideal time, and no division of the dates has fewer
   sheets,** given each day's activities, their order and their ideal times. Choosing those ideal
   times is only tested, as are rounding the bells and the counts that are shown beside each leeway.
@@ -65,7 +65,8 @@ against a ten-day school that was worked out by hand.
 ## Where the brief was silent
 
 - A night runs from a date's last activity or prayer to the next date's first, so there's no activity
-  for sleep. The table's last night borrows that date's own morning.
+  for sleep. The table's last night ends when the next date's routine would begin, going by the last
+  date's prayer times.
 - **Where an activity may be.** It's never split, and doesn't cross a prayer or midnight. One that's
   tied to the clock stays within its own times, and if a prayer falls in them, on the longer side
   (the earlier, if they're equal). One that's tied to a prayer may be anywhere between that prayer

@@ -4,7 +4,7 @@ import ./clock { Minute, day_minutes }
 import ./day { Day }
 import ./routine { Activity }
 import ./school { School }
-import ./year { Year }
+import ./year { SchoolDay, Year, ideal_day }
 
 // The night that begins on a date. `rest` is that day's rest, if it counts as sleep.
 pub data Night { row: Size, lights_out: Minute, wake_up: Minute, rest: Int }
@@ -20,21 +20,28 @@ spec fn rest_in(session: Session, activities: [Activity]) -> Int {
   if is_rest { session.span.end - session.span.start } else { 0 }
 }
 
-// The table doesn't say what follows its last date, so that night ends as the one before it did.
 pub fn night_of(row: Size, year: Year, school: School) -> Night {
   require row < year.days.size
   claim result.row == row and result.lights_out == year.days[row].day.lights_out()
   claim if row + 1 < year.days.size { result.wake_up == year.days[row + 1].day.wake_up() }
-  claim if row + 1 == year.days.size { result.wake_up == year.days[row].day.wake_up() }
+  claim if row + 1 == year.days.size { result.wake_up == wake_up_after(year.days[row], school) }
   claim school.rest_counts_as_sleep or result.rest == 0
   claim if school.rest_counts_as_sleep {
     result.rest == year.days[row].day.sessions.sum(it => rest_in(it, school.activities))
   }
 
   today = year.days[row].day
-  tomorrow = year.days[min(row + 1, year.days.size - 1)].day
+  wake_up = year.days.get(row + 1)?.day.wake_up() else wake_up_after(year.days[row], school)
   rest = if school.rest_counts_as_sleep { rest_on(today, school.activities) } else { 0 }
-  Night { row, lights_out: today.lights_out(), wake_up: tomorrow.wake_up(), rest }
+  Night { row, lights_out: today.lights_out(), wake_up, rest }
+}
+
+// The date after the table has its own routine, which goes by the last date's prayer times. If that
+// begins when the last date's does, the same bell would be rung for it.
+fn wake_up_after(last: SchoolDay, school: School) -> Minute {
+  times = last.day.prayers.times
+  next = ideal_day(school.occasion_after(), times, school).wake_up()
+  if next == ideal_day(last.occasion, times, school).wake_up() { last.day.wake_up() } else { next }
 }
 
 fn rest_on(day: Day, activities: [Activity]) -> Int {

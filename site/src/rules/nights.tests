@@ -59,10 +59,9 @@ test "the dates that are listed are those whose dials show too little sleep" (
   sleep_goal: SleepGoal,
   rest_counts_as_sleep: Bool,
 ) {
-  usual = example_school(2027)
-  table = Timetable { first: usual.table.date(34), rows: usual.table.rows[34..44] }
+  usual = part_of_example(34, 44)
   activities = usual.activities + more
-  school = School { ..usual, table, activities, sleep_goal, rest_counts_as_sleep }
+  school = School { ..usual, activities, sleep_goal, rest_counts_as_sleep }
   year = plan_year(school)
   var short = List<(Size, Int)>()
   for row, today in year.days {

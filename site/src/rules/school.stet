@@ -49,6 +49,14 @@ pub fn School.occasions(self) -> List<Occasion> {
   List.filled_by(@table.rows.size, row => Occasion.on(@table.date(row), ramadans))
 }
 
+// The date just after the table, on which its last night ends.
+pub fn School.occasion_after(self) -> Occasion {
+  claim is_occasion_of(result, self, @table.rows.size)
+
+  date = @table.date(@table.rows.size)
+  Occasion.on(date, ramadans_near(date, date, @corrected_ramadans))
+}
+
 fn Occasion.on(date: Date, ramadans: [Ramadan]) -> Occasion {
   Occasion {
     date,

@@ -3,7 +3,7 @@ import ./chain { Session, fits }
 import ./day { Day, are_orderly }
 import ./demand { Demand, Leeway, are_near }
 import ./layout { Layout, are_like, is_complete, lay_out }
-import ./prayers { PrayerDay }
+import ./prayers { PrayerDay, PrayerTimes }
 import ./routine { Activity, DayKind }
 import ./school { Occasion, School, is_occasion_of }
 import ./sheets { Sheet, cover, divide, fewest_sheets, sheets_never_overlap }
@@ -130,6 +130,15 @@ pub fn count_sheets(school: School, leeways: [Leeway]) -> List<Int> {
   leeways.map(leeway => {
     Int(fewest_sheets(needs.map(need => Demand(need.layout, need.occasion.is_friday, leeway))).size)
   })
+}
+
+// The day that a date would have with these prayer times, if it had a sheet to itself.
+pub fn ideal_day(occasion: Occasion, times: PrayerTimes, school: School) -> Day {
+  claim result.prayers.times == times
+  claim is_complete(result.sessions, school.activities, occasion.kind(), result.prayers)
+
+  prayers = PrayerDay(times, occasion.reserves(school.reserves))
+  Day(prayers, lay_out(school.activities, occasion.kind(), prayers).ideal)
 }
 
 // The row nearest to `from` that's of this kind.
