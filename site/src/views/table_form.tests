@@ -73,6 +73,21 @@ test "two files that are dropped together are both read" {
   expect tab.has_text(css(".alert.success"), "3 days, 30 June – 2 July 2027.")
 }
 
+test "a drop puts all of its files in the box, or else changes nothing and says so" {
+  are_text = [each(true, false), each(true, false), each(true, false)]
+  tab = at_prayer_times(open_school())
+  tab.paste("Prayer table", "before")
+  names: List<Text> = ["a", "b", "c"]
+  for at, name in names {
+    tab.add_file(name, "text/csv", if are_text[at] { name.bytes } else { [0xff] })
+  }
+
+  tab.drop_files("Prayer table", names)
+  is_readable = not are_text.has(false)
+  expect tab.value("Prayer table") == if is_readable { "a\nb\nc" } else { "before" }
+  expect tab.count(css(".toast")) == if is_readable { 0 } else { 1 }
+}
+
 test "damaged storage gives the example, and says so" {
   tab = open_school()
   tab.store(:local, "school", `{"name": 3}`)
