@@ -10,8 +10,9 @@ browser. It's written in Stet, whose pages are experimental.
 
 ## Using it
 
-1. **Prayer times.** Paste a table with a line for each date, or open a CSV file. Set the minutes
-   that are kept for each prayer, and correct Ramadan's dates once they're announced.
+1. **Prayer times.** Paste a table with a line for each date, or open CSV files, which go one under
+   another. Set the minutes that are kept for each prayer, and correct Ramadan's dates once they're
+   announced.
 2. **Day and year.** Tie each activity to the clock or to a prayer, and say whether it may shorten.
    "Vary on Fridays" and its like give one kind of day its own copy. Drag along the band to see any day.
 3. **Sleep and clashes.** Choose the sleep that's needed, and see the dates that fall short of it,

@@ -31,14 +31,21 @@ fn use_table() {
   toasts.show("The year now follows your prayer table.", kind: :success)
 }
 
-action open_file(file: File) {
+// Several files go one under another, as months do when they're pasted.
+action open_files(files: List<File>) {
   restart if running
 
-  if await Files.read_text(file) is some(text) {
-    @pasted = text
-  } else {
-    toasts.show("That isn't a text file. Copy its cells and paste them instead.", kind: :error)
+  var texts = List<Text>()
+  for file in files {
+    text = await Files.read_text(file) else {
+      toasts.show("That isn't a text file. Copy its cells and paste them instead.", kind: :error)
+      return
+    }
+
+    texts.push(text)
   }
+
+  if not texts.is_empty() { @pasted = texts.join("\n") }
 }
 
 pub view TableForm() {
@@ -48,7 +55,7 @@ pub view TableForm() {
       "Copy it from a spreadsheet, a PDF or the Ministry's site, with a line for each date. Months can "
       "be pasted one under another. Columns such as Imsak, Terbit and Dhuha are skipped."
     </p>
-    <uploads.DropZone on.files={for file in value { open_file(file) }}>
+    <uploads.DropZone on.files={open_files(value)}>
       <textarea
         class="pasted"
         aria-label="Prayer table"
@@ -67,11 +74,7 @@ pub view TableForm() {
       <button class="primary" disabled={@reading is not :accepted(_)} on.click={use_table()}>
         "Use this table"
       </button>
-      <uploads.FileButton
-        accept=".csv,.tsv,.txt"
-        multiple={false}
-        on.files={for file in value { open_file(file) }}
-      >
+      <uploads.FileButton accept=".csv,.tsv,.txt" on.files={open_files(value)}>
         <Icon name={icons.file_up}/>"Open a CSV file"
       </uploads.FileButton>
       if not saved.school.is_example_table {

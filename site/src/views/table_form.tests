@@ -67,7 +67,7 @@ test "a dropped file is read, unless it isn't text" {
 
 test "two files that are dropped together are both read" {
   tab = at_prayer_times(open_school())
-  tab.add_file("juni.csv", "text/csv", "30/06/2027,04:21,11:38,14:58,17:28,18:42".bytes)
+  tab.add_file("juni.csv", "text/csv", "30/06/2027,04:11,04:21,11:38,14:58,17:28,18:42".bytes)
   tab.add_file("juli.csv", "text/csv", two_days.bytes)
   tab.drop_files("Prayer table", ["juni.csv", "juli.csv"])
   expect tab.has_text(css(".alert.success"), "3 days, 30 June – 2 July 2027.")
