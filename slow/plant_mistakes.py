@@ -61,6 +61,10 @@ MISTAKES = [
      proof("rest_on")),
     ("Ramadan is estimated a day late", "rules/ramadan",
      "-491_912", "-491_911", tests("rules/ramadan")),
+    ("the last night ends by its own date's routine", "rules/nights",
+     "ideal_day(school.occasion_after(),", "ideal_day(last.occasion,", tests("rules/nights")),
+    ("the last night forgets its sheet's bell", "rules/nights",
+     "{ last.day.wake_up() }", "{ next }", tests("views/sleep_card")),
     # The sheets.
     ("Friday's column has a weekday's bells", "rules/notice",
      ".filter(it => it.occasion.is_friday == is_friday)", ".filter(it => is_friday or not it.occasion.is_friday)",
@@ -82,6 +86,10 @@ MISTAKES = [
      "has_stray_number = true", "has_stray_number = false", tests("rules/pasting")),
     ("a spelling names the wrong prayer", "rules/pasting",
      '"maghrib" or "magrib" ', '"maghrib" or "magrib" or "isyak" ', tests("rules/pasting")),
+    ("the same month of another year casts no doubt", "rules/dates",
+     " or (year else date.year) != date.year", " or year == 0", tests("rules/pasting")),
+    ("sunset may be taken for Maghrib", "rules/pasting",
+     "prayers.isya - prayers.maghrib >= 45", "prayers.isya - prayers.maghrib >= 0", tests("rules/pasting")),
     # Editing and saving.
     ("a pause after a prayer is saved as one before it", "views/activity_fields",
      "set(:after(prayer, value))", "set(:before(prayer, value))", tests("views/routine_list")),

@@ -118,15 +118,12 @@ fn Reader.read_line(edit self, line: Str, times: [Minute]) {
   }
 
   prayers = @prayer_times(times)
-  if not @has_headings
-      and not (@columns == usual_columns(times)
-        and is_in_order(words)
-        and is_usual(prayers, times)) {
+  is_ministry_order = @columns == usual_columns(times) and is_in_order(words)
+  if not @has_headings and not (is_ministry_order and is_usual(prayers, times)) {
     fail @problem("it isn't clear which time is which. Check them, or add a line of headings.")
   }
 
-  // A blank column and an unknown heading cancel out in the count, and shift the times between
-  // them.
+  // A blank column and an unknown heading cancel out in the count, but shift the times.
   if times.size > Prayer.all.size and not is_usual(prayers, times) { fail @problem(mismatched_row) }
 
   @rows.push(prayers)
