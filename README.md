@@ -8,6 +8,32 @@ browser. It's written in Stet, whose pages are experimental.
     stet run --watch    # serves it at http://127.0.0.1:8080
     stet release        # writes the site to site/dist
 
+## Questions for the owner
+
+The brief doesn't settle these. Each says what the page does today, and what it could do instead.
+
+1. **Should a table have to have headings?** Without them, five times that begin with Imsak are
+   accepted, and Subuh is then ten minutes early. Likewise, a column that counts the rows from 1 is
+   taken for the days of the month above it. Only the read-back before "Use this table" shows
+   either. Requiring headings and full dates would close both, and refuse more good tables.
+2. **How far may an activity stray from its prayer?** It may go anywhere up to the next prayer, with
+   no warning. In the example, an Evening study that may not shorten runs from 21:15, after "Ready
+   for bed". It could be listed as a clash instead.
+3. **Should the leeway be allowed to cost sleep?** Sheets are chosen without regard to it. The example
+   for 2027 has 101 short nights with no leeway, and 123 with 15 minutes. All are listed. Guarding
+   sleep would take more sheets.
+4. **Do students go back to bed?** A 15-minute watch at 01:00 ends the night, and the hours until
+   Subuh count as free time. They could count as sleep.
+5. **Should the list be reordered to avoid a clash?** With an hour free on each side of a lesson,
+   activities of 20, 20, 40 and 40 minutes lose the last one, though 20, 40, 20 and 40 all fit. The
+   head has to find that order.
+6. **Should a sheet end whenever the activities differ at all?** One that only just fits comes and
+   goes, so a Tahfiz of 44 minutes that may not shorten takes the example from 12 sheets to 50. A
+   Ramadan variation starts a new sheet even if it's unchanged. Neither is pointed out.
+7. **Should replacing the school ask first?** "Start over", opening a backup and using a new table
+   can be undone, but not after a reload or a change in another tab. Text in the paste box isn't
+   saved, and opening a file replaces it.
+
 ## Using it
 
 1. **Prayer times.** Paste a table with a line for each date, or open CSV files, which go one under
@@ -36,6 +62,8 @@ site/src/rules/year.stet, and the files beside it). Each says where its proof st
   the minutes that were chosen, unless they run into a neighboring prayer's. Those are Jumu’ah's on
   a Friday, and Tarawih's on the eve of a fast.
 - **An activity that takes place keeps its tie and its length,** or shortens no further than it may.
+  A tie to a prayer only keeps it between that prayer and the next or the last. How near it goes is
+  only tested.
 - **An activity that's due takes place once, or is listed as a clash,** and one that isn't due stays
   away. It's never left out while the day has free time, where it may be, that's long enough for it.
   A clash is listed only for dates on which it's left out. Which activity gives way, and the order of
