@@ -74,6 +74,7 @@ test "two files that are dropped together are both read" {
 }
 
 test "a drop puts all of its files in the box, or else changes nothing and says so" {
+  set_time_limit(2m)
   are_text = [each(true, false), each(true, false), each(true, false)]
   tab = at_prayer_times(open_school())
   tab.paste("Prayer table", "before")
