@@ -8,32 +8,6 @@ browser. It's written in Stet, whose pages are experimental.
     stet run --watch    # serves it at http://127.0.0.1:8080
     stet release        # writes the site to site/dist
 
-## Questions for the owner
-
-The brief doesn't settle these. Each says what the page does today, and what it could do instead.
-
-1. **Should a table have to have headings?** Without them, five times that begin with Imsak are
-   accepted, and Subuh is then ten minutes early. Likewise, a column that counts the rows from 1 is
-   taken for the days of the month above it. Only the read-back before "Use this table" shows
-   either. Requiring headings and full dates would close both, and refuse more good tables.
-2. **How far may an activity stray from its prayer?** It may go anywhere up to the next prayer, with
-   no warning. In the example, an Evening study that may not shorten runs from 21:15, after "Ready
-   for bed". It could be listed as a clash instead.
-3. **Should the leeway be allowed to cost sleep?** Sheets are chosen without regard to it. The example
-   for 2027 has 101 short nights with no leeway, and 123 with 15 minutes. All are listed. Guarding
-   sleep would take more sheets.
-4. **Do students go back to bed?** A 15-minute watch at 01:00 ends the night, and the hours until
-   Subuh count as free time. They could count as sleep.
-5. **Should the list be reordered to avoid a clash?** With an hour free on each side of a lesson,
-   activities of 20, 20, 40 and 40 minutes lose the last one, though 20, 40, 20 and 40 all fit. The
-   head has to find that order.
-6. **Should a sheet end whenever the activities differ at all?** One that only just fits comes and
-   goes, so a Tahfiz of 44 minutes that may not shorten takes the example from 12 sheets to 50. A
-   Ramadan variation starts a new sheet even if it's unchanged. Neither is pointed out.
-7. **Should replacing the school ask first?** "Start over", opening a backup and using a new table
-   can be undone, but not after a reload or a change in another tab. Text in the paste box isn't
-   saved, and opening a file replaces it.
-
 ## Using it
 
 1. **Prayer times.** Paste a table with a line for each date, or open CSV files, which go one under
@@ -42,10 +16,14 @@ The brief doesn't settle these. Each says what the page does today, and what it 
 2. **Day and year.** Tie each activity to the clock or to a prayer, and say whether it may shorten.
    "Vary on Fridays" and its like give one kind of day its own copy. Drag along the band to see any day.
 3. **Sleep and clashes.** Choose the sleep that's needed, and see the dates that fall short of it,
-   and any activity that there's no room for.
+   and any activity that's moved or that there's no room for.
 4. **Bell sheets.** Choose a leeway, which is how far a bell may be from a day's ideal time, and print.
 
 The dial, the band and the sleep figures all go by the printed bells.
+
+"Start over from the example" and opening a backup replace the table and the routine, so they ask
+first. "Use this table" doesn't ask. Undo takes back any of them, but not after a reload or a change
+in another tab. Text in the paste box isn't saved, and opening a CSV file replaces it.
 
 ## The rules, and how each is checked
 
@@ -96,6 +74,12 @@ against a ten-day school that was worked out by hand.
 - A night runs from a date's last activity or prayer to the next date's first, so there's no activity
   for sleep. The table's last night ends when the next date's routine would begin, going by the last
   date's prayer times.
+- **Students don't go back to bed.** A 15-minute watch at 01:00 ends the night, and the hours until
+  Subuh are free time. To have them count, leave the watch out of the routine, or fill them with an
+  activity of the kind Rest and let rest count as sleep.
+- **Leeway can cost sleep,** since sheets are chosen without regard to it. The example for 2027 has
+  101 short nights with no leeway, and 123 with 15 minutes. All are listed. For more sleep, choose
+  less leeway, and so more sheets.
 - **Where an activity may be.** It's never split, and doesn't cross a prayer or midnight. One that's
   tied to the clock stays within its own times, and if a prayer falls in them, on the longer side
   (the earlier, if they're equal). One that's tied to a prayer may be anywhere between that prayer
@@ -109,8 +93,18 @@ against a ten-day school that was worked out by hand.
   at each later place, and then at each earlier one. So if Isya's time ends at 19:10 and there's a
   10-minute snack at 19:30, 75 minutes of study after Isya starts at 19:40. If the study may
   shorten to 20 minutes, it runs from 19:10 to 19:30 instead.
+- **"Moved"** means that an activity that's tied to a prayer runs out of that order with any activity
+  that was fitted in before it, as the study at 19:40 does. One that's tied to the clock, only
+  shortened or left out isn't moved. It's listed under Clashes and marked in the day's list, and its
+  date counts as a clash on the band and in the tab's number. The printed sheets don't mark it.
 - **"No room"** means that it fits at no place among those that were fitted before it, even with
   everything at its shortest. Those are never reordered or dropped for it. It's left out, and listed.
+  So with an hour free on each side of a lesson, activities of 20, 20, 40 and 40 minutes lose the
+  last one, though 20, 40, 20 and 40 all fit. Drag the list into another order to try it.
+- **A sheet ends whenever the activities differ at all,** and that isn't pointed out. One that only
+  just fits comes and goes, so a Tahfiz of 44 minutes that may not shorten takes the example from 12
+  sheets to 50. Let it shorten, or make it shorter. A Ramadan variation starts a new sheet even if
+  it's unchanged, so remove it and put the original back on those days.
 - Ramadan is estimated by the arithmetical Hijri calendar. Tarawih is on the night before each fast,
   so the eve of Ramadan and its last day often have a sheet each.
 - A table has up to two years of dates, day first and with none missing, and adhans from 01:00 to
@@ -121,13 +115,15 @@ against a ten-day school that was worked out by hand.
   - A row with a missing or extra time, or with its date or its prayers out of order.
   - A first row whose date is in doubt, since the rest follow on from it. It has two dates, or it
     gives only its day and has another number, or another month or a Hijri one is named on or above
-    it. A column that just counts the rows from 1, under one month's title, can't be told from that
-    month's days, so the table's dates are shown before it's used.
+    it.
   - With no headings, a row that isn't in the Ministry's order: perhaps Imsak, then Subuh, perhaps
-    sunrise and Dhuha, and the other prayers. A table with no headings that has Imsak in place of
-    Subuh can't be told from a right one, so the first row is read back before the table is used.
+    sunrise and Dhuha, and the other prayers.
   - A row whose prayers aren't spaced as in Indonesia, with Subuh seven or eight hours before Dzuhur
     and Maghrib about six after it. A row of just five times under their headings is exempt.
+- **A table needn't have headings or full dates,** so two wrong ones can't be told from right ones.
+  With no headings, Imsak in place of Subuh makes Subuh ten minutes early. Under one month's title, a
+  column that counts the rows from 1 is taken for that month's days. Paste headings and full dates,
+  or check the dates and the first row that are read back before "Use this table".
 - The example table is a rough calculation for Jombang, and isn't for praying by.
 
 ## Stet's parts
