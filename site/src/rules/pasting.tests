@@ -471,3 +471,20 @@ test "with just the five prayers under their headings, the times needn't be like
   text = "Date Fajr Dhuhr Asr Maghrib Isha\n21/12/2027 06:21 12:03 13:38 15:56 17:37"
   expect refusal(text) == "accepted"
 }
+
+const eight_times = "01/01/2027 04:06 04:16 05:31 05:58 11:49 15:04 18:00 19:11"
+
+test "a table that's headed as boarding schools spell it is read" {
+  headings = each(
+    "Tanggal Imsak Shubuh Thulu' Dluha Dhuhur 'Ashar Maghrib Isya'",
+    "Tanggal Imsyak Subuh Terbit Dhuha Dluhur Ashar Maghrib Isya",
+  )
+  expect refusal("{headings}\n{eight_times}") == "accepted"
+  expect read_table("{headings}\n{eight_times}").as_text().lines()[1..]
+    == ["2027-01-01\t04:16\t11:49\t15:04\t18:00\t19:11"]
+}
+
+test "a heading that isn't known is refused, with the line to mend and what was understood" {
+  expect refusal("Tanggal Sahur Subuh Terbit Dhuha Dzuhur Ashar Maghrib Isya\n{eight_times}")
+    == "Line 2: there should be 7 times, but there are 8. Of the headings on line 1, only Subuh, Terbit, Dhuha, Dzuhur, Ashar, Maghrib and Isya were understood. Rename or delete the other columns."
+}
