@@ -488,3 +488,28 @@ test "a heading that isn't known is refused, with the line to mend and what was 
   expect refusal("Tanggal Sahur Subuh Terbit Dhuha Dzuhur Ashar Maghrib Isya\n{eight_times}")
     == "Line 2: there should be 7 times, but there are 8. Of the headings on line 1, only Subuh, Terbit, Dhuha, Dzuhur, Ashar, Maghrib and Isya were understood. Rename or delete the other columns."
 }
+
+// No list has every spelling, so this doesn't depend on which ones are in it.
+test "whichever headings aren't known, the refusal leads to them" (are_known: [Bool; 8]) {
+  names: List<Text> = ["IMSAK", "Shubuh", "Terbit", "duha", "Zuhur", "Asar", "Magrib", "Isya"]
+  var headings = "Tanggal", understood = List<Text>()
+  for at, name in names {
+    headings.add(if are_known[at] { "\t{name}" } else { "\tLainnya" })
+    if are_known[at] { understood.push(name) }
+  }
+
+  // With fewer than two names, the line is a title. With all of them, there's nothing to mend.
+  if not (2 <= understood.size < names.size) { return }
+  earlier_page = "Tgl Subuh Dzuhur Ashar Maghrib Isya\n31/12/2026 04:15 11:48 15:03 17:59 19:10\n"
+  for (above, line) in [("", 1), ("Jadwal Imsak\n\n", 3), (earlier_page[..], 3)] {
+    for between in ["", "Waktu Indonesia Barat\n"] {
+      message = refusal("{above}{headings}\n{between}{eight_times}")
+      (_, some(advice)) = message.cut_text("headings on line {line},") else panic("{message}")
+      words = advice.replace(",", " ").words().list().map(word => "{word}")
+      expect words.filter(word => names.has(word) or word == "Lainnya") == understood
+      expect advice.ends_with("Rename or delete the other columns.")
+      mended = "{above}Tanggal {names.join(" ")}\n{between}{eight_times}"
+      expect refusal(mended) == "accepted"
+    }
+  }
+}
