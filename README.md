@@ -112,7 +112,9 @@ against a ten-day school that was worked out by hand.
   - Headings over a row, if they name two or more columns but miss a prayer or name one twice.
   - A line with no readable time that looks like a row: it has a row's worth of numbers, or the date
     just before or after the table. Any other line without a time is taken for a title or a note.
-  - A row with a missing or extra time, or with its date or its prayers out of order.
+  - A row with a missing or extra time, or with its date or its prayers out of order. No list has
+    every spelling of a heading, so if a row has more times than the headings that were understood,
+    the message gives their line, names them, and says to rename or delete the other columns.
   - A first row whose date is in doubt, since the rest follow on from it. It has two dates, or it
     gives only its day and has another number, or another month or a Hijri one is named on or above
     it.

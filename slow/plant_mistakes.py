@@ -79,7 +79,9 @@ MISTAKES = [
      "notice_for(sheet,", "notice_for(0,", tests("views/bell_sheets")),
     # The paste.
     ("doubtful headings are let through", "rules/pasting",
-     "  if @doubt is some(problem) { fail problem }\n", "", tests("rules/pasting")),
+     "if @doubt is some(problem) {", "if @doubt is some(problem) and times.size == 99 {", tests("rules/pasting")),
+    ("the advice gives the row's line for the headings'", "rules/pasting",
+     "on line {headings.line}", "on line {@line}", tests("rules/pasting")),
     ("a date with no times is dropped from the top", "rules/pasting",
      "row == -1 or ", "", tests("rules/pasting")),
     ("a stray number is stepped over", "rules/pasting",

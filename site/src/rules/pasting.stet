@@ -19,20 +19,24 @@ type Column = prayer(Prayer) | other
 table column_named(word: Str) -> Column? {
   "subuh" or "shubuh" or "fajr" or "fajar" => Column.prayer(:subuh)
   "dzuhur" or "zuhur" or "dhuhur" or "duhur" or "zhuhur" => Column.prayer(:dzuhur)
-  "dhuhr" or "zuhr" or "lohor" or "zohor"  => Column.prayer(:dzuhur)
+  "dluhur" or "dhuhr" or "zuhr" or "lohor" or "zohor" => Column.prayer(:dzuhur)
   "ashar" or "asar" or "ashr" or "asr"     => Column.prayer(:ashar)
   "maghrib" or "magrib"                    => Column.prayer(:maghrib)
   "isya" or "isyak" or "isha"              => Column.prayer(:isya)
-  "imsak" or "terbit" or "syuruq" or "syuruk" or "dhuha" => Column.other
-  "duha" or "sunrise" or "sunset" or "terbenam" or "midnight" => Column.other
+  "imsak" or "imsyak" or "dhuha" or "duha" or "dluha" => Column.other
+  "terbit" or "syuruq" or "syuruk" or "thulu" or "sunrise" => Column.other
+  "sunset" or "terbenam" or "midnight"     => Column.other
   else                                     => none
 }
+
+// A line of headings, and those of its words that name a column, as they were written.
+data Headings { line: Int, understood: List<Text> }
 
 // What the lines so far have said.
 type Reader {
   line: Int = 0,
   columns: List<Column> = [],
-  has_headings: Bool = false,
+  headings: Headings? = none,
   // What's wrong with the latest headings. It only matters if a row comes under them.
   doubt: Unreadable? = none,
   month: Date? = none,
@@ -91,6 +95,16 @@ pub fn read_table(text: Str) -> Timetable {
 
 fn Reader.problem(self, reason: Str) -> Unreadable { Unreadable { line: @line, reason } }
 
+// If a row has more times than there are known headings, it's likely the headings that need
+// mending.
+fn Reader.with_advice(self, reason: Str, times: [Minute]) -> Text {
+  headings = @headings else return reason
+  if times.size <= @columns.size { return reason }
+  last = headings.understood.size - 1
+  names = "{headings.understood[..last].join(", ")} and {headings.understood[last]}"
+  "{reason} Of the headings on line {headings.line}, only {names} were understood. Rename or delete the other columns."
+}
+
 fn times_in(line: Str) -> List<Minute> { line.words().list().filter_map(read_clock) }
 
 fn Reader.read_line(edit self, line: Str, times: [Minute]) {
@@ -108,18 +122,22 @@ fn Reader.read_line(edit self, line: Str, times: [Minute]) {
     return @read_heading(words)
   }
 
-  if @doubt is some(problem) { fail problem }
+  if @doubt is some(problem) {
+    fail Unreadable { ..problem, reason: @with_advice(problem.reason, times) }
+  }
+
   date = @date_in(words) else fail @problem("no date can be read. Write it as 31/01/2027.")
   if @first is none { @expect_no_other_date(date, words) }
   @expect_next(date)
   if @columns.is_empty() { @columns = usual_columns(times) }
   if times.size != @columns.size {
-    fail @problem("there should be {@columns.size} times, but there are {times.size}.")
+    miscount = "there should be {@columns.size} times, but there are {times.size}."
+    fail @problem(@with_advice(miscount, times))
   }
 
   prayers = @prayer_times(times)
   is_ministry_order = @columns == usual_columns(times) and is_in_order(words)
-  if not @has_headings and not (is_ministry_order and is_usual(prayers, times)) {
+  if @headings is none and not (is_ministry_order and is_usual(prayers, times)) {
     fail @problem("it isn't clear which time is which. Check them, or add a line of headings.")
   }
 
@@ -151,7 +169,9 @@ fn Reader.read_heading(edit self, words: [Str]) {
 
   // One name is likely to be in a title, such as "Jadwal Imsak".
   if columns.size < 2 { return }
-  (@columns, @has_headings) = (copy columns, true)
+  understood = words.filter(word => column_named(word.lower_ascii()) is not none)
+  @headings = Headings { line: @line, understood: understood.map(word => "{word}") }
+  @columns = copy columns
   @doubt = flaw_in(columns).map(flaw => @problem(flaw))
 }
 

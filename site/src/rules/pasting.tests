@@ -63,7 +63,7 @@ test "headings can put the columns in any order" {
 test "each spelling of a heading is read as its own prayer" {
   spellings = [
     "Shubuh Fajr Fajar",
-    "Zuhur Dhuhur Duhur Zhuhur Dhuhr Zuhr Lohor Zohor",
+    "Zuhur Dhuhur Duhur Zhuhur Dluhur Dhuhr Zuhr Lohor Zohor",
     "Asar Ashr Asr",
     "Magrib",
     "Isyak Isha",
@@ -114,11 +114,12 @@ test "a doubtful row is refused, with its line and the reason" {
 
 test "headings with an unknown spelling are refused, at the top or further down" {
   headed =
-    "Tanggal Subuh Imsak Dluhur Ashar Maghrib Isya\n02/02/2027 03:55 03:45 11:38 15:04 17:55 19:10"
+    "Tanggal Subuh Imsak Luhur Ashar Maghrib Isya\n02/02/2027 03:55 03:45 11:38 15:04 17:55 19:10"
   reason = "no heading says Dzuhur. Spell it that way, or delete this line if it's a note."
-  expect refusal(headed) == "Line 1: {reason}"
-  expect refusal(two_days + headed) == "Line 4: {reason}"
-  expect read_table(two_days + headed.replace("Dluhur", "Dzuhur")).rows[2].subuh == 3 * 60 + 55
+  advice = "only Subuh, Imsak, Ashar, Maghrib and Isya were understood. Rename or delete the other columns."
+  expect refusal(headed) == "Line 1: {reason} Of the headings on line 1, {advice}"
+  expect refusal(two_days + headed) == "Line 4: {reason} Of the headings on line 4, {advice}"
+  expect read_table(two_days + headed.replace("Luhur", "Dzuhur")).rows[2].subuh == 3 * 60 + 55
 }
 
 test "headings that name a prayer twice are refused" {
@@ -419,7 +420,7 @@ test "a title may name its month twice, and a later page may have anything above
 
 test "a blank Imsak column and a heading that isn't known don't make sunrise Subuh" {
   text = """
-    Tanggal\tImsak\tSubuh\tSyuruq\tDluha\tDzuhur\tAshar\tMaghrib\tIsya
+    Tanggal\tImsak\tSubuh\tSyuruq\tIsyraq\tDzuhur\tAshar\tMaghrib\tIsya
     1/1/2027\t\t03:55\t05:12\t05:40\t11:38\t15:04\t17:55\t19:10
     """
   expect refusal(text)
