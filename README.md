@@ -121,7 +121,8 @@ against a ten-day school that was worked out by hand.
   - With no headings, a row that isn't in the Ministry's order: perhaps Imsak, then Subuh, perhaps
     sunrise and Dhuha, and the other prayers.
   - A row whose prayers aren't spaced as in Indonesia, with Subuh seven or eight hours before Dzuhur
-    and Maghrib about six after it. A row of just five times under their headings is exempt.
+    and Maghrib about six after it. A row of just five times under their headings is exempt. A year
+    of calculated times for each of five places, from Sabang to Rote, is tested to be accepted.
 - **A table needn't have headings or full dates,** so two wrong ones can't be told from right ones.
   With no headings, Imsak in place of Subuh makes Subuh ten minutes early. Under one month's title, a
   column that counts the rows from 1 is taken for that month's days. Paste headings and full dates,

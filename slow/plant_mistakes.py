@@ -92,6 +92,10 @@ MISTAKES = [
      " or (year else date.year) != date.year", " or year == 0", tests("rules/pasting")),
     ("sunset may be taken for Maghrib", "rules/pasting",
      "prayers.isya - prayers.maghrib >= 45", "prayers.isya - prayers.maghrib >= 0", tests("rules/pasting")),
+    ("Rote's long mornings are refused", "rules/pasting",
+     "prayers.subuh <= 500", "prayers.subuh <= 470", tests("rules/pasting")),
+    ("Rote's short mornings are refused", "rules/pasting",
+     "400 <= prayers.dzuhur", "425 <= prayers.dzuhur", tests("rules/pasting")),
     # Editing and saving.
     ("a pause after a prayer is saved as one before it", "views/activity_fields",
      "set(:after(prayer, value))", "set(:before(prayer, value))", tests("views/routine_list")),

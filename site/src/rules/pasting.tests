@@ -1,3 +1,5 @@
+import ./almanac { Place, almanac, eight_headings }
+
 const two_days = """
   Date\tSubuh\tDzuhur\tAshar\tMaghrib\tIsya
   2027-01-31\t04:10\t11:48\t15:04\t18:00\t19:12
@@ -513,4 +515,22 @@ test "whichever headings aren't known, the refusal leads to them" (are_known: [B
       expect refusal(mended) == "accepted"
     }
   }
+}
+
+test "Rote's longest day is read under the Ministry's headings" {
+  table = read_table("{eight_headings}\n21/12/2027 03:48 03:58 05:18 05:47 11:49 15:16 18:13 19:31")
+  expect times_of(table.rows[0]) == ["03:58", "11:49", "15:16", "18:13", "19:31"]
+}
+
+const whole_year =
+  Date { year: 2027, month: 1, day: 1 }.through(Date { year: 2027, month: 12, day: 31 })
+
+test "a right table is read from Sabang to Rote, in every season, with or without headings" {
+  place = Place.all[each(0..Place.all.size)]
+  (headings, subuh_depth) = (each(eight_headings, ""), each(20.0, 18.0))
+  days = whole_year.map(date => almanac(place, date, subuh_depth))
+  var text = "{headings}"
+  for at, date in whole_year { text.add("\n{date} {days[at].map(clock_text).join(" ")}") }
+  expect read_table(text).rows.map(times_of)
+    == days.map(times => [1, 4, 5, 6, 7].map(column => clock_text(times[column])))
 }
