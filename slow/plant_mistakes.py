@@ -92,6 +92,10 @@ MISTAKES = [
      " or (year else date.year) != date.year", " or year == 0", tests("rules/pasting")),
     ("sunset may be taken for Maghrib", "rules/pasting",
      "prayers.isya - prayers.maghrib >= 45", "prayers.isya - prayers.maghrib >= 0", tests("rules/pasting")),
+    ("Isya may be taken for Maghrib", "rules/pasting",
+     "prayers.dzuhur <= 410", "prayers.dzuhur <= 900", tests("rules/pasting")),
+    ("Isya may be taken for Maghrib, if the evening is short", "rules/pasting",
+     "prayers.dzuhur <= 410", "prayers.dzuhur <= 425", tests("rules/pasting")),
     ("Rote's long mornings are refused", "rules/pasting",
      "prayers.subuh <= 500", "prayers.subuh <= 470", tests("rules/pasting")),
     ("Rote's short mornings are refused", "rules/pasting",

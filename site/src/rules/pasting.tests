@@ -534,3 +534,23 @@ test "a right table is read from Sabang to Rote, in every season, with or withou
   expect read_table(text).rows.map(times_of)
     == days.map(times => [1, 4, 5, 6, 7].map(column => clock_text(times[column])))
 }
+
+test "a blank Terbenam column and a Tarawih one don't make Isya Maghrib" {
+  text = """
+    Tanggal Imsak Subuh Dzuhur Ashar Terbenam Maghrib Isya Tarawih
+    08/02/2027 04:06 04:16 11:49 15:04 18:00 19:11 20:00
+    """
+  expect refusal(text) == "Line 2: {mismatched_row}"
+}
+
+test "nor does any later column, in any place or season" {
+  place = Place.all[each(0..Place.all.size)]
+  headings = each("Tanggal Imsak Subuh Terbit Dhuha Dzuhur Ashar Terbenam Maghrib Isya Tarawih", "")
+  for row in 0..whole_year.size by 7 {
+    times = almanac(place, whole_year[row])
+    for wait in [10, 30, 45, 60, 90] {
+      cells = (times + [times[7] + wait]).map(clock_text)
+      expect refusal("{headings}\n{whole_year[row]} {cells.join(" ")}").starts_with("Line 2: ")
+    }
+  }
+}
