@@ -50,7 +50,7 @@ site/src/rules/year.stet, and the files beside it). Each says where its proof st
   no gap and no overlap. Telling sleep from free time on the dial, and the totals by kind, are only
   tested.
 - **Every date that falls short of the chosen sleep is listed,** and no other, with the day's rest
-  added just when it counts. When the table's last night ends is only tested.
+  added just when it counts. That includes the table's last night, which ends as is said below.
 - **Every bell is within the chosen leeway of its ideal time, and no division of the dates has fewer
   sheets,** given each day's activities, their order and their ideal times. Choosing those ideal
   times is only tested, as are rounding the bells and the counts that are shown beside each leeway.
@@ -73,7 +73,7 @@ against a ten-day school that was worked out by hand.
 
 - A night runs from a date's last activity or prayer to the next date's first, so there's no activity
   for sleep. The table's last night ends when the next date's routine would begin, going by the last
-  date's prayer times.
+  date's prayer times. If the last date's would begin then too, it ends at that date's printed bell.
 - **Students don't go back to bed.** A 15-minute watch at 01:00 ends the night, and the hours until
   Subuh are free time. To have them count, leave the watch out of the routine, or fill them with an
   activity of the kind Rest and let rest count as sleep.

@@ -64,7 +64,9 @@ MISTAKES = [
     ("the last night ends by its own date's routine", "rules/nights",
      "ideal_day(school.occasion_after(),", "ideal_day(last.occasion,", tests("rules/nights")),
     ("the last night forgets its sheet's bell", "rules/nights",
-     "{ last.day.wake_up() }", "{ next }", tests("views/sleep_card")),
+     "{ last.day.wake_up() } else { next }", "{ next } else { next }", tests("views/sleep_card")),
+    ("the last night is cut by the leeway", "rules/nights",
+     "else { next }", "else { max(next - school.leeway, 0) }", proof("night_of")),
     # The sheets.
     ("Friday's column has a weekday's bells", "rules/notice",
      ".filter(it => it.occasion.is_friday == is_friday)", ".filter(it => is_friday or not it.occasion.is_friday)",

@@ -20,11 +20,20 @@ spec fn rest_in(session: Session, activities: [Activity]) -> Int {
   if is_rest { session.span.end - session.span.start } else { 0 }
 }
 
+// The table's last night ends when the next date's routine would begin, by the last date's prayer
+// times. If the last date's own routine would begin then too, it ends at that date's printed bell.
+spec fn ends_last_night(wake_up: Minute, last: SchoolDay, school: School) -> Bool {
+  tomorrow = ideal_day(school.occasion_after(), last.day.prayers.times, school)
+  today = ideal_day(last.occasion, last.day.prayers.times, school)
+  wake_up
+    == if tomorrow.wake_up() == today.wake_up() { last.day.wake_up() } else { tomorrow.wake_up() }
+}
+
 pub fn night_of(row: Size, year: Year, school: School) -> Night {
   require row < year.days.size
   claim result.row == row and result.lights_out == year.days[row].day.lights_out()
   claim if row + 1 < year.days.size { result.wake_up == year.days[row + 1].day.wake_up() }
-  claim if row + 1 == year.days.size { result.wake_up == wake_up_after(year.days[row], school) }
+  claim if row + 1 == year.days.size { ends_last_night(result.wake_up, year.days[row], school) }
   claim school.rest_counts_as_sleep or result.rest == 0
   claim if school.rest_counts_as_sleep {
     result.rest == year.days[row].day.sessions.sum(it => rest_in(it, school.activities))

@@ -91,6 +91,13 @@ test "the eve of Ramadan is cut short by sahur, even if the table ends there" {
   expect short_dates(part_of_example(31, each(39, 38))) == ["2027-02-07"]
 }
 
+test "that night runs until sahur, with nothing taken off for the leeway" {
+  school = part_of_example(31, 38)
+  [night] = short_nights(plan_year(school), school) else panic("only the eve is short")
+  expect night == Night { row: 6, lights_out: 21 * 60 + 15, wake_up: 3 * 60 + 20, rest: 45 }
+  expect night.minutes() == 6 * 60 + 50
+}
+
 test "the night after the last fast has no sahur, even if the table ends there" {
   school = School { ..part_of_example(66, each(69, 68)), sleep_goal: 480 }
   expect short_dates(school).has("2027-03-08") and not short_dates(school).has("2027-03-09")

@@ -134,7 +134,8 @@ pub fn count_sheets(school: School, leeways: [Leeway]) -> List<Int> {
 
 // The day that a date would have with these prayer times, if it had a sheet to itself.
 pub fn ideal_day(occasion: Occasion, times: PrayerTimes, school: School) -> Day {
-  claim result.prayers.times == times
+  claim result.prayers.times == times and result.prayers.honors(occasion.reserves(school.reserves))
+  claim result.sessions == lay_out(school.activities, occasion.kind(), result.prayers).ideal
   claim is_complete(result.sessions, school.activities, occasion.kind(), result.prayers)
 
   prayers = PrayerDay(times, occasion.reserves(school.reserves))
