@@ -88,15 +88,17 @@ against a ten-day school that was worked out by hand.
   rest, each from the top of the list. Those that may shorten do so to let another in, and get
   their minutes back in the same order.
 - **The order of the day.** An activity after a prayer goes by its earliest start, one before a
-  prayer by its latest end, and one on the clock by its middle. Those that are level run in list
-  order. An activity shortens, if it may, to keep that place. If it still can't fit there, it's tried
-  at each later place, and then at each earlier one. So if Isya's time ends at 19:10 and there's a
-  10-minute snack at 19:30, 75 minutes of study after Isya starts at 19:40. If the study may
-  shorten to 20 minutes, it runs from 19:10 to 19:30 instead.
+  prayer by its latest end, and one on the clock by the middle of what the prayers leave it, rounded
+  down. Those that are level go in list order. An activity shortens, if it may, to keep that place.
+  If it still can't fit there, it's tried at each later place, and then at each earlier one. So if
+  Isya's time ends at 19:10 and there's a 10-minute snack at 19:30, 75 minutes of study after Isya
+  starts at 19:40. If the study may shorten to 20 minutes, it runs from 19:10 to 19:30 instead.
 - **"Moved"** means that an activity that's tied to a prayer runs out of that order with any activity
   that was fitted in before it, as the study at 19:40 does. One that's tied to the clock, only
   shortened or left out isn't moved. It's listed under Clashes and marked in the day's list, and its
   date counts as a clash on the band and in the tab's number. The printed sheets don't mark it.
+  One that's level with an activity on the clock is first tried after it, so if it's the higher in
+  the list, it can be moved without being short of room.
 - **"No room"** means that it fits at no place among those that were fitted before it, even with
   everything at its shortest. Those are never reordered or dropped for it. It's left out, and listed.
   So with an hour free on each side of a lesson, activities of 20, 20, 40 and 40 minutes lose the

@@ -56,6 +56,13 @@ MISTAKES = [
      "tie is not :clock(_)", "tie is :clock(_)", tests("rules/layout")),
     ("a clash's last date isn't kept", "rules/clashes",
      "      clash.last = row\n", "", proof("clashes_of")),
+    ("a move past the clock goes unseen if that's lower in the list", "rules/clashes",
+     "position or activities[other.activity].tie is :clock(_)", "position", tests("rules/clashes")),
+    ("both of two that change places are moved", "rules/clashes",
+     "other.activity < position or", "other.activity != position or", tests("rules/clashes")),
+    ("a move isn't a crowded date", "rules/clashes",
+     "if is_left_out(position, activity, today) or is_moved(position, activities, today) {",
+     "if is_left_out(position, activity, today) {", proof("is_crowded")),
     ("meals count as sleep", "rules/nights",
      "activities[session.activity].kind == :rest", "activities[session.activity].kind != :study",
      proof("rest_on")),

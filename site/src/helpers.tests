@@ -71,6 +71,16 @@ pub fn small_school() -> School {
   }
 }
 
+// Snack is at 15:45, which is in Tahfiz's way.
+pub fn school_with_snack() -> School {
+  var school = small_school()
+  days: List<DayKind> = [:ordinary, :friday]
+  school.activities.push(
+    Activity { id: 6, name: "Snack", kind: :meal, tie: :clock(945), minutes: 15, days }
+  )
+  school
+}
+
 pub fn open_school(school: School = small_school()) -> BrowserTab {
   tab = open_blank_tab()
   tab.store(:local, "school", json.encode(school))

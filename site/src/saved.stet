@@ -23,7 +23,7 @@ pub live is_unreadable = @slot.is_unreadable
 pub live year = plan_year(@school)
 pub live short = short_nights(@year, @school)
 pub live crowded = crowded_rows(@year, @school.activities)
-pub live left_out = clashes_in(@year, @school.activities)
+pub live left_out = clashes_in(@year, @school.activities, :left_out)
 
 pub live can_undo = @history.can_undo()
 pub live can_redo = @history.can_redo()

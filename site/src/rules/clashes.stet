@@ -1,4 +1,5 @@
-// The activities that there's no room for, so that none is dropped without a word.
+// The activities that are moved or left out, so that neither happens without a word.
+import ./layout { turn_of }
 import ./routine { Activity }
 import ./year { SchoolDay, Year }
 
@@ -11,61 +12,105 @@ pub fn is_left_out(position: Size, activity: Activity, today: SchoolDay) -> Bool
     and not today.day.sessions.any(session => session.activity == position)
 }
 
-// An activity that's left out on the rows from `first` to `last`, whenever it's due on them.
+// An activity that's tied to a prayer is moved if it runs out of the order of the day with any that
+// was fitted in before it: one that's tied to the clock, or one that's higher in the list.
+pub fn is_moved(position: Size, activities: [Activity], today: SchoolDay) -> Bool {
+  claim if result { activities[position].tie is not :clock(_) }
+  claim if result { not is_left_out(position, activities[position], today) }
+
+  if activities[position].tie is :clock(_) { return false }
+  ours = today.day.sessions.first_where(it => it.activity == position) else return false
+  turn = turn_of(position, activities, today.day.prayers)
+  today.day.sessions.any(other => {
+    is_fitted_first = other.activity < position or activities[other.activity].tie is :clock(_)
+    is_fitted_first
+      and (other.span.start < ours.span.start)
+        != (turn_of(other.activity, activities, today.day.prayers) < turn)
+  })
+}
+
+pub type Trouble = left_out | moved
+
+fn Trouble.befalls(self, position: Size, activities: [Activity], today: SchoolDay) -> Bool {
+  match self {
+    :left_out => is_left_out(position, activities[position], today)
+    :moved => is_moved(position, activities, today)
+  }
+}
+
+// An activity that has one trouble on the rows from `first` to `last`, whenever it's due on them.
 pub data Clash { activity: Size, first: Size, last: Size, dates: Int }
 
 spec fn Clash.covers(self, position: Int, row: Int) -> Bool {
   @activity == position and @first <= row <= @last
 }
 
-spec fn Clash.is_true_of(self, days: [SchoolDay], activity: Activity) -> Bool {
-  @first <= @last < days.size
-    and is_left_out(@activity, activity, days[@first])
-    and is_left_out(@activity, activity, days[@last])
+spec fn Clash.is_true_of(
+  self,
+  days: [SchoolDay],
+  activities: [Activity],
+  trouble: Trouble,
+) -> Bool {
+  @activity < activities.size
+    and @first <= @last < days.size
+    and trouble.befalls(@activity, activities, days[@first])
+    and trouble.befalls(@activity, activities, days[@last])
     and (every row in @first..=@last {
-      is_left_out(@activity, activity, days[row]) == activity.days.has(days[row].occasion.kind())
+      trouble.befalls(@activity, activities, days[row])
+        == activities[@activity].days.has(days[row].occasion.kind())
     })
-    and @dates == days[@first..@last + 1].count(today => is_left_out(@activity, activity, today))
+    and @dates
+      == days[@first..@last + 1].count(today => trouble.befalls(@activity, activities, today))
 }
 
-pub fn clashes_in(year: Year, activities: [Activity]) -> List<Clash> {
-  // Whatever is left out is listed, and nothing else is.
-  claim every position, activity in activities {
+pub fn clashes_in(year: Year, activities: [Activity], trouble: Trouble) -> List<Clash> {
+  // Whatever has this trouble is listed, and nothing else is.
+  claim every position in 0..activities.size {
     every row, today in year.days {
-      if is_left_out(position, activity, today) {
+      if trouble.befalls(position, activities, today) {
         any clash in result { clash.covers(position, row) }
       }
     }
   }
 
-  claim every clash in result {
-    clash.activity < activities.size and clash.is_true_of(year.days, activities[clash.activity])
-  }
+  claim every clash in result { clash.is_true_of(year.days, activities, trouble) }
 
   var clashes = List<Clash>()
-  for position, activity in activities { clashes.append(clashes_of(position, activity, year.days)) }
+  for position in 0..activities.size {
+    clashes.append(clashes_of(position, activities, year.days, trouble))
+  }
+
   clashes.sorted_by(clash => clash.first)
 }
 
-fn clashes_of(position: Size, activity: Activity, days: [SchoolDay]) -> List<Clash> {
+fn clashes_of(
+  position: Size,
+  activities: [Activity],
+  days: [SchoolDay],
+  trouble: Trouble,
+) -> List<Clash> {
+  require position < activities.size
   claim every row, today in days {
-    if is_left_out(position, activity, today) {
+    if trouble.befalls(position, activities, today) {
       any clash in result { clash.covers(position, row) }
     }
   }
 
   claim every clash in result {
-    clash.activity == position and clash.is_true_of(days, activity)
+    clash.activity == position and clash.is_true_of(days, activities, trouble)
   }
 
+  activity = activities[position]
   var clashes = List<Clash>(), is_running = false
   for row, today in days {
     invariant every clash in clashes {
-      clash.activity == position and clash.last < row and clash.is_true_of(days, activity)
+      clash.activity == position
+        and clash.last < row
+        and clash.is_true_of(days, activities, trouble)
     }
 
     invariant every done in 0..row {
-      if is_left_out(position, activity, days[done]) {
+      if trouble.befalls(position, activities, days[done]) {
         any clash in clashes { clash.covers(position, done) }
       }
     }
@@ -77,22 +122,22 @@ fn clashes_of(position: Size, activity: Activity, days: [SchoolDay]) -> List<Cla
     }
 
     if not activity.days.has(today.occasion.kind()) { continue }
-    is_missing = is_left_out(position, activity, today)
-    if is_missing and is_running {
+    is_troubled = trouble.befalls(position, activities, today)
+    if is_troubled and is_running {
       edit clash = clashes[clashes.size - 1]
       clash.last = row
       clash.dates += 1
-    } else if is_missing {
+    } else if is_troubled {
       clashes.push(Clash { activity: position, first: row, last: row, dates: 1 })
     }
 
-    is_running = is_missing
+    is_running = is_troubled
   }
 
   clashes
 }
 
-// The rows of the prayer table on which anything is left out.
+// The rows of the prayer table on which anything is moved or left out.
 pub fn crowded_rows(year: Year, activities: [Activity]) -> List<Int> {
   claim every row in result {
     0 <= row < year.days.size and is_crowded(year.days[row], activities)
@@ -111,10 +156,14 @@ pub fn crowded_rows(year: Year, activities: [Activity]) -> List<Int> {
 }
 
 fn is_crowded(today: SchoolDay, activities: [Activity]) -> Bool {
-  claim result == any position, activity in activities { is_left_out(position, activity, today) }
+  claim result == any position, activity in activities {
+    is_left_out(position, activity, today) or is_moved(position, activities, today)
+  }
 
   for position, activity in activities {
-    if is_left_out(position, activity, today) { return true }
+    if is_left_out(position, activity, today) or is_moved(position, activities, today) {
+      return true
+    }
   }
 
   false

@@ -1,6 +1,8 @@
 import time { Date }
+import ../helpers { school_with_snack }
 import ./example { example_school }
 import ./prayers { PrayerTimes }
+import ./routine { Length, Tie }
 import ./school { School }
 import ./timetable { Timetable }
 import ./year { plan_year }
@@ -31,7 +33,7 @@ test "a clash runs over the days when its activity isn't due, and ends when it f
     ],
   }
 
-  expect clashes_in(plan_year(school), school.activities) == [
+  expect clashes_in(plan_year(school), school.activities, :left_out) == [
     Clash { activity: 0, first: 1, last: 3, dates: 2 },
     Clash { activity: 0, first: 5, last: 5, dates: 1 },
   ]
@@ -39,5 +41,149 @@ test "a clash runs over the days when its activity isn't due, and ends when it f
 
 test "the example routine fits, wherever in the year Ramadan falls" {
   school = example_school(each(2027, 2030, 2036, 2044))
-  expect clashes_in(plan_year(school), school.activities).is_empty()
+  year = plan_year(school)
+  for trouble in Trouble.all {
+    expect clashes_in(year, school.activities, trouble).is_empty()
+  }
+}
+
+fn listed(school: School, trouble: Trouble) -> List<Text> {
+  clashes_in(plan_year(school), school.activities, trouble).map(clash => {
+    (first, last) = (school.table.date(clash.first), school.table.date(clash.last))
+    "{school.activities[clash.activity].name} {first} {last} {clash.dates}"
+  })
+}
+
+test "an activity that goes past a snack is moved, unless it shortens to keep its place" {
+  var school = school_with_snack()
+  expect listed(school, :moved) == ["Tahfiz 2027-06-07 2027-06-16 10"]
+  expect listed(school, :left_out).is_empty()
+  school.activities[3].shorten_to = 20
+  expect listed(school, :moved) == ["Tahfiz 2027-06-13 2027-06-16 4"]
+  expect crowded_rows(plan_year(school), school.activities) == [6, 7, 8, 9]
+}
+
+test "one that's left out isn't moved" {
+  var school = school_with_snack()
+  school.activities[5].minutes = 90
+  expect listed(school, :left_out) == ["Tahfiz 2027-06-07 2027-06-16 10"]
+  expect listed(school, :moved).is_empty()
+}
+
+test "a run of moves goes over the days when its activity isn't due, and ends when it's left out" {
+  var school = school_with_snack()
+  school.activities[3].days = [:ordinary]
+  expect listed(school, :moved) == ["Tahfiz 2027-06-07 2027-06-16 9"]
+
+  // On 9 June, Maghrib's time begins at 16:50.
+  school.table.rows[2] = PrayerTimes { ..school.table.rows[2], maghrib: 1020 }
+  expect listed(school, :moved)
+    == ["Tahfiz 2027-06-07 2027-06-08 2", "Tahfiz 2027-06-10 2027-06-16 6"]
+}
+
+test "an Evening study that may not shorten is moved whenever it runs after Ready for bed" {
+  var school = example_school(2027)
+  study = school.activities.find_where(it => it.name == "Evening study") else panic("it's there")
+  school.activities[study].shorten_to = none
+  expect listed(school, :moved)
+    == ["Evening study 2027-01-01 2027-03-08 67", "Evening study 2027-12-21 2027-12-31 11"]
+  year = plan_year(school)
+  crowded = crowded_rows(year, school.activities)
+  for row, today in year.days {
+    is_late =
+      today.day.sessions.any(it => it.activity == study and it.span.label() == "21:15–22:30")
+    expect is_late == crowded.has(row)
+  }
+}
+
+fn activity(name: Str, tie: Tie, minutes: Length, shorten_to: Length? = none) -> Activity {
+  Activity { id: 0, name, kind: :study, tie, minutes, shorten_to, days: [:ordinary] }
+}
+
+// On 7 June, the afternoon is free from 15:20 to 17:30.
+fn moved_on_first_day(activities: [Activity]) -> List<Text> {
+  school = School { ..school_with_snack(), activities }
+  clashes_in(plan_year(school), activities, :moved)
+    .filter(clash => clash.first == 0)
+    .map(clash => activities[clash.activity].name)
+}
+
+test "what follows a moved activity is moved too, and so is one that goes earlier" {
+  (study, wash) =
+    (activity("study", :after(:ashar, 0), 60), activity("wash", :after(:ashar, 0), 15))
+  expect moved_on_first_day([study, wash, activity("snack", :clock(945), 15)]) == ["study", "wash"]
+  sport = activity("sport", :before(:maghrib, 0), 75)
+  expect moved_on_first_day([sport, activity("tea", :clock(1020), 10)]) == ["sport"]
+}
+
+test "of two that are tied to prayers and change places, only the lower in the list is moved" {
+  // Reading's turn is at 16:00 and the bath's at 16:30, but it has to be over by then.
+  (bath, read) =
+    (activity("bath", :before(:maghrib, 60), 40), activity("read", :after(:ashar, 40), 60))
+  expect moved_on_first_day([bath, read]) == ["read"]
+  expect moved_on_first_day([read, bath]) == ["bath"]
+}
+
+test "one that's level with an activity on the clock goes by the list" {
+  // Both have their turn at 16:00, and reading runs second either way.
+  (tea, read) = (activity("tea", :clock(950), 20), activity("read", :after(:ashar, 40), 60))
+  expect moved_on_first_day([tea, read]).is_empty()
+  expect moved_on_first_day([read, tea]) == ["read"]
+}
+
+// Activities that crowd the afternoon, on a coarse grid so that they're often level.
+type Notch = Int where 0 <= it <= 12
+type Hook = clock | after | before
+data Crowder { hook: Hook, offset: Notch, least: Notch, spare: Notch }
+type Crowd = List<Crowder> where it.size <= 6
+
+fn crowder_as_activity(crowder: Crowder) -> Activity {
+  tie: Tie = match crowder.hook {
+    :clock => :clock(900 + 10 * crowder.offset)
+    :after => :after(:ashar, 5 * crowder.offset)
+    :before => :before(:maghrib, 5 * crowder.offset)
+  }
+
+  activity("", tie, 5 + 5 * (crowder.least + crowder.spare), shorten_to: 5 + 5 * crowder.least)
+}
+
+// README.md's words, for an afternoon that's free from `from` until `until`.
+fn plainly_moved(
+  activities: [Activity],
+  running_order: [Size],
+  from: Int,
+  until: Int,
+) -> List<Size> {
+  proper_order = running_order.sorted().sorted_by(at => match activities[at].tie {
+    :after(_, pause) => from + pause
+    :before(_, pause) => until - pause
+    :clock(start) => (max(start, from) + min(start + activities[at].minutes, until)) / 2
+  })
+
+  var fitted = running_order.filter(at => activities[at].tie is :clock(_)), moved = List<Size>()
+  for ours in running_order.filter(at => activities[at].tie is not :clock(_)).sorted() {
+    for theirs in fitted {
+      if running_order.filter(at => at == ours or at == theirs)
+          != proper_order.filter(at => at == ours or at == theirs) {
+        moved.push(ours)
+        break
+      }
+    }
+
+    fitted.push(ours)
+  }
+
+  moved
+}
+
+test "in a crowded afternoon, the moves that are listed are those of a plain model" (crowd: Crowd) {
+  school = School { ..school_with_snack(), activities: crowd.map(crowder_as_activity) }
+  year = plan_year(school)
+  moves = clashes_in(year, school.activities, :moved)
+  for row, today in year.days {
+    if today.occasion.is_friday { continue }
+    order = today.day.sessions.map(session => session.activity)
+    expect moves.filter(it => it.first <= row <= it.last).map(it => it.activity).sorted()
+      == plainly_moved(school.activities, order, 920 + row, 1050)
+  }
 }

@@ -161,6 +161,11 @@ fn anchor(slot: Slot, activities: [Activity]) -> Int {
   }
 }
 
+// The order of the day is that of these pairs, so activities that are level go by the list.
+pub fn turn_of(position: Size, activities: [Activity], prayers: PrayerDay) -> (Int, Size) {
+  (anchor(slot_for(position, activities[position], prayers), activities), position)
+}
+
 // Gives each activity in turn as much of its length as the others can spare.
 fn grow(chain: Chain, ranked: [Size]) -> Chain {
   var grown = copy chain
