@@ -63,6 +63,10 @@ MISTAKES = [
     ("a move isn't a crowded date", "rules/clashes",
      "if is_left_out(position, activity, today) or is_moved(position, activities, today) {",
      "if is_left_out(position, activity, today) {", proof("is_crowded")),
+    ("a moved activity's name is cut off", "views/agenda",
+     "class.moved={@is_marked}", 'class.moved={@is_marked} style.white-space="nowrap"', tests("views/day_card")),
+    ("everything is said to fit though something is moved", "views/clash_card",
+     "if saved.crowded.is_empty()", "if saved.left_out.is_empty()", tests("views/clash_card")),
     ("meals count as sleep", "rules/nights",
      "activities[session.activity].kind == :rest", "activities[session.activity].kind != :study",
      proof("rest_on")),

@@ -24,6 +24,7 @@ pub live year = plan_year(@school)
 pub live short = short_nights(@year, @school)
 pub live crowded = crowded_rows(@year, @school.activities)
 pub live left_out = clashes_in(@year, @school.activities, :left_out)
+pub live moved = clashes_in(@year, @school.activities, :moved)
 
 pub live can_undo = @history.can_undo()
 pub live can_redo = @history.can_redo()

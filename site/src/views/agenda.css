@@ -9,6 +9,9 @@ ol, ul { list-style: none; margin: 0; padding: 0; font-variant-numeric: tabular-
   overflow: hidden; text-overflow: ellipsis; white-space: nowrap;
   padding-left: 0.5rem; border-left: 4px solid var(--tone);
 }
+/* A moved activity's name wraps, so that its mark never cuts it off. */
+.name.moved { white-space: normal; overflow-wrap: anywhere }
+.moved b { display: inline-block; font-size: 0.85em; font-weight: 600; color: var(--caution) }
 .lost { font-size: 0.85em; align-self: center; color: var(--caution); white-space: nowrap }
 .agenda [data-tone="prayer"] .name { font-weight: 600; color: var(--primary-text) }
 

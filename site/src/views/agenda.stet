@@ -1,4 +1,5 @@
 // The chosen day as a list, and how its hours add up.
+import ../rules/clashes { is_moved }
 import ../rules/clock { length_text }
 import ../rules/day { Block }
 import ../rules/legend { Tone, minutes_in, name_of, tone_of }
@@ -20,6 +21,7 @@ view Entry(block: Block) {
     :activity(position) => @activities[position].minutes - block.span.minutes()
     else => 0
   }
+  live is_marked = block.use is :activity(position) and is_moved(position, @activities, viewing.today)
 
   <li
     data-tone={tone_of(block, @activities).name}
@@ -28,7 +30,10 @@ view Entry(block: Block) {
   >
     <span class="span">"{block.span.label()} "</span>
     if block.use is :activity(_) {
-      <button class="plain name" on.click={viewing.reveal_block(block)}>"{@name} "</button>
+      <button class="plain name" class.moved={@is_marked} on.click={viewing.reveal_block(block)}>
+        "{@name} "
+        if @is_marked { <b title="This runs out of the order of the day">"Moved "</b> }
+      </button>
     } else {
       <span class="name">{@name}</span>
     }

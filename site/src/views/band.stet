@@ -162,7 +162,7 @@ view Axis() {
       }
     </div>
     <div class="strip thin">"Short sleep"</div>
-    <div class="strip thin">"No room"</div>
+    <div class="strip thin">"Clashes"</div>
   </div>
 }
 

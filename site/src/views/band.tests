@@ -1,6 +1,6 @@
 import test_tabs { BrowserTab, css, open_tab, wait }
 import time { Date }
-import ../helpers { open_school, small_school }
+import ../helpers { open_school, school_with_snack, small_school }
 import ../rules/ramadan { Ramadan }
 
 with test_tabs
@@ -30,6 +30,13 @@ test "sheets, short nights and crowded days are marked at their dates" {
   expect marks(tab, ".sheets") == ["left:0%width:60%", "left:60%width:40%"]
   expect marks(tab, ".short") == ["left:40%width:60%"]
   expect marks(tab, ".crowded") == ["left:40%width:10%"]
+}
+
+test "dates with a moved activity are marked as clashes too" {
+  var school = school_with_snack()
+  school.activities[1].shorten_to = none
+  school.activities[3].shorten_to = 20
+  expect marks(open_school(school), ".crowded") == ["left:40%width:10%", "left:60%width:40%"]
 }
 
 test "dragging along the band chooses the day, until the pointer is let go" {

@@ -1,4 +1,4 @@
-// The activities that there's no room for, and when.
+// The activities that there's no room for or that are moved, and when.
 import fields
 import time { Date }
 import extra/data_table
@@ -24,21 +24,29 @@ pub view ClashCard() {
       "An activity is left out of a day if no stretch that its tie allows is free for long enough, "
       "even at its shortest. To make room, move it, or let it or a neighbor shorten further."
     </p>
-    if saved.left_out.is_empty() {
+    if saved.crowded.is_empty() {
       <p class="alert success">"Every activity fits on every date."</p>
-    } else {
-      <ClashTable/>
+    }
+    if not saved.left_out.is_empty() {
+      <ClashTable title="No room for" clashes={saved.left_out}/>
+    }
+    if not saved.moved.is_empty() {
+      <p class="note">
+        "An activity that's tied to a prayer is moved if it runs out of its turn, as when it goes past "
+        "one on the clock. The bell sheets follow the move. To keep its place, let it or a neighbor shorten further."
+      </p>
+      <ClashTable title="Moved" clashes={saved.moved}/>
     }
   </section>
 }
 
-view ClashTable() {
+view ClashTable(title: Str, clashes: [Clash]) {
   live columns = [
-    data_table.column("activity", "No room for"),
+    data_table.column("activity", title),
     data_table.column("first", "When"),
     data_table.column("dates", "Dates", numeric: true),
   ]
-  live lines = saved.left_out.map(clash => line_for(clash, saved.school))
+  live lines = clashes.map(clash => line_for(clash, saved.school))
   live table = data_table.table(@lines, line => "{line.id} {line.first}", @columns)
 
   fn show(line: Line) {
@@ -46,7 +54,7 @@ view ClashTable() {
     viewing.reveal_activity(line.id)
   }
 
-  <data_table.Table table={@table} label="Clashes" class="clashes">
+  <data_table.Table table={@table} label={title} class="clashes">
     view cell(line, field) {
       match field {
         "activity" => <button class="link" on.click={show(line)}>{line.activity}</button>

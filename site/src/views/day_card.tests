@@ -1,6 +1,7 @@
 import test_tabs { css, open_tab }
-import ../helpers { enter, open_school }
+import ../helpers { enter, open_school, school_with_snack }
 import ../rules/clock { Span }
+import ../rules/routine { Activity }
 import ./ring { sector, spoke }
 
 with test_tabs
@@ -38,6 +39,34 @@ test "on Friday, Jumu’ah shortens the lesson, and the lack of a nap makes the 
   enter(tab, "Date", "2027-06-11")
   expect tab.texts(css(".agenda li"))[3..5] == ["09:30–11:00 Fiqh −20 min", "11:00–12:20 Jumu’ah"]
   expect tab.texts(css(".findings li")) == ["Sleep that night: 6 h 15 min (30 min short)"]
+}
+
+test "a moved activity is marked, and one that has only shortened isn't" {
+  var school = school_with_snack()
+  expect open_school(school).texts(css(".agenda li"))[7..9]
+    == ["15:45–16:00 Snack", "16:00–17:00 Tahfiz Moved"]
+  school.activities[3].shorten_to = 20
+  tab = open_school(school)
+  expect tab.texts(css(".agenda li"))[7..9] == ["15:25–15:45 Tahfiz −40 min", "15:45–16:00 Snack"]
+  tab.press_in("Day of the year", "end")
+  expect tab.texts(css(".agenda li"))[7..9] == ["15:45–16:00 Snack", "16:00–17:00 Tahfiz Moved"]
+}
+
+test "the mark doesn't cut off a name, even beside the minutes that were lost" {
+  var school = school_with_snack()
+  school.activities[3] = Activity {
+    ..school.activities[3],
+    name: "Tahfiz and muraja’ah",
+    minutes: 120,
+    shorten_to: 60,
+  }
+
+  tab = open_school(school)
+  expect tab.texts(css(".agenda li"))[8] == "16:00–17:30 Tahfiz and muraja’ah Moved −30 min"
+  for width in [390, 820, 1200, 1440] {
+    tab.resize(width, 800)
+    expect not tab.overflows_horizontally(css(".agenda .moved"))
+  }
 }
 
 test "the dial draws the chosen day's blocks and adhans" {
