@@ -61,6 +61,9 @@ site/src/rules/year.stet, and the files beside it). Each says where its proof st
   out. So are the prayers' names, the columns' titles, the ● marks, and writing times and dates as
   text.
 
+It's also proved that the one function that puts a backup or the example in place of the school is
+only called after a yes to a question. What that question says is only tested.
+
 The proofs say nothing of a calculation that panics. They rely on the limits in the types, such as
 that a day's five times are in order, and those are checked whenever a saved school or a backup is
 read. What's drawn and put on paper, the editing, saving, undo and backups are only tested, mostly

@@ -120,6 +120,8 @@ MISTAKES = [
      "it.reserves[Int(service)].after", "it.reserves[min(Int(service), 4)].after", tests("views/reserves")),
     ("a backup keeps ids that repeat", "views/backup",
      "renumber(school.activities)", "renumber([]) + school.activities", tests("views/backup")),
+    ("a backup is opened whatever the answer", "views/backup",
+     """"the backup's") {""", """"the backup's") or school.leeway == 7 {""", proof("site/src/app.stet")),
     ("Shift and Ctrl+Z undoes", "app",
      "if event.shift { saved.step_forward() }", "if event.shift { saved.step_back() }", tests("views/routine_list")),
 ]

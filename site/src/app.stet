@@ -1,5 +1,6 @@
 // School Day Around Prayers: a boarding school's routine, fitted around its own prayer table.
 import icons { Icon }
+import widgets/dialog
 import widgets/tabs
 import widgets/toasts
 import ./saved
@@ -14,6 +15,9 @@ import ./views/reserves { RamadanCard, ReservesCard }
 import ./views/routine_list { RoutineCard }
 import ./views/sleep_card { ShortDatesCard, SleepCard }
 import ./views/table_form { TableForm }
+
+// Neither a backup nor the example replaces the school until the head has agreed.
+claim before backup.replace_school(_, _) { dialog.confirm returned true }
 
 view Page() {
   <div class="page" on.keydown={undo_by_key(event)}>
@@ -42,6 +46,7 @@ view Page() {
         }
       </tabs.Panel>
     </main>
+    <dialog.ConfirmDialog/>
     <toasts.ToastList/>
   </div>
 }

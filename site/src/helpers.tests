@@ -75,9 +75,15 @@ pub fn small_school() -> School {
 pub fn school_with_snack() -> School {
   var school = small_school()
   days: List<DayKind> = [:ordinary, :friday]
-  school.activities.push(
-    Activity { id: 6, name: "Snack", kind: :meal, tie: :clock(945), minutes: 15, days }
-  )
+  school.activities.push(Activity {
+    id: 6,
+    name: "Snack",
+    kind: :meal,
+    tie: :clock(945),
+    minutes: 15,
+    days,
+  })
+
   school
 }
 

@@ -21,7 +21,9 @@ view Entry(block: Block) {
     :activity(position) => @activities[position].minutes - block.span.minutes()
     else => 0
   }
-  live is_marked = block.use is :activity(position) and is_moved(position, @activities, viewing.today)
+
+  live is_marked =
+    block.use is :activity(position) and is_moved(position, @activities, viewing.today)
 
   <li
     data-tone={tone_of(block, @activities).name}
@@ -32,7 +34,9 @@ view Entry(block: Block) {
     if block.use is :activity(_) {
       <button class="plain name" class.moved={@is_marked} on.click={viewing.reveal_block(block)}>
         "{@name} "
-        if @is_marked { <b title="This runs out of the order of the day">"Moved "</b> }
+        if @is_marked {
+          <b title="This runs out of the order of the day">"Moved "</b>
+        }
       </button>
     } else {
       <span class="name">{@name}</span>

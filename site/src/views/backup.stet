@@ -13,23 +13,44 @@ import ../saved
 var is_open = false
 var problem: Text? = none
 
-fn replace_school(school: School, notice: Str) {
+fn agrees_to_replace(question: Str, accept: Str, by: Str) -> Bool {
+  await dialog.confirm(
+    question,
+    detail: "Your prayer table and your routine will be replaced by {by}.",
+    accept: accept,
+    is_destructive: true,
+  )
+}
+
+pub fn replace_school(school: School, notice: Str) {
   saved.change(it => it = school)
   @is_open = false
   toasts.show("{notice} Undo brings back what was here.", kind: :success)
+}
+
+action start_over() {
+  skip if running
+
+  if await agrees_to_replace("Start over?", "Start over", "the example's") {
+    replace_school(example_school(saved.opened_on.year), "This is the example again.")
+  }
 }
 
 action restore(file: File) {
   restart if running
 
   text = await Files.read_text(file)
-  if json.try_decode<School>(text else "") is some(school) {
+  school = json.try_decode<School>(text else "") else {
+    @problem = "That isn't a backup from this page, so nothing has changed."
+    return
+  }
+
+  @problem = none
+  if await agrees_to_replace("Open this backup?", "Open it", "the backup's") {
     replace_school(
       School { ..school, activities: renumber(school.activities) },
       "The backup is open.",
     )
-  } else {
-    @problem = "That isn't a backup from this page, so nothing has changed."
   }
 }
 
@@ -61,15 +82,7 @@ pub view Backup() {
           </uploads.FileButton>
         </div>
         <div class="row">
-          <button
-            class="link danger"
-            on.click={replace_school(
-              example_school(saved.opened_on.year),
-              "This is the example again.",
-            )}
-          >
-            "Start over from the example"
-          </button>
+          <button class="link danger" on.click={start_over()}>"Start over from the example"</button>
           <button class="ghost end" on.click={@is_open = false}>"Close"</button>
         </div>
       </div>
