@@ -44,8 +44,12 @@ site/src/rules/year.stet, and the files beside it). Each says where its proof st
   only tested.
 - **An activity that's due takes place once, or is listed as a clash,** and one that isn't due stays
   away. It's never left out while the day has free time, where it may be, that's long enough for it.
-  A clash is listed only for dates on which it's left out. Which activity gives way, and the order of
-  the day, are only tested.
+  It's listed as having no room only for dates on which it's left out. Which activity gives way, and
+  the order of the day, are only tested.
+- **Every date on which an activity is found to be moved is listed,** and no other, and it's never
+  also one with no room. One that runs on the far side of an activity on the clock is always found,
+  if that one is set wholly beyond its prayer and its pause, as "Ready for bed" is beyond Isya.
+  Finding the other moves, and finding no false ones, are only tested, against a plain model.
 - **Each day adds up to exactly twenty-four hours** of prayers, activities, free time and sleep, with
   no gap and no overlap. Telling sleep from free time on the dial, and the totals by kind, are only
   tested.

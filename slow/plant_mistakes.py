@@ -57,9 +57,9 @@ MISTAKES = [
     ("a clash's last date isn't kept", "rules/clashes",
      "      clash.last = row\n", "", proof("clashes_of")),
     ("a move past the clock goes unseen if that's lower in the list", "rules/clashes",
-     "position or activities[other.activity].tie is :clock(_)", "position", tests("rules/clashes")),
+     " or activities[theirs.activity].tie is :clock(_)", "", proof("is_out_of_turn")),
     ("both of two that change places are moved", "rules/clashes",
-     "other.activity < position or", "other.activity != position or", tests("rules/clashes")),
+     "theirs.activity < ours.activity or", "theirs.activity != ours.activity or", tests("rules/clashes")),
     ("a move isn't a crowded date", "rules/clashes",
      "if is_left_out(position, activity, today) or is_moved(position, activities, today) {",
      "if is_left_out(position, activity, today) {", proof("is_crowded")),

@@ -1,6 +1,9 @@
 // The activities that are moved or left out, so that neither happens without a word.
+import ./chain { Session }
 import ./layout { turn_of }
+import ./prayers { PrayerDay }
 import ./routine { Activity }
+import ./ties { may_take }
 import ./year { SchoolDay, Year }
 
 pub fn is_left_out(position: Size, activity: Activity, today: SchoolDay) -> Bool {
@@ -15,23 +18,67 @@ pub fn is_left_out(position: Size, activity: Activity, today: SchoolDay) -> Bool
 // An activity that's tied to a prayer is moved if it runs out of the order of the day with any that
 // was fitted in before it: one that's tied to the clock, or one that's higher in the list.
 pub fn is_moved(position: Size, activities: [Activity], today: SchoolDay) -> Bool {
-  claim if result { activities[position].tie is not :clock(_) }
   claim if result { not is_left_out(position, activities[position], today) }
+  claim if not result and activities[position].days.has(today.occasion.kind()) {
+    every ours in today.day.sessions {
+      every fixed in today.day.sessions {
+        if ours.activity == position { not strays_past(ours, fixed, activities, today.day.prayers) }
+      }
+    }
+  }
 
-  if activities[position].tie is :clock(_) { return false }
-  ours = today.day.sessions.first_where(it => it.activity == position) else return false
-  turn = turn_of(position, activities, today.day.prayers)
-  today.day.sessions.any(other => {
-    is_fitted_first = other.activity < position or activities[other.activity].tie is :clock(_)
-    is_fitted_first
-      and (other.span.start < ours.span.start)
-        != (turn_of(other.activity, activities, today.day.prayers) < turn)
-  })
+  (activity, sessions) = (activities[position], today.day.sessions)
+  activity.tie is not :clock(_)
+    and activity.days.has(today.occasion.kind())
+    and sessions.any(
+      ours => ours.activity == position
+        and sessions.any(theirs => is_out_of_turn(ours, theirs, activities, today.day.prayers))
+    )
+}
+
+fn is_out_of_turn(
+  ours: Session,
+  theirs: Session,
+  activities: [Activity],
+  prayers: PrayerDay,
+) -> Bool {
+  claim if strays_past(ours, theirs, activities, prayers) { result }
+
+  is_fitted_first = theirs.activity < ours.activity or activities[theirs.activity].tie is :clock(_)
+  is_fitted_first
+    and (theirs.span.start < ours.span.start)
+      != (turn_of(theirs.activity, activities, prayers)
+        < turn_of(ours.activity, activities, prayers))
+}
+
+// The activity is on the far side of one on the clock, which is set for its side of its prayer, as
+// a study after "Ready for bed" is. This doesn't go by the order of the day.
+spec fn strays_past(
+  ours: Session,
+  fixed: Session,
+  activities: [Activity],
+  prayers: PrayerDay,
+) -> Bool {
+  ours.activity < activities.size
+    and fixed.activity < activities.size
+    and may_take(ours.span, activities[ours.activity], prayers)
+    and may_take(fixed.span, activities[fixed.activity], prayers)
+    and activities[fixed.activity].tie is :clock(start)
+    and match activities[ours.activity].tie {
+      :after(prayer, pause) =>
+        prayers.span(prayer).end + pause <= start and fixed.span.end <= ours.span.start
+      :before(prayer, pause) => start + activities[fixed.activity].minutes
+          <= prayers.span(prayer).start - pause
+        and ours.span.end <= fixed.span.start
+      :clock(_) => false
+    }
 }
 
 pub type Trouble = left_out | moved
 
 fn Trouble.befalls(self, position: Size, activities: [Activity], today: SchoolDay) -> Bool {
+  claim if result { activities[position].days.has(today.occasion.kind()) }
+
   match self {
     :left_out => is_left_out(position, activities[position], today)
     :moved => is_moved(position, activities, today)
@@ -124,6 +171,15 @@ fn clashes_of(
     if not activity.days.has(today.occasion.kind()) { continue }
     is_troubled = trouble.befalls(position, activities, today)
     if is_troubled and is_running {
+      spec run = clashes[clashes.size - 1]
+      prove every between in days[run.last + 1..row] {
+        not trouble.befalls(position, activities, between)
+      }
+
+      prove days[run.last + 1..row].count(it => trouble.befalls(position, activities, it)) == 0
+      prove days[run.first..row].count(it => trouble.befalls(position, activities, it)) == run.dates
+      prove days[run.first..row + 1].count(it => trouble.befalls(position, activities, it))
+        == run.dates + 1
       edit clash = clashes[clashes.size - 1]
       clash.last = row
       clash.dates += 1

@@ -163,6 +163,17 @@ fn anchor(slot: Slot, activities: [Activity]) -> Int {
 
 // The order of the day is that of these pairs, so activities that are level go by the list.
 pub fn turn_of(position: Size, activities: [Activity], prayers: PrayerDay) -> (Int, Size) {
+  claim result.1 == position
+  claim every span: Span {
+    if may_take(span, activities[position], prayers) {
+      match activities[position].tie {
+        :after(prayer, pause) => result.0 == prayers.span(prayer).end + pause
+        :before(prayer, pause) => result.0 == prayers.span(prayer).start - pause
+        :clock(start) => start < result.0 < start + activities[position].minutes
+      }
+    }
+  }
+
   (anchor(slot_for(position, activities[position], prayers), activities), position)
 }
 
