@@ -156,6 +156,7 @@ fn clashes_of(
         and clash.is_true_of(days, activities, trouble)
     }
 
+    // Every troubled date so far is in a run.
     invariant every done in 0..row {
       if trouble.befalls(position, activities, days[done]) {
         any clash in clashes { clash.covers(position, done) }
@@ -171,13 +172,9 @@ fn clashes_of(
     if not activity.days.has(today.occasion.kind()) { continue }
     is_troubled = trouble.befalls(position, activities, today)
     if is_troubled and is_running {
+      // The activity wasn't due on the dates since the run's last, so only this one adds to it.
       spec run = clashes[clashes.size - 1]
-      prove every between in days[run.last + 1..row] {
-        not trouble.befalls(position, activities, between)
-      }
-
       prove days[run.last + 1..row].count(it => trouble.befalls(position, activities, it)) == 0
-      prove days[run.first..row].count(it => trouble.befalls(position, activities, it)) == run.dates
       prove days[run.first..row + 1].count(it => trouble.befalls(position, activities, it))
         == run.dates + 1
       edit clash = clashes[clashes.size - 1]
