@@ -13,6 +13,7 @@
 
 html, body { background: var(--paper) }
 h2 { margin: 0; font: 600 1.4rem/1.25 var(--font-heading) }
+[role="alertdialog"] h2 { margin-bottom: 0.9rem }
 .card { background: var(--card) }
 
 /* The colors that the dial, the band and the lists share. */
