@@ -47,9 +47,10 @@ site/src/rules/year.stet, and the files beside it). Each says where its proof st
   It's listed as having no room only for dates on which it's left out. Which activity gives way, and
   the order of the day, are only tested.
 - **Every date on which an activity is found to be moved is listed,** and no other, and it's never
-  also one with no room. One that runs on the far side of an activity on the clock is always found,
-  if that one is set wholly beyond its prayer and its pause, as "Ready for bed" is beyond Isya.
-  Finding the other moves, and finding no false ones, are only tested, against a plain model.
+  also one with no room. A move is always found if an activity on the clock, set wholly beyond the
+  prayer and its pause, comes between the prayer and what's tied to it, as "Ready for bed" does
+  between Isya and a late study. Finding the other moves, and finding no false ones, are only
+  tested, against a plain model.
 - **Each day adds up to exactly twenty-four hours** of prayers, activities, free time and sleep, with
   no gap and no overlap. Telling sleep from free time on the dial, and the totals by kind, are only
   tested.

@@ -77,6 +77,8 @@ spec fn strays_past(
 pub type Trouble = left_out | moved
 
 fn Trouble.befalls(self, position: Size, activities: [Activity], today: SchoolDay) -> Bool {
+  claim if self == :left_out { result == is_left_out(position, activities[position], today) }
+  claim if self == :moved { result == is_moved(position, activities, today) }
   claim if result { activities[position].days.has(today.occasion.kind()) }
 
   match self {
