@@ -73,7 +73,7 @@ MISTAKES = [
     ("Ramadan is estimated a day late", "rules/ramadan",
      "-491_912", "-491_911", tests("rules/ramadan")),
     ("the last night ends by its own date's routine", "rules/nights",
-     "ideal_day(school.occasion_after(),", "ideal_day(last.occasion,", tests("rules/nights")),
+     "next = ideal_day(school.occasion_after(),", "next = ideal_day(last.occasion,", tests("rules/nights")),
     ("the last night forgets its sheet's bell", "rules/nights",
      "{ last.day.wake_up() } else { next }", "{ next } else { next }", tests("views/sleep_card")),
     ("the last night is cut by the leeway", "rules/nights",
