@@ -77,6 +77,32 @@ against a ten-day school that was worked out by hand.
     stet prove --thorough && stet test --thorough --scripts
     slow/plant_mistakes.py    # plants mistakes in a copy, and sees that each is caught
 
+## The calendar
+
+An entry has a name, a first date and a last date, and is a holiday or special days. No two share a
+date. Entries keep their dates whatever table is pasted, and one that's wholly or partly outside the
+table is kept, and marked so. An entry never changes the activities or ideal times of another date.
+
+- **On a holiday** the day has its prayers and nothing else, and is on no sheet. A night that begins
+  on one isn't counted, listed or charted. The night before one ends where Subuh's reserved time begins.
+- **Special days** start from the routine and the reserved times that each date would have had. The
+  entry can drop any of the routine's activities, and add its own, which are fitted as if they stood
+  at the top of the list. What's dropped stays dropped when it's edited, reordered or varied.
+- **Each special entry has its own sheets,** with its name and no ● marks. The regular sheets skip
+  every entry's dates, begin and end on dates that they serve, and name the entries in between as
+  exceptions. Their ● marks compare with earlier regular sheets. All are numbered by first date.
+- The date after the table follows the calendar too, for the table's last night.
+
+The ticket left these open:
+
+- An entry can be changed from one kind to the other. As a holiday it keeps what it dropped and
+  added, unused, in case it's changed back.
+- Two variations of an activity are dropped or put back one at a time.
+- A run of clashes goes on over a holiday or a drop, as it does over any date when its activity isn't due.
+- An entry can move the printed bells of other dates, within the leeway, since its own dates no
+  longer have a say in them.
+- The buttons for a kind of day go to the nearest such date that's in no entry, if there is one.
+
 ## Where the brief was silent
 
 - A night runs from a date's last activity or prayer to the next date's first, so there's no activity
