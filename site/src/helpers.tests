@@ -7,6 +7,8 @@ import ./rules/routine { Activity, DayKind }
 import ./rules/school { School }
 import ./rules/timetable { Timetable }
 
+pub fn june(day: Int) -> Date { Date { year: 2027, month: 6, day } }
+
 // It has ten days from Monday 7 June 2027. Subuh starts at 04:00 and is a minute earlier each day,
 // and Ashar starts at 15:00 and is a minute later. So with 5 minutes' leeway, the first sheet lasts
 // for six days and the second for four:

@@ -1,6 +1,7 @@
 // Everything that the head has entered. The rest of the page is worked out from this.
 import json { Json }
 import time { Date }
+import ./calendar { Calendar }
 import ./dates { days_after, is_friday }
 import ./demand { Leeway }
 import ./prayers { Reserve }
@@ -20,6 +21,7 @@ pub data School {
   leeway: Leeway,
   sleep_goal: SleepGoal,
   rest_counts_as_sleep: Bool,
+  calendar: Calendar = Calendar(),
 }
 
 pub School is Json
