@@ -22,7 +22,7 @@ pub live school = @slot.value
 pub live is_unreadable = @slot.is_unreadable
 pub live year = plan_year(@school)
 pub live short = short_nights(@year, @school)
-pub live crowded = crowded_rows(@year, @school.activities)
+pub live crowded = crowded_rows(@year)
 pub live left_out = clashes_in(@year, @school.activities, :left_out)
 pub live moved = clashes_in(@year, @school.activities, :moved)
 

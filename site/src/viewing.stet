@@ -94,7 +94,7 @@ pub fn reveal_activity(id: Int) {
 }
 
 pub fn reveal_block(block: Block) {
-  if block.use is :activity(position) { reveal_activity(saved.school.activities[position].id) }
+  if block.use is :activity(position) { reveal_activity(@today.activities[position].id) }
 }
 
 pub fn show_kind(kind: DayKind) {

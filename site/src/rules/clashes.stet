@@ -6,33 +6,36 @@ import ./routine { Activity }
 import ./ties { may_take }
 import ./year { SchoolDay, Year }
 
-pub fn is_left_out(position: Size, activity: Activity, today: SchoolDay) -> Bool {
+pub fn is_left_out(position: Size, today: SchoolDay) -> Bool {
   claim result
-    == (activity.days.has(today.occasion.kind())
+    == (today.is_due(position)
       and every session in today.day.sessions { session.activity != position })
 
-  activity.days.has(today.occasion.kind())
-    and not today.day.sessions.any(session => session.activity == position)
+  today.is_due(position) and not today.day.sessions.any(session => session.activity == position)
 }
 
 // An activity that's tied to a prayer is moved if it runs out of the order of the day with any that
 // was fitted in before it: one that's tied to the clock, or one that's higher in the list.
-pub fn is_moved(position: Size, activities: [Activity], today: SchoolDay) -> Bool {
-  claim if result { not is_left_out(position, activities[position], today) }
-  claim if not result and activities[position].days.has(today.occasion.kind()) {
+pub fn is_moved(position: Size, today: SchoolDay) -> Bool {
+  claim if result { not is_left_out(position, today) }
+  claim if not result and today.is_due(position) {
     every ours in today.day.sessions {
       every fixed in today.day.sessions {
-        if ours.activity == position { not strays_past(ours, fixed, activities, today.day.prayers) }
+        if ours.activity == position {
+          not strays_past(ours, fixed, today.activities, today.day.prayers)
+        }
       }
     }
   }
 
-  (activity, sessions) = (activities[position], today.day.sessions)
-  activity.tie is not :clock(_)
-    and activity.days.has(today.occasion.kind())
+  sessions = today.day.sessions
+  today.is_due(position)
+    and today.activities[position].tie is not :clock(_)
     and sessions.any(
       ours => ours.activity == position
-        and sessions.any(theirs => is_out_of_turn(ours, theirs, activities, today.day.prayers))
+        and sessions.any(
+          theirs => is_out_of_turn(ours, theirs, today.activities, today.day.prayers)
+        )
     )
 }
 
@@ -76,14 +79,14 @@ spec fn strays_past(
 
 pub type Trouble = left_out | moved
 
-fn Trouble.befalls(self, position: Size, activities: [Activity], today: SchoolDay) -> Bool {
-  claim if self == :left_out { result == is_left_out(position, activities[position], today) }
-  claim if self == :moved { result == is_moved(position, activities, today) }
-  claim if result { activities[position].days.has(today.occasion.kind()) }
+fn Trouble.befalls(self, position: Size, today: SchoolDay) -> Bool {
+  claim if self == :left_out { result == is_left_out(position, today) }
+  claim if self == :moved { result == is_moved(position, today) }
+  claim if result { today.is_due(position) }
 
   match self {
-    :left_out => is_left_out(position, activities[position], today)
-    :moved => is_moved(position, activities, today)
+    :left_out => is_left_out(position, today)
+    :moved => is_moved(position, today)
   }
 }
 
@@ -102,21 +105,19 @@ spec fn Clash.is_true_of(
 ) -> Bool {
   @activity < activities.size
     and @first <= @last < days.size
-    and trouble.befalls(@activity, activities, days[@first])
-    and trouble.befalls(@activity, activities, days[@last])
+    and trouble.befalls(@activity, days[@first])
+    and trouble.befalls(@activity, days[@last])
     and (every row in @first..=@last {
-      trouble.befalls(@activity, activities, days[row])
-        == activities[@activity].days.has(days[row].occasion.kind())
+      trouble.befalls(@activity, days[row]) == days[row].is_due(@activity)
     })
-    and @dates
-      == days[@first..@last + 1].count(today => trouble.befalls(@activity, activities, today))
+    and @dates == days[@first..@last + 1].count(today => trouble.befalls(@activity, today))
 }
 
 pub fn clashes_in(year: Year, activities: [Activity], trouble: Trouble) -> List<Clash> {
   // Whatever has this trouble is listed, and nothing else is.
   claim every position in 0..activities.size {
     every row, today in year.days {
-      if trouble.befalls(position, activities, today) {
+      if trouble.befalls(position, today) {
         any clash in result { clash.covers(position, row) }
       }
     }
@@ -140,7 +141,7 @@ fn clashes_of(
 ) -> List<Clash> {
   require position < activities.size
   claim every row, today in days {
-    if trouble.befalls(position, activities, today) {
+    if trouble.befalls(position, today) {
       any clash in result { clash.covers(position, row) }
     }
   }
@@ -149,7 +150,6 @@ fn clashes_of(
     clash.activity == position and clash.is_true_of(days, activities, trouble)
   }
 
-  activity = activities[position]
   var clashes = List<Clash>(), is_running = false
   for row, today in days {
     invariant every clash in clashes {
@@ -160,25 +160,24 @@ fn clashes_of(
 
     // Every troubled date so far is in a run.
     invariant every done in 0..row {
-      if trouble.befalls(position, activities, days[done]) {
+      if trouble.befalls(position, days[done]) {
         any clash in clashes { clash.covers(position, done) }
       }
     }
 
     invariant if is_running {
       clashes.size > 0 and every since in clashes[clashes.size - 1].last + 1..row {
-        not activity.days.has(days[since].occasion.kind())
+        not days[since].is_due(position)
       }
     }
 
-    if not activity.days.has(today.occasion.kind()) { continue }
-    is_troubled = trouble.befalls(position, activities, today)
+    if not today.is_due(position) { continue }
+    is_troubled = trouble.befalls(position, today)
     if is_troubled and is_running {
       // The activity wasn't due on the dates since the run's last, so only this one adds to it.
       spec run = clashes[clashes.size - 1]
-      prove days[run.last + 1..row].count(it => trouble.befalls(position, activities, it)) == 0
-      prove days[run.first..row + 1].count(it => trouble.befalls(position, activities, it))
-        == run.dates + 1
+      prove days[run.last + 1..row].count(it => trouble.befalls(position, it)) == 0
+      prove days[run.first..row + 1].count(it => trouble.befalls(position, it)) == run.dates + 1
       edit clash = clashes[clashes.size - 1]
       clash.last = row
       clash.dates += 1
@@ -193,32 +192,28 @@ fn clashes_of(
 }
 
 // The rows of the prayer table on which anything is moved or left out.
-pub fn crowded_rows(year: Year, activities: [Activity]) -> List<Int> {
-  claim every row in result {
-    0 <= row < year.days.size and is_crowded(year.days[row], activities)
-  }
+pub fn crowded_rows(year: Year) -> List<Int> {
+  claim every row in result { 0 <= row < year.days.size and is_crowded(year.days[row]) }
 
   claim every row, today in year.days {
-    if is_crowded(today, activities) { result.has(row) }
+    if is_crowded(today) { result.has(row) }
   }
 
   var rows = List<Int>()
   for row, today in year.days {
-    if is_crowded(today, activities) { rows.push(row) }
+    if is_crowded(today) { rows.push(row) }
   }
 
   rows
 }
 
-fn is_crowded(today: SchoolDay, activities: [Activity]) -> Bool {
-  claim result == any position, activity in activities {
-    is_left_out(position, activity, today) or is_moved(position, activities, today)
+fn is_crowded(today: SchoolDay) -> Bool {
+  claim result == any position in 0..today.activities.size {
+    is_left_out(position, today) or is_moved(position, today)
   }
 
-  for position, activity in activities {
-    if is_left_out(position, activity, today) or is_moved(position, activities, today) {
-      return true
-    }
+  for position in 0..today.activities.size {
+    if is_left_out(position, today) or is_moved(position, today) { return true }
   }
 
   false

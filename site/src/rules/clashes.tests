@@ -60,7 +60,7 @@ test "an activity that goes past a snack is moved, unless it shortens to keep it
   expect listed(school, :left_out).is_empty()
   school.activities[3].shorten_to = 20
   expect listed(school, :moved) == ["Tahfiz 2027-06-13 2027-06-16 4"]
-  expect crowded_rows(plan_year(school), school.activities) == [6, 7, 8, 9]
+  expect crowded_rows(plan_year(school)) == [6, 7, 8, 9]
 }
 
 test "one that's left out isn't moved" {
@@ -88,7 +88,7 @@ test "an Evening study that may not shorten is moved whenever it runs after Read
   expect listed(school, :moved)
     == ["Evening study 2027-01-01 2027-03-08 67", "Evening study 2027-12-21 2027-12-31 11"]
   year = plan_year(school)
-  crowded = crowded_rows(year, school.activities)
+  crowded = crowded_rows(year)
   for row, today in year.days {
     is_late =
       today.day.sessions.any(it => it.activity == study and it.span.label() == "21:15–22:30")

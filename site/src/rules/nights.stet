@@ -36,12 +36,12 @@ pub fn night_of(row: Size, year: Year, school: School) -> Night {
   claim if row + 1 == year.days.size { ends_last_night(result.wake_up, year.days[row], school) }
   claim school.rest_counts_as_sleep or result.rest == 0
   claim if school.rest_counts_as_sleep {
-    result.rest == year.days[row].day.sessions.sum(it => rest_in(it, school.activities))
+    result.rest == year.days[row].day.sessions.sum(it => rest_in(it, year.days[row].activities))
   }
 
   today = year.days[row].day
   wake_up = year.days.get(row + 1)?.day.wake_up() else wake_up_after(year.days[row], school)
-  rest = if school.rest_counts_as_sleep { rest_on(today, school.activities) } else { 0 }
+  rest = if school.rest_counts_as_sleep { rest_on(today, year.days[row].activities) } else { 0 }
   Night { row, lights_out: today.lights_out(), wake_up, rest }
 }
 

@@ -6,7 +6,7 @@ import ./dates { date_range, weekday_name }
 import ./day { Block, Use }
 import ./legend { Tone, name_of, tone_of }
 import ./prayers { Prayer }
-import ./routine { Activity, service_for }
+import ./routine { service_for }
 import ./year { SchoolDay, Year }
 
 // A bell is rung at the same time every day. An adhan or lights out may move between two times.
@@ -32,12 +32,12 @@ spec fn When.includes(self, minute: Int) -> Bool {
 }
 
 // Someone who went by this line on this day wouldn't be misled.
-spec fn Line.is_true_of(self, today: SchoolDay, activities: [Activity]) -> Bool {
+spec fn Line.is_true_of(self, today: SchoolDay) -> Bool {
   match @use {
     :activity(activity) => @when is :rung(span)
       and today.day.sessions.has(Session { activity, span })
-      and activity < activities.size
-      and @name == activities[activity].title()
+      and activity < today.activities.size
+      and @name == today.activities[activity].title()
     :prayer(prayer) => @when.includes(today.day.prayers.times.at(prayer))
     :sleep => @when.includes(today.day.lights_out())
     :free => false
@@ -45,8 +45,8 @@ spec fn Line.is_true_of(self, today: SchoolDay, activities: [Activity]) -> Bool 
 }
 
 // Every line is true of the day, and the column has all of its bells and prayers, and its clashes.
-spec fn Column.tells(self, today: SchoolDay, activities: [Activity]) -> Bool {
-  (every line in @lines { line.is_true_of(today, activities) })
+spec fn Column.tells(self, today: SchoolDay) -> Bool {
+  (every line in @lines { line.is_true_of(today) })
     and (every session in today.day.sessions {
       any line in @lines {
         line.use == :activity(session.activity) and line.when == :rung(session.span)
@@ -56,12 +56,12 @@ spec fn Column.tells(self, today: SchoolDay, activities: [Activity]) -> Bool {
       any line in @lines { line.use == :prayer(prayer) }
     })
     and (any line in @lines { line.use == :sleep })
-    and every position, activity in activities {
-      if is_left_out(position, activity, today) { @left_out.has(activity.title()) }
+    and every position, activity in today.activities {
+      if is_left_out(position, today) { @left_out.has(activity.title()) }
     }
 }
 
-pub fn notice_for(sheet: Size, year: Year, activities: [Activity]) -> Notice {
+pub fn notice_for(sheet: Size, year: Year) -> Notice {
   require sheet < year.sheets.size
   spec first = year.sheets[sheet].first
   spec end = year.sheets[sheet].end
@@ -69,13 +69,13 @@ pub fn notice_for(sheet: Size, year: Year, activities: [Activity]) -> Notice {
   claim every today in year.days[first..end] {
     (any column in result.columns { column.is_friday == today.occasion.is_friday })
       and every column in result.columns {
-        if column.is_friday == today.occasion.is_friday { column.tells(today, activities) }
+        if column.is_friday == today.occasion.is_friday { column.tells(today) }
       }
   }
 
   var columns = List<Column>()
-  if column_for(sheet, false, year, activities) is some(weekdays) { columns.push(weekdays) }
-  if column_for(sheet, true, year, activities) is some(fridays) { columns.push(fridays) }
+  if column_for(sheet, false, year) is some(weekdays) { columns.push(weekdays) }
+  if column_for(sheet, true, year) is some(fridays) { columns.push(fridays) }
   Notice { dates: dates_of(sheet, year), season: season_of(sheet, year), columns }
 }
 
@@ -98,13 +98,11 @@ pub fn season_of(sheet: Size, year: Year) -> Text {
 }
 
 // It's none if the sheet has no such days.
-fn column_for(sheet: Size, is_friday: Bool, year: Year, activities: [Activity]) -> Column? {
+fn column_for(sheet: Size, is_friday: Bool, year: Year) -> Column? {
   require sheet < year.sheets.size
   claim if result is some(column) { column.is_friday == is_friday }
   claim every today in year.days[year.sheets[sheet].first..year.sheets[sheet].end] {
-    if today.occasion.is_friday == is_friday {
-      result is some(column) and column.tells(today, activities)
-    }
+    if today.occasion.is_friday == is_friday { result is some(column) and column.tells(today) }
   }
 
   days = days_of(sheet, year).filter(it => it.occasion.is_friday == is_friday)
@@ -112,21 +110,23 @@ fn column_for(sheet: Size, is_friday: Bool, year: Year, activities: [Activity]) 
   before: read SchoolDay? =
     year.days[..year.sheets[sheet].first].last_where(it => it.occasion.is_friday == is_friday)
 
-  lines = lines_for(days, before, activities)
+  lines = lines_for(days, before)
   title = if is_friday or days.size == 1 {
     weekday_name(first.occasion.date)
   } else {
     "Saturday to Thursday"
   }
 
-  Column { is_friday, title, lines, left_out: left_out_of(days, activities) }
+  Column { is_friday, title, lines, left_out: left_out_of(days) }
 }
 
-fn lines_for(days: [SchoolDay], before: read SchoolDay?, activities: [Activity]) -> List<Line> {
-  proved require days.size > 0
-    and every today in days { today.day.sessions == days[0].day.sessions }
+fn lines_for(days: [SchoolDay], before: read SchoolDay?) -> List<Line> {
+  proved require days.size > 0 and every today in days {
+    today.day.sessions == days[0].day.sessions and today.activities == days[0].activities
+  }
+
   claim every line in result {
-    every today in days { line.is_true_of(today, activities) }
+    every today in days { line.is_true_of(today) }
   }
 
   claim every session in days[0].day.sessions {
@@ -145,7 +145,7 @@ fn lines_for(days: [SchoolDay], before: read SchoolDay?, activities: [Activity])
   var lines = List<Line>()
   for at, block in first.day.blocks {
     invariant every line in lines {
-      every today in days { line.is_true_of(today, activities) }
+      every today in days { line.is_true_of(today) }
     }
 
     invariant every done in first.day.blocks[..at] {
@@ -156,7 +156,7 @@ fn lines_for(days: [SchoolDay], before: read SchoolDay?, activities: [Activity])
 
     match block.use {
       :prayer(prayer) => lines.push(prayer_line(prayer, days))
-      :activity(_) => lines.push(bell_line(block, first, before, activities))
+      :activity(_) => lines.push(bell_line(block, first, before))
       :free | :sleep => {}
     }
   }
@@ -166,17 +166,12 @@ fn lines_for(days: [SchoolDay], before: read SchoolDay?, activities: [Activity])
   lines
 }
 
-fn bell_line(
-  block: Block,
-  today: SchoolDay,
-  before: read SchoolDay?,
-  activities: [Activity],
-) -> Line {
+fn bell_line(block: Block, today: SchoolDay, before: read SchoolDay?) -> Line {
   Line {
     use: block.use,
     when: :rung(block.span),
-    name: name_of(block, today.occasion, activities),
-    tone: tone_of(block, activities),
+    name: name_of(block, today.occasion, today.activities),
+    tone: tone_of(block, today.activities),
     has_changed: before is some(earlier) and not earlier.day.blocks.has(block),
   }
 }
@@ -204,16 +199,17 @@ fn spread(minutes: [Int]) -> When {
   :between(sorted[0], sorted[sorted.size - 1])
 }
 
-fn left_out_of(days: [SchoolDay], activities: [Activity]) -> List<Text> {
-  claim every position, activity in activities {
-    every today in days {
-      if is_left_out(position, activity, today) { result.has(activity.title()) }
+fn left_out_of(days: [SchoolDay]) -> List<Text> {
+  proved require days.size > 0 and every today in days { today.activities == days[0].activities }
+  claim every today in days {
+    every position, activity in today.activities {
+      if is_left_out(position, today) { result.has(activity.title()) }
     }
   }
 
   var names = List<Text>()
-  for position, activity in activities {
-    if days.any(today => is_left_out(position, activity, today)) { names.push(activity.title()) }
+  for position, activity in days[0].activities {
+    if days.any(today => is_left_out(position, today)) { names.push(activity.title()) }
   }
 
   names

@@ -1,6 +1,7 @@
 import ./demand { Leeway }
 import ./example { example_school }
 import ./legend { name_of }
+import ./routine { Activity }
 import ./school { School }
 import ./timetable { Timetable }
 import ./year { plan_year }
@@ -17,7 +18,7 @@ test "each date's column reads just as that day runs" (more: List<Activity>, lee
   school = three_weeks(more, leeway)
   year = plan_year(school)
   for today in year.days {
-    notice = notice_for(today.sheet, year, school.activities)
+    notice = notice_for(today.sheet, year)
     weekday = weekday_name(today.occasion.date)
     column = notice.columns.first_where(it => it.title == weekday)
       else notice.columns.first_where(it => it.title == "Saturday to Thursday")
@@ -39,7 +40,7 @@ test "each date's column reads just as that day runs" (more: List<Activity>, lee
 
 test "a sheet that runs over the eve of Ramadan names both Isya and Tarawih" {
   school = School { ..three_weeks([], 0), activities: [] }
-  notice = notice_for(0, plan_year(school), [])
+  notice = notice_for(0, plan_year(school))
   expect notice.dates == "1 February – 21 February 2027"
   expect notice.columns.map(column => column.lines.map(line => line.name).join("; ")) == [
     "Subuh; Dzuhur; Ashar; Maghrib; Isya, or Isya and Tarawih; Lights out",
@@ -58,6 +59,5 @@ test "a column names only what's left out on its own days" {
   }
 
   school = School { ..three_weeks([], 0), activities: [noon] }
-  expect notice_for(0, plan_year(school), [noon]).columns.map(it => it.left_out.join(", "))
-    == ["", "noon"]
+  expect notice_for(0, plan_year(school)).columns.map(it => it.left_out.join(", ")) == ["", "noon"]
 }

@@ -9,9 +9,22 @@ import ./school { Occasion, School, is_occasion_of }
 import ./sheets { Sheet, cover, divide, fewest_sheets, sheets_never_overlap }
 import ./ties { obeys }
 
-// `sheet` is the place in the year's sheets of the one that's on the wall that day. `ideal`
-// is what that day would have if it had a sheet to itself.
-pub data SchoolDay { occasion: Occasion, sheet: Size, day: Day, ideal: ProofOnly<List<Session>> }
+// A session's `activity` is a place in its own day's `activities`. `sheet` is the place in the
+// year's sheets of the one that's on the wall that day. `ideal` is what that day would have if it
+// had a sheet to itself.
+pub data SchoolDay {
+  occasion: Occasion,
+  activities: List<Activity>,
+  sheet: Size,
+  day: Day,
+  ideal: ProofOnly<List<Session>>,
+}
+
+pub fn SchoolDay.is_due(self, position: Size) -> Bool {
+  claim result == (position < @activities.size and @activities[position].days.has(@occasion.kind()))
+
+  @activities.get(position) is some(activity) and activity.days.has(@occasion.kind())
+}
 
 // There's a day for each row of the prayer table.
 pub type Year { pub readonly days: List<SchoolDay>, pub readonly sheets: List<Sheet> }
@@ -45,9 +58,15 @@ spec fn is_printed(today: SchoolDay, row: Int, sheets: [Sheet]) -> Bool {
 }
 
 // These bells have the day's activities, and keep its rules, within the leeway of its ideal times.
-spec fn would_do(bells: [Session], ideal: [Session], prayers: PrayerDay, school: School) -> Bool {
+spec fn would_do(
+  bells: [Session],
+  ideal: [Session],
+  activities: [Activity],
+  prayers: PrayerDay,
+  leeway: Int,
+) -> Bool {
   opaque
-  are_like(bells, ideal, school.activities, prayers) and are_near(bells, ideal, school.leeway)
+  are_like(bells, ideal, activities, prayers) and are_near(bells, ideal, leeway)
 }
 
 // The school could live by these sheets on all of these days.
@@ -55,7 +74,8 @@ spec fn would_all_do(sheets: [Sheet], days: [SchoolDay], school: School) -> Bool
   divide(sheets, days.size) and every sheet in sheets {
     every row in sheet.first..sheet.end {
       today = days[row]
-      would_do(sheet.bells(today.occasion.is_friday), today.ideal, today.day.prayers, school)
+      bells = sheet.bells(today.occasion.is_friday)
+      would_do(bells, today.ideal, today.activities, today.day.prayers, school.leeway)
     }
   }
 }
@@ -65,17 +85,18 @@ pub fn plan_year(school: School) -> Year {
   claim every row, today in result.days { is_occasion_of(today.occasion, school, row) }
   claim every row, today in result.days {
     is_as_entered(today.day.prayers, today.occasion, school, row)
-      and all_obey(today.day.sessions, school.activities, today.day.prayers)
+      and today.activities == school.activities
+      and all_obey(today.day.sessions, today.activities, today.day.prayers)
       and is_complete(
         today.day.sessions,
-        school.activities,
+        today.activities,
         today.occasion.kind(),
         today.day.prayers,
       )
   }
 
   claim every today in result.days {
-    today.ideal == lay_out(school.activities, today.occasion.kind(), today.day.prayers).ideal
+    today.ideal == lay_out(today.activities, today.occasion.kind(), today.day.prayers).ideal
   }
 
   claim would_all_do(result.sheets, result.days, school)
@@ -114,6 +135,7 @@ fn live_by(take sheets: List<Sheet>, needs: [Need], demands: [Demand]) -> Year {
     bells = sheets[sheet].bells(need.occasion.is_friday)
     days.push(SchoolDay {
       occasion: need.occasion,
+      activities: need.activities,
       sheet,
       day: Day(need.prayers, bells),
       ideal: proof_only(need.layout.ideal),
@@ -152,7 +174,13 @@ pub fn nearest_row(year: Year, kind: DayKind, from: Int) -> Int? {
   rows.min_by(row => (row - from).abs())
 }
 
-data Need { occasion: Occasion, prayers: PrayerDay, layout: Layout, demand: Demand }
+data Need {
+  occasion: Occasion,
+  activities: List<Activity>,
+  prayers: PrayerDay,
+  layout: Layout,
+  demand: Demand,
+}
 
 // Any bells that meet the demand make a day.
 spec fn is_livable(need: Need) -> Bool {
@@ -163,6 +191,7 @@ spec fn is_livable(need: Need) -> Bool {
 
 spec fn is_met_by(need: Need, today: SchoolDay) -> Bool {
   today.occasion == need.occasion
+    and today.activities == need.activities
     and today.day.prayers == need.prayers
     and today.ideal == need.layout.ideal
     and fits(today.day.sessions, need.demand.slots)
@@ -170,15 +199,17 @@ spec fn is_met_by(need: Need, today: SchoolDay) -> Bool {
 
 spec fn is_sound(need: Need, school: School, row: Int) -> Bool {
   is_as_entered(need.prayers, need.occasion, school, row)
-    and need.layout.ideal == lay_out(school.activities, need.occasion.kind(), need.prayers).ideal
+    and need.activities == school.activities
+    and need.layout.ideal == lay_out(need.activities, need.occasion.kind(), need.prayers).ideal
     and is_livable(need)
     and (every bells: List<Session> {
-      fits(bells, need.demand.slots) == would_do(bells, need.layout.ideal, need.prayers, school)
+      fits(bells, need.demand.slots)
+        == would_do(bells, need.layout.ideal, need.activities, need.prayers, school.leeway)
     })
     and every bells: List<Session> {
       if fits(bells, need.demand.slots) {
-        all_obey(bells, school.activities, need.prayers)
-          and is_complete(bells, school.activities, need.occasion.kind(), need.prayers)
+        all_obey(bells, need.activities, need.prayers)
+          and is_complete(bells, need.activities, need.occasion.kind(), need.prayers)
       }
     }
 }
@@ -197,6 +228,13 @@ fn need_on(occasion: Occasion, school: School, row: Size) -> Need {
   claim result.occasion == occasion and is_sound(result, school, row)
 
   prayers = PrayerDay(school.table.rows[row], occasion.reserves(school.reserves))
-  layout = lay_out(school.activities, occasion.kind(), prayers)
-  Need { occasion, prayers, layout, demand: Demand(layout, occasion.is_friday, school.leeway) }
+  activities = school.activities
+  layout = lay_out(activities, occasion.kind(), prayers)
+  Need {
+    occasion,
+    activities,
+    prayers,
+    layout,
+    demand: Demand(layout, occasion.is_friday, school.leeway),
+  }
 }

@@ -48,7 +48,7 @@ fn anchor_of(tie: Tie) -> Text {
 view TieFields(activity: Activity) {
   // Tying an activity to the clock leaves it where it is on the chosen day.
   live start = viewing.today.day.sessions.first_where(
-    it => saved.school.activities[it.activity].id == activity.id
+    it => viewing.today.activities[it.activity].id == activity.id
   )?.span.start else 480
   live choices = [Tie.clock(@start)]
     + Prayer.all.flat_map(prayer => [Tie.before(prayer, 0), Tie.after(prayer, 0)])

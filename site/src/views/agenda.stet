@@ -3,7 +3,6 @@ import ../rules/clashes { is_moved }
 import ../rules/clock { length_text }
 import ../rules/day { Block }
 import ../rules/legend { Tone, minutes_in, name_of, tone_of }
-import ../saved
 import ../viewing
 
 pub view Agenda() {
@@ -15,15 +14,14 @@ pub view Agenda() {
 }
 
 view Entry(block: Block) {
-  live activities = saved.school.activities
+  live activities = viewing.today.activities
   live name = name_of(block, viewing.today.occasion, @activities)
   live lost = match block.use {
     :activity(position) => @activities[position].minutes - block.span.minutes()
     else => 0
   }
 
-  live is_marked =
-    block.use is :activity(position) and is_moved(position, @activities, viewing.today)
+  live is_marked = block.use is :activity(position) and is_moved(position, viewing.today)
 
   <li
     data-tone={tone_of(block, @activities).name}
@@ -49,7 +47,7 @@ view Entry(block: Block) {
 
 // This is the key to the colors too.
 pub view Totals() {
-  live totals = Tone.all.map(tone => minutes_in(tone, viewing.today.day, saved.school.activities))
+  live totals = Tone.all.map(tone => minutes_in(tone, viewing.today.day, viewing.today.activities))
 
   <ul class="totals" aria-label="How the day adds up">
     for at, tone in Tone.all key tone {

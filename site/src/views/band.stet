@@ -94,7 +94,7 @@ view Scrubber(children: view()) {
 }
 
 view Picture() {
-  live outlines = areas(saved.year.days, saved.school.activities)
+  live outlines = areas(saved.year.days)
 
   <svg
     viewBox="0 0 {@size} {day_minutes}"

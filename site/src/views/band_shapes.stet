@@ -2,7 +2,6 @@
 import ../rules/day { Block }
 import ../rules/legend { Tone, tone_of }
 import ../rules/prayers { Prayer }
-import ../rules/routine { Activity }
 import ../rules/timetable { Timetable }
 import ../rules/year { SchoolDay }
 
@@ -11,23 +10,26 @@ pub data Stretch { first: Int, end: Int }
 
 // The outline of each tone, in the order of `Tone.all`. A block that stays put from one day to the
 // next is drawn as one rectangle.
-pub fn areas(days: [SchoolDay], activities: [Activity]) -> List<Text> {
+pub fn areas(days: [SchoolDay]) -> List<Text> {
   var paths = List.filled(Tone.all.size, Text())
   for row, today in days {
     for block in today.day.blocks {
-      if block.use == :free or (row > 0 and has(days[row - 1], block)) { continue }
+      tone = tone_of(block, today.activities)
+      if block.use == :free or (row > 0 and has(days[row - 1], block, tone)) { continue }
       var end = row + 1
-      while end < days.size and has(days[end], block) { end += 1 }
+      while end < days.size and has(days[end], block, tone) { end += 1 }
       (top, height, width) = (block.span.start, block.span.minutes(), end - row)
-      paths[Int(tone_of(block, activities))].add("M{row} {top}h{width}v{height}h-{width}z")
+      paths[Int(tone)].add("M{row} {top}h{width}v{height}h-{width}z")
     }
   }
 
   paths
 }
 
-fn has(today: SchoolDay, block: Block) -> Bool {
+// The same place in two days' lists may hold different activities.
+fn has(today: SchoolDay, block: Block, tone: Tone) -> Bool {
   today.day.blocks.first_where(it => it.span.start >= block.span.start) == block
+    and tone_of(block, today.activities) == tone
 }
 
 // A line through one prayer's times as they were entered.

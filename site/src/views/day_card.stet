@@ -33,8 +33,8 @@ view Findings() {
       "Sleep that night: {length_text(@sleep)}{@with_rest}"
       if @shortfall > 0 { " ({length_text(@shortfall)} short)" }
     </li>
-    for position, activity in saved.school.activities {
-      if is_left_out(position, activity, viewing.today) {
+    for position, activity in viewing.today.activities {
+      if is_left_out(position, viewing.today) {
         <li class="badge warning">"No room for {activity.title()}"</li>
       }
     }

@@ -4,7 +4,6 @@ import ../rules/dates { short_date, weekday_name }
 import ../rules/day { Block }
 import ../rules/legend { name_of, tone_of }
 import ../rules/prayers { Prayer }
-import ../saved
 import ../viewing
 import ./ring { along_spoke, middle_of, point_on, sector, spoke }
 
@@ -33,7 +32,7 @@ pub view Dial() {
 }
 
 view Sector(block: Block) {
-  live name = name_of(block, viewing.today.occasion, saved.school.activities)
+  live name = name_of(block, viewing.today.occasion, viewing.today.activities)
   live is_pointed_at = viewing.pointed_block == block
   live radius = if block.use is :prayer(_) { prayer_radius } else { outer_radius }
 
@@ -41,7 +40,7 @@ view Sector(block: Block) {
     role="presentation"
     class="sector"
     class.pointed={@is_pointed_at}
-    data-tone={tone_of(block, saved.school.activities).name}
+    data-tone={tone_of(block, viewing.today.activities).name}
     class.editable={block.use is :activity(_)}
     on.click={viewing.reveal_block(block)}
     on.pointerenter={viewing.point_at(block.span.start)}
@@ -98,7 +97,7 @@ view Face() {
       }
     }
     if @pointed is some(block) {
-      <text y="-26">{shortened(name_of(block, @today.occasion, saved.school.activities))}</text>
+      <text y="-26">{shortened(name_of(block, @today.occasion, viewing.today.activities))}</text>
       <text class="large" y="0">{block.span.label()}</text>
       <text y="26">{length_text(block.span.minutes())}</text>
     } else {

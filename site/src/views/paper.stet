@@ -6,7 +6,7 @@ import ../rules/notice { Column, notice_for }
 import ../saved
 
 pub view Paper(sheet: Size) {
-  live notice = notice_for(sheet, saved.year, saved.school.activities)
+  live notice = notice_for(sheet, saved.year)
   live has_changes = @notice.columns.any(column => column.lines.any(line => line.has_changed))
 
   <article class="paper light">
