@@ -2,6 +2,7 @@
 import json
 import test_tabs { BrowserTab, open_blank_tab }
 import time { Date }
+import ./rules/calendar { Details }
 import ./rules/prayers { PrayerTimes, Reserve }
 import ./rules/routine { Activity, DayKind }
 import ./rules/school { School }
@@ -86,6 +87,12 @@ pub fn school_with_snack() -> School {
     days,
   })
 
+  school
+}
+
+pub fn with_holiday(first: Int, last: Int, take school: School = small_school()) -> School {
+  details = Details { name: "Home visit", kind: :holiday, first: june(first), last: june(last) }
+  school.calendar.put(school.calendar.unused_id(), details)
   school
 }
 

@@ -24,6 +24,7 @@ var date: Date = saved.opened_on
 
 pub live row = saved.school.table.row_of(@date) else 0
 pub live today = saved.year.days[@row]
+pub live entry = @today.occasion.standing.entry().map(at => saved.year.calendar.entries[at])
 pub live night = night_of(@row, saved.year, saved.school)
 
 // The minute of the day that the pointer is on, in the dial or the list beside it.

@@ -58,6 +58,32 @@ pub fn Calendar.find(self, id: Int) -> read Entry? { @entries.first_where(it => 
 
 pub fn Calendar.unused_id(self) -> Int { (@entries.map(it => it.id).max() else 0) + 1 }
 
+// What the calendar makes of a date. `entry` is a place in its entries.
+pub type Standing = regular | holiday(entry: Size) | special(entry: Size)
+
+pub fn Standing.entry(self) -> Size? {
+  match self {
+    :regular => none
+    :holiday(entry) | :special(entry) => entry
+  }
+}
+
+pub spec fn Calendar.gives(self, standing: Standing, day: Int) -> Bool {
+  match standing {
+    :regular => every entry in @entries { not entry.has(day) }
+    :holiday(at) => at < @entries.size and @entries[at].has(day) and @entries[at].kind == :holiday
+    :special(at) => at < @entries.size and @entries[at].has(day) and @entries[at].kind == :special
+  }
+}
+
+pub fn Calendar.standing_on(self, date: Date) -> Standing {
+  claim @gives(result, date.day_number())
+
+  day = date.day_number()
+  at = @entries.find_where(it => it.has(day)) else return :regular
+  if @entries[at].kind == :holiday { :holiday(at) } else { :special(at) }
+}
+
 pub type Refusal = no_name | backwards | shared(other: Entry)
 
 pub fn Refusal.message(self) -> Text {

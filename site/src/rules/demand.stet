@@ -1,4 +1,5 @@
 // What a day asks of a bell sheet, and what several days ask together.
+import ./calendar { Standing }
 import ./chain { Range, Session, Slot, fits }
 import ./clock { Minute, day_minutes }
 import ./layout { Layout }
@@ -6,8 +7,9 @@ import ./layout { Layout }
 // How far a bell may be from a day's ideal time for it.
 pub type Leeway = Int where 0 <= it <= 60
 
-// Fridays have a column of their own on each sheet.
+// Only days of one standing share a sheet, on which Fridays have a column of their own.
 pub type Demand {
+  pub readonly standing: Standing,
   pub readonly is_friday: Bool,
   pub readonly slots: List<Slot>,
   pub readonly ideal: List<Session>,
@@ -21,15 +23,19 @@ pub spec fn are_near(bells: [Session], ideal: [Session], leeway: Int) -> Bool {
   }
 }
 
-pub fn Demand.new(layout: Layout, is_friday: Bool, leeway: Leeway) -> Demand {
-  claim result.is_friday == is_friday
+pub fn Demand.new(layout: Layout, standing: Standing, is_friday: Bool, leeway: Leeway) -> Demand {
+  claim result.standing == standing and result.is_friday == is_friday
   claim every bells: List<Session> {
     fits(bells, result.slots)
       == (fits(bells, layout.slots) and are_near(bells, layout.ideal, leeway))
   }
 
   slots = List.filled_by(layout.slots.size, at => near(layout.slots[at], layout.ideal[at], leeway))
-  Demand { is_friday, slots, ideal: layout.ideal }
+  Demand { standing, is_friday, slots, ideal: layout.ideal }
+}
+
+pub fn Demand.is_in_column(self, standing: Standing, is_friday: Bool) -> Bool {
+  @is_friday == is_friday and @standing == standing
 }
 
 fn near(slot: Slot, ideal: Session, leeway: Leeway) -> Slot {

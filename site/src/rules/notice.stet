@@ -1,4 +1,5 @@
 // The words on a bell sheet.
+import ./calendar { Entry }
 import ./chain { Session }
 import ./clashes { is_left_out }
 import ./clock { Span, clock_text }
@@ -25,7 +26,8 @@ pub data Line { use: Use, when: When, name: Text, tone: Tone, has_changed: Bool 
 
 pub data Column { is_friday: Bool, title: Text, lines: List<Line>, left_out: List<Text> }
 
-pub data Notice { dates: Text, season: Text, columns: List<Column> }
+// `exceptions` are the calendar's entries that the sheet skips.
+pub data Notice { dates: Text, season: Text, exceptions: List<Entry>, columns: List<Column> }
 
 spec fn When.includes(self, minute: Int) -> Bool {
   self is :between(earliest, latest) and earliest <= minute <= latest
@@ -66,49 +68,79 @@ pub fn notice_for(sheet: Size, year: Year) -> Notice {
   spec first = year.sheets[sheet].first
   spec end = year.sheets[sheet].end
   claim result.dates == date_range(year.days[first].occasion.date, year.days[end - 1].occasion.date)
-  claim every today in year.days[first..end] {
-    (any column in result.columns { column.is_friday == today.occasion.is_friday })
-      and every column in result.columns {
-        if column.is_friday == today.occasion.is_friday { column.tells(today) }
-      }
+  claim every today in year.days {
+    today.sheet != sheet
+      or (any column in result.columns { column.is_friday == today.occasion.is_friday })
+        and every column in result.columns {
+          if column.is_friday == today.occasion.is_friday { column.tells(today) }
+        }
   }
+
+  // Any other date that it spans is in an entry that it names, and it serves no date that it names.
+  claim every row in first..end {
+    (year.days[row].sheet != sheet)
+      == any entry in result.exceptions { entry.has(year.days[row].occasion.date.day_number()) }
+  }
+
+  claim every entry in result.exceptions { year.calendar.entries.has(entry) }
 
   var columns = List<Column>()
   if column_for(sheet, false, year) is some(weekdays) { columns.push(weekdays) }
   if column_for(sheet, true, year) is some(fridays) { columns.push(fridays) }
-  Notice { dates: dates_of(sheet, year), season: season_of(sheet, year), columns }
+  Notice {
+    dates: dates_of(sheet, year),
+    season: season_of(sheet, year),
+    exceptions: exceptions_to(sheet, year),
+    columns,
+  }
 }
 
-fn days_of(sheet: Size, year: Year) -> [SchoolDay] {
+// From the sheet's first date to its last, with any that it skips.
+fn span_of(sheet: Size, year: Year) -> [SchoolDay] {
   year.days[year.sheets[sheet].first..year.sheets[sheet].end]
 }
 
 pub fn dates_of(sheet: Size, year: Year) -> Text {
-  days = days_of(sheet, year)
+  days = span_of(sheet, year)
   date_range(days[0].occasion.date, days[days.size - 1].occasion.date)
 }
 
+fn exceptions_to(sheet: Size, year: Year) -> List<Entry> {
+  days = span_of(sheet, year)
+  (first, last) = (days[0].occasion.date, days[days.size - 1].occasion.date)
+  year.calendar.entries.filter(
+    it => first.day_number() < it.first.day_number() and it.last.day_number() < last.day_number()
+  )
+}
+
 pub fn season_of(sheet: Size, year: Year) -> Text {
-  days = days_of(sheet, year)
-  if days.all(it => it.occasion.fast is not none) {
-    return if days[0].occasion.is_eve_of_fast { "Ramadan" } else { "Last day of Ramadan" }
+  occasions =
+    span_of(sheet, year).filter_map(it => if it.sheet == sheet { it.occasion } else { none })
+  if occasions.all(it => it.fast is not none) {
+    return if occasions.any(it => it.is_eve_of_fast) { "Ramadan" } else { "Last day of Ramadan" }
   }
 
-  if days.size == 1 { days[0].occasion.label() } else { "" }
+  if occasions.size == 1 { occasions[0].label() } else { "" }
 }
 
 // It's none if the sheet has no such days.
 fn column_for(sheet: Size, is_friday: Bool, year: Year) -> Column? {
   require sheet < year.sheets.size
   claim if result is some(column) { column.is_friday == is_friday }
-  claim every today in year.days[year.sheets[sheet].first..year.sheets[sheet].end] {
-    if today.occasion.is_friday == is_friday { result is some(column) and column.tells(today) }
+  claim every today in year.days {
+    if today.sheet == sheet and today.occasion.is_friday == is_friday {
+      result is some(column) and column.tells(today)
+    }
   }
 
-  days = days_of(sheet, year).filter(it => it.occasion.is_friday == is_friday)
+  days = span_of(sheet, year).filter(it => it.sheet == sheet and it.occasion.is_friday == is_friday)
   first = try days.first()
-  before: read SchoolDay? =
-    year.days[..year.sheets[sheet].first].last_where(it => it.occasion.is_friday == is_friday)
+
+  // Only a regular sheet is compared, and only with regular ones.
+  earlier = if first.occasion.standing == :regular { year.sheets[sheet].first } else { 0 }
+  before: read SchoolDay? = year.days[..earlier].last_where(
+    it => it.occasion.standing == :regular and it.occasion.is_friday == is_friday
+  )
 
   lines = lines_for(days, before)
   title = if is_friday or days.size == 1 {

@@ -18,7 +18,7 @@ test "each date's column reads just as that day runs" (more: List<Activity>, lee
   school = three_weeks(more, leeway)
   year = plan_year(school)
   for today in year.days {
-    notice = notice_for(today.sheet, year)
+    notice = notice_for(today.sheet else panic("it has no holidays"), year)
     weekday = weekday_name(today.occasion.date)
     column = notice.columns.first_where(it => it.title == weekday)
       else notice.columns.first_where(it => it.title == "Saturday to Thursday")

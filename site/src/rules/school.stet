@@ -1,7 +1,7 @@
 // Everything that the head has entered. The rest of the page is worked out from this.
 import json { Json }
 import time { Date }
-import ./calendar { Calendar }
+import ./calendar { Calendar, Standing }
 import ./dates { days_after, is_friday }
 import ./demand { Leeway }
 import ./prayers { Reserve }
@@ -30,8 +30,22 @@ pub fn School.ramadans(self) -> List<Ramadan> {
   ramadans_near(@table.first, @table.last(), @corrected_ramadans)
 }
 
+// The list that a date's activities are fitted from.
+pub fn School.activities_for(self, standing: Standing) -> List<Activity> {
+  claim if standing == :regular { result == @activities }
+  claim if standing is :holiday(_) { result.is_empty() }
+
+  if standing is :holiday(_) { [] } else { @activities }
+}
+
 // What sets a date apart from the others.
-pub data Occasion { date: Date, is_friday: Bool, fast: Int?, is_eve_of_fast: Bool }
+pub data Occasion {
+  date: Date,
+  is_friday: Bool,
+  fast: Int?,
+  is_eve_of_fast: Bool,
+  standing: Standing,
+}
 
 // The occasion is that of the date in this row of the school's table.
 pub spec fn is_occasion_of(occasion: Occasion, school: School, row: Int) -> Bool {
@@ -40,6 +54,7 @@ pub spec fn is_occasion_of(occasion: Occasion, school: School, row: Int) -> Bool
     and occasion.is_friday == (occasion.date.weekday() == 5)
     and (occasion.fast is not none) == is_fast_on(day, school.corrected_ramadans)
     and occasion.is_eve_of_fast == is_fast_on(day + 1, school.corrected_ramadans)
+    and school.calendar.gives(occasion.standing, day)
 }
 
 // There's one for each row of the table.
@@ -48,7 +63,7 @@ pub fn School.occasions(self) -> List<Occasion> {
   claim every row, occasion in result { is_occasion_of(occasion, self, row) }
 
   ramadans = @ramadans()
-  List.filled_by(@table.rows.size, row => Occasion.on(@table.date(row), ramadans))
+  List.filled_by(@table.rows.size, row => Occasion.on(@table.date(row), ramadans, @calendar))
 }
 
 // The date just after the table, on which its last night ends.
@@ -56,15 +71,16 @@ pub fn School.occasion_after(self) -> Occasion {
   claim is_occasion_of(result, self, @table.rows.size)
 
   date = @table.date(@table.rows.size)
-  Occasion.on(date, ramadans_near(date, date, @corrected_ramadans))
+  Occasion.on(date, ramadans_near(date, date, @corrected_ramadans), @calendar)
 }
 
-fn Occasion.on(date: Date, ramadans: [Ramadan]) -> Occasion {
+fn Occasion.on(date: Date, ramadans: [Ramadan], calendar: Calendar) -> Occasion {
   Occasion {
     date,
     is_friday: is_friday(date),
     fast: day_of_fast(date, ramadans),
     is_eve_of_fast: day_of_fast(days_after(date, 1), ramadans) is not none,
+    standing: calendar.standing_on(date),
   }
 }
 

@@ -1,11 +1,23 @@
 // Divides the year among as few bell sheets as can be. Bells that suit some days suit any of them,
 // so the best that a sheet can do is to run for as long as it's able.
+import ./calendar { Standing }
 import ./chain { Chain, Session, fits }
 import ./demand { Demand, in_common }
 import ./tidying { tidy_wishes }
 
-// The bells for the rows of the prayer table from `first` up to, but not including, `end`.
-pub data Sheet { first: Size, end: Size, weekday: List<Session>, friday: List<Session> }
+// The bells for the rows of the prayer table from `first` up to, but not including, `end`. It skips
+// the rows that have another standing.
+pub data Sheet {
+  standing: Standing,
+  first: Size,
+  end: Size,
+  weekday: List<Session>,
+  friday: List<Session>,
+}
+
+pub fn Sheet.is_for(self, row: Int, standing: Standing) -> Bool {
+  @first <= row < @end and @standing == standing
+}
 
 pub fn Sheet.bells(self, is_friday: Bool) -> read List<Session> {
   claim if is_friday { result == @friday } else { result == @weekday }
@@ -19,75 +31,70 @@ pub spec fn serves(
   days: [Demand],
   first: Int,
   end: Int,
+  standing: Standing,
   is_friday: Bool,
 ) -> Bool {
   every row in first..end {
-    days[row].is_friday != is_friday or fits(bells, days[row].slots)
+    not days[row].is_in_column(standing, is_friday) or fits(bells, days[row].slots)
   }
 }
 
 pub spec fn suits(sheet: Sheet, days: [Demand]) -> Bool {
   sheet.first < sheet.end <= days.size
-    and serves(sheet.weekday, days, sheet.first, sheet.end, false)
-    and serves(sheet.friday, days, sheet.first, sheet.end, true)
+    and sheet.standing is not :holiday(_)
+    and days[sheet.first].standing == sheet.standing
+    and days[sheet.end - 1].standing == sheet.standing
+    and serves(sheet.weekday, days, sheet.first, sheet.end, sheet.standing, false)
+    and serves(sheet.friday, days, sheet.first, sheet.end, sheet.standing, true)
 }
 
-// The sheets follow on from one another, from the first row up to `end`.
-pub spec fn divide(sheets: [Sheet], end: Int) -> Bool {
-  (every sheet in sheets { sheet.first < sheet.end <= end })
-    and (every at in 1..sheets.size { sheets[at - 1].end == sheets[at].first })
-    and if sheets.is_empty() {
-      end == 0
-    } else {
-      sheets[0].first == 0 and sheets[sheets.size - 1].end == end
+// The sheets go by their first rows, and no row has two.
+pub spec fn are_in_order(sheets: [Sheet]) -> Bool {
+  every at, later in sheets {
+    every earlier in 0..at {
+      sheets[earlier].first < later.first
+        and not sheets[earlier].is_for(later.first, later.standing)
     }
-}
-
-pub proof fn sheets_never_overlap(sheets: [Sheet], end: Int) {
-  require divide(sheets, end)
-  claim every later in 0..sheets.size {
-    every earlier in 0..later { sheets[earlier].end <= sheets[later].first }
   }
 }
 
+// There's a sheet for each row before `end`, unless it's a holiday.
 pub spec fn cover(sheets: [Sheet], days: [Demand], end: Int) -> Bool {
-  divide(sheets, end) and every sheet in sheets { suits(sheet, days) }
+  (every sheet in sheets { suits(sheet, days) }) and every row in 0..end {
+    days[row].standing is :holiday(_)
+      or any sheet in sheets { sheet.is_for(row, days[row].standing) }
+  }
+}
+
+pub spec fn is_longest(sheet: Sheet, days: [Demand]) -> Bool {
+  every rival: Sheet {
+    if suits(rival, days) and rival.is_for(sheet.first, sheet.standing) { rival.end <= sheet.end }
+  }
 }
 
 pub fn fewest_sheets(days: [Demand]) -> List<Sheet> {
-  claim cover(result, days, days.size)
+  claim cover(result, days, days.size) and are_in_order(result)
+  claim every sheet in result { is_longest(sheet, days) }
   claim every rival: List<Sheet> {
     if cover(rival, days, days.size) { result.size <= rival.size }
   }
 
-  var sheets = List<Sheet>(), next: Size = 0
-  while next < days.size {
-    // With the same number of sheets, no rival gets further through the year.
-    invariant every rival: List<Sheet> {
-      if cover(rival, days, days.size) {
-        if sheets.size < rival.size {
-          rival[sheets.size].first <= next
-        } else {
-          sheets.size == rival.size and next == days.size
-        }
-      }
+  var sheets = List<Sheet>()
+  for row, day in days {
+    if day.standing is :holiday(_) { continue }
+    if sheets.find_last_where(it => it.is_for(row, day.standing)) is none {
+      sheets.push(longest_sheet(days, row))
     }
-
-    sheet = longest_sheet(days, next)
-    next = sheet.end
-    sheets.push(sheet)
   }
 
   sheets
 }
 
 fn longest_sheet(days: [Demand], first: Size) -> Sheet {
-  require first < days.size
-  claim result.first == first and suits(result, days)
-  claim every rival: Sheet {
-    if suits(rival, days) and rival.first <= first { rival.end <= result.end }
-  }
+  require first < days.size and days[first].standing is not :holiday(_)
+  claim result.first == first and suits(result, days) and is_longest(result, days)
 
+  standing = days[first].standing
   weekdays = longest_run(days, first, days.size, false)
   fridays = longest_run(days, first, weekdays.end, true)
 
@@ -98,7 +105,9 @@ fn longest_sheet(days: [Demand], first: Size) -> Sheet {
     weekdays
   }
 
-  Sheet { first, end: fridays.end, weekday: fewer.bells, friday: fridays.bells }
+  last = days[..fridays.end].find_last_where(it => it.standing == standing)
+    else panic("a sheet serves its first row")
+  Sheet { standing, first, end: last + 1, weekday: fewer.bells, friday: fridays.bells }
 }
 
 data Run { end: Size, bells: List<Session> }
@@ -106,26 +115,32 @@ data Run { end: Size, bells: List<Session> }
 // Follows one column from `first`, toward `limit`, for as long as any bells could serve it.
 fn longest_run(days: [Demand], first: Size, limit: Size, is_friday: Bool) -> Run {
   require first < limit <= days.size
-  claim first < result.end <= limit and serves(result.bells, days, first, result.end, is_friday)
-  claim result.end == limit
-    or every bells: List<Session> { not serves(bells, days, first, result.end + 1, is_friday) }
+  claim first < result.end <= limit
+  claim serves(result.bells, days, first, result.end, days[first].standing, is_friday)
+  claim result.end == limit or every bells: List<Session> {
+    not serves(bells, days, first, result.end + 1, days[first].standing, is_friday)
+  }
 
+  standing = days[first].standing
   var shared: Chain? = none, end = first
   while end < limit {
     invariant if shared is some(chain) {
       first < end and every bells: List<Session> {
-        fits(bells, chain.slots) == serves(bells, days, first, end, is_friday)
+        fits(bells, chain.slots) == serves(bells, days, first, end, standing, is_friday)
       }
     } else {
-      every row in first..end { days[row].is_friday != is_friday }
+      every row in first..end { not days[row].is_in_column(standing, is_friday) }
     }
 
-    if days[end].is_friday == is_friday { shared = with_day(shared, days[end]) else break }
+    if days[end].is_in_column(standing, is_friday) {
+      shared = with_day(shared, days[end]) else break
+    }
+
     end += 1
   }
 
   found = shared else return Run { end, bells: [] }
-  wishes = tidy_wishes(found, days[first..end].filter(day => day.is_friday == is_friday))
+  wishes = tidy_wishes(found, days[first..end].filter(day => day.is_in_column(standing, is_friday)))
   Run { end, bells: found.settle(wishes) }
 }
 

@@ -18,10 +18,11 @@ fn day(
   leeway: Leeway,
   is_friday: Bool = false,
   activities: List<Activity> = [recitation],
+  standing: Standing = :regular,
 ) -> Demand {
   times = PrayerTimes { subuh: 240, dzuhur: 690, ashar: 900 + delay, maghrib: 1060, isya: 1130 }
   prayers = PrayerDay(times, [Reserve { before: 10, after: 20 }; 5])
-  Demand(lay_out(activities, :ordinary, prayers), is_friday, leeway)
+  Demand(lay_out(activities, :ordinary, prayers), standing, is_friday, leeway)
 }
 
 fn described(days: [Demand]) -> List<Text> {
@@ -56,4 +57,18 @@ test "a fixed lesson keeps its time where what's before it can shorten instead" 
   ]
   days = List.filled_by(9, delay => day(delay, 10, activities: activities))
   expect described(days) == ["0..9 15:30–16:00 16:02–16:47"]
+}
+
+test "a skipped day has no say in the bells, and a sheet neither begins nor ends on one" {
+  away = day(50, 5, standing: :holiday(0))
+  days = [away, day(0, 5), away, day(0, 5), away, day(20, 5), away]
+  expect described(days) == ["1..4 15:20–15:50", "5..6 15:40–16:10"]
+  expect described([away]).is_empty()
+}
+
+test "special days have their own sheets, even if another's bells would do" {
+  days = [Standing.regular, :special(0), :special(0), :special(1), :regular].map(
+    standing => day(0, 5, standing: standing)
+  )
+  expect described(days) == ["0..5 15:20–15:50", "1..3 15:20–15:50", "3..4 15:20–15:50"]
 }

@@ -1,4 +1,5 @@
 // Works out every date in the prayer table: its bells, and the day that they make.
+import ./calendar { Calendar }
 import ./chain { Session, fits }
 import ./day { Day, are_orderly }
 import ./demand { Demand, Leeway, are_near }
@@ -6,16 +7,16 @@ import ./layout { Layout, are_like, is_complete, lay_out }
 import ./prayers { PrayerDay, PrayerTimes }
 import ./routine { Activity, DayKind }
 import ./school { Occasion, School, is_occasion_of }
-import ./sheets { Sheet, cover, divide, fewest_sheets, sheets_never_overlap }
+import ./sheets { Sheet, are_in_order, cover, fewest_sheets }
 import ./ties { obeys }
 
 // A session's `activity` is a place in its own day's `activities`. `sheet` is the place in the
-// year's sheets of the one that's on the wall that day. `ideal` is what that day would have if it
-// had a sheet to itself.
+// year's sheets of the one that's on the wall that day, and is none on a holiday. `ideal` is what
+// that day would have if it had a sheet to itself.
 pub data SchoolDay {
   occasion: Occasion,
   activities: List<Activity>,
-  sheet: Size,
+  sheet: Size?,
   day: Day,
   ideal: ProofOnly<List<Session>>,
 }
@@ -27,14 +28,25 @@ pub fn SchoolDay.is_due(self, position: Size) -> Bool {
 }
 
 // There's a day for each row of the prayer table.
-pub type Year { pub readonly days: List<SchoolDay>, pub readonly sheets: List<Sheet> }
-  claim divide(@sheets, @days.size)
+pub type Year {
+  pub readonly days: List<SchoolDay>,
+  pub readonly sheets: List<Sheet>,
+  pub readonly calendar: Calendar,
+}
+  claim every row, today in @days {
+    today.occasion.date.day_number() == @days[0].occasion.date.day_number() + row
+      and @calendar.gives(today.occasion.standing, today.occasion.date.day_number())
+  }
+  claim are_in_order(@sheets) and every sheet in @sheets { ends_on_its_own(sheet, @days) }
   claim every row, today in @days { is_printed(today, row, @sheets) }
-  // No date is on a sheet whose bells aren't its own.
-  claim every sheet in @sheets {
+  // A sheet skips every date that isn't its own, and no date has a second sheet.
+  claim every at, sheet in @sheets {
     every row in sheet.first..sheet.end {
-      @days[row].day.sessions == sheet.bells(@days[row].occasion.is_friday)
+      (@days[row].sheet == at) == (@days[row].occasion.standing == sheet.standing)
     }
+  }
+  claim every today in @days {
+    if today.sheet is some(at) { today.activities == @days[@sheets[at].first].activities }
   }
 
 // The prayers are at the times that were entered, and each has the reserve that was chosen.
@@ -50,11 +62,25 @@ spec fn all_obey(sessions: [Session], activities: [Activity], prayers: PrayerDay
   }
 }
 
-// The day goes by the bells that are printed for it.
+// The sheet begins and ends on dates that it serves.
+spec fn ends_on_its_own(sheet: Sheet, days: [SchoolDay]) -> Bool {
+  sheet.first < sheet.end <= days.size
+    and sheet.standing is not :holiday(_)
+    and days[sheet.first].occasion.standing == sheet.standing
+    and days[sheet.end - 1].occasion.standing == sheet.standing
+}
+
+// A holiday has no sheet and no activities. Any other day goes by the bells that are printed for
+// it.
 spec fn is_printed(today: SchoolDay, row: Int, sheets: [Sheet]) -> Bool {
-  today.sheet < sheets.size
-    and sheets[today.sheet].first <= row < sheets[today.sheet].end
-    and today.day.sessions == sheets[today.sheet].bells(today.occasion.is_friday)
+  if today.occasion.standing is :holiday(_) {
+    today.sheet is none and today.activities.is_empty() and today.day.sessions.is_empty()
+  } else {
+    today.sheet is some(at)
+      and at < sheets.size
+      and sheets[at].is_for(row, today.occasion.standing)
+      and today.day.sessions == sheets[at].bells(today.occasion.is_friday)
+  }
 }
 
 // These bells have the day's activities, and keep its rules, within the leeway of its ideal times.
@@ -69,23 +95,30 @@ spec fn would_do(
   are_like(bells, ideal, activities, prayers) and are_near(bells, ideal, leeway)
 }
 
-// The school could live by these sheets on all of these days.
+// The school could live by this sheet on each day that it serves.
+spec fn is_fit(sheet: Sheet, days: [SchoolDay], leeway: Int) -> Bool {
+  ends_on_its_own(sheet, days) and every row in sheet.first..sheet.end {
+    today = days[row]
+    bells = sheet.bells(today.occasion.is_friday)
+    today.occasion.standing != sheet.standing
+      or would_do(bells, today.ideal, today.activities, today.day.prayers, leeway)
+  }
+}
+
+// It could live by these sheets on all of these days, apart from the holidays.
 spec fn would_all_do(sheets: [Sheet], days: [SchoolDay], school: School) -> Bool {
-  divide(sheets, days.size) and every sheet in sheets {
-    every row in sheet.first..sheet.end {
-      today = days[row]
-      bells = sheet.bells(today.occasion.is_friday)
-      would_do(bells, today.ideal, today.activities, today.day.prayers, school.leeway)
-    }
+  (every sheet in sheets { is_fit(sheet, days, school.leeway) }) and every row, today in days {
+    today.occasion.standing is :holiday(_)
+      or any sheet in sheets { sheet.is_for(row, today.occasion.standing) }
   }
 }
 
 pub fn plan_year(school: School) -> Year {
-  claim result.days.size == school.table.rows.size
+  claim result.days.size == school.table.rows.size and result.calendar == school.calendar
   claim every row, today in result.days { is_occasion_of(today.occasion, school, row) }
   claim every row, today in result.days {
     is_as_entered(today.day.prayers, today.occasion, school, row)
-      and today.activities == school.activities
+      and today.activities == school.activities_for(today.occasion.standing)
       and all_obey(today.day.sessions, today.activities, today.day.prayers)
       and is_complete(
         today.day.sessions,
@@ -104,9 +137,18 @@ pub fn plan_year(school: School) -> Year {
     if would_all_do(rival, result.days, school) { result.sheets.size <= rival.size }
   }
 
+  // Each sheet runs for as long as it can.
+  claim every sheet in result.sheets {
+    every rival: Sheet {
+      if is_fit(rival, result.days, school.leeway) and rival.is_for(sheet.first, sheet.standing) {
+        rival.end <= sheet.end
+      }
+    }
+  }
+
   needs = needs_of(school)
   demands = needs.map(need => need.demand)
-  year = live_by(fewest_sheets(demands), needs, demands)
+  year = live_by(fewest_sheets(demands), needs, demands, school)
   prove every row, today in year.days { fits(today.day.sessions, needs[row].demand.slots) }
   prove every rival: List<Sheet> {
     would_all_do(rival, year.days, school) == cover(rival, demands, demands.size)
@@ -116,23 +158,23 @@ pub fn plan_year(school: School) -> Year {
 }
 
 // Gives each date the bells of the sheet that it's on.
-fn live_by(take sheets: List<Sheet>, needs: [Need], demands: [Demand]) -> Year {
-  proved require cover(sheets, demands, demands.size) and 0 < demands.size == needs.size
+fn live_by(take sheets: List<Sheet>, needs: [Need], demands: [Demand], school: School) -> Year {
+  proved require cover(sheets, demands, demands.size) and are_in_order(sheets)
+  proved require demands.size == needs.size
   proved require every row, need in needs { demands[row] == need.demand and is_livable(need) }
   claim result.sheets == sheets and result.days.size == needs.size
+  claim result.calendar == school.calendar
   claim every row, today in result.days { is_met_by(needs[row], today) }
 
-  var days = List<SchoolDay>(), sheet: Size = 0
+  var days = List<SchoolDay>()
   for row, need in needs {
-    invariant days.size == row
-      and sheet < sheets.size
-      and sheets[sheet].first <= row <= sheets[sheet].end
-    invariant every done, today in days {
-      is_met_by(needs[done], today) and is_printed(today, done, sheets)
+    sheet = sheets.find_last_where(it => it.is_for(row, need.occasion.standing))
+    bells: List<Session> = if sheet is some(at) {
+      sheets[at].bells(need.occasion.is_friday)
+    } else {
+      []
     }
 
-    if row == sheets[sheet].end { sheet += 1 }
-    bells = sheets[sheet].bells(need.occasion.is_friday)
     days.push(SchoolDay {
       occasion: need.occasion,
       activities: need.activities,
@@ -142,26 +184,33 @@ fn live_by(take sheets: List<Sheet>, needs: [Need], demands: [Demand]) -> Year {
     })
   }
 
-  proof sheets_never_overlap(sheets, days.size)
-  Year { days, sheets }
+  Year { days, sheets, calendar: school.calendar }
 }
 
 // How many sheets the year would need with each of these leeways.
 pub fn count_sheets(school: School, leeways: [Leeway]) -> List<Int> {
   needs = needs_of(school)
   leeways.map(leeway => {
-    Int(fewest_sheets(needs.map(need => Demand(need.layout, need.occasion.is_friday, leeway))).size)
+    demands =
+      needs.map(it => Demand(it.layout, it.occasion.standing, it.occasion.is_friday, leeway))
+    Int(fewest_sheets(demands).size)
   })
 }
 
 // The day that a date would have with these prayer times, if it had a sheet to itself.
 pub fn ideal_day(occasion: Occasion, times: PrayerTimes, school: School) -> Day {
   claim result.prayers.times == times and result.prayers.honors(occasion.reserves(school.reserves))
-  claim result.sessions == lay_out(school.activities, occasion.kind(), result.prayers).ideal
-  claim is_complete(result.sessions, school.activities, occasion.kind(), result.prayers)
+  claim result.sessions
+    == lay_out(school.activities_for(occasion.standing), occasion.kind(), result.prayers).ideal
+  claim is_complete(
+    result.sessions,
+    school.activities_for(occasion.standing),
+    occasion.kind(),
+    result.prayers,
+  )
 
   prayers = PrayerDay(times, occasion.reserves(school.reserves))
-  Day(prayers, lay_out(school.activities, occasion.kind(), prayers).ideal)
+  Day(prayers, lay_out(school.activities_for(occasion.standing), occasion.kind(), prayers).ideal)
 }
 
 // The row nearest to `from` that's of this kind.
@@ -184,9 +233,10 @@ data Need {
 
 // Any bells that meet the demand make a day.
 spec fn is_livable(need: Need) -> Bool {
-  need.demand.is_friday == need.occasion.is_friday and every bells: List<Session> {
-    if fits(bells, need.demand.slots) { are_orderly(bells, need.prayers) }
-  }
+  need.demand.is_in_column(need.occasion.standing, need.occasion.is_friday)
+    and every bells: List<Session> {
+      if fits(bells, need.demand.slots) { are_orderly(bells, need.prayers) }
+    }
 }
 
 spec fn is_met_by(need: Need, today: SchoolDay) -> Bool {
@@ -199,7 +249,7 @@ spec fn is_met_by(need: Need, today: SchoolDay) -> Bool {
 
 spec fn is_sound(need: Need, school: School, row: Int) -> Bool {
   is_as_entered(need.prayers, need.occasion, school, row)
-    and need.activities == school.activities
+    and need.activities == school.activities_for(need.occasion.standing)
     and need.layout.ideal == lay_out(need.activities, need.occasion.kind(), need.prayers).ideal
     and is_livable(need)
     and (every bells: List<Session> {
@@ -228,13 +278,13 @@ fn need_on(occasion: Occasion, school: School, row: Size) -> Need {
   claim result.occasion == occasion and is_sound(result, school, row)
 
   prayers = PrayerDay(school.table.rows[row], occasion.reserves(school.reserves))
-  activities = school.activities
+  activities = school.activities_for(occasion.standing)
   layout = lay_out(activities, occasion.kind(), prayers)
   Need {
     occasion,
     activities,
     prayers,
     layout,
-    demand: Demand(layout, occasion.is_friday, school.leeway),
+    demand: Demand(layout, occasion.standing, occasion.is_friday, school.leeway),
   }
 }

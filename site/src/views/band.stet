@@ -6,7 +6,7 @@ import ../rules/legend { Tone }
 import ../rules/prayers { Prayer }
 import ../saved
 import ../viewing
-import ./band_shapes { Stretch, adhan_line, areas, months, stretches }
+import ./band_shapes { Stretch, adhan_line, areas, months, sheet_stretches, stretches }
 
 live table = saved.school.table
 live size = @table.rows.size
@@ -31,16 +31,7 @@ pub view BandCard() {
     <div class="band">
       <Axis/>
       <Scrubber>
-        <div class="strip sheets">
-          for at, sheet in saved.year.sheets key at {
-            <Mark
-              stretch={Stretch { first: sheet.first, end: sheet.end }}
-              class.current={at == viewing.today.sheet}
-            >
-              <span>"{at + 1}"</span>
-            </Mark>
-          }
-        </div>
+        <Sheets/>
         <Picture/>
         <Troubles/>
         <Months/>
@@ -119,6 +110,18 @@ view Mark(stretch: Stretch, children: view() = view() {}, ...div) {
     ...
   >
     children()
+  </div>
+}
+
+view Sheets() {
+  live served = sheet_stretches(saved.year.days)
+
+  <div class="strip sheets">
+    for (sheet, stretch) in @served key stretch.first {
+      <Mark stretch={stretch} class.current={viewing.today.sheet == sheet}>
+        <span>"{sheet + 1}"</span>
+      </Mark>
+    }
   </div>
 }
 

@@ -1,6 +1,6 @@
 import test_tabs { BrowserTab, css, open_tab, wait }
 import time { Date }
-import ../helpers { open_school, school_with_snack, small_school }
+import ../helpers { open_school, school_with_snack, small_school, with_holiday }
 import ../rules/ramadan { Ramadan }
 
 with test_tabs
@@ -93,4 +93,11 @@ test "the routine's list holds still during a drag, and catches up if that's int
   expect tab.texts(css(".segmented [aria-pressed=true]")) == ["Ordinary"]
   tab.cancel_touch()
   expect tab.texts(css(".segmented [aria-pressed=true]")) == ["Friday"]
+}
+
+test "a sheet's mark leaves out the dates that it skips" {
+  tab = open_school(with_holiday(9, 10))
+  expect marks(tab, ".sheets") == ["left:0%width:20%", "left:40%width:20%", "left:60%width:40%"]
+  expect tab.texts(css(".sheets span")) == ["1", "1", "2"]
+  expect tab.count(css(".sheets .current")) == 2
 }

@@ -53,6 +53,21 @@ pub fn stretches(rows: [Int]) -> List<Stretch> {
   found
 }
 
+// Each stretch of rows that one sheet serves. A sheet that skips some dates has several.
+pub fn sheet_stretches(days: [SchoolDay]) -> List<(Size, Stretch)> {
+  var found = List<(Size, Stretch)>()
+  for row, today in days {
+    sheet = today.sheet else continue
+    if row == 0 or days[row - 1].sheet != sheet {
+      found.push((sheet, Stretch { first: row, end: row }))
+    }
+
+    found[found.size - 1].1.end += 1
+  }
+
+  found
+}
+
 pub fn months(table: Timetable) -> List<Stretch> {
   var found = List<Stretch>()
   for row in 0..table.rows.size {

@@ -1,5 +1,6 @@
 // The bell sheets, and the choice of how steady the bells should be.
 import icons { Icon }
+import ../rules/dates { long_date }
 import ../rules/demand { Leeway }
 import ../rules/notice { dates_of, season_of }
 import ../rules/year { count_sheets }
@@ -11,6 +12,11 @@ const leeways: List<Leeway> = [0, 5, 10, 15, 20, 30]
 
 pub view BellSheets() {
   var shows_all = false
+  live has_paper = if @shows_all {
+    saved.year.sheets.size > 0
+  } else {
+    viewing.today.sheet is not none
+  }
 
   <div class="sheets-screen">
     <div class="stack choices">
@@ -22,12 +28,14 @@ pub view BellSheets() {
           <input value={saved.school.name} on.change={saved.change(it => it.name = value.trim())}/>
         </label>
         <div class="row settings">
-          <button class="primary" on.click={Window.print()}>
+          <button class="primary" disabled={not @has_paper} on.click={Window.print()}>
             <Icon name={icons.printer}/>
             if @shows_all {
               "Print all the sheets"
+            } else if viewing.today.sheet is some(sheet) {
+              "Print sheet {sheet + 1}"
             } else {
-              "Print sheet {viewing.today.sheet + 1}"
+              "Print"
             }
           </button>
           <label><input type="checkbox" role="switch" checked={edit @shows_all}/>"Show all"</label>
@@ -37,7 +45,7 @@ pub view BellSheets() {
             <li>
               <button
                 class="plain"
-                aria-current={not @shows_all and at == viewing.today.sheet}
+                aria-current={not @shows_all and viewing.today.sheet == at}
                 on.click={
                   @shows_all = false
                   viewing.show_row(sheet.first)
@@ -55,8 +63,15 @@ pub view BellSheets() {
     <div class="papers">
       if @shows_all {
         for at in 0..saved.year.sheets.size { <Paper sheet={at}/> }
-      } else {
-        <Paper sheet={viewing.today.sheet}/>
+        if not @has_paper {
+          <p class="empty">"There's no sheet, since every date is a holiday."</p>
+        }
+      } else if viewing.today.sheet is some(sheet) {
+        <Paper sheet={sheet}/>
+      } else if viewing.entry is some(holiday) {
+        <p class="empty">
+          "There's no sheet for {long_date(viewing.today.occasion.date)}, which is in the holiday {holiday.name}."
+        </p>
       }
     </div>
   </div>

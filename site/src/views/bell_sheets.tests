@@ -1,5 +1,5 @@
 import test_tabs { BrowserTab, css, open_tab }
-import ../helpers { enter, open_school, small_school }
+import ../helpers { enter, open_school, small_school, with_holiday }
 
 with test_tabs
 
@@ -77,4 +77,40 @@ test "a printout has the sheets that are showing, and nothing else" {
   expect tab.texts(css(".paper .school")).map(it => it.lower_ascii())
     == ["nurul huda", "nurul huda"]
   expect not tab.is_visible("Print all the sheets") and not tab.is_visible("Undo")
+}
+
+test "a sheet stays up over a holiday, and names it" {
+  tab = at_sheets(open_school(with_holiday(9, 10)))
+  expect tab.texts(css(".index li")) == ["1 7 June – 12 June 2027", "2 13 June – 16 June 2027"]
+  expect tab.texts(css(".bells h3"))[0] == "Saturday to Thursday"
+  expect column(tab, 1)[0] == "03:25–03:45 Wake"
+  expect tab.texts(css(".exception")) == ["Except Home visit, 9 June – 10 June 2027"]
+}
+
+test "a holiday between two sheets is on neither" {
+  tab = at_sheets(open_school(with_holiday(12, 13)))
+  tab.click("Show all")
+  expect tab.texts(css(".paper h2")) == ["7 June – 11 June 2027", "14 June – 16 June 2027"]
+  expect tab.count(css(".exception")) == 0
+  expect column(tab, 1).filter(line => line.contains("Subuh"))
+    == ["03:57 to 04:00 Subuh", "03:51 to 03:53 Subuh"]
+}
+
+test "on a holiday there's no sheet, and Show all prints the rest" {
+  tab = open_school(with_holiday(13, 16))
+  tab.press_in("Day of the year", "end")
+  tab.click("Bell sheets")
+  expect tab.is_visible("There's no sheet for 16 June 2027, which is in the holiday Home visit.")
+  expect tab.count(css(".paper")) == 0 and tab.is_disabled("Print")
+  tab.click("Show all")
+  expect tab.texts(css(".papers > *:not(.paper), .paper h2")) == ["7 June – 12 June 2027"]
+  expect not tab.is_disabled("Print all the sheets")
+}
+
+test "a table that's all holiday has no sheets" {
+  tab = at_sheets(open_school(with_holiday(7, 16)))
+  expect tab.texts(css(".leeways button"))[0] == "0 min 0 sheets"
+  tab.click("Show all")
+  expect tab.is_visible("There's no sheet, since every date is a holiday.")
+  expect tab.is_disabled("Print all the sheets")
 }

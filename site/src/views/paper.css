@@ -4,6 +4,7 @@ header { display: grid; justify-content: stretch; gap: 0.15rem; padding-bottom: 
 header > * { margin-inline: auto }
 .school { font-size: 0.9rem; letter-spacing: 0.12em; text-transform: uppercase; color: #0f6b55; overflow-wrap: anywhere }
 h2 { font-size: 1.8rem }
+.exception { font-size: 0.9rem; overflow-wrap: anywhere }
 .number, footer { color: #5c5a52 }
 footer { font-size: 0.78rem }
 

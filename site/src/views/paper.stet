@@ -17,6 +17,9 @@ pub view Paper(sheet: Size) {
         "Bell sheet {sheet + 1} of {saved.year.sheets.size}"
         if not @notice.season.is_empty() { " · {@notice.season}" }
       </p>
+      for entry in @notice.exceptions key entry.first {
+        <p class="exception">"Except " <b>{entry.name}</b> ", {entry.dates()}"</p>
+      }
     </header>
     <div class="timetables">
       for column in @notice.columns key column.title { <Bells column={column}/> }
