@@ -1,5 +1,6 @@
 import test_tabs { css, open_tab }
-import ./helpers { open_school }
+import ./viewing { Screen }
+import ./helpers { open_school, school_with_snack, with_holiday }
 
 with test_tabs
 
@@ -15,4 +16,16 @@ test "no screen spills over the side of a phone" {
 test "nothing that's clicked or typed at random breaks the page" {
   set_time_limit(3m)
   open_school().run_random_steps(120)
+}
+
+test "if every date is a holiday, nothing is short or clashes, and every screen opens" {
+  tab = open_school(with_holiday(7, 16, school_with_snack()))
+  for screen in Screen.all {
+    tab.click(screen.label)
+    expect tab.count(css("main .card")) > 0 and tab.count(css(".count, .paper")) == 0
+  }
+
+  tab.click("Sleep and clashes")
+  expect tab.is_visible("Every activity fits on every date.")
+  expect tab.texts(css(".verdict")) == ["Every date has at least 6 h 45 min of sleep."]
 }

@@ -1,5 +1,5 @@
 import time { Date }
-import ../helpers { school_with_snack }
+import ../helpers { school_with_snack, with_holiday }
 import ./example { example_school }
 import ./prayers { PrayerTimes }
 import ./routine { Length, Tie }
@@ -61,6 +61,11 @@ test "an activity that goes past a snack is moved, unless it shortens to keep it
   school.activities[3].shorten_to = 20
   expect listed(school, :moved) == ["Tahfiz 2027-06-13 2027-06-16 4"]
   expect crowded_rows(plan_year(school)) == [6, 7, 8, 9]
+}
+
+test "a run of moves goes over a holiday, which isn't counted" {
+  expect listed(with_holiday(9, 10, school_with_snack()), :moved)
+    == ["Tahfiz 2027-06-07 2027-06-16 8"]
 }
 
 test "one that's left out isn't moved" {

@@ -29,20 +29,36 @@ spec fn ends_last_night(wake_up: Minute, last: SchoolDay, school: School) -> Boo
     == if tomorrow.wake_up() == today.wake_up() { last.day.wake_up() } else { tomorrow.wake_up() }
 }
 
-pub fn night_of(row: Size, year: Year, school: School) -> Night {
+spec fn is_night_of(night: Night, row: Int, year: Year, school: School) -> Bool {
+  today = year.days[row]
+  rest = today.day.sessions.sum(it => rest_in(it, today.activities))
+  night.row == row
+    and night.lights_out == today.day.lights_out()
+    and night.rest == (if school.rest_counts_as_sleep { rest } else { 0 })
+    and if row + 1 < year.days.size {
+      night.wake_up == year.days[row + 1].day.wake_up()
+    } else {
+      ends_last_night(night.wake_up, today, school)
+    }
+}
+
+// A night that begins on a holiday isn't counted.
+pub fn night_of(row: Size, year: Year, school: School) -> Night? {
   require row < year.days.size
-  claim result.row == row and result.lights_out == year.days[row].day.lights_out()
-  claim if row + 1 < year.days.size { result.wake_up == year.days[row + 1].day.wake_up() }
-  claim if row + 1 == year.days.size { ends_last_night(result.wake_up, year.days[row], school) }
-  claim school.rest_counts_as_sleep or result.rest == 0
-  claim if school.rest_counts_as_sleep {
-    result.rest == year.days[row].day.sessions.sum(it => rest_in(it, year.days[row].activities))
+  claim (result is none) == (year.days[row].occasion.standing is :holiday(_))
+  claim if result is some(night) { is_night_of(night, row, year, school) }
+
+  // The night before a holiday ends where Subuh's reserved time begins.
+  claim if result is some(night) and year.days.get(row + 1) is some(tomorrow) {
+    tomorrow.occasion.standing is not :holiday(_)
+      or night.wake_up == tomorrow.day.prayers.span(:subuh).start
   }
 
-  today = year.days[row].day
-  wake_up = year.days.get(row + 1)?.day.wake_up() else wake_up_after(year.days[row], school)
-  rest = if school.rest_counts_as_sleep { rest_on(today, year.days[row].activities) } else { 0 }
-  Night { row, lights_out: today.lights_out(), wake_up, rest }
+  today = year.days[row]
+  if today.occasion.standing is :holiday(_) { return none }
+  wake_up = year.days.get(row + 1)?.day.wake_up() else wake_up_after(today, school)
+  rest = if school.rest_counts_as_sleep { rest_on(today.day, today.activities) } else { 0 }
+  Night { row, lights_out: today.day.lights_out(), wake_up, rest }
 }
 
 // The date after the table has its own routine, which goes by the last date's prayer times. If that
@@ -67,19 +83,20 @@ fn rest_on(day: Day, activities: [Activity]) -> Int {
 pub fn short_nights(year: Year, school: School) -> List<Night> {
   // Every date that falls short is listed, and no other.
   claim every row in 0..year.days.size {
-    night = night_of(row, year, school)
-    result.has(night) == (night.minutes() < school.sleep_goal)
+    if night_of(row, year, school) is some(night) {
+      result.has(night) == (night.minutes() < school.sleep_goal)
+    }
   }
 
   claim every night in result {
-    night.row < year.days.size and night == night_of(night.row, year, school)
+    night.row < year.days.size and night_of(night.row, year, school) == night
   }
 
   claim every at in 1..result.size { result[at - 1].row < result[at].row }
 
   var short = List<Night>()
   for row in 0..year.days.size {
-    night = night_of(row, year, school)
+    night = night_of(row, year, school) else continue
     if night.minutes() < school.sleep_goal { short.push(night) }
   }
 

@@ -1,4 +1,5 @@
 import time { Date }
+import ../helpers { with_holiday }
 import ./example { example_school }
 import ./legend { Tone, minutes_in }
 import ./prayers { PrayerTimes }
@@ -116,4 +117,9 @@ test "a night is as long whether or not the table goes on after it" (
   rows = part.table.rows + part.table.rows
   going_on = School { ..ending, table: Timetable { first: part.table.first, rows } }
   expect night_of(0, plan_year(ending), ending) == night_of(0, plan_year(going_on), going_on)
+}
+
+test "if a holiday follows the table, its last night ends where Subuh's time begins" {
+  school = with_holiday(17, 20)
+  expect night_of(9, plan_year(school), school)?.wake_up == 3 * 60 + 41
 }

@@ -3,6 +3,7 @@ import icons { Icon }
 import ../rules/clashes { is_left_out }
 import ../rules/clock { length_text }
 import ../rules/dates { long_date, weekday_name }
+import ../rules/nights { Night }
 import ../saved
 import ../viewing
 import ./agenda { Agenda, Totals }
@@ -24,21 +25,29 @@ pub view DayCard() {
 }
 
 view Findings() {
-  live sleep = viewing.night.minutes()
-  live shortfall = saved.school.sleep_goal - @sleep
-  live with_rest = if viewing.night.rest > 0 { ", with rest" } else { "" }
-
   <ul class="findings">
-    <li class="badge" class.danger={@shortfall > 0}>
-      "Sleep that night: {length_text(@sleep)}{@with_rest}"
-      if @shortfall > 0 { " ({length_text(@shortfall)} short)" }
-    </li>
+    if viewing.entry is some(entry) { <li class="badge primary entry">{entry.name}</li> }
+    if viewing.night is some(night) {
+      <Sleep night={night}/>
+    } else {
+      <li class="badge">"The students are at home"</li>
+    }
     for position, activity in viewing.today.activities {
       if is_left_out(position, viewing.today) {
         <li class="badge warning">"No room for {activity.title()}"</li>
       }
     }
   </ul>
+}
+
+view Sleep(night: Night) {
+  live shortfall = saved.school.sleep_goal - night.minutes()
+  live with_rest = if night.rest > 0 { ", with rest" } else { "" }
+
+  <li class="badge" class.danger={@shortfall > 0}>
+    "Sleep that night: {length_text(night.minutes())}{@with_rest}"
+    if @shortfall > 0 { " ({length_text(@shortfall)} short)" }
+  </li>
 }
 
 view DateControls() {

@@ -1,5 +1,5 @@
 import test_tabs { css, open_tab }
-import ../helpers { enter, open_school, school_with_snack }
+import ../helpers { enter, open_school, school_with_snack, with_holiday }
 import ../rules/clock { Span }
 import ../rules/routine { Activity }
 import ./ring { sector, spoke }
@@ -88,4 +88,15 @@ test "the date can't leave the table" {
   expect tab.is_disabled("Day after")
   enter(tab, "Date", "2027-06-17")
   expect tab.texts(css(".day h2")) == ["Wednesday 16 June 2027"]
+}
+
+test "a holiday shows its name and its prayers, and adds up" {
+  tab = open_school(with_holiday(13, 16))
+  enter(tab, "Date", "2027-06-13")
+  expect tab.texts(css(".findings li")) == ["Home visit", "The students are at home"]
+  expect tab.texts(css(".agenda li")) == [
+    "00:00–03:44 Sleep", "03:44–04:14 Subuh", "11:20–11:50 Dzuhur", "14:56–15:26 Ashar",
+    "17:30–18:00 Maghrib", "18:40–19:10 Isya", "19:10–24:00 Sleep",
+  ]
+  expect tab.texts(css(".totals .sum")) == ["In all 24 h"]
 }

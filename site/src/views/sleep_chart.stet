@@ -7,10 +7,12 @@ import ./band_shapes { months }
 
 const margin_minutes = 15
 
-// A unit across is a row of the prayer table, and a unit up is a minute more than the goal.
-fn bars(surpluses: [Int], is_short: Bool) -> Text {
+// A unit across is a row of the prayer table, and a unit up is a minute more than the goal. A
+// holiday has no bar.
+fn bars(surpluses: [Int?], is_short: Bool) -> Text {
   var path = ""
-  for row, surplus in surpluses {
+  for row, counted in surpluses {
+    surplus = counted else continue
     if (surplus < 0) == is_short { path.add("M{row} 0h1v{-surplus}h-1z") }
   }
 
@@ -20,10 +22,13 @@ fn bars(surpluses: [Int], is_short: Bool) -> Text {
 pub view SleepChart() {
   live goal = saved.school.sleep_goal
   live size = saved.year.days.size
-  live surpluses =
-    List.filled_by(@size, row => night_of(row, saved.year, saved.school).minutes() - @goal)
-  live above = max(@surpluses.max() else 0, margin_minutes)
-  live below = max(-(@surpluses.min() else 0), margin_minutes)
+  live surpluses = List.filled_by(
+    @size,
+    row => night_of(row, saved.year, saved.school).map(it => it.minutes() - @goal),
+  )
+  live counted = @surpluses.filter_map(it => it)
+  live above = max(@counted.max() else 0, margin_minutes)
+  live below = max(-(@counted.min() else 0), margin_minutes)
   live height = @above + @below
 
   <div class="chart" role="img" aria-label="Each date's sleep, above or below what's needed">
