@@ -4,7 +4,7 @@ import test_tabs { BrowserTab, open_blank_tab }
 import time { Date }
 import ./rules/calendar { Details }
 import ./rules/prayers { PrayerTimes, Reserve }
-import ./rules/routine { Activity, DayKind }
+import ./rules/routine { Activity, DayKind, Length, StartTime }
 import ./rules/school { School }
 import ./rules/timetable { Timetable }
 
@@ -94,6 +94,32 @@ pub fn with_holiday(first: Int, last: Int, take school: School = small_school())
   details = Details { name: "Home visit", kind: :holiday, first: june(first), last: june(last) }
   school.calendar.put(school.calendar.unused_id(), details)
   school
+}
+
+pub fn with_special(
+  take school: School,
+  name: Str,
+  first: Date,
+  last: Date,
+  dropped: List<Int> = [],
+  own: List<Activity> = [],
+) -> School {
+  id = school.calendar.unused_id()
+  school.calendar.put(id, Details { name, kind: :special, first, last })
+  at = school.calendar.entries.find_where(it => it.id == id) else panic("it was refused")
+  school.calendar.set_routine(at, dropped, own)
+  school
+}
+
+// An activity on the clock, for an entry's own list.
+pub fn own_activity(name: Str, start: StartTime, minutes: Length) -> Activity {
+  Activity { id: 50, name, kind: :lesson, tie: :clock(start), minutes, days: DayKind.all.list() }
+}
+
+// Exams are from 9 to 11 June. They drop Fiqh, and have Exam from 08:00 to 10:00 on ordinary days.
+pub fn with_exams(school: School = small_school()) -> School {
+  exam = Activity { ..own_activity("Exam", 480, 120), days: [:ordinary] }
+  with_special(school, "Exams", june(9), june(11), dropped: [2], own: [exam])
 }
 
 pub fn open_school(school: School = small_school()) -> BrowserTab {

@@ -23,8 +23,8 @@ pub live is_unreadable = @slot.is_unreadable
 pub live year = plan_year(@school)
 pub live short = short_nights(@year, @school)
 pub live crowded = crowded_rows(@year)
-pub live left_out = clashes_in(@year, @school.activities, :left_out)
-pub live moved = clashes_in(@year, @school.activities, :moved)
+pub live left_out = clashes_in(@year, :left_out)
+pub live moved = clashes_in(@year, :moved)
 
 pub live can_undo = @history.can_undo()
 pub live can_redo = @history.can_redo()

@@ -84,6 +84,34 @@ pub fn Calendar.standing_on(self, date: Date) -> Standing {
   if @entries[at].kind == :holiday { :holiday(at) } else { :special(at) }
 }
 
+// How many activities of its entry's own a date has.
+pub fn Calendar.own_count(self, standing: Standing) -> Size {
+  if standing is :special(at) { @entries[at].activities.size } else { 0 }
+}
+
+// A special date's list has its entry's own activities, and then the routine. What's dropped keeps
+// its place there, but is due on no kind of day.
+pub spec fn Calendar.lists(
+  self,
+  list: [Activity],
+  standing: Standing,
+  routine: [Activity],
+) -> Bool {
+  match standing {
+    :regular => list == routine
+    :holiday(_) => list.is_empty()
+    :special(entry) => {
+      (own, dropped) = (@entries[entry].activities, @entries[entry].dropped)
+      list.size == own.size + routine.size
+        and (every at, activity in own { list[at] == activity })
+        and every at, activity in routine {
+          listed = list[own.size + at]
+          if dropped.has(activity.id) { listed.days.is_empty() } else { listed == activity }
+        }
+    }
+  }
+}
+
 pub type Refusal = no_name | backwards | shared(other: Entry)
 
 pub fn Refusal.message(self) -> Text {
@@ -147,4 +175,16 @@ pub fn Calendar.remove(edit self, id: Int) {
 
   proof entries_never_overlap(self)
   @entries.retain(it => it.id != id)
+}
+
+// Sets what the entry at this place drops and adds.
+pub fn Calendar.set_routine(edit self, at: Size, dropped: [Int], activities: [Activity]) {
+  require at < @entries.size
+  claim @entries.size == old @entries.size
+  claim every other, entry in old @entries {
+    @entries[other] == if other == at { Entry { ..entry, dropped, activities } } else { entry }
+  }
+
+  @entries[at].dropped = dropped
+  @entries[at].activities = activities
 }

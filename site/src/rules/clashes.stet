@@ -4,7 +4,7 @@ import ./layout { turn_of }
 import ./prayers { PrayerDay }
 import ./routine { Activity }
 import ./ties { may_take }
-import ./year { SchoolDay, Year }
+import ./year { Origin, SchoolDay, Year }
 
 pub fn is_left_out(position: Size, today: SchoolDay) -> Bool {
   claim result
@@ -90,99 +90,86 @@ fn Trouble.befalls(self, position: Size, today: SchoolDay) -> Bool {
   }
 }
 
+fn Trouble.finds(self, origin: Origin, today: SchoolDay) -> Bool {
+  today.position_of(origin) is some(position) and @befalls(position, today)
+}
+
 // An activity that has one trouble on the rows from `first` to `last`, whenever it's due on them.
-pub data Clash { activity: Size, first: Size, last: Size, dates: Int }
+pub data Clash { activity: Origin, first: Size, last: Size, dates: Int }
 
-spec fn Clash.covers(self, position: Int, row: Int) -> Bool {
-  @activity == position and @first <= row <= @last
+spec fn Clash.covers(self, origin: Origin, row: Int) -> Bool {
+  @activity == origin and @first <= row <= @last
 }
 
-spec fn Clash.is_true_of(
-  self,
-  days: [SchoolDay],
-  activities: [Activity],
-  trouble: Trouble,
-) -> Bool {
-  @activity < activities.size
-    and @first <= @last < days.size
-    and trouble.befalls(@activity, days[@first])
-    and trouble.befalls(@activity, days[@last])
+spec fn Clash.is_true_of(self, days: [SchoolDay], trouble: Trouble) -> Bool {
+  @first <= @last < days.size
+    and trouble.finds(@activity, days[@first])
+    and trouble.finds(@activity, days[@last])
     and (every row in @first..=@last {
-      trouble.befalls(@activity, days[row]) == days[row].is_due(@activity)
+      trouble.finds(@activity, days[row]) == (days[row].position_of(@activity) is not none)
     })
-    and @dates == days[@first..@last + 1].count(today => trouble.befalls(@activity, today))
+    and @dates == days[@first..@last + 1].count(today => trouble.finds(@activity, today))
 }
 
-pub fn clashes_in(year: Year, activities: [Activity], trouble: Trouble) -> List<Clash> {
+pub fn clashes_in(year: Year, trouble: Trouble) -> List<Clash> {
   // Whatever has this trouble is listed, and nothing else is.
-  claim every position in 0..activities.size {
-    every row, today in year.days {
+  claim every row, today in year.days {
+    every position in 0..today.activities.size {
       if trouble.befalls(position, today) {
-        any clash in result { clash.covers(position, row) }
+        any clash in result {
+          today.position_of(clash.activity) == position and clash.first <= row <= clash.last
+        }
       }
     }
   }
 
-  claim every clash in result { clash.is_true_of(year.days, activities, trouble) }
+  claim every clash in result { clash.is_true_of(year.days, trouble) }
 
   var clashes = List<Clash>()
-  for position in 0..activities.size {
-    clashes.append(clashes_of(position, activities, year.days, trouble))
-  }
-
+  for origin in year.origins() { clashes.append(clashes_of(origin, year.days, trouble)) }
   clashes.sorted_by(clash => clash.first)
 }
 
-fn clashes_of(
-  position: Size,
-  activities: [Activity],
-  days: [SchoolDay],
-  trouble: Trouble,
-) -> List<Clash> {
-  require position < activities.size
+fn clashes_of(origin: Origin, days: [SchoolDay], trouble: Trouble) -> List<Clash> {
   claim every row, today in days {
-    if trouble.befalls(position, today) {
-      any clash in result { clash.covers(position, row) }
+    if trouble.finds(origin, today) {
+      any clash in result { clash.covers(origin, row) }
     }
   }
 
-  claim every clash in result {
-    clash.activity == position and clash.is_true_of(days, activities, trouble)
-  }
+  claim every clash in result { clash.activity == origin and clash.is_true_of(days, trouble) }
 
   var clashes = List<Clash>(), is_running = false
   for row, today in days {
     invariant every clash in clashes {
-      clash.activity == position
-        and clash.last < row
-        and clash.is_true_of(days, activities, trouble)
+      clash.activity == origin and clash.last < row and clash.is_true_of(days, trouble)
     }
 
     // Every troubled date so far is in a run.
     invariant every done in 0..row {
-      if trouble.befalls(position, days[done]) {
-        any clash in clashes { clash.covers(position, done) }
+      if trouble.finds(origin, days[done]) {
+        any clash in clashes { clash.covers(origin, done) }
       }
     }
 
     invariant if is_running {
       clashes.size > 0 and every since in clashes[clashes.size - 1].last + 1..row {
-        not days[since].is_due(position)
+        days[since].position_of(origin) is none
       }
     }
 
-    if not today.is_due(position) { continue }
-    is_troubled = trouble.befalls(position, today)
+    if today.position_of(origin) is none { continue }
+    is_troubled = trouble.finds(origin, today)
     if is_troubled and is_running {
       // The activity wasn't due on the dates since the run's last, so only this one adds to it.
       spec run = clashes[clashes.size - 1]
-      prove days[run.last + 1..row].count(it => trouble.befalls(position, it)) == 0
-      prove days[run.first..row + 1].count(it => trouble.befalls(position, it)) == run.dates + 1
+      prove days[run.last + 1..row].count(it => trouble.finds(origin, it)) == 0
+      prove days[run.first..row + 1].count(it => trouble.finds(origin, it)) == run.dates + 1
       edit clash = clashes[clashes.size - 1]
       clash.last = row
       clash.dates += 1
     } else if is_troubled {
-      clashes.push(Clash { activity: position, first: row, last: row, dates: 1 })
+      clashes.push(Clash { activity: origin, first: row, last: row, dates: 1 })
     }
 
     is_running = is_troubled

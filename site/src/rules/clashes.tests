@@ -1,5 +1,5 @@
 import time { Date }
-import ../helpers { school_with_snack, with_holiday }
+import ../helpers { school_with_snack, with_exams, with_holiday }
 import ./example { example_school }
 import ./prayers { PrayerTimes }
 import ./routine { Length, Tie }
@@ -33,24 +33,23 @@ test "a clash runs over the days when its activity isn't due, and ends when it f
     ],
   }
 
-  expect clashes_in(plan_year(school), school.activities, :left_out) == [
-    Clash { activity: 0, first: 1, last: 3, dates: 2 },
-    Clash { activity: 0, first: 5, last: 5, dates: 1 },
+  expect clashes_in(plan_year(school), :left_out) == [
+    Clash { activity: :routine(0), first: 1, last: 3, dates: 2 },
+    Clash { activity: :routine(0), first: 5, last: 5, dates: 1 },
   ]
 }
 
 test "the example routine fits, wherever in the year Ramadan falls" {
   school = example_school(each(2027, 2030, 2036, 2044))
   year = plan_year(school)
-  for trouble in Trouble.all {
-    expect clashes_in(year, school.activities, trouble).is_empty()
-  }
+  for trouble in Trouble.all { expect clashes_in(year, trouble).is_empty() }
 }
 
 fn listed(school: School, trouble: Trouble) -> List<Text> {
-  clashes_in(plan_year(school), school.activities, trouble).map(clash => {
+  year = plan_year(school)
+  clashes_in(year, trouble).map(clash => {
     (first, last) = (school.table.date(clash.first), school.table.date(clash.last))
-    "{school.activities[clash.activity].name} {first} {last} {clash.dates}"
+    "{year.activity(clash.activity).name} {first} {last} {clash.dates}"
   })
 }
 
@@ -66,6 +65,18 @@ test "an activity that goes past a snack is moved, unless it shortens to keep it
 test "a run of moves goes over a holiday, which isn't counted" {
   expect listed(with_holiday(9, 10, school_with_snack()), :moved)
     == ["Tahfiz 2027-06-07 2027-06-16 8"]
+}
+
+test "a run of moves goes on through special days, and their own activities have runs too" {
+  var school = with_exams(school_with_snack())
+  expect listed(school, :moved) == ["Tahfiz 2027-06-07 2027-06-16 10"]
+  expect listed(school, :left_out).is_empty()
+  own = [activity("Exam", :after(:ashar, 0), 60), activity("Oral", :clock(680), 30)]
+  school.calendar.set_routine(0, [4], own)
+
+  expect listed(school, :moved)
+    == ["Tahfiz 2027-06-07 2027-06-16 7", "Exam 2027-06-09 2027-06-10 2"]
+  expect listed(school, :left_out) == ["Oral 2027-06-09 2027-06-10 2"]
 }
 
 test "one that's left out isn't moved" {
@@ -107,10 +118,10 @@ fn activity(name: Str, tie: Tie, minutes: Length, shorten_to: Length? = none) ->
 
 // On 7 June, the afternoon is free from 15:20 to 17:30.
 fn moved_on_first_day(activities: [Activity]) -> List<Text> {
-  school = School { ..school_with_snack(), activities }
-  clashes_in(plan_year(school), activities, :moved)
+  year = plan_year(School { ..school_with_snack(), activities })
+  clashes_in(year, :moved)
     .filter(clash => clash.first == 0)
-    .map(clash => activities[clash.activity].name)
+    .map(clash => year.activity(clash.activity).name)
 }
 
 test "what follows a moved activity is moved too, and so is one that goes earlier" {
@@ -184,11 +195,12 @@ fn plainly_moved(
 test "in a crowded afternoon, the moves that are listed are those of a plain model" (crowd: Crowd) {
   school = School { ..school_with_snack(), activities: crowd.map(crowder_as_activity) }
   year = plan_year(school)
-  moves = clashes_in(year, school.activities, :moved)
+  moves = clashes_in(year, :moved)
   for row, today in year.days {
     if today.occasion.is_friday { continue }
     order = today.day.sessions.map(session => session.activity)
-    expect moves.filter(it => it.first <= row <= it.last).map(it => it.activity).sorted()
+    found = moves.filter(it => it.first <= row <= it.last)
+    expect found.map(it => today.position_of(it.activity) else panic("it's due")).sorted()
       == plainly_moved(school.activities, order, 920 + row, 1050)
   }
 }

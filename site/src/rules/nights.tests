@@ -1,5 +1,5 @@
 import time { Date }
-import ../helpers { with_holiday }
+import ../helpers { june, own_activity, small_school, with_holiday, with_special }
 import ./example { example_school }
 import ./legend { Tone, minutes_in }
 import ./prayers { PrayerTimes }
@@ -122,4 +122,15 @@ test "a night is as long whether or not the table goes on after it" (
 test "if a holiday follows the table, its last night ends where Subuh's time begins" {
   school = with_holiday(17, 20)
   expect night_of(9, plan_year(school), school)?.wake_up == 3 * 60 + 41
+}
+
+test "a special day's early start cuts the night before it short, even just after the table" {
+  day = each(17, 9)
+  qiyam = own_activity("Qiyam", 120, 60)
+  school = with_special(small_school(), "Night prayer", june(day), june(day), own: [qiyam])
+  year = plan_year(school)
+  worst = short_nights(year, school).filter(night => night.minutes() < 6 * 60)
+  expect worst == [Night { row: day - 8, lights_out: 21 * 60 + 10, wake_up: 2 * 60, rest: 30 }]
+  expect worst[0].minutes() == 5 * 60 + 20
+  expect day == 9 or year.sheets == plan_year(small_school()).sheets
 }

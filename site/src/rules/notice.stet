@@ -27,7 +27,7 @@ pub data Line { use: Use, when: When, name: Text, tone: Tone, has_changed: Bool 
 pub data Column { is_friday: Bool, title: Text, lines: List<Line>, left_out: List<Text> }
 
 // `exceptions` are the calendar's entries that the sheet skips.
-pub data Notice { dates: Text, season: Text, exceptions: List<Entry>, columns: List<Column> }
+pub data Notice { dates: Text, title: Text, exceptions: List<Entry>, columns: List<Column> }
 
 spec fn When.includes(self, minute: Int) -> Bool {
   self is :between(earliest, latest) and earliest <= minute <= latest
@@ -89,7 +89,7 @@ pub fn notice_for(sheet: Size, year: Year) -> Notice {
   if column_for(sheet, true, year) is some(fridays) { columns.push(fridays) }
   Notice {
     dates: dates_of(sheet, year),
-    season: season_of(sheet, year),
+    title: title_of(sheet, year),
     exceptions: exceptions_to(sheet, year),
     columns,
   }
@@ -113,7 +113,15 @@ fn exceptions_to(sheet: Size, year: Year) -> List<Entry> {
   )
 }
 
-pub fn season_of(sheet: Size, year: Year) -> Text {
+// A special sheet's entry, and then any part of Ramadan that the sheet is for.
+pub fn title_of(sheet: Size, year: Year) -> Text {
+  season = season_of(sheet, year)
+  :special(entry) = year.sheets[sheet].standing else return season
+  name = year.calendar.entries[entry].name
+  if season.is_empty() { name } else { "{name} · {season}" }
+}
+
+fn season_of(sheet: Size, year: Year) -> Text {
   occasions =
     span_of(sheet, year).filter_map(it => if it.sheet == sheet { it.occasion } else { none })
   if occasions.all(it => it.fast is not none) {

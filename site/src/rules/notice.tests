@@ -1,3 +1,6 @@
+import time { Date }
+import ../helpers { own_activity, with_special }
+import ./calendar { Details }
 import ./demand { Leeway }
 import ./example { example_school }
 import ./legend { name_of }
@@ -60,4 +63,52 @@ test "a column names only what's left out on its own days" {
 
   school = School { ..three_weeks([], 0), activities: [noon] }
   expect notice_for(0, plan_year(school)).columns.map(it => it.left_out.join(", ")) == ["", "noon"]
+}
+
+fn in_2027(month: Int, day: Int) -> Date { Date.of(2027, month, day) else panic("it's a date") }
+
+fn summaries(year: Year) -> List<Text> {
+  List.filled_by(year.sheets.size, sheet => {
+    notice = notice_for(sheet, year)
+    "{notice.dates} ({notice.title})" + notice.exceptions.map(it => " except {it.name}").join("")
+  })
+}
+
+test "the example with Idul Fitri, Independence Day, and special days as Ramadan begins" {
+  var school = example_school(2027)
+  school.calendar.put(1, Details {
+    name: "Idul Fitri",
+    kind: :holiday,
+    first: in_2027(3, 1),
+    last: in_2027(3, 20),
+  })
+
+  lessons: List<Text> = ["Morning lessons", "Late-morning lessons", "Afternoon lessons"]
+  school = with_special(
+    school,
+    "Independence Day",
+    in_2027(8, 17),
+    in_2027(8, 17),
+    dropped: school.activities.filter(it => lessons.has(it.name)).map(it => it.id),
+    own: [own_activity("Flag ceremony", 420, 60)],
+  )
+  sheets = summaries(plan_year(school))
+  expect sheets.size == 11
+    and sheets[3..7] == [
+      "8 February – 28 February 2027 (Ramadan)",
+      "21 March – 20 April 2027 ()",
+      "21 April – 11 September 2027 () except Independence Day",
+      "17 August 2027 (Independence Day)",
+    ]
+
+  year = plan_year(with_special(school, "Retreat", in_2027(2, 6), in_2027(2, 9)))
+  expect year.sheets.size == 13
+    and summaries(year)[2..5] == [
+      "6 February 2027 (Retreat)",
+      "7 February 2027 (Retreat · Eve of Ramadan)",
+      "8 February – 9 February 2027 (Retreat · Ramadan)",
+    ]
+  names = [2, 3, 4].map(sheet => notice_for(sheet, year).columns[0].lines.map(line => line.name))
+  expect names.map(it => (it.has("Isya and Tarawih"), it.has("Sahur")))
+    == [(false, false), (true, false), (true, true)]
 }

@@ -32,10 +32,20 @@ pub fn School.ramadans(self) -> List<Ramadan> {
 
 // The list that a date's activities are fitted from.
 pub fn School.activities_for(self, standing: Standing) -> List<Activity> {
-  claim if standing == :regular { result == @activities }
-  claim if standing is :holiday(_) { result.is_empty() }
+  claim @calendar.lists(result, standing, @activities)
 
-  if standing is :holiday(_) { [] } else { @activities }
+  match standing {
+    :regular => @activities
+    :holiday(_) => []
+    :special(at) => {
+      entry = @calendar.entries[at]
+      entry.activities + @activities.map(it => if entry.dropped.has(it.id) {
+        Activity { ..it, days: [] }
+      } else {
+        it
+      })
+    }
+  }
 }
 
 // What sets a date apart from the others.

@@ -10,12 +10,13 @@ import ./school { Occasion, School, is_occasion_of }
 import ./sheets { Sheet, are_in_order, cover, fewest_sheets }
 import ./ties { obeys }
 
-// A session's `activity` is a place in its own day's `activities`. `sheet` is the place in the
-// year's sheets of the one that's on the wall that day, and is none on a holiday. `ideal` is what
-// that day would have if it had a sheet to itself.
+// A session's `activity` is a place in its own day's `activities`, of which the first `own` are a
+// special entry's. `sheet` is the place in the year's sheets of the one that's on the wall that
+// day, and is none on a holiday. `ideal` is what that day would have if it had a sheet to itself.
 pub data SchoolDay {
   occasion: Occasion,
   activities: List<Activity>,
+  own: Size,
   sheet: Size?,
   day: Day,
   ideal: ProofOnly<List<Session>>,
@@ -27,15 +28,34 @@ pub fn SchoolDay.is_due(self, position: Size) -> Bool {
   @activities.get(position) is some(activity) and activity.days.has(@occasion.kind())
 }
 
+// Where an activity is written. Unlike its place in a day's list, this is the same on every date.
+pub type Origin = routine(position: Size) | entry(entry: Size, position: Size)
+
+// Its place in this day's list, if it's due.
+pub fn SchoolDay.position_of(self, origin: Origin) -> Size? {
+  position: Size = match origin {
+    :routine(at) => @own + at
+    :entry(entry, at) if @occasion.standing == :special(entry) and at < @own => at
+    :entry(_, _) => return none
+  }
+
+  if @is_due(position) { position } else { none }
+}
+
 // There's a day for each row of the prayer table.
 pub type Year {
   pub readonly days: List<SchoolDay>,
   pub readonly sheets: List<Sheet>,
+  pub readonly routine: List<Activity>,
   pub readonly calendar: Calendar,
 }
   claim every row, today in @days {
     today.occasion.date.day_number() == @days[0].occasion.date.day_number() + row
       and @calendar.gives(today.occasion.standing, today.occasion.date.day_number())
+  }
+  claim every today in @days {
+    @calendar.lists(today.activities, today.occasion.standing, @routine)
+      and today.own == @calendar.own_count(today.occasion.standing)
   }
   claim are_in_order(@sheets) and every sheet in @sheets { ends_on_its_own(sheet, @days) }
   claim every row, today in @days { is_printed(today, row, @sheets) }
@@ -48,6 +68,34 @@ pub type Year {
   claim every today in @days {
     if today.sheet is some(at) { today.activities == @days[@sheets[at].first].activities }
   }
+
+pub fn Year.activity(self, origin: Origin) -> read Activity {
+  claim every today in @days {
+    if today.position_of(origin) is some(position) { today.activities[position] == result }
+  }
+
+  match origin {
+    :routine(at) => @routine[at]
+    :entry(entry, at) => @calendar.entries[entry].activities[at]
+  }
+}
+
+// Every activity that any date may have, in the order of a date's list.
+pub fn Year.origins(self) -> List<Origin> {
+  claim every today in @days {
+    every position in 0..today.activities.size {
+      not today.is_due(position) or any origin in result { today.position_of(origin) == position }
+    }
+  }
+
+  var origins = List<Origin>()
+  for at, entry in @calendar.entries {
+    for position in 0..entry.activities.size { origins.push(:entry(at, position)) }
+  }
+
+  for position in 0..@routine.size { origins.push(:routine(position)) }
+  origins
+}
 
 // The prayers are at the times that were entered, and each has the reserve that was chosen.
 spec fn is_as_entered(prayers: PrayerDay, occasion: Occasion, school: School, row: Int) -> Bool {
@@ -114,7 +162,8 @@ spec fn would_all_do(sheets: [Sheet], days: [SchoolDay], school: School) -> Bool
 }
 
 pub fn plan_year(school: School) -> Year {
-  claim result.days.size == school.table.rows.size and result.calendar == school.calendar
+  claim result.days.size == school.table.rows.size
+  claim result.routine == school.activities and result.calendar == school.calendar
   claim every row, today in result.days { is_occasion_of(today.occasion, school, row) }
   claim every row, today in result.days {
     is_as_entered(today.day.prayers, today.occasion, school, row)
@@ -163,7 +212,7 @@ fn live_by(take sheets: List<Sheet>, needs: [Need], demands: [Demand], school: S
   proved require demands.size == needs.size
   proved require every row, need in needs { demands[row] == need.demand and is_livable(need) }
   claim result.sheets == sheets and result.days.size == needs.size
-  claim result.calendar == school.calendar
+  claim result.routine == school.activities and result.calendar == school.calendar
   claim every row, today in result.days { is_met_by(needs[row], today) }
 
   var days = List<SchoolDay>()
@@ -178,13 +227,14 @@ fn live_by(take sheets: List<Sheet>, needs: [Need], demands: [Demand], school: S
     days.push(SchoolDay {
       occasion: need.occasion,
       activities: need.activities,
+      own: school.calendar.own_count(need.occasion.standing),
       sheet,
       day: Day(need.prayers, bells),
       ideal: proof_only(need.layout.ideal),
     })
   }
 
-  Year { days, sheets, calendar: school.calendar }
+  Year { days, sheets, routine: school.activities, calendar: school.calendar }
 }
 
 // How many sheets the year would need with each of these leeways.

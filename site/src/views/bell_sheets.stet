@@ -2,7 +2,7 @@
 import icons { Icon }
 import ../rules/dates { long_date }
 import ../rules/demand { Leeway }
-import ../rules/notice { dates_of, season_of }
+import ../rules/notice { dates_of, title_of }
 import ../rules/year { count_sheets }
 import ../saved
 import ../viewing
@@ -53,7 +53,7 @@ pub view BellSheets() {
               >
                 <b>"{at + 1} "</b>
                 <span>"{dates_of(at, saved.year)} "</span>
-                <small>{season_of(at, saved.year)}</small>
+                <small>{title_of(at, saved.year)}</small>
               </button>
             </li>
           }

@@ -1,5 +1,6 @@
 import test_tabs { BrowserTab, css, open_tab }
-import ../helpers { enter, open_school, small_school, with_holiday }
+import ../helpers { enter, june, open_school, small_school, with_exams, with_holiday }
+import ../rules/calendar { Details }
 
 with test_tabs
 
@@ -113,4 +114,32 @@ test "a table that's all holiday has no sheets" {
   tab.click("Show all")
   expect tab.is_visible("There's no sheet, since every date is a holiday.")
   expect tab.is_disabled("Print all the sheets")
+}
+
+test "special days have a sheet with their name, and the regular one stays up around it" {
+  tab = at_sheets(open_school(with_exams()))
+  expect tab.texts(css(".index li"))
+    == ["1 7 June – 12 June 2027", "2 9 June – 11 June 2027 Exams", "3 13 June – 16 June 2027"]
+  expect tab.texts(css(".leeways button"))[..3]
+    == ["0 min 9 sheets", "5 min 3 sheets", "10 min 2 sheets"]
+  expect tab.texts(css(".exception")) == ["Except Exams, 9 June – 11 June 2027"]
+  expect tab.texts(css(".bells h3")) == ["Saturday to Thursday"]
+  tab.click("2 9 June – 11 June 2027 Exams")
+  expect tab.texts(css(".paper header > *"))
+    == ["Darul Hikmah", "9 June – 11 June 2027", "Bell sheet 2 of 3 · Exams"]
+  expect tab.texts(css(".bells h3")) == ["Saturday to Thursday", "Friday"]
+  expect column(tab, 1)[2] == "08:00–10:00 Exam" and column(tab, 2)[2] == "11:30 Jumu’ah"
+  expect not tab.screen().contains("●") and not tab.screen().contains("Fiqh")
+}
+
+test "the marks on a regular sheet pass over a special one just before it" {
+  var school = with_exams()
+  school.calendar.put(1, Details { name: "Exams", kind: :special, first: june(9), last: june(12) })
+  school.leeway = 3
+  tab = at_sheets(open_school(school))
+  tab.click(css(".index button", showing: "13 June – 16 June 2027"))
+  expect column(tab, 1)
+      .filter(line => line.contains("●"))
+      .map(line => line.cut_text("● ").1 else "")
+    == ["Wake", "Tahfiz"]
 }

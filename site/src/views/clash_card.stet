@@ -4,16 +4,16 @@ import time { Date }
 import extra/data_table
 import ../rules/clashes { Clash }
 import ../rules/dates { date_range }
-import ../rules/school { School }
+import ../rules/year { Year }
 import ../saved
 import ../viewing
 
 data Line { id: Int, activity: Text, first: Date, last: Date, dates: Int }
 Line is fields.Fields
 
-fn line_for(clash: Clash, school: School) -> Line {
-  activity = school.activities[clash.activity]
-  (first, last) = (school.table.date(clash.first), school.table.date(clash.last))
+fn line_for(clash: Clash, year: Year) -> Line {
+  activity = year.activity(clash.activity)
+  (first, last) = (year.days[clash.first].occasion.date, year.days[clash.last].occasion.date)
   Line { id: activity.id, activity: activity.title(), first, last, dates: clash.dates }
 }
 
@@ -46,7 +46,7 @@ view ClashTable(title: Str, clashes: [Clash]) {
     data_table.column("first", "When"),
     data_table.column("dates", "Dates", numeric: true),
   ]
-  live lines = clashes.map(clash => line_for(clash, saved.school))
+  live lines = clashes.map(clash => line_for(clash, saved.year))
   live table = data_table.table(@lines, line => "{line.id} {line.first}", @columns)
 
   fn show(line: Line) {

@@ -15,7 +15,7 @@ pub view Paper(sheet: Size) {
       <h2>{@notice.dates}</h2>
       <p class="number">
         "Bell sheet {sheet + 1} of {saved.year.sheets.size}"
-        if not @notice.season.is_empty() { " · {@notice.season}" }
+        if not @notice.title.is_empty() { " · {@notice.title}" }
       </p>
       for entry in @notice.exceptions key entry.first {
         <p class="exception">"Except " <b>{entry.name}</b> ", {entry.dates()}"</p>

@@ -64,7 +64,7 @@ pub view RoutineCard() {
 view Row(activity: Activity) {
   live is_open = viewing.open_activity == activity.id
   live missed = saved.left_out
-    .filter(it => saved.school.activities[it.activity].id == activity.id)
+    .filter(it => saved.year.activity(it.activity).id == activity.id)
     .sum(it => it.dates)
 
   <div class="activity" class.open={@is_open} data-tone={activity.kind.name}>
