@@ -1,0 +1,139 @@
+// Whole years with generated calendars, against a plain model of the ticket's words.
+import ./calendar { Details, EntryKind }
+import ./clashes { Trouble, clashes_in }
+import ./example { example_school }
+import ./nights { short_nights }
+import ./notice { notice_for }
+import ./year { SchoolDay, Year, count_sheets, plan_year }
+
+// The table has twelve dates from 2 February 2027, with Fridays and the start of Ramadan. An entry
+// may begin before it or end after it.
+const table_size = 12
+type Row = Int where -2 <= it <= table_size
+type MoreDays = Int where 0 <= it <= 4
+type RoutineId = Int where 1 <= it <= 22
+type Own = List<Activity> where it.size <= 3
+data Event { kind: EntryKind, first: Row, more: MoreDays, dropped: List<RoutineId>, own: Own }
+type Events = List<Event> where it.size <= 5
+
+fn plain_school(leeway: Leeway) -> School {
+  usual = example_school(2027)
+  table = Timetable { first: usual.table.date(32), rows: usual.table.rows[32..32 + table_size] }
+  School { ..usual, table, leeway }
+}
+
+// The event on a row. One that shares a date with an earlier one that was accepted is refused.
+fn event_on(row: Int, events: [Event]) -> Int? {
+  var accepted = List<Int>()
+  for at, event in events {
+    is_shared = accepted.any(
+      it => events[it].first <= event.first + event.more
+        and event.first <= events[it].first + events[it].more
+    )
+    if not is_shared { accepted.push(at) }
+  }
+
+  accepted.first_where(it => events[it].first <= row <= events[it].first + events[it].more)
+}
+
+fn school_with(events: [Event], leeway: Leeway) -> School {
+  var school = plain_school(leeway)
+  for id, event in events {
+    (first, last) = (school.table.date(event.first), school.table.date(event.first + event.more))
+    school.calendar.put(id, Details { name: "Event {id}", kind: event.kind, first, last })
+    at = school.calendar.entries.find_where(it => it.id == id) else continue
+    school.calendar.set_routine(at, event.dropped.map(it => Int(it)), event.own)
+  }
+
+  school
+}
+
+// The year of a school with no calendar, whose routine is the one that this row should have.
+fn plain_year(row: Int, events: [Event]) -> Year {
+  usual = plain_school(0)
+  event = events[event_on(row, events) else return plan_year(usual)]
+  if event.kind == :holiday { return plan_year(School { ..usual, activities: [] }) }
+  kept = usual.activities.filter(it => not event.dropped.any(id => id == it.id))
+  plan_year(School { ..usual, activities: event.own + kept })
+}
+
+fn bells(today: SchoolDay) -> List<Text> {
+  today.day.sessions.map(it => "{it.span.label()} {today.activities[it.activity].title()}")
+}
+
+fn troubles(year: Year, row: Int, trouble: Trouble) -> List<Text> {
+  clashes_in(year, trouble)
+    .filter(
+      it => it.first <= row <= it.last and year.days[row].position_of(it.activity) is not none
+    )
+    .map(it => year.activity(it.activity).title())
+    .sorted()
+}
+
+test "each date has the bells and clashes that a school with just its routine would" (
+  events: Events,
+) {
+  year = plan_year(school_with(events, 0))
+  for row, today in year.days {
+    plain = plain_year(row, events)
+    expect bells(today) == bells(plain.days[row])
+      and today.day.prayers == plain.days[row].day.prayers
+    for trouble in Trouble.all {
+      expect troubles(year, row, trouble) == troubles(plain, row, trouble)
+    }
+  }
+}
+
+test "every short night is listed, unless it begins on a holiday" (events: Events, leeway: Leeway) {
+  school = school_with(events, leeway)
+  year = plan_year(school)
+  short = short_nights(year, school)
+  for row in 0..table_size - 1 {
+    (today, tomorrow) = (year.days[row], year.days[row + 1])
+    asleep = today.day.blocks.filter(it => it.use == :sleep and it.span.start > 0)
+      + tomorrow.day.blocks.filter(it => it.use == :sleep and it.span.start == 0)
+      + today.day.blocks.filter(
+        it => it.use is :activity(at) and today.activities[at].kind == :rest
+      )
+    is_holiday = event_on(row, events) is some(at) and events[at].kind == :holiday
+    expect short.any(night => night.row == row)
+      == (not is_holiday and asleep.sum(it => it.span.minutes()) < school.sleep_goal)
+  }
+}
+
+test "going by what's printed, a holiday has no sheet and any other date has one" (
+  events: Events,
+  leeway: Leeway,
+) {
+  school = school_with(events, leeway)
+  year = plan_year(school)
+  expect count_sheets(school, [leeway]) == [Int(year.sheets.size)]
+  expect year.sheets.is_sorted_by(sheet => sheet.first)
+  notices = List.filled_by(year.sheets.size, sheet => notice_for(sheet, year))
+  for row, today in year.days {
+    date = today.occasion.date
+    var serving = List<Size>()
+    for at, sheet in year.sheets {
+      is_excepted = notices[at].exceptions.any(it => it.first <= date <= it.last)
+      if sheet.first <= row < sheet.end and not is_excepted { serving.push(at) }
+    }
+
+    event = event_on(row, events)
+    if event is some(at) and events[at].kind == :holiday {
+      expect serving.is_empty() and today.sheet is none
+      continue
+    }
+
+    expect serving.size == 1 and today.sheet == serving[0]
+    notice = notices[serving[0]]
+    lines =
+      notice.columns.filter(it => it.is_friday == today.occasion.is_friday).flat_map(it => it.lines)
+    expect lines.filter(it => it.use is :activity(_)).map(it => "{it.when.label()} {it.name}")
+      == bells(today)
+    if event is some(at) {
+      expect notice.title.starts_with("Event {at}") and not lines.any(it => it.has_changed)
+    } else {
+      expect not notice.title.contains("Event")
+    }
+  }
+}
