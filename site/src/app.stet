@@ -8,6 +8,7 @@ import ./viewing { Screen }
 import ./views/backup { Backup }
 import ./views/band { BandCard }
 import ./views/bell_sheets { BellSheets }
+import ./views/calendar_card { CalendarCard, EntryCard }
 import ./views/clash_card { ClashCard }
 import ./views/day_card { DayCard }
 import ./views/prayer_table { PrayerTable }
@@ -37,6 +38,10 @@ view Page() {
           :prayers => <div class="halves">
             <div class="stack"><TableForm/><ReservesCard/></div>
             <div class="stack"><RamadanCard/><PrayerTable/></div>
+          </div>
+          :calendar => <div class="halves">
+            <CalendarCard/>
+            if viewing.chosen_entry is some(entry) { <EntryCard key={entry.id} entry={entry}/> }
           </div>
           :checks => <div class="halves">
             <div class="stack"><SleepCard/><ClashCard/></div>

@@ -7,7 +7,7 @@ with test_tabs
 test "no screen spills over the side of a phone" {
   tab = open_tab("/")
   tab.resize(390, 800)
-  for screen in ["Prayer times", "Sleep and clashes", "Bell sheets", "Day and year"] {
+  for screen in ["Prayer times", "Calendar", "Sleep and clashes", "Bell sheets", "Day and year"] {
     tab.click(screen)
     expect not tab.overflows_horizontally(css("html"))
   }

@@ -1,6 +1,6 @@
 // A school that's small enough to work out by hand.
 import json
-import test_tabs { BrowserTab, open_blank_tab }
+import test_tabs { BrowserTab, css, open_blank_tab }
 import time { Date }
 import ./rules/calendar { Details }
 import ./rules/prayers { PrayerTimes, Reserve }
@@ -133,4 +133,14 @@ pub fn open_school(school: School = small_school()) -> BrowserTab {
 pub fn enter(tab: BrowserTab, field: Str, text: Str) {
   tab.type(field, text)
   tab.press("enter")
+}
+
+// Fills in and sends the calendar's form, for two dates in June 2027.
+pub fn add_entry(tab: BrowserTab, name: Str, kind: Str, first: Int, last: Int) {
+  tab.click("Add entry")
+  tab.type(css("dialog input:not([type=date])"), name)
+  tab.type(css("dialog select"), kind)
+  tab.type("First date", "{june(first)}")
+  tab.type("Last date", "{june(last)}")
+  tab.click("Save")
 }

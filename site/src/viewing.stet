@@ -9,6 +9,7 @@ import ./saved
 pub table Screen | label: Str {
   planner        | "Day and year"
   prayers        | "Prayer times"
+  calendar       | "Calendar"
   checks         | "Sleep and clashes"
   sheets         | "Bell sheets"
 }
@@ -82,6 +83,13 @@ task play {
 var held_kind: DayKind? = none
 
 pub live listed_kind = @held_kind else @today.occasion.kind()
+
+// The calendar's entry that's open on its own screen.
+var chosen_id: Int? = none
+
+pub live chosen_entry = saved.school.calendar.entries.first_where(it => @chosen_id == it.id)
+
+pub fn choose_entry(id: Int) { @chosen_id = id }
 
 // The id of the activity whose fields are showing.
 pub var open_activity: Int? = none

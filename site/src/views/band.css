@@ -8,13 +8,15 @@ header p { margin: 0; max-width: none; flex: 1 1 12rem; font-size: 0.85rem }
 svg { display: block; width: 100%; height: var(--height); margin-bottom: 0.25rem; background: var(--tone); border-radius: 4px }
 .area { fill: var(--tone) }
 .adhan-line { fill: none; stroke: var(--gold); stroke-width: 1; vector-effect: non-scaling-stroke }
-.cursor { position: absolute; top: 1.3rem; height: calc(var(--height) + 2.1rem); width: 2px; margin-left: -1px; background: var(--foreground); box-shadow: 0 0 0 1px var(--card); border-radius: 1px }
+.cursor { position: absolute; top: 1.3rem; height: calc(var(--height) + 3.5rem); width: 2px; margin-left: -1px; background: var(--foreground); box-shadow: 0 0 0 1px var(--card); border-radius: 1px }
 
 .strip { position: relative; height: 1.4rem; line-height: 1.15rem; white-space: nowrap }
 .strip.thin { height: 0.9rem; line-height: 0.9rem }
 .mark { position: absolute; top: 0; height: 1.15rem; min-width: 2px; text-align: center; container-type: inline-size }
 .sheets .mark { background: var(--muted); border-right: 1px solid var(--card); border-radius: 3px }
 .sheets .current { background: var(--primary); color: var(--primary-foreground) }
+.calendar .mark { overflow: hidden; text-overflow: ellipsis; color: #20232b; background: var(--gold); border-radius: 3px }
+.calendar [data-kind="holiday"] { background: #8fd3bd }
 .short, .crowded { background: linear-gradient(var(--border) 0 0) center / 100% 1px no-repeat }
 .thin .mark { top: 0.2rem; height: 0.5rem; border-radius: 2px }
 .short .mark { background: var(--short) }
@@ -25,7 +27,7 @@ svg { display: block; width: 100%; height: var(--height); margin-bottom: 0.25rem
 
 /* A label that has no room is left off. */
 @container (width < 0.8rem) { .sheets span { display: none } }
-@container (width < 1.2rem) { .months span, .fasts span { display: none } }
+@container (width < 1.2rem) { .months span, .fasts span, .calendar span { display: none } }
 
 .margin.left { text-align: right }
 .hours { position: relative; height: var(--height); margin-bottom: 0.25rem }

@@ -6,7 +6,7 @@ import ../rules/legend { Tone }
 import ../rules/prayers { Prayer }
 import ../saved
 import ../viewing
-import ./band_shapes { Stretch, adhan_line, areas, months, sheet_stretches, stretches }
+import ./band_shapes { Stretch, adhan_line, areas, months, sheet_stretches, stretch_of, stretches }
 
 live table = saved.school.table
 live size = @table.rows.size
@@ -33,6 +33,7 @@ pub view BandCard() {
       <Scrubber>
         <Sheets/>
         <Picture/>
+        <Entries/>
         <Troubles/>
         <Months/>
       </Scrubber>
@@ -125,6 +126,17 @@ view Sheets() {
   </div>
 }
 
+view Entries() {
+  <div class="strip calendar">
+    for entry in saved.school.calendar.entries key entry.first {
+      stretch = stretch_of(entry, @table) else continue
+      <Mark stretch={stretch} data-kind={entry.kind.name} title="{entry.name}, {entry.dates()}">
+        <span>{entry.name}</span>
+      </Mark>
+    }
+  </div>
+}
+
 view Troubles() {
   live short = stretches(saved.short.map(night => Int(night.row)))
   live crowded = stretches(saved.crowded)
@@ -164,6 +176,7 @@ view Axis() {
         <span style.top="{F64(hour) / 0.24}%">{clock_text(hour * 60)}</span>
       }
     </div>
+    <div class="strip">"Calendar"</div>
     <div class="strip thin">"Short sleep"</div>
     <div class="strip thin">"Clashes"</div>
   </div>

@@ -1,7 +1,12 @@
 import test_tabs { BrowserTab, css, open_tab, wait }
 import time { Date }
-import ../helpers { open_school, school_with_snack, small_school, with_holiday }
+import ../helpers {
+  june, open_school, own_activity, school_with_snack, small_school, with_exams, with_holiday,
+  with_special,
+}
 import ../rules/ramadan { Ramadan }
+import ../rules/routine { Activity }
+import ../rules/school { School }
 
 with test_tabs
 
@@ -100,4 +105,22 @@ test "a sheet's mark leaves out the dates that it skips" {
   expect marks(tab, ".sheets") == ["left:0%width:20%", "left:40%width:20%", "left:60%width:40%"]
   expect tab.texts(css(".sheets span")) == ["1", "1", "2"]
   expect tab.count(css(".sheets .current")) == 2
+}
+
+test "entries are marked at those of their dates that are in the table" {
+  tab = open_school(with_holiday(1, 6, with_holiday(15, 20, with_exams())))
+  expect marks(tab, ".calendar") == ["left:20%width:30%", "left:80%width:20%"]
+  expect tab.texts(css(".calendar [data-kind=special]")) == ["Exams"]
+  expect tab.texts(css(".calendar [data-kind=holiday]")) == ["Home visit"]
+}
+
+test "a special day's activity has its own color, though it has a regular one's place and time" {
+  assembly = Activity { ..own_activity("Assembly", 780, 30), kind: :study }
+  nap = Activity { ..small_school().activities[2], days: [:ordinary, :friday] }
+  usual = School { ..small_school(), activities: [nap] }
+  tab = open_school(with_special(usual, "Open day", june(9), june(9), dropped: [3], own: [
+    assembly,
+  ]))
+  expect tab.attribute(css(".area[data-tone=rest]"), "d") == "M0 780h2v30h-2zM3 780h7v30h-7z"
+  expect tab.attribute(css(".area[data-tone=study]"), "d") == "M2 780h1v30h-1z"
 }

@@ -1,4 +1,6 @@
 // The band's geometry. A unit across is a row of the prayer table, and a unit down is a minute.
+import time
+import ../rules/calendar { Entry }
 import ../rules/day { Block }
 import ../rules/legend { Tone, tone_of }
 import ../rules/prayers { Prayer }
@@ -66,6 +68,13 @@ pub fn sheet_stretches(days: [SchoolDay]) -> List<(Size, Stretch)> {
   }
 
   found
+}
+
+// It's none if the entry is wholly outside the table.
+pub fn stretch_of(entry: Entry, table: Timetable) -> Stretch? {
+  first = max(time.days_between(table.first, entry.first), 0)
+  end = min(time.days_between(table.first, entry.last) + 1, table.rows.size)
+  if first < end { Stretch { first, end } } else { none }
 }
 
 pub fn months(table: Timetable) -> List<Stretch> {
