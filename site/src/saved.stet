@@ -4,6 +4,7 @@ import storage
 import time { Date }
 import extra/undo
 import ./rules/clashes { clashes_in, crowded_rows }
+import ./rules/editing { change_list_of }
 import ./rules/example { example_school }
 import ./rules/nights { short_nights }
 import ./rules/routine { Activity }
@@ -37,11 +38,15 @@ pub fn change(make_change: pure fn(edit School)) {
 }
 
 pub fn change_activity(id: Int, make_change: pure fn(edit Activity)) {
-  change(it => {
-    if edit it.activities.first_where(activity => activity.id == id) is some(found) {
+  change_list_with(id, list => {
+    if edit list.first_where(activity => activity.id == id) is some(found) {
       make_change(edit found)
     }
   })
+}
+
+pub fn change_list_with(id: Int, make_change: pure fn(edit List<Activity>)) {
+  change(it => change_list_of(edit it, id, list => make_change(edit list)))
 }
 
 pub fn step_back() {

@@ -188,3 +188,8 @@ pub fn Calendar.set_routine(edit self, at: Size, dropped: [Int], activities: [Ac
   @entries[at].dropped = dropped
   @entries[at].activities = activities
 }
+
+// Gives each entry an id of its own, whatever ids they came with.
+pub fn Calendar.renumber(edit self) {
+  @entries = List.filled_by(@entries.size, at => Entry { ..@entries[at], id: at + 1 })
+}

@@ -1,7 +1,7 @@
 // The fields of one activity. Each takes effect as soon as it's entered.
 import icons { Icon }
 import time { TimeOfDay }
-import ../rules/editing { unused_id, vary, set_day, set_shortening }
+import ../rules/editing { unused_id, vary_in, set_day, set_shortening }
 import ../rules/legend { tone_for }
 import ../rules/prayers { Prayer }
 import ../rules/routine { Activity, DayKind, Kind, Pause, StartTime, Tie }
@@ -146,14 +146,14 @@ view DayFields(activity: Activity) {
 
 view Buttons(activity: Activity) {
   fn make_variation() {
-    (id, day, copy_id) = (activity.id, viewing.listed_kind, unused_id(saved.school.activities))
-    saved.change(it => vary(edit it.activities, id, day, copy_id))
+    (id, day, copy_id) = (activity.id, viewing.listed_kind, unused_id(saved.school))
+    saved.change(it => vary_in(edit it, id, day, copy_id))
     viewing.reveal_activity(copy_id)
   }
 
   fn remove() {
     id = activity.id
-    saved.change(it => it.activities.retain(other => other.id != id))
+    saved.change_list_with(id, list => list.retain(other => other.id != id))
     viewing.open(none)
   }
 

@@ -5,7 +5,7 @@ import json
 import uploads
 import widgets/dialog
 import widgets/toasts
-import ../rules/editing { renumber }
+import ../rules/editing { renumber_school }
 import ../rules/example { example_school }
 import ../rules/school { School }
 import ../saved
@@ -16,7 +16,7 @@ var problem: Text? = none
 fn agrees_to_replace(question: Str, accept: Str, by: Str) -> Bool {
   await dialog.confirm(
     question,
-    detail: "Your prayer table and your routine will be replaced by {by}.",
+    detail: "Your prayer table and your routine will be replaced by {by}. So will your calendar.",
     accept: accept,
     is_destructive: true,
   )
@@ -47,10 +47,7 @@ action restore(file: File) {
 
   @problem = none
   if await agrees_to_replace("Open this backup?", "Open it", "the backup's") {
-    replace_school(
-      School { ..school, activities: renumber(school.activities) },
-      "The backup is open.",
-    )
+    replace_school(renumber_school(school), "The backup is open.")
   }
 }
 

@@ -15,7 +15,7 @@ pub view RoutineCard() {
   )
 
   fn add() {
-    (id, day) = (unused_id(saved.school.activities), viewing.listed_kind)
+    (id, day) = (unused_id(saved.school), viewing.listed_kind)
     saved.change(it => it.activities.push(new_activity(id, day)))
     viewing.open(id)
     Window.focus("activity-name")
