@@ -101,7 +101,7 @@ The ticket left these open:
 - A run of clashes goes on over a holiday or a drop, as it does over any date when its activity isn't due.
 - An entry can move the printed bells of other dates, within the leeway, since its own dates no
   longer have a say in them.
-- The buttons for a kind of day go to the nearest such date that's in no entry, if there is one.
+- The buttons for a kind of day go to the nearest such date that isn't a holiday, if there is one.
 
 ## Where the brief was silent
 

@@ -1,6 +1,6 @@
 import test_tabs { css, open_tab }
 import ./viewing { Screen }
-import ./helpers { open_school, school_with_snack, with_holiday }
+import ./helpers { open_school, school_with_snack, with_exams, with_holiday }
 
 with test_tabs
 
@@ -16,6 +16,14 @@ test "no screen spills over the side of a phone" {
 test "nothing that's clicked or typed at random breaks the page" {
   set_time_limit(3m)
   open_school().run_random_steps(120)
+}
+
+test "random steps don't break a school with a calendar either" {
+  set_time_limit(3m)
+  tab = open_school(with_holiday(13, 17, with_exams()))
+  tab.click("Calendar")
+  tab.click("Exams")
+  tab.run_random_steps(80)
 }
 
 test "if every date is a holiday, nothing is short or clashes, and every screen opens" {

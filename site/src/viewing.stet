@@ -1,5 +1,6 @@
 // What the head is looking at. None of it is saved.
 import time { Date }
+import ./rules/calendar { Entry }
 import ./rules/day { Block }
 import ./rules/nights { night_of }
 import ./rules/routine { DayKind }
@@ -58,7 +59,10 @@ var motion = Motion.still
 pub live is_scrubbing = @motion == :scrubbing
 pub live is_playing = @motion == :playing
 
-pub fn begin_scrubbing() { (@motion, @held_kind) = (:scrubbing, @listed_kind) }
+pub fn begin_scrubbing() {
+  @held_entry = @listed_entry
+  (@motion, @held_kind) = (:scrubbing, @listed_kind)
+}
 
 pub fn end_scrubbing() {
   if @is_scrubbing { (@motion, @held_kind) = (:still, none) }
@@ -81,8 +85,18 @@ task play {
 // The routine that's listed is the chosen day's. It's held still during a drag along the year, and
 // can be held on a kind of day that the table has no date for.
 var held_kind: DayKind? = none
+var held_entry: Entry? = none
 
 pub live listed_kind = @held_kind else @today.occasion.kind()
+
+// The special days whose own activities are listed above the routine.
+pub live listed_entry: Entry? = if @held_kind is not none {
+  @held_entry
+} else if @today.occasion.standing is :special(_) {
+  @entry
+} else {
+  none
+}
 
 // The calendar's entry that's open on its own screen.
 var chosen_id: Int? = none
@@ -111,6 +125,6 @@ pub fn show_kind(kind: DayKind) {
   if nearest_row(saved.year, kind, @row) is some(found) {
     show_row(found)
   } else {
-    @held_kind = kind
+    (@held_kind, @held_entry) = (kind, none)
   }
 }

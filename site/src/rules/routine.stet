@@ -65,6 +65,15 @@ pub fn Activity.title(self) -> Text {
   if @name.is_blank() { "Unnamed activity" } else { @name }
 }
 
+pub fn Activity.days_label(self) -> Text {
+  kinds = DayKind.all.filter(it => @days.has(it))
+  if kinds.size == DayKind.all.size {
+    "every day"
+  } else {
+    kinds.map(it => "{it.plural}").join(", ")
+  }
+}
+
 // The prayers that have a reserve of their own. Two of them take another's place on some days.
 pub table Service | label: Str {
   subuh           | "Subuh"

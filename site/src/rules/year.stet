@@ -263,14 +263,14 @@ pub fn ideal_day(occasion: Occasion, times: PrayerTimes, school: School) -> Day 
   Day(prayers, lay_out(school.activities_for(occasion.standing), occasion.kind(), prayers).ideal)
 }
 
-// The row nearest to `from` that's of this kind.
+// The row nearest to `from` that's of this kind. A holiday shows no routine, so it comes last.
 pub fn nearest_row(year: Year, kind: DayKind, from: Int) -> Int? {
   var rows = List<Int>()
   for row, today in year.days {
     if today.occasion.kind() == kind { rows.push(row) }
   }
 
-  rows.min_by(row => (row - from).abs())
+  rows.min_by(row => (year.days[row].occasion.standing is :holiday(_), (row - from).abs()))
 }
 
 data Need {

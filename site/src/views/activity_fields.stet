@@ -8,7 +8,8 @@ import ../rules/routine { Activity, DayKind, Kind, Pause, StartTime, Tie }
 import ../saved
 import ../viewing
 
-pub view ActivityFields(activity: Activity) {
+// `variations` are the kinds of day for which it offers to make a copy.
+pub view ActivityFields(activity: Activity, variations: [DayKind]) {
   <div class="fields">
     <label>
       "Name"
@@ -32,7 +33,7 @@ pub view ActivityFields(activity: Activity) {
     <TieFields activity={activity}/>
     <LengthFields activity={activity}/>
     <DayFields activity={activity}/>
-    <Buttons activity={activity}/>
+    <Buttons activity={activity} variations={variations}/>
   </div>
 }
 
@@ -144,9 +145,9 @@ view DayFields(activity: Activity) {
   </fieldset>
 }
 
-view Buttons(activity: Activity) {
-  fn make_variation() {
-    (id, day, copy_id) = (activity.id, viewing.listed_kind, unused_id(saved.school))
+view Buttons(activity: Activity, variations: [DayKind]) {
+  fn make_variation(day: DayKind) {
+    (id, copy_id) = (activity.id, unused_id(saved.school))
     saved.change(it => vary_in(edit it, id, day, copy_id))
     viewing.reveal_activity(copy_id)
   }
@@ -158,10 +159,12 @@ view Buttons(activity: Activity) {
   }
 
   <footer>
-    if activity.days.size > 1 and activity.days.has(viewing.listed_kind) {
-      <button class="small" on.click={make_variation()}>
-        <Icon name={icons.split}/>"Vary on {viewing.listed_kind.plural}"
-      </button>
+    for day in variations {
+      if activity.days.size > 1 and activity.days.has(day) {
+        <button class="small" on.click={make_variation(day)}>
+          <Icon name={icons.split}/>"Vary on {day.plural}"
+        </button>
+      }
     }
     <button class="small ghost danger" on.click={remove()}>
       <Icon name={icons.trash_2}/>"Remove"

@@ -7,6 +7,7 @@ import ../rules/timetable { Timetable }
 import ../saved
 import ../viewing
 import ./entry_form { EntryForm }
+import ./special_days { SpecialDays }
 
 data Line { id: Int, name: Text, kind: Text, dates: Text, warning: Text? }
 Line is fields.Fields
@@ -112,6 +113,7 @@ pub view EntryCard(entry: Entry) {
         <Icon name={icons.trash_2}/>"Remove entry"
       </button>
     </div>
+    if entry.kind == :special { <SpecialDays entry={entry}/> }
     if @is_editing {
       <EntryForm
         id={entry.id}

@@ -4,9 +4,14 @@ header { display: flex; justify-content: space-between; align-items: center }
 .segmented button { flex: 1 1 auto; padding-inline: 0.3rem; font-size: 0.8rem; white-space: nowrap }
 .rows { min-height: 0; margin-inline: -0.5rem; padding: 2px 0.5rem; overflow-y: auto; outline: none }
 
-.rows :global(ul) { gap: 0.25rem }
-.rows :global(li) { position: relative; display: block; padding: 0; border: 0 }
-.rows :global(li > button) { position: absolute; top: 0.4rem; right: 0.2rem; z-index: 1; margin: 0 }
+.activities :global(ul) { gap: 0.25rem }
+.activities :global(li) { position: relative; display: block; padding: 0; border: 0 }
+.activities :global(li > button) { position: absolute; top: 0.4rem; right: 0.2rem; z-index: 1; margin: 0 }
+
+h3 { margin: 0; font: 600 1rem var(--font-sans); overflow-wrap: anywhere }
+.own { display: grid; grid-template-columns: minmax(0, 1fr); gap: 0.4rem }
+.own header { flex-wrap: wrap; gap: 0.25rem 0.5rem }
+.own + h3 { margin-block: 0.75rem 0.4rem }
 
 .activity { flex: 1; min-width: 0; border-left: 5px solid var(--tone); border-radius: 4px }
 .activity.open { background: color-mix(in oklab, var(--tone) 14%, var(--card)) }

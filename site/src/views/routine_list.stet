@@ -1,8 +1,9 @@
 // The activities of one kind of day, in an order that the head can change.
 import icons { Icon }
 import extra/sortable { Sortable }
+import ../rules/calendar { Entry }
 import ../rules/clock { length_text }
-import ../rules/editing { new_activity, unused_id }
+import ../rules/editing { add_own, new_activity, unused_id }
 import ../rules/routine { Activity, DayKind }
 import ../saved
 import ../viewing
@@ -41,19 +42,14 @@ pub view RoutineCard() {
       </p>
     }
     <div class="rows" tabindex="-1">
+      if viewing.listed_entry is some(entry) {
+        <OwnActivities entry={entry}/>
+        <h3>"From the routine"</h3>
+      }
       if @listed.is_empty() {
         <p class="empty">"There's nothing on {viewing.listed_kind.plural} yet but the prayers."</p>
       }
-      <Sortable
-        items={@listed}
-        id={activity => activity.id}
-        name={activity => activity.title()}
-        label="Activities"
-        by_handle_only
-        on.move={saved.change(it => value.apply(edit it.activities, activity => activity.id))}
-      >
-        view row(activity) { <Row activity={activity}/> }
-      </Sortable>
+      <Rows activities={@listed} label="Activities" is_own={false}/>
     </div>
     <p class="note">
       "When time is short, what's tied to the clock comes first, and then what's higher in the list."
@@ -61,7 +57,48 @@ pub view RoutineCard() {
   </section>
 }
 
-view Row(activity: Activity) {
+pub view OwnActivities(entry: Entry) {
+  fn add() {
+    (entry_id, id) = (entry.id, unused_id(saved.school))
+    saved.change(it => add_own(edit it, entry_id, id))
+    viewing.open(id)
+    Window.focus("activity-name")
+  }
+
+  <div class="own">
+    <header>
+      <h3>"Added for {entry.name}"</h3>
+      <button class="small" on.click={add()}>
+        <Icon name={icons.plus}/>"Add its own activity"
+      </button>
+    </header>
+    if entry.activities.is_empty() {
+      <p class="note">
+        "Nothing yet. What's added is fitted as if it stood at the top of the routine."
+      </p>
+    }
+    <Rows activities={entry.activities} label="Activities of {entry.name}" is_own={true}/>
+  </div>
+}
+
+// An entry's own list has every kind of day's activities at once.
+view Rows(activities: [Activity], label: Str, is_own: Bool) {
+  <div class="activities">
+    <Sortable
+      items={activities}
+      id={activity => activity.id}
+      name={activity => activity.title()}
+      label={label}
+      by_handle_only
+      on.move={saved.change_list_with(value.id, list => value.apply(edit list, it => it.id))}
+    >
+      view row(activity) { <Row activity={activity} is_own={is_own}/> }
+    </Sortable>
+  </div>
+}
+
+view Row(activity: Activity, is_own: Bool) {
+  live variations: List<DayKind> = if is_own { DayKind.all.list() } else { [viewing.listed_kind] }
   live is_open = viewing.open_activity == activity.id
   live missed = saved.left_out
     .filter(it => saved.year.activity(it.activity).id == activity.id)
@@ -76,6 +113,9 @@ view Row(activity: Activity) {
       on.click={viewing.open(if @is_open { none } else { activity.id })}
     >
       <span class="title">"{activity.title()} "</span>
+      if viewing.listed_entry is some(entry) and entry.dropped.has(activity.id) {
+        <span class="badge">"Dropped "</span>
+      }
       if @missed > 0 {
         <span class="badge warning">"No room on {@missed.with_noun("date", "dates")} "</span>
       }
@@ -85,8 +125,11 @@ view Row(activity: Activity) {
         if activity.shortest() < activity.minutes {
           ", at least {length_text(activity.shortest())}"
         }
+        if is_own { " · {activity.days_label()}" }
       </small>
     </button>
-    if @is_open { <ActivityFields activity={activity}/> }
+    if @is_open {
+      <ActivityFields activity={activity} variations={@variations}/>
+    }
   </div>
 }
