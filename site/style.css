@@ -70,7 +70,7 @@ main > .alert { margin-bottom: 1rem }
   .planner > .routine { position: sticky; top: 1rem; max-height: calc(100dvh - 2rem) }
 }
 
-@media (width < 62rem) {
+@media (width < 72rem) {
   .masthead { flex-flow: row wrap; gap: 0.5rem }
   .masthead hgroup { flex: 1 }
   .masthead [role="tablist"] { order: 1; flex-basis: 100% }
@@ -80,8 +80,8 @@ main > .alert { margin-bottom: 1rem }
   main { padding: 0.5rem }
   .masthead h1 { font-size: 1.15rem }
   .masthead hgroup p { font-size: 0.75rem }
-  .masthead [role="tablist"] { display: grid; grid-template-columns: 1fr 1fr }
-  .masthead [role="tab"] { justify-content: center; padding-inline: 0.3rem; font-size: 0.85rem }
+  .masthead [role="tablist"] { flex-wrap: wrap }
+  .masthead [role="tab"] { flex: 1 0 30%; justify-content: center; padding-inline: 0.3rem; font-size: 0.85rem }
 }
 
 @page { margin: 14mm }

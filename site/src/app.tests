@@ -1,6 +1,8 @@
 import test_tabs { css, open_tab }
 import ./viewing { Screen }
-import ./helpers { open_school, school_with_snack, with_exams, with_holiday }
+import ./helpers {
+  june, open_school, school_with_snack, small_school, with_exams, with_holiday, with_special,
+}
 
 with test_tabs
 
@@ -11,6 +13,20 @@ test "no screen spills over the side of a phone" {
     tab.click(screen)
     expect not tab.overflows_horizontally(css("html"))
   }
+}
+
+test "an entry's long name doesn't spill over the side of a phone" {
+  name = "Haflah".repeat(20)
+  tab = open_school(with_special(small_school(), name, june(8), june(9)))
+  tab.resize(390, 800)
+  tab.click("Calendar")
+  tab.click(name)
+  expect not tab.overflows_horizontally(css("html"))
+  tab.click("See the day")
+  expect not tab.overflows_horizontally(css("html"))
+  tab.click("Bell sheets")
+  tab.click("Show all")
+  expect not tab.overflows_horizontally(css("html"))
 }
 
 test "nothing that's clicked or typed at random breaks the page" {

@@ -11,6 +11,8 @@ small { color: inherit; opacity: 0.8 }
 .index button { display: flex; gap: 0.5rem; align-items: baseline; width: 100%; padding: 0.25rem 0.5rem; font-size: 0.85rem; text-align: start; border-radius: var(--radius) }
 .index b { min-width: 1.3rem; color: var(--primary-text) }
 .index span { flex: 1 }
+.index small { max-width: 45%; text-align: end; white-space: normal; overflow-wrap: anywhere }
+.empty { overflow-wrap: anywhere }
 .index button:hover, .index [aria-current="true"] { background: color-mix(in oklab, var(--primary) 13%, transparent) }
 
 @media screen and (width >= 62rem) {

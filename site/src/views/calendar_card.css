@@ -1,3 +1,4 @@
+header { margin: 0 }
 h2, .link { overflow-wrap: anywhere }
 .link { height: auto; white-space: normal; text-align: start }
 .link[aria-current="true"] { font-weight: 700 }

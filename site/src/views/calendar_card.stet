@@ -40,7 +40,7 @@ pub view CalendarCard() {
     </header>
     <p class="note">
       "On a holiday the students are at home, so there are no activities and no sheet. On special days "
-      "they stay, with a routine and sheets of their own."
+      "they stay, with a routine and sheets of their own. Choose an entry to edit it."
     </p>
     if saved.school.calendar.entries.is_empty() {
       <p class="empty">"There are no holidays or special days yet."</p>

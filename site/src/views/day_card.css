@@ -2,7 +2,7 @@
 header { grid-column: 1 / -1; display: flex; flex-wrap: wrap; gap: 0.5rem 1rem; align-items: center }
 .findings { flex: 1 1 auto; max-width: none; display: flex; flex-wrap: wrap; gap: 0.35rem; margin: 0; padding: 0; list-style: none }
 .findings li { margin: 0; white-space: normal }
-.entry { overflow-wrap: anywhere }
+.entry { max-width: 100%; overflow-wrap: anywhere }
 .controls { display: flex; gap: 0.25rem; margin-left: auto }
 h2 { flex: none }
 

@@ -6,6 +6,7 @@ header > * { margin-inline: auto }
 h2 { font-size: 1.8rem }
 .exception { font-size: 0.9rem; overflow-wrap: anywhere }
 .number, footer { color: #5c5a52 }
+.special { font-size: 1.15rem; font-weight: 600; color: #0f6b55; overflow-wrap: anywhere }
 footer { font-size: 0.78rem }
 
 .timetables { display: grid; grid-template-columns: repeat(auto-fit, minmax(min(18rem, 100%), 1fr)); gap: 1.5rem }

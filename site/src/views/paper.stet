@@ -13,7 +13,7 @@ pub view Paper(sheet: Size) {
     <header>
       <p class="school">{saved.school.name}</p>
       <h2>{@notice.dates}</h2>
-      <p class="number">
+      <p class="number" class.special={saved.year.sheets[sheet].standing is :special(_)}>
         "Bell sheet {sheet + 1} of {saved.year.sheets.size}"
         if not @notice.title.is_empty() { " · {@notice.title}" }
       </p>

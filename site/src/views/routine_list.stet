@@ -76,8 +76,9 @@ pub view OwnActivities(entry: Entry) {
       <p class="note">
         "Nothing yet. What's added is fitted as if it stood at the top of the routine."
       </p>
+    } else {
+      <Rows activities={entry.activities} label="Activities of {entry.name}" is_own={true}/>
     }
-    <Rows activities={entry.activities} label="Activities of {entry.name}" is_own={true}/>
   </div>
 }
 

@@ -8,7 +8,7 @@ import ./routine_list { OwnActivities }
 pub view SpecialDays(entry: Entry) {
   <OwnActivities entry={entry}/>
   <fieldset class="drops">
-    <legend>"Dropped from the routine"</legend>
+    <legend>"Drop from the routine"</legend>
     if saved.school.activities.is_empty() { <p class="note">"The routine has nothing to drop."</p> }
     for activity in saved.school.activities { <Drop entry={entry} activity={activity}/> }
   </fieldset>
