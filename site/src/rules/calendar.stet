@@ -106,8 +106,45 @@ pub spec fn Calendar.lists(
         and (every at, activity in own { list[at] == activity })
         and every at, activity in routine {
           listed = list[own.size + at]
-          if dropped.has(activity.id) { listed.days.is_empty() } else { listed == activity }
+          listed
+            == if dropped.has(activity.id) { Activity { ..activity, days: [] } } else { activity }
         }
+    }
+  }
+}
+
+// Any entry that has this date is in both calendars.
+pub spec fn Calendar.agrees_with(self, other: Calendar, day: Int) -> Bool {
+  (every entry in @entries { not entry.has(day) or other.entries.has(entry) })
+    and every entry in other.entries { not entry.has(day) or @entries.has(entry) }
+}
+
+// A date's list depends on no entry but its own.
+pub proof fn lists_agree(
+  ours: Calendar,
+  theirs: Calendar,
+  our_standing: Standing,
+  their_standing: Standing,
+  our_list: [Activity],
+  their_list: [Activity],
+  routine: [Activity],
+  day: Int,
+) {
+  require ours.agrees_with(theirs, day)
+  require ours.gives(our_standing, day) and ours.lists(our_list, our_standing, routine)
+  require theirs.gives(their_standing, day) and theirs.lists(their_list, their_standing, routine)
+  claim our_list == their_list
+
+  entries_never_overlap(theirs)
+  if our_standing is :special(at) {
+    prove their_standing is :special(other) and ours.entries[at] == theirs.entries[other]
+    own = ours.entries[at].activities.size
+    prove every place in 0..routine.size { our_list[own + place] == their_list[own + place] }
+    prove every place in 0..our_list.size { our_list[place] == their_list[place] } by {
+      if place >= own {
+        prove routine[place - own].id == routine[place - own].id
+          and our_list[own + (place - own)] == their_list[own + (place - own)]
+      }
     }
   }
 }
@@ -166,6 +203,17 @@ pub fn Calendar.put(edit self, id: Int, details: Details) {
   }
 
   @remove(id)
+  @insert(entry)
+}
+
+fn Calendar.insert(edit self, take entry: Entry) {
+  proved require every other in @entries {
+    other.last.day_number() < entry.first.day_number()
+      or entry.last.day_number() < other.first.day_number()
+  }
+
+  claim @entries.has(old entry) and every other in old @entries { @entries.has(other) }
+
   later = @entries.find_where(it => it.first.day_number() > entry.last.day_number())
   @entries.insert(later else @entries.size, entry)
 }

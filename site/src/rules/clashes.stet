@@ -126,7 +126,19 @@ pub fn clashes_in(year: Year, trouble: Trouble) -> List<Clash> {
   claim every clash in result { clash.is_true_of(year.days, trouble) }
 
   var clashes = List<Clash>()
-  for origin in year.origins() { clashes.append(clashes_of(origin, year.days, trouble)) }
+  origins = year.origins()
+  for at, origin in origins {
+    invariant every done in origins[..at] {
+      every row, today in year.days {
+        if trouble.finds(done, today) {
+          any clash in clashes { clash.covers(done, row) }
+        }
+      }
+    }
+
+    clashes.append(clashes_of(origin, year.days, trouble))
+  }
+
   clashes.sorted_by(clash => clash.first)
 }
 

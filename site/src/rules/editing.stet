@@ -11,7 +11,13 @@ pub fn unused_id(school: School) -> Int {
   }
 
   var highest = highest_id(school.activities)
-  for entry in school.calendar.entries {
+  for at, entry in school.calendar.entries {
+    invariant every activity in school.activities { activity.id <= highest }
+    invariant every done in school.calendar.entries[..at] {
+      (every id in done.dropped { id <= highest })
+        and every activity in done.activities { activity.id <= highest }
+    }
+
     highest = max(highest, max(highest_id(entry.activities), entry.dropped.max() else 0))
   }
 

@@ -1,5 +1,5 @@
 // The words on a bell sheet.
-import ./calendar { Entry }
+import ./calendar { Entry, entries_never_overlap }
 import ./chain { Session }
 import ./clashes { is_left_out }
 import ./clock { Span, clock_text }
@@ -106,6 +106,15 @@ pub fn dates_of(sheet: Size, year: Year) -> Text {
 }
 
 fn exceptions_to(sheet: Size, year: Year) -> List<Entry> {
+  require sheet < year.sheets.size
+  claim every row in year.sheets[sheet].first..year.sheets[sheet].end {
+    (year.days[row].sheet != sheet)
+      == any entry in result { entry.has(year.days[row].occasion.date.day_number()) }
+  }
+
+  claim every entry in result { year.calendar.entries.has(entry) }
+
+  proof entries_never_overlap(year.calendar)
   days = span_of(sheet, year)
   (first, last) = (days[0].occasion.date, days[days.size - 1].occasion.date)
   year.calendar.entries.filter(

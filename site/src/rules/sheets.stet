@@ -81,13 +81,45 @@ pub fn fewest_sheets(days: [Demand]) -> List<Sheet> {
 
   var sheets = List<Sheet>()
   for row, day in days {
+    invariant cover(sheets, days, row) and are_in_order(sheets)
+    invariant every sheet in sheets { sheet.first < row and is_longest(sheet, days) }
+
     if day.standing is :holiday(_) { continue }
     if sheets.find_last_where(it => it.is_for(row, day.standing)) is none {
       sheets.push(longest_sheet(days, row))
     }
   }
 
+  prove every rival: List<Sheet> {
+    if cover(rival, days, days.size) { sheets.size <= rival.size }
+  } by {
+    longest_are_fewest(sheets, rival, days)
+  }
+
   sheets
+}
+
+// The place of a rival sheet that serves this one's first row.
+spec fn rival_to(sheet: Sheet, rival: [Sheet]) -> Int {
+  rival.find_where(it => it.is_for(sheet.first, sheet.standing)) else -1
+}
+
+// No sheet could serve the first rows of two of these, so a rival needs one for each.
+proof fn longest_are_fewest(sheets: [Sheet], rival: [Sheet], days: [Demand]) {
+  require cover(rival, days, days.size) and are_in_order(sheets)
+  require every sheet in sheets { suits(sheet, days) and is_longest(sheet, days) }
+  claim sheets.size <= rival.size
+
+  prove every sheet in sheets {
+    0 <= rival_to(sheet, rival) < rival.size
+      and rival[rival_to(sheet, rival)].is_for(sheet.first, sheet.standing)
+  }
+
+  prove every at, later in sheets {
+    every earlier in 0..at { rival_to(sheets[earlier], rival) != rival_to(later, rival) }
+  }
+
+  pigeonhole_in_range(sheets, sheet => rival_to(sheet, rival), 0, rival.size)
 }
 
 fn longest_sheet(days: [Demand], first: Size) -> Sheet {

@@ -1,5 +1,5 @@
 // Works out every date in the prayer table: its bells, and the day that they make.
-import ./calendar { Calendar }
+import ./calendar { Calendar, lists_agree }
 import ./chain { Session, fits }
 import ./day { Day, are_orderly }
 import ./demand { Demand, Leeway, are_near }
@@ -7,7 +7,7 @@ import ./layout { Layout, are_like, is_complete, lay_out }
 import ./prayers { PrayerDay, PrayerTimes }
 import ./routine { Activity, DayKind }
 import ./school { Occasion, School, is_occasion_of }
-import ./sheets { Sheet, are_in_order, cover, fewest_sheets }
+import ./sheets { Sheet, are_in_order, cover, fewest_sheets, suits }
 import ./ties { obeys }
 
 // A session's `activity` is a place in its own day's `activities`, of which the first `own` are a
@@ -90,10 +90,45 @@ pub fn Year.origins(self) -> List<Origin> {
 
   var origins = List<Origin>()
   for at, entry in @calendar.entries {
-    for position in 0..entry.activities.size { origins.push(:entry(at, position)) }
+    invariant every done in 0..at {
+      every position in 0..@calendar.entries[done].activities.size {
+        origins.has(:entry(done, position))
+      }
+    }
+
+    origins.append(List.filled_by(entry.activities.size, position => Origin.entry(at, position)))
   }
 
-  for position in 0..@routine.size { origins.push(:routine(position)) }
+  origins.append(List.filled_by(@routine.size, position => Origin.routine(position)))
+  prove every position in 0..@routine.size { origins.has(:routine(position)) }
+  prove every at, entry in @calendar.entries {
+    every position in 0..entry.activities.size { origins.has(:entry(at, position)) }
+  }
+
+  prove every today in @days {
+    every position in 0..today.own {
+      today.occasion.standing is :special(entry)
+        and origins.has(:entry(entry, position))
+        and (not today.is_due(position) or today.position_of(:entry(entry, position)) == position)
+    }
+  }
+
+  prove every today in @days {
+    every position in today.own..today.activities.size {
+      position - today.own < @routine.size
+        and origins[origins.size - @routine.size + position - today.own]
+          == :routine(position - today.own)
+    }
+  }
+
+  prove every today in @days {
+    every position in today.own..today.activities.size {
+      origins.has(:routine(position - today.own))
+        and (not today.is_due(position)
+          or today.position_of(:routine(position - today.own)) == position)
+    }
+  }
+
   origins
 }
 
@@ -161,13 +196,20 @@ spec fn would_all_do(sheets: [Sheet], days: [SchoolDay], school: School) -> Bool
   }
 }
 
+// The day has its date's activities and reserved times, and its ideal times follow from those.
+spec fn is_planned(today: SchoolDay, school: School, row: Int) -> Bool {
+  is_occasion_of(today.occasion, school, row)
+    and school.calendar.lists(today.activities, today.occasion.standing, school.activities)
+    and today.day.prayers
+      == PrayerDay(school.table.rows[row], today.occasion.reserves(school.reserves))
+    and today.ideal == lay_out(today.activities, today.occasion.kind(), today.day.prayers).ideal
+}
+
 pub fn plan_year(school: School) -> Year {
   claim result.days.size == school.table.rows.size
   claim result.routine == school.activities and result.calendar == school.calendar
-  claim every row, today in result.days { is_occasion_of(today.occasion, school, row) }
   claim every row, today in result.days {
     is_as_entered(today.day.prayers, today.occasion, school, row)
-      and today.activities == school.activities_for(today.occasion.standing)
       and all_obey(today.day.sessions, today.activities, today.day.prayers)
       and is_complete(
         today.day.sessions,
@@ -177,9 +219,7 @@ pub fn plan_year(school: School) -> Year {
       )
   }
 
-  claim every today in result.days {
-    today.ideal == lay_out(today.activities, today.occasion.kind(), today.day.prayers).ideal
-  }
+  claim every row, today in result.days { is_planned(today, school, row) }
 
   claim would_all_do(result.sheets, result.days, school)
   claim every rival: List<Sheet> {
@@ -199,6 +239,12 @@ pub fn plan_year(school: School) -> Year {
   demands = needs.map(need => need.demand)
   year = live_by(fewest_sheets(demands), needs, demands, school)
   prove every row, today in year.days { fits(today.day.sessions, needs[row].demand.slots) }
+  prove every sheet: Sheet {
+    is_fit(sheet, year.days, school.leeway) == suits(sheet, demands)
+  } by {
+    fit_is_suited(sheet, year.days, demands, school.leeway)
+  }
+
   prove every rival: List<Sheet> {
     would_all_do(rival, year.days, school) == cover(rival, demands, demands.size)
   }
@@ -206,17 +252,67 @@ pub fn plan_year(school: School) -> Year {
   year
 }
 
+// An entry never changes the activities or ideal times of a date outside it. So if two calendars
+// differ only in entries that don't have this date, it's the same under both.
+pub proof fn entries_change_no_other_date(
+  school: School,
+  calendar: Calendar,
+  row: Size,
+  ours: SchoolDay,
+  theirs: SchoolDay,
+) {
+  require row < school.table.rows.size
+  require school.calendar.agrees_with(calendar, school.table.first.day_number() + row)
+  require is_planned(ours, school, row) and is_planned(theirs, School { ..school, calendar }, row)
+  claim ours.activities == theirs.activities and ours.ideal == theirs.ideal
+
+  lists_agree(
+    school.calendar,
+    calendar,
+    ours.occasion.standing,
+    theirs.occasion.standing,
+    ours.activities,
+    theirs.activities,
+    school.activities,
+    school.table.first.day_number() + row,
+  )
+}
+
+proof fn fit_is_suited(sheet: Sheet, days: [SchoolDay], demands: [Demand], leeway: Int) {
+  require demands.size == days.size
+  require every row, today in days {
+    demands[row].is_in_column(today.occasion.standing, today.occasion.is_friday)
+      and every bells: List<Session> {
+        fits(bells, demands[row].slots)
+          == would_do(bells, today.ideal, today.activities, today.day.prayers, leeway)
+      }
+  }
+
+  claim is_fit(sheet, days, leeway) == suits(sheet, demands)
+}
+
 // Gives each date the bells of the sheet that it's on.
 fn live_by(take sheets: List<Sheet>, needs: [Need], demands: [Demand], school: School) -> Year {
   proved require cover(sheets, demands, demands.size) and are_in_order(sheets)
   proved require demands.size == needs.size
   proved require every row, need in needs { demands[row] == need.demand and is_livable(need) }
+  proved require every row, need in needs {
+    is_occasion_of(need.occasion, school, row) and is_listed(need, school)
+  }
+
   claim result.sheets == sheets and result.days.size == needs.size
   claim result.routine == school.activities and result.calendar == school.calendar
   claim every row, today in result.days { is_met_by(needs[row], today) }
 
   var days = List<SchoolDay>()
   for row, need in needs {
+    invariant days.size == row
+    invariant every done, today in days {
+      is_met_by(needs[done], today)
+        and is_printed(today, done, sheets)
+        and today.own == school.calendar.own_count(today.occasion.standing)
+    }
+
     sheet = sheets.find_last_where(it => it.is_for(row, need.occasion.standing))
     bells: List<Session> = if sheet is some(at) {
       sheets[at].bells(need.occasion.is_friday)
@@ -289,6 +385,13 @@ spec fn is_livable(need: Need) -> Bool {
     }
 }
 
+// It has the activities of its standing, so a holiday asks for no bells.
+spec fn is_listed(need: Need, school: School) -> Bool {
+  need.activities == school.activities_for(need.occasion.standing)
+    and school.calendar.lists(need.activities, need.occasion.standing, school.activities)
+    and (need.occasion.standing is not :holiday(_) or need.demand.slots.is_empty())
+}
+
 spec fn is_met_by(need: Need, today: SchoolDay) -> Bool {
   today.occasion == need.occasion
     and today.activities == need.activities
@@ -299,7 +402,6 @@ spec fn is_met_by(need: Need, today: SchoolDay) -> Bool {
 
 spec fn is_sound(need: Need, school: School, row: Int) -> Bool {
   is_as_entered(need.prayers, need.occasion, school, row)
-    and need.activities == school.activities_for(need.occasion.standing)
     and need.layout.ideal == lay_out(need.activities, need.occasion.kind(), need.prayers).ideal
     and is_livable(need)
     and (every bells: List<Session> {
@@ -317,7 +419,10 @@ spec fn is_sound(need: Need, school: School, row: Int) -> Bool {
 fn needs_of(school: School) -> List<Need> {
   claim result.size == school.table.rows.size
   claim every row, need in result { is_occasion_of(need.occasion, school, row) }
-  claim every row, need in result { is_sound(need, school, row) }
+  claim every row, need in result { is_sound(need, school, row) and is_listed(need, school) }
+  claim every row, need in result {
+    need.prayers == PrayerDay(school.table.rows[row], need.occasion.reserves(school.reserves))
+  }
 
   occasions = school.occasions()
   List.filled_by(occasions.size, row => need_on(occasions[row], school, row))
@@ -326,6 +431,8 @@ fn needs_of(school: School) -> List<Need> {
 fn need_on(occasion: Occasion, school: School, row: Size) -> Need {
   require row < school.table.rows.size
   claim result.occasion == occasion and is_sound(result, school, row)
+  claim is_listed(result, school)
+  claim result.prayers == PrayerDay(school.table.rows[row], occasion.reserves(school.reserves))
 
   prayers = PrayerDay(school.table.rows[row], occasion.reserves(school.reserves))
   activities = school.activities_for(occasion.standing)
