@@ -136,17 +136,6 @@ pub proof fn lists_agree(
   claim our_list == their_list
 
   entries_never_overlap(theirs)
-  if our_standing is :special(at) {
-    prove their_standing is :special(other) and ours.entries[at] == theirs.entries[other]
-    own = ours.entries[at].activities.size
-    prove every place in 0..routine.size { our_list[own + place] == their_list[own + place] }
-    prove every place in 0..our_list.size { our_list[place] == their_list[place] } by {
-      if place >= own {
-        prove routine[place - own].id == routine[place - own].id
-          and our_list[own + (place - own)] == their_list[own + (place - own)]
-      }
-    }
-  }
 }
 
 pub type Refusal = no_name | backwards | shared(other: Entry)

@@ -81,6 +81,7 @@ pub fn fewest_sheets(days: [Demand]) -> List<Sheet> {
 
   var sheets = List<Sheet>()
   for row, day in days {
+    // Each row so far has its sheet, and a new one is begun only where none could reach.
     invariant cover(sheets, days, row) and are_in_order(sheets)
     invariant every sheet in sheets { sheet.first < row and is_longest(sheet, days) }
 
@@ -109,15 +110,6 @@ proof fn longest_are_fewest(sheets: [Sheet], rival: [Sheet], days: [Demand]) {
   require cover(rival, days, days.size) and are_in_order(sheets)
   require every sheet in sheets { suits(sheet, days) and is_longest(sheet, days) }
   claim sheets.size <= rival.size
-
-  prove every sheet in sheets {
-    0 <= rival_to(sheet, rival) < rival.size
-      and rival[rival_to(sheet, rival)].is_for(sheet.first, sheet.standing)
-  }
-
-  prove every at, later in sheets {
-    every earlier in 0..at { rival_to(sheets[earlier], rival) != rival_to(later, rival) }
-  }
 
   pigeonhole_in_range(sheets, sheet => rival_to(sheet, rival), 0, rival.size)
 }

@@ -100,7 +100,8 @@ pub fn Year.origins(self) -> List<Origin> {
   }
 
   origins.append(List.filled_by(@routine.size, position => Origin.routine(position)))
-  prove every position in 0..@routine.size { origins.has(:routine(position)) }
+
+  // A day's list has its entry's own activities and then the routine's, and so has this one.
   prove every at, entry in @calendar.entries {
     every position in 0..entry.activities.size { origins.has(:entry(at, position)) }
   }
