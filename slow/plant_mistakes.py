@@ -37,8 +37,8 @@ MISTAKES = [
      "(:scrubbing, @listed_kind)", "(:scrubbing, none)", tests("views/band")),
     # The plan.
     ("every day has the ordinary routine", "rules/year",
-     "layout = lay_out(school.activities, occasion.kind()",
-     "layout = lay_out(school.activities, :ordinary", proof("need_on")),
+     "layout = lay_out(activities, occasion.kind()",
+     "layout = lay_out(activities, :ordinary", proof("need_on")),
     ("the last activity is never fitted", "rules/layout",
      "{ ranked.push(position) }", "{ if position + 1 < activities.size { ranked.push(position) } }",
      proof("by_priority")),
@@ -61,8 +61,8 @@ MISTAKES = [
     ("both of two that change places are moved", "rules/clashes",
      "theirs.activity < ours.activity or", "theirs.activity != ours.activity or", tests("rules/clashes")),
     ("a move isn't a crowded date", "rules/clashes",
-     "if is_left_out(position, activity, today) or is_moved(position, activities, today) {",
-     "if is_left_out(position, activity, today) {", proof("is_crowded")),
+     "if is_left_out(position, today) or is_moved(position, today) {",
+     "if is_left_out(position, today) {", proof("is_crowded")),
     ("a moved activity's name is cut off", "views/agenda",
      "class.moved={@is_marked}", 'class.moved={@is_marked} style.white-space="nowrap"', tests("views/day_card")),
     ("everything is said to fit though something is moved", "views/clash_card",
@@ -80,7 +80,7 @@ MISTAKES = [
      "else { next }", "else { max(next - school.leeway, 0) }", proof("night_of")),
     # The sheets.
     ("Friday's column has a weekday's bells", "rules/notice",
-     ".filter(it => it.occasion.is_friday == is_friday)", ".filter(it => is_friday or not it.occasion.is_friday)",
+     "sheet and it.occasion.is_friday == is_friday)", "sheet and (is_friday or not it.occasion.is_friday))",
      proof("column_for")),
     ("lights out goes by a sheet's first day", "rules/notice",
      "spread(days.map(it => Int(it.day.lights_out())))", "spread([Int(first.day.lights_out())])",
@@ -90,6 +90,35 @@ MISTAKES = [
      proof("notice_for")),
     ("the paper has the first sheet's bells", "views/paper",
      "notice_for(sheet,", "notice_for(0,", tests("views/bell_sheets")),
+    # The calendar.
+    ("an entry may begin on another's last date", "rules/calendar",
+     "and details.first.day_number() <= @last.day_number()", "and details.first.day_number() < @last.day_number()",
+     proof("put")),
+    ("an entry's last date isn't in it", "rules/calendar",
+     "<= day <= @last.day_number()", "<= day < @last.day_number()", tests("rules/school")),
+    ("editing an entry forgets what it drops", "rules/calendar",
+     "dropped: @find(id)?.dropped else []", "dropped: []", tests("views/special_days")),
+    ("a dropped activity still runs on Fridays", "rules/school",
+     "days: [] }", "days: [:friday] }", proof("activities_for")),
+    ("a sheet ends on a date that it skips", "rules/sheets",
+     "end: last + 1", "end: max(last + 1, fridays.end)", proof("longest_sheet")),
+    ("a skipped date widens an adhan's range", "rules/notice",
+     ".filter(it => it.sheet == sheet and it.occasion", ".filter(it => it.occasion", tests("views/bell_sheets")),
+    ("a sheet doesn't name a holiday that it spans", "rules/notice",
+     "it => first.day_number() <", "it => it.kind == :special and first.day_number() <", proof("exceptions_to")),
+    ("a special sheet has marks", "rules/notice",
+     "if first.occasion.standing == :regular {", "if first.occasion.standing is not :holiday(_) {",
+     tests("rules/school")),
+    ("a regular sheet's marks compare with a special one", "rules/notice",
+     "it => it.occasion.standing == :regular and ", "it => ", tests("views/bell_sheets")),
+    ("a special day's night isn't counted", "rules/nights",
+     "if today.occasion.standing is :holiday(_)", "if today.occasion.standing != :regular", proof("night_of")),
+    ("a variation isn't dropped", "rules/editing",
+     "entry.dropped + [copy_id]", "entry.dropped", tests("rules/editing")),
+    ("a dropped id is used again", "rules/editing",
+     "entry.dropped.max() else 0", "0", proof("site/src/rules/editing.stet")),
+    ("a backup's drops keep their old ids", "rules/editing",
+     "renumbered.activities[position].id", "school.activities[position].id", tests("rules/editing")),
     # The paste.
     ("doubtful headings are let through", "rules/pasting",
      "if @doubt is some(problem) {", "if @doubt is some(problem) and times.size == 99 {", tests("rules/pasting")),
@@ -119,7 +148,7 @@ MISTAKES = [
     ("Jumu'ah's minutes are saved as Isya's", "views/reserves",
      "it.reserves[Int(service)].after", "it.reserves[min(Int(service), 4)].after", tests("views/reserves")),
     ("a backup keeps ids that repeat", "views/backup",
-     "renumber(school.activities)", "renumber([]) + school.activities", tests("views/backup")),
+     "renumber_school(school)", "School { ..renumber_school(school), activities: school.activities }", tests("views/backup")),
     ("a backup is opened whatever the answer", "views/backup",
      """"the backup's") {""", """"the backup's") or school.leeway == 7 {""", proof("site/src/app.stet")),
     ("Shift and Ctrl+Z undoes", "app",
