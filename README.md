@@ -15,20 +15,22 @@ browser. It's written in Stet, whose pages are experimental.
    announced.
 2. **Day and year.** Tie each activity to the clock or to a prayer, and say whether it may shorten.
    "Vary on Fridays" and its like give one kind of day its own copy. Drag along the band to see any day.
-3. **Sleep and clashes.** Choose the sleep that's needed, and see the dates that fall short of it,
+3. **Calendar.** Add holidays and special days. Choose an entry to edit it, and for special days, to
+   drop activities and add its own. Those can also be edited beside the dial, on any of its dates.
+4. **Sleep and clashes.** Choose the sleep that's needed, and see the dates that fall short of it,
    and any activity that's moved or that there's no room for.
-4. **Bell sheets.** Choose a leeway, which is how far a bell may be from a day's ideal time, and print.
+5. **Bell sheets.** Choose a leeway, which is how far a bell may be from a day's ideal time, and print.
 
 The dial, the band and the sleep figures all go by the printed bells.
 
-"Start over from the example" and opening a backup replace the table and the routine, so they ask
-first. "Use this table" doesn't ask. Undo takes back any of them, but not after a reload or a change
-in another tab. Text in the paste box isn't saved, and opening a CSV file replaces it.
+"Start over from the example" and opening a backup replace the table, the routine and the calendar,
+so they ask first. "Use this table" doesn't ask. Undo takes back any of them, but not after a reload
+or a change in another tab. Text in the paste box isn't saved, and opening a CSV file replaces it.
 
 ## The rules, and how each is checked
 
-These are proved, for any table and routine, of the plan that the page draws from (`plan_year` in
-site/src/rules/year.stet, and the files beside it). Each says where its proof stops.
+These are proved, for any table, routine and calendar, of the plan that the page draws from
+(`plan_year` in site/src/rules/year.stet, and the files beside it). Each says where its proof stops.
 
 - **Prayer times are never moved.** Each day has the times in its row of the table. A paste that's
   accepted gives one row for each line that has a readable time, in order, made of that line's own
@@ -36,7 +38,10 @@ site/src/rules/year.stet, and the files beside it). Each says where its proof st
   line are only tested.
 - **Each row has its own date,** and is a Friday, a fast or the eve of one just when that date is.
   The estimate of when Ramadan begins, and which day of it a date is, are only tested.
-- **No activity overlaps a prayer's reserved time,** on any date that its sheet covers. A prayer has
+- **Each date has the activities that the calendar gives it.** A holiday has none. A special date has
+  its entry's own, and then those of the routine that aren't dropped. Any other has the routine.
+- **An entry never changes the activities or ideal times of a date outside it.**
+- **No activity overlaps a prayer's reserved time,** on any date, special days included. A prayer has
   the minutes that were chosen, unless they run into a neighboring prayer's. Those are Jumu’ah's on
   a Friday, and Tarawih's on the eve of a fast.
 - **An activity that takes place keeps its tie and its length,** or shortens no further than it may.
@@ -56,23 +61,33 @@ site/src/rules/year.stet, and the files beside it). Each says where its proof st
   tested.
 - **Every date that falls short of the chosen sleep is listed,** and no other, with the day's rest
   added just when it counts. That includes the table's last night, which ends as is said below.
-- **Every bell is within the chosen leeway of its ideal time, and no division of the dates has fewer
-  sheets,** given each day's activities, their order and their ideal times. Choosing those ideal
-  times is only tested, as are rounding the bells and the counts that are shown beside each leeway.
-- **A sheet is true of every date that it covers.** That date's column has all of its activities, by
+  Just the nights that begin on a holiday aren't counted. The night before one ends where Subuh's
+  reserved time begins, though for a holiday that begins just after the table, that's only tested.
+- **A holiday is on no sheet, and every other date is served by exactly one.** A sheet serves only
+  regular dates, or only one entry's, and begins and ends on dates that it serves. It names as
+  exceptions the entries of all the other dates that it spans, and none that has a date that it serves.
+- **Every bell is within the chosen leeway of its ideal time, and no fewer sheets would do,** given
+  each day's activities, their order and their ideal times. Each sheet runs as long as it can, and
+  they're numbered by first date. Choosing those ideal times is only tested, as are rounding the
+  bells and the counts that are shown beside each leeway.
+- **A sheet is true of every date that it serves.** That date's column has all of its activities, by
   their names and at their times, and no others. Each adhan, and lights out, is within the range on
   its line, and whatever is left out is named. It's only tested that the lines are in order and
   don't repeat, that a range is no wider than it need be, and that nothing else is named as left
-  out. So are the prayers' names, the columns' titles, the ● marks, and writing times and dates as
-  text.
+  out. So are the prayers' names, the columns' titles, a special sheet's name, the ● marks, and
+  writing times and dates as text.
+- **No two entries share a date,** and they're in date order. An entry is refused just when its name
+  is blank, its dates are backwards or it shares one, and then the calendar is unchanged. A new
+  activity never gets an id that an entry drops. That a drop outlasts an edit, a variation or a
+  backup is only tested.
 
 It's also proved that the one function that puts a backup or the example in place of the school is
 only called after a yes to a question. What that question says is only tested.
 
 The proofs say nothing of a calculation that panics. They rely on the limits in the types, such as
-that a day's five times are in order, and those are checked whenever a saved school or a backup is
-read. What's drawn and put on paper, the editing, saving, undo and backups are only tested, mostly
-against a ten-day school that was worked out by hand.
+that a day's five times are in order or that entries don't overlap, and those are checked whenever a
+saved school or a backup is read. What's drawn and put on paper, the editing, saving, undo and backups
+are only tested, mostly against a ten-day school that was worked out by hand.
 
     stet prove --thorough && stet test --thorough --scripts
     slow/plant_mistakes.py    # plants mistakes in a copy, and sees that each is caught
@@ -98,7 +113,7 @@ The ticket left these open:
 - An entry can be changed from one kind to the other. As a holiday it keeps what it dropped and
   added, unused, in case it's changed back.
 - Two variations of an activity are dropped or put back one at a time.
-- A run of clashes goes on over a holiday or a drop, as it does over any date when its activity isn't due.
+- A run of clashes goes on over a holiday or a drop, as over any date when its activity isn't due.
 - An entry can move the printed bells of other dates, within the leeway, since its own dates no
   longer have a say in them.
 - The buttons for a kind of day go to the nearest such date that isn't a holiday, if there is one.
@@ -107,7 +122,8 @@ The ticket left these open:
 
 - A night runs from a date's last activity or prayer to the next date's first, so there's no activity
   for sleep. The table's last night ends when the next date's routine would begin, going by the last
-  date's prayer times. If the last date's would begin then too, it ends at that date's printed bell.
+  date's prayer times. If the last date's would begin then too, it ends at that date's printed bell,
+  even if the next is a special day.
 - **Students don't go back to bed.** A 15-minute watch at 01:00 ends the night, and the hours until
   Subuh are free time. To have them count, leave the watch out of the routine, or fill them with an
   activity of the kind Rest and let rest count as sleep.
@@ -170,4 +186,4 @@ The ticket left these open:
 The page uses the starter's look, data_table, sortable, undo, uploads, icons, tabs, toasts and dialog.
 It leaves out tooltips, since the dial's face names what's pointed at, and range_slider, since an
 activity's two lengths are easier to type. The day's list is a plain list in two columns, and the
-reserved minutes are a form, so neither is a data_table.
+reserved minutes and an entry's drops are forms, so none of them is a data_table.
