@@ -103,9 +103,9 @@ table is kept, and marked so. An entry never changes the activities or ideal tim
 - **Special days** start from the routine and the reserved times that each date would have had. The
   entry can drop any of the routine's activities, and add its own, which are fitted as if they stood
   at the top of the list. What's dropped stays dropped when it's edited, reordered or varied.
-- **Each special entry has its own sheets,** with its name and no ● marks. The regular sheets skip
-  every entry's dates, begin and end on dates that they serve, and name the entries in between as
-  exceptions. Their ● marks compare with earlier regular sheets. All are numbered by first date.
+- **Each special entry has its own sheets,** with its name. The regular sheets skip every entry's
+  dates, begin and end on dates that they serve, and name the entries in between as exceptions.
+  Their ● marks compare with earlier regular sheets. All are numbered by first date.
 - The date after the table follows the calendar too, for the table's last night.
 
 The ticket left these open:
@@ -117,6 +117,28 @@ The ticket left these open:
 - An entry can move the printed bells of other dates, within the leeway, since its own dates no
   longer have a say in them.
 - The buttons for a kind of day go to the nearest such date that isn't a holiday, if there is one.
+
+## The usual bells on special days
+
+A special sheet's **usual sheet** is the last regular sheet that begins before it. Their Friday
+columns are compared with each other, and so are their other columns.
+
+- An entry **leaves an activity alone** in a column if, on each of that column's dates, it takes place
+  with the ideal times that it would have without the entry. If it's in the usual column too, it
+  starts and ends just as it does there. The other activities are timed around those.
+- **A ● marks each bell that the usual column doesn't have,** for that activity, with the same start
+  and end. If a sheet has a mark, its footer gives the usual sheet's number.
+- With no usual sheet, or no such column on it, a column is timed by its own dates, and has no marks.
+- None of this changes a regular sheet's bells or marks, or any sheet's number or dates.
+
+The ticket left these open:
+
+- **A usual bell gives way to the rules above.** The usual sheet wasn't made for the special dates, so
+  on one of them its bell may run into a prayer, be beyond the leeway, or leave another activity no
+  time that it may have. That activity is then timed like the others, and has a ●.
+- If either of two usual bells could be kept, but not both, the earlier in the day is.
+- As on the regular sheets, a variation is an activity of its own. So is one that the entry adds,
+  even with the name and times of one that it drops. Each has a ● unless it's in the usual column.
 
 ## Where the brief was silent
 
