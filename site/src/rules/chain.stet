@@ -18,11 +18,23 @@ pub data Slot { activity: Size, start: Range, end: Range, length: Range }
 // When an activity does take place.
 pub data Session { activity: Size, span: Span }
 
+// It's none if the activity isn't among these.
+pub fn time_of(activity: Int, sessions: [Session]) -> Span? {
+  sessions.first_where(it => it.activity == activity)?.span
+}
+
 pub fn Slot.allows(self, session: Session) -> Bool {
   session.activity == @activity
     and @start.has(session.span.start)
     and @end.has(session.span.end)
     and @length.has(session.span.minutes())
+}
+
+// The slot that allows just this span, if this one does.
+pub fn Slot.pinned_to(self, span: Span) -> Slot {
+  start = @start.within(Range { low: span.start, high: span.start })
+  end = @end.within(Range { low: span.end, high: span.end })
+  Slot { ..self, start, end }
 }
 
 // Each session is within its slot, and is over before the next one starts.
@@ -121,6 +133,15 @@ pub fn Chain.try_slot(edit self, at: Size, slot: Slot) {
   var slots = copy @slots
   slots[at] = slot
   if Chain.of(slots) is some(changed) { self = changed }
+}
+
+// Holds each activity to its wanted time, from first to last, unless the chain could then no longer
+// be filled.
+pub fn Chain.hold(edit self, wanted: [Session]) {
+  for at in 0..@slots.size {
+    span = time_of(@slots[at].activity, wanted) else continue
+    @try_slot(at, @slots[at].pinned_to(span))
+  }
 }
 
 // However the slots are filled, no free time is left that `extra` could use.

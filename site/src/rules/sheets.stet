@@ -134,10 +134,21 @@ fn longest_sheet(days: [Demand], first: Size) -> Sheet {
   Sheet { standing, first, end: last + 1, weekday: fewer.bells, friday: fridays.bells }
 }
 
+// New bells for one of a sheet's columns, which have the wanted times where they can.
+pub fn retimed(sheet: Sheet, is_friday: Bool, wanted: [Session], days: [Demand]) -> List<Session> {
+  longest_run(days, sheet.first, sheet.end, is_friday, wanted: wanted).bells
+}
+
 data Run { end: Size, bells: List<Session> }
 
 // Follows one column from `first`, toward `limit`, for as long as any bells could serve it.
-fn longest_run(days: [Demand], first: Size, limit: Size, is_friday: Bool) -> Run {
+fn longest_run(
+  days: [Demand],
+  first: Size,
+  limit: Size,
+  is_friday: Bool,
+  wanted: [Session] = [],
+) -> Run {
   require first < limit <= days.size
   claim first < result.end <= limit
   claim serves(result.bells, days, first, result.end, days[first].standing, is_friday)
@@ -163,7 +174,8 @@ fn longest_run(days: [Demand], first: Size, limit: Size, is_friday: Bool) -> Run
     end += 1
   }
 
-  found = shared else return Run { end, bells: [] }
+  var found = shared else return Run { end, bells: [] }
+  found.hold(wanted)
   wishes = tidy_wishes(found, days[first..end].filter(day => day.is_in_column(standing, is_friday)))
   Run { end, bells: found.settle(wishes) }
 }

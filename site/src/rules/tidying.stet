@@ -1,6 +1,6 @@
 // Chooses, of all the bells that would suit some days, ones that are easy to live by. Nothing here
 // can break a rule, since these are only wishes for `Chain.settle`.
-import ./chain { Chain, Range, Slot }
+import ./chain { Chain }
 import ./clock { Span }
 import ./demand { Demand }
 
@@ -11,12 +11,12 @@ const round_to = 5
 pub fn tidy_wishes(chain: Chain, days: [Demand]) -> List<Span> {
   var pinned = copy chain
   for at in 0..chain.slots.size {
-    if steady_span(days, at) is some(span) { pinned.try_slot(at, pin(chain.slots[at], span)) }
+    if steady_span(days, at) is some(span) { pinned.try_slot(at, chain.slots[at].pinned_to(span)) }
   }
 
   for at in 0..chain.slots.size {
     span = round_span(pinned, at, days)
-    pinned.try_slot(at, pin(pinned.slots[at], span))
+    pinned.try_slot(at, pinned.slots[at].pinned_to(span))
   }
 
   pinned.latest.map(session => session.span)
@@ -25,12 +25,6 @@ pub fn tidy_wishes(chain: Chain, days: [Demand]) -> List<Span> {
 fn steady_span(days: [Demand], at: Size) -> Span? {
   span = (try days.first()).ideal[at].span
   if days.all(day => day.ideal[at].span == span) { span } else { none }
-}
-
-fn pin(slot: Slot, span: Span) -> Slot {
-  start = slot.start.within(Range { low: span.start, high: span.start })
-  end = slot.end.within(Range { low: span.end, high: span.end })
-  Slot { ..slot, start, end }
 }
 
 fn round_span(chain: Chain, at: Size, days: [Demand]) -> Span {

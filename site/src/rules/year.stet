@@ -1,6 +1,6 @@
 // Works out every date in the prayer table: its bells, and the day that they make.
 import ./calendar { Calendar, lists_agree }
-import ./chain { Session, fits }
+import ./chain { Session, fits, time_of }
 import ./day { Day, are_orderly }
 import ./demand { Demand, Leeway, are_near }
 import ./layout { Layout, are_like, is_complete, lay_out }
@@ -9,6 +9,7 @@ import ./routine { Activity, DayKind }
 import ./school { Occasion, School, is_occasion_of }
 import ./sheets { Sheet, are_in_order, cover, fewest_sheets, suits }
 import ./ties { obeys }
+import ./usual { keep_usual_bells }
 
 // A session's `activity` is a place in its own day's `activities`, of which the first `own` are a
 // special entry's. `sheet` is the place in the year's sheets of the one that's on the wall that
@@ -238,7 +239,9 @@ pub fn plan_year(school: School) -> Year {
 
   needs = needs_of(school)
   demands = needs.map(need => need.demand)
-  year = live_by(fewest_sheets(demands), needs, demands, school)
+  alone = needs.map(need => left_alone_on(need, school))
+  sheets = keep_usual_bells(fewest_sheets(demands), demands, alone, school.calendar)
+  year = live_by(sheets, needs, demands, school)
   prove every row, today in year.days { fits(today.day.sessions, needs[row].demand.slots) }
   prove every sheet: Sheet {
     is_fit(sheet, year.days, school.leeway) == suits(sheet, demands)
@@ -290,6 +293,16 @@ proof fn fit_is_suited(sheet: Sheet, days: [SchoolDay], demands: [Demand], leewa
   }
 
   claim is_fit(sheet, days, leeway) == suits(sheet, demands)
+}
+
+// The places in the routine of the activities that a special date has at the ideal times that they
+// would have without its entry.
+fn left_alone_on(need: Need, school: School) -> List<Size> {
+  if need.occasion.standing is not :special(_) { return [] }
+  own = school.calendar.own_count(need.occasion.standing)
+  lay_out(school.activities, need.occasion.kind(), need.prayers).ideal
+    .filter(it => time_of(own + it.activity, need.layout.ideal) == it.span)
+    .map(it => it.activity)
 }
 
 // Gives each date the bells of the sheet that it's on.

@@ -1,5 +1,6 @@
 import test_tabs { BrowserTab, css, open_tab, role }
-import ../helpers { add_entry, enter, open_school, with_exams, with_holiday }
+import ../helpers { add_entry, enter, open_school, small_school, with_exams, with_holiday }
+import ../rules/school { School }
 
 with test_tabs
 
@@ -69,6 +70,21 @@ test "a lesson that's put back gives way to the exam, and only the exams' sheet 
   expect tab.count(css(".omitted")) == 0
   tab.click("2 9 June – 11 June 2027 Exams")
   expect tab.texts(css(".omitted")) == ["No room for: Fiqh"]
+}
+
+test "the day's list and the sleep figures go by the usual bells that exams keep" {
+  set_time_limit(2m)
+  tab = open_school(with_exams(School { ..small_school(), leeway: 10 }))
+  expect runs(tab, "Wake")[1..5]
+    == ["8 03:20–03:40", "9 03:20–03:40", "10 03:20–03:40", "11 03:26–03:46"]
+  expect runs(tab, "Tahfiz")[2] == "9 15:30–16:30"
+  tab.click("Sleep and clashes")
+  short = tab.texts(css(".short-dates tbody tr"))
+  expect short.size == 9
+    and short[1..3] == [
+      "Tue 8 Jun 2027 5 min 6 h 40 min 21:10–03:20 30 min",
+      "Wed 9 Jun 2027 5 min 6 h 40 min 21:10–03:20 30 min",
+    ]
 }
 
 test "what's dropped stays dropped when it's renamed, varied, moved, reloaded and backed up" {
