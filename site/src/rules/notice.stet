@@ -8,6 +8,7 @@ import ./day { Block, Use }
 import ./legend { Tone, name_of, tone_of }
 import ./prayers { Prayer }
 import ./routine { service_for }
+import ./usual { usual_sheet }
 import ./year { SchoolDay, Year }
 
 // A bell is rung at the same time every day. An adhan or lights out may move between two times.
@@ -21,13 +22,20 @@ pub fn When.label(self) -> Text {
   }
 }
 
-// `has_changed` is true of a bell that's not as it was on the sheet before.
+// `has_changed` is true of a bell that's not as it was on the regular sheet before.
 pub data Line { use: Use, when: When, name: Text, tone: Tone, has_changed: Bool = false }
 
 pub data Column { is_friday: Bool, title: Text, lines: List<Line>, left_out: List<Text> }
 
-// `exceptions` are the calendar's entries that the sheet skips.
-pub data Notice { dates: Text, title: Text, exceptions: List<Entry>, columns: List<Column> }
+// `exceptions` are the calendar's entries that the sheet skips. `usual` is the place of the sheet
+// that a special one's marks compare with.
+pub data Notice {
+  dates: Text,
+  title: Text,
+  exceptions: List<Entry>,
+  usual: Size?,
+  columns: List<Column>,
+}
 
 spec fn When.includes(self, minute: Int) -> Bool {
   self is :between(earliest, latest) and earliest <= minute <= latest
@@ -91,6 +99,7 @@ pub fn notice_for(sheet: Size, year: Year) -> Notice {
     dates: dates_of(sheet, year),
     title: title_of(sheet, year),
     exceptions: exceptions_to(sheet, year),
+    usual: usual_sheet(year.sheets, sheet),
     columns,
   }
 }
@@ -152,14 +161,7 @@ fn column_for(sheet: Size, is_friday: Bool, year: Year) -> Column? {
 
   days = span_of(sheet, year).filter(it => it.sheet == sheet and it.occasion.is_friday == is_friday)
   first = try days.first()
-
-  // Only a regular sheet is compared, and only with regular ones.
-  earlier = if first.occasion.standing == :regular { year.sheets[sheet].first } else { 0 }
-  before: read SchoolDay? = year.days[..earlier].last_where(
-    it => it.occasion.standing == :regular and it.occasion.is_friday == is_friday
-  )
-
-  lines = lines_for(days, before)
+  lines = lines_for(days, day_to_compare(sheet, is_friday, year))
   title = if is_friday or days.size == 1 {
     weekday_name(first.occasion.date)
   } else {
@@ -167,6 +169,19 @@ fn column_for(sheet: Size, is_friday: Bool, year: Year) -> Column? {
   }
 
   Column { is_friday, title, lines, left_out: left_out_of(days) }
+}
+
+// A date whose bells a column's marks compare with. A regular sheet looks back as far as it must
+// for such a column, but a special one looks only at its usual sheet.
+fn day_to_compare(sheet: Size, is_friday: Bool, year: Year) -> read SchoolDay? {
+  if year.sheets[sheet].standing == :regular {
+    return year.days[..year.sheets[sheet].first].last_where(
+      it => it.occasion.standing == :regular and it.occasion.is_friday == is_friday
+    )
+  }
+
+  usual = try usual_sheet(year.sheets, sheet)
+  span_of(usual, year).first_where(it => it.sheet == usual and it.occasion.is_friday == is_friday)
 }
 
 fn lines_for(days: [SchoolDay], before: read SchoolDay?) -> List<Line> {
@@ -205,7 +220,7 @@ fn lines_for(days: [SchoolDay], before: read SchoolDay?) -> List<Line> {
 
     match block.use {
       :prayer(prayer) => lines.push(prayer_line(prayer, days))
-      :activity(_) => lines.push(bell_line(block, first, before))
+      :activity(position) => lines.push(bell_line(block, position, first, before))
       :free | :sleep => {}
     }
   }
@@ -215,13 +230,16 @@ fn lines_for(days: [SchoolDay], before: read SchoolDay?) -> List<Line> {
   lines
 }
 
-fn bell_line(block: Block, today: SchoolDay, before: read SchoolDay?) -> Line {
+fn bell_line(block: Block, position: Size, today: SchoolDay, before: read SchoolDay?) -> Line {
   Line {
     use: block.use,
     when: :rung(block.span),
     name: name_of(block, today.occasion, today.activities),
     tone: tone_of(block, today.activities),
-    has_changed: before is some(earlier) and not earlier.day.blocks.has(block),
+    has_changed: before is some(earlier)
+      and not earlier.day.sessions.any(
+        it => today.own + it.activity == position and it.span == block.span
+      ),
   }
 }
 

@@ -1,6 +1,7 @@
 // Whole years with generated calendars, against a plain model of the ticket's words.
 import ./calendar { Details, EntryKind }
 import ./clashes { Trouble, clashes_in }
+import ./clock { Span }
 import ./example { example_school }
 import ./nights { short_nights }
 import ./notice { notice_for }
@@ -70,6 +71,39 @@ fn troubles(year: Year, row: Int, trouble: Trouble) -> List<Text> {
     .sorted()
 }
 
+// The dates in one column of a sheet.
+fn column_rows(sheet: Size, is_friday: Bool, year: Year) -> List<Int> {
+  List
+    .filled_by(table_size, row => Int(row))
+    .filter(row => year.days[row].sheet == sheet and year.days[row].occasion.is_friday == is_friday)
+}
+
+// A date in the same column of the last regular sheet that begins before this date's.
+fn usual_day(row: Int, year: Year) -> SchoolDay? {
+  today = year.days[row]
+  begins = year.sheets[try today.sheet].first
+  usual = try year.sheets.find_last_where(it => it.standing == :regular and it.first < begins)
+  year.days[try column_rows(usual, today.occasion.is_friday, year).first()]
+}
+
+// When the routine's activity with this id runs. The entry's own may have any id, so they're
+// passed over.
+fn time_on(today: SchoolDay, id: Int) -> Span? {
+  today.day.sessions.first_where(
+    it => it.activity >= today.own and today.activities[it.activity].id == id
+  )?.span
+}
+
+fn unusual_bells(row: Int, year: Year) -> List<Text> {
+  today = year.days[row]
+  usual = usual_day(row, year) else return []
+  today.day.sessions
+    .filter(
+      it => it.activity < today.own or time_on(usual, today.activities[it.activity].id) != it.span
+    )
+    .map(it => "{it.span.label()} {today.activities[it.activity].title()}")
+}
+
 test "each date has the bells and clashes that a school with just its routine would" (
   events: Events,
 ) {
@@ -131,7 +165,9 @@ test "going by what's printed, a holiday has no sheet and any other date has one
     expect lines.filter(it => it.use is :activity(_)).map(it => "{it.when.label()} {it.name}")
       == bells(today)
     if event is some(at) {
-      expect notice.title.starts_with("Event {at}") and not lines.any(it => it.has_changed)
+      expect notice.title.starts_with("Event {at}")
+      expect lines.filter(it => it.has_changed).map(it => "{it.when.label()} {it.name}")
+        == unusual_bells(row, year)
     } else {
       expect not notice.title.contains("Event")
     }

@@ -30,7 +30,7 @@ test "exams keep the usual bells, except in a column that the usual sheet hasn't
   ]
   expect printed(school, 2) == [
     "03:20–03:40 Wake",
-    "08:00–10:00 Exam",
+    "08:00–10:00 ● Exam",
     "13:00–13:30 Nap",
     "15:30–16:30 Tahfiz",
     "20:00–21:10 Homework",
@@ -44,8 +44,8 @@ test "a lesson that's put back gives way to the exam, and the rest are as usual"
   school.calendar.set_routine(0, [], copy school.calendar.entries[0].activities)
   expect printed(school, 2) == [
     "03:20–03:40 Wake",
-    "08:00–10:00 Exam",
-    "10:00–11:20 Fiqh",
+    "08:00–10:00 ● Exam",
+    "10:00–11:20 ● Fiqh",
     "13:00–13:30 Nap",
     "15:30–16:30 Tahfiz",
     "20:00–21:10 Homework",
@@ -66,8 +66,8 @@ test "an activity that the entry pushes along has its own time" {
     "03:20–03:40 Wake",
     "09:30–11:20 Fiqh",
     "13:00–13:30 Nap",
-    "15:21–15:51 Talk",
-    "15:51–16:51 Tahfiz",
+    "15:21–15:51 ● Talk",
+    "15:51–16:51 ● Tahfiz",
     "20:00–21:10 Homework",
   ]
 }
@@ -102,7 +102,7 @@ test "in the example, Independence Day and Hari Santri change only what they add
   var school = example_with(example_school(2027), "Independence Day", "2027-08-17", lessons, flag)
   var (usual, special) = (printed(school, 8).map(it => it.replace(" ●", "")), printed(school, 9))
   expect special.size == 13
-    and special.filter(it => not usual.has(it)) == ["07:00–08:00 Flag ceremony"]
+    and special.filter(it => not usual.has(it)) == ["07:00–08:00 ● Flag ceremony"]
   expect ["03:40–04:00 Wake and tahajud", "12:10–12:40 Lunch", "15:21–16:20 Kitab kuning"].all(
     it => special.has(it)
   )
@@ -113,7 +113,7 @@ test "in the example, Independence Day and Hari Santri change only what they add
   usual = printed(school, 11, is_friday: true).map(it => it.replace(" ●", ""))
   special = printed(school, 12, is_friday: true)
   expect special.size == usual.size
-    and special.filter(it => not usual.has(it)) == ["07:00–09:30 Parade"]
+    and special.filter(it => not usual.has(it)) == ["07:00–09:30 ● Parade"]
   expect ["10:00–10:45 Surah Al-Kahf", "12:15–12:45 Lunch"].all(it => special.has(it))
 }
 
@@ -124,7 +124,7 @@ fn wake_and_tahfiz(school: School) -> List<Text> {
 test "a usual bell isn't kept in a prayer's reserved time" {
   // Sheet 1 has Wake until 03:45 and Tahfiz from 15:25, which are each a minute too far on 13 June.
   school = with_special(small_school(), "Guests", june(13), june(13))
-  expect wake_and_tahfiz(school) == ["03:24–03:44 Wake", "15:26–16:26 Tahfiz"]
+  expect wake_and_tahfiz(school) == ["03:24–03:44 ● Wake", "15:26–16:26 ● Tahfiz"]
 }
 
 test "a usual bell is kept as far as the leeway, and no further" {
@@ -132,16 +132,16 @@ test "a usual bell is kept as far as the leeway, and no further" {
   school.table.rows[1].subuh = 240
   expect wake_and_tahfiz(school) == ["03:20–03:40 Wake", "15:30–16:30 Tahfiz"]
   school.table.rows[1].subuh = 241
-  expect wake_and_tahfiz(school) == ["03:31–03:51 Wake", "15:30–16:30 Tahfiz"]
+  expect wake_and_tahfiz(school) == ["03:31–03:51 ● Wake", "15:30–16:30 Tahfiz"]
 }
 
 test "an added activity shortens for a usual bell if it may, and otherwise the bell gives way" {
   tea = own_activity("Tea", 985, 30)
   fixed = with_special(one_sheet_school(), "Guests", june(8), june(8), own: [tea])
-  expect printed(fixed, 2)[3..5] == ["15:21–16:21 Tahfiz", "16:25–16:55 Tea"]
+  expect printed(fixed, 2)[3..5] == ["15:21–16:21 ● Tahfiz", "16:25–16:55 ● Tea"]
   short_tea = Activity { ..tea, shorten_to: 20 }
   yielding = with_special(one_sheet_school(), "Guests", june(8), june(8), own: [short_tea])
-  expect printed(yielding, 2)[3..5] == ["15:30–16:30 Tahfiz", "16:30–16:55 Tea"]
+  expect printed(yielding, 2)[3..5] == ["15:30–16:30 Tahfiz", "16:30–16:55 ● Tea"]
 }
 
 test "an activity isn't left alone if the entry changes it on just one of the column's dates" {
@@ -150,9 +150,9 @@ test "an activity isn't left alone if the entry changes it on just one of the co
   school.activities[3].shorten_to = 30
   tea = Activity { ..own_activity("Tea", 982, 30), shorten_to: 20 }
   expect printed(with_special(school, "Guests", june(8), june(9), own: [tea]), 2)[3..5]
-    == ["15:30–16:30 Tahfiz", "16:30–16:50 Tea"]
+    == ["15:30–16:30 Tahfiz", "16:30–16:50 ● Tea"]
   expect printed(with_special(school, "Guests", june(8), june(10), own: [tea]), 2)[3..5]
-    == ["15:25–16:20 Tahfiz", "16:22–16:52 Tea"]
+    == ["15:25–16:20 ● Tahfiz", "16:22–16:52 ● Tea"]
 }
 
 test "of two usual bells that can't both be kept, the earlier is" {
@@ -168,5 +168,27 @@ test "of two usual bells that can't both be kept, the earlier is" {
   talk = Activity { ..own_activity("Talk", 0, 25), tie: :after(:ashar, 60) }
   school = with_special(school, "Guests", june(8), june(8), own: [talk])
   expect printed(school, 1)[3..5] == ["15:30–16:30 Tahfiz", "16:50–17:30 Sport"]
-  expect printed(school, 2)[3..6] == ["15:30–16:30 Tahfiz", "16:30–16:55 Talk", "16:55–17:35 Sport"]
+  expect printed(school, 2)[3..6]
+    == ["15:30–16:30 Tahfiz", "16:30–16:55 ● Talk", "16:55–17:35 ● Sport"]
+}
+
+test "a column isn't compared with an earlier sheet than the usual one" {
+  // Sheet 1 has a Friday column, but sheet 2 begins on Sunday 13 June and has none.
+  var school = small_school()
+  school.table.rows.extend([school.table.rows[9], school.table.rows[9]].list())
+  school = with_special(school, "Guests", june(18), june(18))
+  expect printed(school, 1, is_friday: true)[0] == "03:26–03:46 Wake"
+  expect printed(school, 3, is_friday: true)
+    == ["03:21–03:41 Wake", "09:30–11:00 Fiqh", "15:29–16:29 Tahfiz", "20:00–21:10 Homework"]
+}
+
+test "an added activity is marked, even with the name and times of one that's dropped" {
+  nap = own_activity("Nap", 780, 30)
+  school = with_special(one_sheet_school(), "Guests", june(8), june(8), dropped: [3], own: [nap])
+  expect printed(school, 2).filter(it => it.contains("●")) == ["13:00–13:30 ● Nap"]
+}
+
+test "every bell is marked if the usual column has none" {
+  school = with_exams(School { ..one_sheet_school(), activities: [] })
+  expect printed(school, 2) == ["08:00–10:00 ● Exam"]
 }

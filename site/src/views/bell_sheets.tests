@@ -1,6 +1,9 @@
 import test_tabs { BrowserTab, css, open_tab }
-import ../helpers { enter, june, open_school, small_school, with_exams, with_holiday }
+import ../helpers {
+  enter, june, open_school, own_activity, small_school, with_exams, with_holiday, with_special,
+}
 import ../rules/calendar { Details }
+import ../rules/school { School }
 
 with test_tabs
 
@@ -11,6 +14,14 @@ fn at_sheets(tab: BrowserTab) -> BrowserTab {
 
 fn column(tab: BrowserTab, number: Int) -> List<Text> {
   tab.texts(css(".bells:nth-child({number}) tbody tr"))
+}
+
+fn marked(tab: BrowserTab) -> List<Text> {
+  tab.texts(css(".bells tbody tr")).filter(line => line.contains("●"))
+}
+
+fn notes_on_marks(tab: BrowserTab) -> List<Text> {
+  tab.texts(css(".paper footer p")).filter(line => line.contains("●"))
 }
 
 test "a sheet has its bells, a column for Friday, and the range of each adhan" {
@@ -128,8 +139,28 @@ test "special days have a sheet with their name, and the regular one stays up ar
   expect tab.texts(css(".paper header > *"))
     == ["Darul Hikmah", "9 June – 11 June 2027", "Bell sheet 2 of 3 · Exams"]
   expect tab.texts(css(".bells h3")) == ["Saturday to Thursday", "Friday"]
-  expect column(tab, 1)[2] == "08:00–10:00 Exam" and column(tab, 2)[2] == "11:30 Jumu’ah"
-  expect not tab.screen().contains("●") and not tab.screen().contains("Fiqh")
+  expect column(tab, 1)[2] == "08:00–10:00 ● Exam" and column(tab, 2)[2] == "11:30 Jumu’ah"
+  expect marked(tab) == ["08:00–10:00 ● Exam"] and not tab.screen().contains("Fiqh")
+}
+
+test "a special sheet with a mark names its usual sheet, and one without has no note" {
+  exams = with_exams(School { ..small_school(), leeway: 10 })
+  tab = at_sheets(open_school(with_special(exams, "Guests", june(8), june(8), dropped: [3])))
+  tab.click("2 8 June 2027 Guests")
+  expect column(tab, 1)[0] == "03:20–03:40 Wake" and not tab.screen().contains("●")
+  tab.click("3 9 June – 11 June 2027 Exams")
+  expect marked(tab) == ["08:00–10:00 ● Exam"]
+  expect notes_on_marks(tab) == ["● marks a bell that isn't as on sheet 1."]
+}
+
+test "the footer gives the usual sheet's number, and a regular sheet's has its own words" {
+  talk = own_activity("Talk", 480, 30)
+  tab = at_sheets(open_school(with_special(small_school(), "Guests", june(15), june(15), own: [
+    talk,
+  ])))
+  tab.click("Show all")
+  expect notes_on_marks(tab)
+    == ["● marks a bell that has changed.", "● marks a bell that isn't as on sheet 2."]
 }
 
 test "the marks on a regular sheet pass over a special one just before it" {

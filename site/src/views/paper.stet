@@ -28,7 +28,13 @@ pub view Paper(sheet: Size) {
       <p>
         "Prayers are called at each day's time in the prayer table. Their lines give the earliest and the latest."
       </p>
-      if @has_changes { <p>"● marks a bell that has changed."</p> }
+      if @has_changes {
+        if @notice.usual is some(usual) {
+          <p>"● marks a bell that isn't as on sheet {usual + 1}."</p>
+        } else {
+          <p>"● marks a bell that has changed."</p>
+        }
+      }
       if saved.school.is_example_table { <p><b>"These prayer times are only an example."</b></p> }
     </footer>
   </article>
