@@ -135,12 +135,11 @@ pub fn Chain.try_slot(edit self, at: Size, slot: Slot) {
   if Chain.of(slots) is some(changed) { self = changed }
 }
 
-// Holds each activity to its wanted time, from first to last, unless the chain could then no longer
-// be filled.
-pub fn Chain.hold(edit self, wanted: [Session]) {
-  for at in 0..@slots.size {
-    span = time_of(@slots[at].activity, wanted) else continue
-    @try_slot(at, @slots[at].pinned_to(span))
+// Holds each slot to the time that's wanted at its place, from first to last, unless the chain
+// could then no longer be filled.
+pub fn Chain.hold(edit self, wanted: [Span?]) {
+  for at, time in wanted {
+    if time is some(span) { @try_slot(at, @slots[at].pinned_to(span)) }
   }
 }
 

@@ -2,6 +2,7 @@
 // so the best that a sheet can do is to run for as long as it's able.
 import ./calendar { Standing }
 import ./chain { Chain, Session, fits }
+import ./clock { Span }
 import ./demand { Demand, in_common }
 import ./tidying { tidy_wishes }
 
@@ -135,7 +136,7 @@ fn longest_sheet(days: [Demand], first: Size) -> Sheet {
 }
 
 // New bells for one of a sheet's columns, which have the wanted times where they can.
-pub fn retimed(sheet: Sheet, is_friday: Bool, wanted: [Session], days: [Demand]) -> List<Session> {
+pub fn retimed(sheet: Sheet, is_friday: Bool, wanted: [Span?], days: [Demand]) -> List<Session> {
   longest_run(days, sheet.first, sheet.end, is_friday, wanted: wanted).bells
 }
 
@@ -147,7 +148,7 @@ fn longest_run(
   first: Size,
   limit: Size,
   is_friday: Bool,
-  wanted: [Session] = [],
+  wanted: [Span?] = [],
 ) -> Run {
   require first < limit <= days.size
   claim first < result.end <= limit

@@ -1,6 +1,7 @@
 // Keeps the usual bells on special days, for the activities that their entry leaves alone.
 import ./calendar { Calendar }
-import ./chain { Session }
+import ./chain { Session, time_of }
+import ./clock { Span }
 import ./demand { Demand }
 import ./sheets { Sheet, retimed }
 
@@ -10,11 +11,11 @@ pub fn usual_sheet(sheets: [Sheet], at: Size) -> Size? {
   sheets[..at].find_last_where(it => it.standing == :regular)
 }
 
-// For each row, `alone` has the places in the routine of what its entry leaves alone on that date.
+// For each special row, `plain` has the ideal times that it would have without its entry.
 pub fn keep_usual_bells(
   sheets: [Sheet],
   days: [Demand],
-  alone: [List<Size>],
+  plain: [List<Session>],
   calendar: Calendar,
 ) -> List<Sheet> {
   List.filled_by(sheets.size, at => {
@@ -23,8 +24,8 @@ pub fn keep_usual_bells(
     own = calendar.own_count(sheet.standing)
     Sheet {
       ..sheet,
-      weekday: column_like(usual, sheet, false, own, days, alone),
-      friday: column_like(usual, sheet, true, own, days, alone),
+      weekday: column_like(usual, sheet, false, own, days, plain),
+      friday: column_like(usual, sheet, true, own, days, plain),
     }
   })
 }
@@ -36,25 +37,30 @@ fn column_like(
   is_friday: Bool,
   own: Size,
   days: [Demand],
-  alone: [List<Size>],
+  plain: [List<Session>],
 ) -> List<Session> {
-  wanted = usual.bells(is_friday)
-    .filter(it => is_left_alone(it.activity, sheet, is_friday, days, alone))
-    .map(it => Session { activity: own + it.activity, span: it.span })
-  if wanted.is_empty() { sheet.bells(is_friday) } else { retimed(sheet, is_friday, wanted, days) }
+  bells = sheet.bells(is_friday)
+  wanted: List<Span?> = List.filled_by(bells.size, at => {
+    if not is_left_alone(at, sheet, is_friday, own, days, plain) { return none }
+    time_of(bells[at].activity - own, usual.bells(is_friday))
+  })
+
+  if wanted.all(it => it is none) { bells } else { retimed(sheet, is_friday, wanted, days) }
 }
 
+// `at` is a place in the order of the day, which is the same on all of a column's dates.
 fn is_left_alone(
-  activity: Size,
+  at: Size,
   sheet: Sheet,
   is_friday: Bool,
+  own: Size,
   days: [Demand],
-  alone: [List<Size>],
+  plain: [List<Session>],
 ) -> Bool {
   for row in sheet.first..sheet.end {
-    if days[row].is_in_column(sheet.standing, is_friday) and not alone[row].has(activity) {
-      return false
-    }
+    if not days[row].is_in_column(sheet.standing, is_friday) { continue }
+    ideal = days[row].ideal[at]
+    if time_of(ideal.activity - own, plain[row]) != ideal.span { return false }
   }
 
   true

@@ -1,6 +1,6 @@
 // Works out every date in the prayer table: its bells, and the day that they make.
 import ./calendar { Calendar, lists_agree }
-import ./chain { Session, fits, time_of }
+import ./chain { Session, fits }
 import ./day { Day, are_orderly }
 import ./demand { Demand, Leeway, are_near }
 import ./layout { Layout, are_like, is_complete, lay_out }
@@ -239,8 +239,8 @@ pub fn plan_year(school: School) -> Year {
 
   needs = needs_of(school)
   demands = needs.map(need => need.demand)
-  alone = needs.map(need => left_alone_on(need, school))
-  sheets = keep_usual_bells(fewest_sheets(demands), demands, alone, school.calendar)
+  plain = needs.map(need => plain_ideal(need, school))
+  sheets = keep_usual_bells(fewest_sheets(demands), demands, plain, school.calendar)
   year = live_by(sheets, needs, demands, school)
   prove every row, today in year.days { fits(today.day.sessions, needs[row].demand.slots) }
   prove every sheet: Sheet {
@@ -295,14 +295,10 @@ proof fn fit_is_suited(sheet: Sheet, days: [SchoolDay], demands: [Demand], leewa
   claim is_fit(sheet, days, leeway) == suits(sheet, demands)
 }
 
-// The places in the routine of the activities that a special date has at the ideal times that they
-// would have without its entry.
-fn left_alone_on(need: Need, school: School) -> List<Size> {
+// The ideal times that a special date would have without its entry. No other date needs them.
+fn plain_ideal(need: Need, school: School) -> List<Session> {
   if need.occasion.standing is not :special(_) { return [] }
-  own = school.calendar.own_count(need.occasion.standing)
   lay_out(school.activities, need.occasion.kind(), need.prayers).ideal
-    .filter(it => time_of(own + it.activity, need.layout.ideal) == it.span)
-    .map(it => it.activity)
 }
 
 // Gives each date the bells of the sheet that it's on.
