@@ -4,7 +4,8 @@ import ./clashes { Trouble, clashes_in }
 import ./clock { Span }
 import ./example { example_school }
 import ./nights { short_nights }
-import ./notice { notice_for }
+import ./notice { Column, notice_for }
+import ./ties { room_for }
 import ./year { SchoolDay, Year, count_sheets, plan_year }
 
 // The table has twelve dates from 2 February 2027, with Fridays and the start of Ramadan. An entry
@@ -116,6 +117,61 @@ test "each date has the bells and clashes that a school with just its routine wo
       expect troubles(year, row, trouble) == troubles(plain, row, trouble)
     }
   }
+}
+
+// Going by the year with no leeway and the year with no calendar, where each bell is at its ideal.
+fn is_left_alone(id: Int, rows: [Int], ideal: Year, plain: Year) -> Bool {
+  rows.all(row => time_on(ideal.days[row], id) == time_on(plain.days[row], id))
+}
+
+// Whether one bell could be moved to this time on a date, with the others where they are.
+fn could_move(position: Size, to: Span, today: SchoolDay, ideal: SchoolDay, leeway: Int) -> Bool {
+  (activity, prayers) = (today.activities[position], today.day.prayers)
+  at = ideal.day.sessions.find_where(it => it.activity == position) else return false
+  best = ideal.day.sessions[at].span
+  room = room_for(activity, prayers)
+  (to.start - best.start).abs() <= leeway
+    and (to.end - best.end).abs() <= leeway
+    and room.low <= to.start
+    and to.end <= room.high
+    and today.day.sessions[..at].all(it => it.span.end <= to.start)
+    and today.day.sessions[at + 1..].all(it => to.end <= it.span.start)
+}
+
+test "what an entry leaves alone has its usual time, unless it couldn't be moved there" (
+  events: Events,
+  leeway: Leeway,
+) {
+  year = plan_year(school_with(events, leeway))
+  (ideal, plain) = (plan_year(school_with(events, 0)), plan_year(plain_school(0)))
+  for row, today in year.days {
+    if today.occasion.standing is not :special(_) { continue }
+    usual = usual_day(row, year) else continue
+    rows = column_rows(today.sheet else continue, today.occasion.is_friday, year)
+    for bell in today.day.sessions.filter(it => it.activity >= today.own) {
+      id = today.activities[bell.activity].id
+      time = time_on(usual, id) else continue
+      if not is_left_alone(id, rows, ideal, plain) { continue }
+      expect (bell.span == time)
+        == rows.all(it => could_move(bell.activity, time, year.days[it], ideal.days[it], leeway))
+    }
+  }
+}
+
+test "the regular sheets are as they'd be if every entry were a holiday" (
+  events: Events,
+  leeway: Leeway,
+) {
+  holidays = events.map(it => Event { ..it, kind: :holiday })
+  expect regular_sheets(plan_year(school_with(events, leeway)))
+    == regular_sheets(plan_year(school_with(holidays, leeway)))
+}
+
+fn regular_sheets(year: Year) -> List<(Text, List<Column>)> {
+  List
+    .filled_by(year.sheets.size, sheet => sheet)
+    .filter(sheet => year.sheets[sheet].standing == :regular)
+    .map(sheet => (notice_for(sheet, year).dates, notice_for(sheet, year).columns))
 }
 
 test "every short night is listed, unless it begins on a holiday" (events: Events, leeway: Leeway) {
