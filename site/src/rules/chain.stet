@@ -20,6 +20,12 @@ pub data Session { activity: Size, span: Span }
 
 // It's none if the activity isn't among these.
 pub fn time_of(activity: Int, sessions: [Session]) -> Span? {
+  claim if result is some(span) {
+    any session in sessions { session.activity == activity and session.span == span }
+  } else {
+    every session in sessions { session.activity != activity }
+  }
+
   sessions.first_where(it => it.activity == activity)?.span
 }
 
@@ -135,10 +141,37 @@ pub fn Chain.try_slot(edit self, at: Size, slot: Slot) {
   if Chain.of(slots) is some(changed) { self = changed }
 }
 
+// Any wanted time that the rival has, ours has too, unless the rival gave up an earlier one for it.
+pub spec fn keep_as_much(ours: [Session], rival: [Session], wanted: [Span?]) -> Bool {
+  wanted.size <= ours.size == rival.size and every at in 0..wanted.size {
+    wanted[at] != rival[at].span or wanted[at] == ours[at].span or any earlier in 0..at {
+      wanted[earlier] == ours[earlier].span and wanted[earlier] != rival[earlier].span
+    }
+  }
+}
+
 // Holds each slot to the time that's wanted at its place, from first to last, unless the chain
 // could then no longer be filled.
 pub fn Chain.hold(edit self, wanted: [Span?]) {
+  require wanted.size <= @slots.size
+  claim every ours: List<Session> {
+    if fits(ours, @slots) { fits(ours, old @slots) }
+  }
+
+  claim every ours: List<Session>, rival: List<Session> {
+    if fits(ours, @slots) and fits(rival, old @slots) { keep_as_much(ours, rival, wanted) }
+  }
+
   for at, time in wanted {
+    invariant @slots.size == old @slots.size and every place, slot in old @slots {
+      @slots[place] == slot
+        or (place < at and wanted[place] is some(span) and @slots[place] == slot.pinned_to(span))
+    }
+
+    invariant every ours: List<Session>, rival: List<Session> {
+      if fits(ours, @slots) and fits(rival, old @slots) { keep_as_much(ours, rival, wanted[..at]) }
+    }
+
     if time is some(span) { @try_slot(at, @slots[at].pinned_to(span)) }
   }
 }

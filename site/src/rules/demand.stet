@@ -25,6 +25,7 @@ pub spec fn are_near(bells: [Session], ideal: [Session], leeway: Int) -> Bool {
 
 pub fn Demand.new(layout: Layout, standing: Standing, is_friday: Bool, leeway: Leeway) -> Demand {
   claim result.standing == standing and result.is_friday == is_friday
+  claim result.ideal == layout.ideal
   claim every bells: List<Session> {
     fits(bells, result.slots)
       == (fits(bells, layout.slots) and are_near(bells, layout.ideal, leeway))

@@ -8,7 +8,7 @@ import ./day { Block, Use }
 import ./legend { Tone, name_of, tone_of }
 import ./prayers { Prayer }
 import ./routine { service_for }
-import ./usual { usual_sheet }
+import ./usual { is_usual_for, usual_sheet }
 import ./year { SchoolDay, Year }
 
 // A bell is rung at the same time every day. An adhan or lights out may move between two times.
@@ -71,6 +71,39 @@ spec fn Column.tells(self, today: SchoolDay) -> Bool {
     }
 }
 
+// The regular day has this bell, for the same activity of the routine, with the same start and end.
+spec fn Line.is_rung_on(self, regular: SchoolDay, own: Size) -> Bool {
+  any session in regular.day.sessions {
+    @use is :activity(position)
+      and position == own + session.activity
+      and @when == :rung(session.span)
+  }
+}
+
+// Just the bells that the regular day doesn't have are marked.
+spec fn are_marked_against(lines: [Line], regular: SchoolDay, own: Size) -> Bool {
+  every line in lines {
+    line.has_changed == (line.use is :activity(_) and not line.is_rung_on(regular, own))
+  }
+}
+
+spec fn is_in_usual_column(day: SchoolDay, sheet: Size, is_friday: Bool, year: Year) -> Bool {
+  day.sheet is some(usual)
+    and is_usual_for(usual, sheet, year.sheets)
+    and day.occasion.is_friday == is_friday
+}
+
+// A special sheet's marks are true of every date in its usual column. With no such date, it has
+// none.
+spec fn Column.is_marked_truly(self, sheet: Size, year: Year) -> Bool {
+  own = year.calendar.own_count(year.sheets[sheet].standing)
+  (every day in year.days {
+    if is_in_usual_column(day, sheet, @is_friday, year) { are_marked_against(@lines, day, own) }
+  })
+    and ((any day in year.days { is_in_usual_column(day, sheet, @is_friday, year) })
+      or every line in @lines { not line.has_changed })
+}
+
 pub fn notice_for(sheet: Size, year: Year) -> Notice {
   require sheet < year.sheets.size
   spec first = year.sheets[sheet].first
@@ -91,6 +124,14 @@ pub fn notice_for(sheet: Size, year: Year) -> Notice {
   }
 
   claim every entry in result.exceptions { year.calendar.entries.has(entry) }
+
+  claim every usual: Size {
+    (result.usual == usual) == is_usual_for(usual, sheet, year.sheets)
+  }
+
+  claim if year.sheets[sheet].standing is :special(_) {
+    every column in result.columns { column.is_marked_truly(sheet, year) }
+  }
 
   var columns = List<Column>()
   if column_for(sheet, false, year) is some(weekdays) { columns.push(weekdays) }
@@ -159,6 +200,10 @@ fn column_for(sheet: Size, is_friday: Bool, year: Year) -> Column? {
     }
   }
 
+  claim if result is some(column) and year.sheets[sheet].standing is :special(_) {
+    column.is_marked_truly(sheet, year)
+  }
+
   days = span_of(sheet, year).filter(it => it.sheet == sheet and it.occasion.is_friday == is_friday)
   first = try days.first()
   lines = lines_for(days, day_to_compare(sheet, is_friday, year))
@@ -174,6 +219,15 @@ fn column_for(sheet: Size, is_friday: Bool, year: Year) -> Column? {
 // A date whose bells a column's marks compare with. A regular sheet looks back as far as it must
 // for such a column, but a special one looks only at its usual sheet.
 fn day_to_compare(sheet: Size, is_friday: Bool, year: Year) -> read SchoolDay? {
+  require sheet < year.sheets.size
+  claim if year.sheets[sheet].standing is :special(_) {
+    if result is some(found) {
+      year.days.has(found) and is_in_usual_column(found, sheet, is_friday, year)
+    } else {
+      every day in year.days { not is_in_usual_column(day, sheet, is_friday, year) }
+    }
+  }
+
   if year.sheets[sheet].standing == :regular {
     return year.days[..year.sheets[sheet].first].last_where(
       it => it.occasion.standing == :regular and it.occasion.is_friday == is_friday
@@ -204,12 +258,23 @@ fn lines_for(days: [SchoolDay], before: read SchoolDay?) -> List<Line> {
   }
 
   claim any line in result { line.use == :sleep }
+  claim if before is some(regular) {
+    are_marked_against(result, regular, days[0].own)
+  } else {
+    every line in result { not line.has_changed }
+  }
 
   first = days[0]
   var lines = List<Line>()
   for at, block in first.day.blocks {
     invariant every line in lines {
       every today in days { line.is_true_of(today) }
+    }
+
+    invariant if before is some(regular) {
+      are_marked_against(lines, regular, first.own)
+    } else {
+      every line in lines { not line.has_changed }
     }
 
     invariant every done in first.day.blocks[..at] {
@@ -245,7 +310,7 @@ fn bell_line(block: Block, position: Size, today: SchoolDay, before: read School
 
 // A prayer isn't rung by the sheet, so its line only says between what times it's called.
 fn prayer_line(prayer: Prayer, days: [SchoolDay]) -> Line {
-  claim result.use == :prayer(prayer)
+  claim result.use == :prayer(prayer) and not result.has_changed
   claim every today in days { result.when.includes(today.day.prayers.times.at(prayer)) }
 
   var names = List<Text>()

@@ -1,7 +1,7 @@
 // Divides the year among as few bell sheets as can be. Bells that suit some days suit any of them,
 // so the best that a sheet can do is to run for as long as it's able.
 import ./calendar { Standing }
-import ./chain { Chain, Session, fits }
+import ./chain { Chain, Session, fits, keep_as_much }
 import ./clock { Span }
 import ./demand { Demand, in_common }
 import ./tidying { tidy_wishes }
@@ -135,8 +135,28 @@ fn longest_sheet(days: [Demand], first: Size) -> Sheet {
   Sheet { standing, first, end: last + 1, weekday: fewer.bells, friday: fridays.bells }
 }
 
+// Of all the bells that would serve this column, none have more of the wanted times than these.
+pub spec fn serve_best(
+  bells: [Session],
+  wanted: [Span?],
+  days: [Demand],
+  first: Int,
+  end: Int,
+  standing: Standing,
+  is_friday: Bool,
+) -> Bool {
+  (every row in first..end { not days[row].is_in_column(standing, is_friday) })
+    or every rival: List<Session> {
+      if serves(rival, days, first, end, standing, is_friday) { keep_as_much(bells, rival, wanted) }
+    }
+}
+
 // New bells for one of a sheet's columns, which have the wanted times where they can.
 pub fn retimed(sheet: Sheet, is_friday: Bool, wanted: [Span?], days: [Demand]) -> List<Session> {
+  proved require suits(sheet, days)
+  claim serves(result, days, sheet.first, sheet.end, sheet.standing, is_friday)
+  claim serve_best(result, wanted, days, sheet.first, sheet.end, sheet.standing, is_friday)
+
   longest_run(days, sheet.first, sheet.end, is_friday, wanted: wanted).bells
 }
 
@@ -153,6 +173,7 @@ fn longest_run(
   require first < limit <= days.size
   claim first < result.end <= limit
   claim serves(result.bells, days, first, result.end, days[first].standing, is_friday)
+  claim serve_best(result.bells, wanted, days, first, result.end, days[first].standing, is_friday)
   claim result.end == limit or every bells: List<Session> {
     not serves(bells, days, first, result.end + 1, days[first].standing, is_friday)
   }

@@ -1,15 +1,18 @@
 // Works out every date in the prayer table: its bells, and the day that they make.
 import ./calendar { Calendar, lists_agree }
-import ./chain { Session, fits }
+import ./chain { Session, fits, keep_as_much, time_of }
+import ./clock { Span }
 import ./day { Day, are_orderly }
 import ./demand { Demand, Leeway, are_near }
 import ./layout { Layout, are_like, is_complete, lay_out }
 import ./prayers { PrayerDay, PrayerTimes }
 import ./routine { Activity, DayKind }
 import ./school { Occasion, School, is_occasion_of }
-import ./sheets { Sheet, are_in_order, cover, fewest_sheets, suits }
+import ./sheets { Sheet, are_in_order, cover, fewest_sheets, serve_best, serves, suits }
 import ./ties { obeys }
-import ./usual { keep_usual_bells }
+import ./usual {
+  are_wanted, follows_its_usual, is_like, is_usual_for, keep_usual_bells, keeps_its_ideal,
+}
 
 // A session's `activity` is a place in its own day's `activities`, of which the first `own` are a
 // special entry's. `sheet` is the place in the year's sheets of the one that's on the wall that
@@ -207,6 +210,67 @@ spec fn is_planned(today: SchoolDay, school: School, row: Int) -> Bool {
     and today.ideal == lay_out(today.activities, today.occasion.kind(), today.day.prayers).ideal
 }
 
+spec fn SchoolDay.shares_column(self, other: SchoolDay) -> Bool {
+  @sheet == other.sheet and @occasion.is_friday == other.occasion.is_friday
+}
+
+// What's at this place in the order of the day has the ideal times that it would without the entry.
+spec fn SchoolDay.leaves_alone(self, at: Int, school: School) -> Bool {
+  plain = lay_out(school.activities, @occasion.kind(), @day.prayers).ideal
+  time_of(@ideal[at].activity - @own, plain) == @ideal[at].span
+}
+
+// The time that the day's bell at this place should have. It's the one in the usual column, if the
+// activity is there and the entry leaves it alone on every date of this day's column.
+spec fn usual_time(
+  at: Int,
+  today: SchoolDay,
+  usual: Sheet,
+  days: [SchoolDay],
+  school: School,
+) -> Span? {
+  is_alone = every other in days {
+    not other.shares_column(today) or other.leaves_alone(at, school)
+  }
+
+  if not is_alone { return none }
+  time_of(today.ideal[at].activity - today.own, usual.bells(today.occasion.is_friday))
+}
+
+spec fn would_do_for_column(
+  bells: [Session],
+  today: SchoolDay,
+  days: [SchoolDay],
+  leeway: Int,
+) -> Bool {
+  every other in days {
+    not other.shares_column(today)
+      or would_do(bells, other.ideal, other.activities, other.day.prayers, leeway)
+  }
+}
+
+// The day has each usual time that any bells for its column could, without losing an earlier one.
+spec fn keeps_usual_times(
+  today: SchoolDay,
+  usual: Sheet,
+  days: [SchoolDay],
+  school: School,
+) -> Bool {
+  opaque
+  ours = today.day.sessions
+  every rival: List<Session> {
+    if would_do_for_column(rival, today, days, school.leeway) {
+      rival.size == ours.size == today.ideal.size and every at in 0..ours.size {
+        time = usual_time(at, today, usual, days, school)
+        time != rival[at].span or time == ours[at].span or any earlier in 0..at {
+          kept = usual_time(earlier, today, usual, days, school)
+          kept == ours[earlier].span and kept != rival[earlier].span
+        }
+      }
+    }
+  }
+}
+
 pub fn plan_year(school: School) -> Year {
   claim result.days.size == school.table.rows.size
   claim result.routine == school.activities and result.calendar == school.calendar
@@ -237,10 +301,19 @@ pub fn plan_year(school: School) -> Year {
     }
   }
 
+  claim every today in result.days {
+    every at, usual in result.sheets {
+      if today.sheet is some(sheet) and is_usual_for(at, sheet, result.sheets) {
+        keeps_usual_times(today, usual, result.days, school)
+      }
+    }
+  }
+
   needs = needs_of(school)
   demands = needs.map(need => need.demand)
   plain = needs.map(need => plain_ideal(need, school))
-  sheets = keep_usual_bells(fewest_sheets(demands), demands, plain, school.calendar)
+  fewest = fewest_sheets(demands)
+  sheets = keep_usual_bells(fewest, demands, plain, school.calendar)
   year = live_by(sheets, needs, demands, school)
   prove every row, today in year.days { fits(today.day.sessions, needs[row].demand.slots) }
   prove every sheet: Sheet {
@@ -251,6 +324,16 @@ pub fn plan_year(school: School) -> Year {
 
   prove every rival: List<Sheet> {
     would_all_do(rival, year.days, school) == cover(rival, demands, demands.size)
+  }
+
+  prove every row, today in year.days { is_asked_by(today, demands[row], plain[row], school) }
+  prove every row in 0..year.days.size, usual in 0..fewest.size, at in 0..fewest.size {
+    if year.days[row].sheet == at and is_usual_for(usual, at, year.sheets) {
+      keeps_usual_times(year.days[row], year.sheets[usual], year.days, school)
+    }
+  } by {
+    prove is_usual_for(usual, at, fewest) and year.sheets[usual] == fewest[usual]
+    following_keeps_usual_times(row, at, usual, year, fewest, demands, plain, school)
   }
 
   year
@@ -293,6 +376,110 @@ proof fn fit_is_suited(sheet: Sheet, days: [SchoolDay], demands: [Demand], leewa
   }
 
   claim is_fit(sheet, days, leeway) == suits(sheet, demands)
+}
+
+// The demand and the plain ideal times are this day's.
+spec fn is_asked_by(today: SchoolDay, demand: Demand, plain: [Session], school: School) -> Bool {
+  demand.is_in_column(today.occasion.standing, today.occasion.is_friday)
+    and demand.ideal == today.ideal
+    and (today.occasion.standing is not :special(_)
+      or plain == lay_out(school.activities, today.occasion.kind(), today.day.prayers).ideal)
+    and every bells: List<Session> {
+      fits(bells, demand.slots)
+        == would_do(bells, today.ideal, today.activities, today.day.prayers, school.leeway)
+    }
+}
+
+proof fn following_keeps_usual_times(
+  row: Size,
+  at: Size,
+  usual: Size,
+  year: Year,
+  fewest: [Sheet],
+  demands: [Demand],
+  plain: [List<Session>],
+  school: School,
+) {
+  require row < year.days.size and demands.size == year.days.size and plain.size == year.days.size
+  require at < fewest.size and year.days[row].sheet == at and year.calendar == school.calendar
+  require every other, day in year.days { is_asked_by(day, demands[other], plain[other], school) }
+
+  spec (ours, sheet) = (year.sheets[at], fewest[at])
+
+  require (ours.standing, ours.first, ours.end) == (sheet.standing, sheet.first, sheet.end)
+  require suits(sheet, demands) and is_usual_for(usual, at, fewest)
+  require follows_its_usual(ours, at, fewest, demands, plain, school.calendar)
+
+  claim keeps_usual_times(year.days[row], fewest[usual], year.days, school)
+
+  own = year.days[row].own
+  prove own == school.calendar.own_count(sheet.standing)
+  prove is_like(ours.weekday, fewest[usual], sheet, false, own, demands, plain)
+  prove is_like(ours.friday, fewest[usual], sheet, true, own, demands, plain)
+  like_keeps_usual_times(row, fewest[usual], sheet, year.days, demands, plain, school)
+}
+
+proof fn like_keeps_usual_times(
+  row: Size,
+  usual: Sheet,
+  sheet: Sheet,
+  days: [SchoolDay],
+  demands: [Demand],
+  plain: [List<Session>],
+  school: School,
+) {
+  require row < days.size and demands.size == days.size and plain.size == days.size
+
+  spec today = days[row]
+  spec is_friday = today.occasion.is_friday
+
+  require sheet.standing is :special(_) and suits(sheet, demands)
+  require every at, day in days { is_asked_by(day, demands[at], plain[at], school) }
+  require every at, other in days {
+    (other.sheet == today.sheet) == sheet.is_for(at, other.occasion.standing)
+      and (other.sheet != today.sheet or other.own == today.own)
+  }
+
+  require is_like(today.day.sessions, usual, sheet, is_friday, today.own, demands, plain)
+
+  claim keeps_usual_times(today, usual, days, school)
+
+  prove every at, other in days {
+    other.shares_column(today)
+      == (sheet.first <= at < sheet.end and demands[at].is_in_column(sheet.standing, is_friday))
+  }
+
+  prove every other in days {
+    if other.shares_column(today) { other.ideal.size == today.ideal.size }
+  }
+
+  prove every at in 0..today.ideal.size {
+    keeps_its_ideal(at, sheet, is_friday, today.own, demands, plain) == every other in days {
+      not other.shares_column(today) or other.leaves_alone(at, school)
+    }
+  }
+
+  prove every rival: List<Session> {
+    would_do_for_column(rival, today, days, school.leeway)
+      == serves(rival, demands, sheet.first, sheet.end, sheet.standing, is_friday)
+  }
+
+  prove every wanted: List<Span?> {
+    if are_wanted(wanted, usual, sheet, is_friday, today.own, demands, plain)
+        and serve_best(
+          today.day.sessions, wanted, demands, sheet.first, sheet.end, sheet.standing, is_friday,
+        ) {
+      keeps_usual_times(today, usual, days, school)
+    }
+  } by {
+    prove wanted.size == today.ideal.size
+      and every at in 0..wanted.size { wanted[at] == usual_time(at, today, usual, days, school) }
+    prove every rival: List<Session> {
+      if would_do_for_column(rival, today, days, school.leeway) {
+        rival.size == wanted.size and keep_as_much(today.day.sessions, rival, wanted)
+      }
+    }
+  }
 }
 
 // The ideal times that a special date would have without its entry. No other date needs them.
@@ -413,6 +600,7 @@ spec fn is_met_by(need: Need, today: SchoolDay) -> Bool {
 spec fn is_sound(need: Need, school: School, row: Int) -> Bool {
   is_as_entered(need.prayers, need.occasion, school, row)
     and need.layout.ideal == lay_out(need.activities, need.occasion.kind(), need.prayers).ideal
+    and need.demand.ideal == need.layout.ideal
     and is_livable(need)
     and (every bells: List<Session> {
       fits(bells, need.demand.slots)
