@@ -145,6 +145,31 @@ pub fn notice_for(sheet: Size, year: Year) -> Notice {
   }
 }
 
+// Whoever sees no mark on a special sheet's bell isn't misled: on the usual dates, one of that name
+// is rung at those times.
+pub proof fn no_mark_is_no_surprise(
+  year: Year,
+  sheet: Size,
+  today: SchoolDay,
+  usual: SchoolDay,
+  column: Column,
+  line: Line,
+) {
+  require year.days.has(today) and today.sheet == sheet and column.tells(today)
+  require year.days.has(usual) and is_in_usual_column(usual, sheet, column.is_friday, year)
+  require column.is_marked_truly(sheet, year) and column.lines.has(line)
+  claim line.has_changed or line.use is not :activity(_) or any session in usual.day.sessions {
+    line.when == :rung(session.span)
+      and usual.activities.get(session.activity)?.title() == line.name
+  }
+
+  prove usual.activities == year.routine and line.is_true_of(today)
+  prove line.has_changed or line.use is not :activity(_) or line.is_rung_on(usual, today.own)
+  prove every at, activity in year.routine {
+    today.activities[today.own + at].title() == activity.title()
+  }
+}
+
 // From the sheet's first date to its last, with any that it skips.
 fn span_of(sheet: Size, year: Year) -> [SchoolDay] {
   year.days[year.sheets[sheet].first..year.sheets[sheet].end]
