@@ -138,6 +138,8 @@ fn admit(ranked: [Size], activities: [Activity], kind: DayKind, prayers: PrayerD
   var chain = Chain.empty()
   for done, position in ranked {
     invariant every slot in chain.slots { ranked[..done].has(slot.activity) }
+
+    // Whatever found no room earlier still has none.
     invariant every earlier in ranked[..done] {
       is_settled(earlier, chain.slots, activities, prayers)
     }

@@ -135,7 +135,7 @@ fn longest_sheet(days: [Demand], first: Size) -> Sheet {
   Sheet { standing, first, end: last + 1, weekday: fewer.bells, friday: fridays.bells }
 }
 
-// Of all the bells that would serve this column, none have more of the wanted times than these.
+// No bells that would serve this column have another wanted time without losing an earlier one.
 pub spec fn serve_best(
   bells: [Session],
   wanted: [Span?],
