@@ -106,9 +106,9 @@ MISTAKES = [
      ".filter(it => it.sheet == sheet and it.occasion", ".filter(it => it.occasion", tests("views/bell_sheets")),
     ("a sheet doesn't name a holiday that it spans", "rules/notice",
      "it => first.day_number() <", "it => it.kind == :special and first.day_number() <", proof("exceptions_to")),
-    ("a special sheet has marks", "rules/notice",
-     "if first.occasion.standing == :regular {", "if first.occasion.standing is not :holiday(_) {",
-     tests("rules/school")),
+    ("a special sheet's marks look back past its usual sheet", "rules/notice",
+     "if year.sheets[sheet].standing == :regular {", "if year.sheets[sheet].standing is not :holiday(_) {",
+     tests("rules/usual")),
     ("a regular sheet's marks compare with a special one", "rules/notice",
      "it => it.occasion.standing == :regular and ", "it => ", tests("views/bell_sheets")),
     ("a special day's night isn't counted", "rules/nights",
@@ -119,6 +119,23 @@ MISTAKES = [
      "entry.dropped.max() else 0", "0", proof("site/src/rules/editing.stet")),
     ("a backup's drops keep their old ids", "rules/editing",
      "renumbered.activities[position].id", "school.activities[position].id", tests("rules/editing")),
+    # The usual bells.
+    ("the first regular sheet is taken for the usual one", "rules/usual",
+     "sheets[..sheet].find_last_where(", "sheets[..sheet].find_where(", proof("usual_sheet")),
+    ("a Friday keeps a weekday's bells", "rules/usual",
+     "time_of(bells[at].activity - own, usual.bells(is_friday))",
+     "time_of(bells[at].activity - own, usual.weekday)", proof("column_like")),
+    ("only a column's first date says what's left alone", "rules/usual",
+     "!= ideal.span { return false }", "!= ideal.span { return false } else { break }", tests("rules/usual")),
+    ("without its entry, a date has the ordinary routine", "rules/year",
+     "lay_out(school.activities, need.occasion.kind(),", "lay_out(school.activities, :ordinary,",
+     tests("rules/school")),
+    ("the later of two usual bells is kept", "rules/chain",
+     "for at, time in wanted {", "for at, time in reverse wanted {", tests("rules/usual")),
+    ("a bell that only ends at another time has no mark", "rules/notice",
+     "it.span == block.span", "it.span.start == block.span.start", proof("lines_for")),
+    ("the footer names the sheet just before", "views/paper",
+     "sheet {usual + 1}.", "sheet {max(usual + 1, sheet)}.", tests("views/bell_sheets")),
     # The paste.
     ("doubtful headings are let through", "rules/pasting",
      "if @doubt is some(problem) {", "if @doubt is some(problem) and times.size == 99 {", tests("rules/pasting")),
