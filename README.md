@@ -74,8 +74,16 @@ These are proved, for any table, routine and calendar, of the plan that the page
   their names and at their times, and no others. Each adhan, and lights out, is within the range on
   its line, and whatever is left out is named. It's only tested that the lines are in order and
   don't repeat, that a range is no wider than it need be, and that nothing else is named as left
-  out. So are the prayers' names, the columns' titles, a special sheet's name, the ● marks, and
-  writing times and dates as text.
+  out. So are the prayers' names, the columns' titles, a special sheet's name, a regular sheet's ●
+  marks, and writing times and dates as text.
+- **What an entry leaves alone keeps its usual bell,** unless no bells that keep the rules above
+  could have it, along with the usual bells that were kept earlier in the day. How the other
+  activities are timed is only tested, as is that a column with no usual one stays as it was.
+- **Keeping the usual bells changes no regular sheet's bells, and no sheet's number or dates.** That's
+  proved of the step that keeps them, `keep_usual_bells` in usual.stet.
+- **On a special sheet, a bell has a ● just when the usual column doesn't have it** for that activity,
+  with the same start and end. So one without a ● has the name and times of a bell on each of that
+  column's dates. With no usual column there's no mark. The footer is only tested.
 - **No two entries share a date,** and they're in date order. An entry is refused just when its name
   is blank, its dates are backwards or it shares one, and then the calendar is unchanged. A new
   activity never gets an id that an entry drops. That a drop outlasts an edit, a variation or a
@@ -133,12 +141,13 @@ columns are compared with each other, and so are their other columns.
 
 The ticket left these open:
 
-- **A usual bell gives way to the rules above.** The usual sheet wasn't made for the special dates, so
-  on one of them its bell may run into a prayer, be beyond the leeway, or leave another activity no
-  time that it may have. That activity is then timed like the others, and has a ●.
+- **A usual bell gives way to the prayers, the ties and the leeway.** The usual sheet wasn't made for
+  the special dates, so on one of them its bell may run into a prayer, be beyond the leeway, or leave
+  another activity no time that it may have. Its activity is then timed like the others, and has a ●.
+  An activity that may shorten does so, within the leeway, to let a usual bell stay.
 - If either of two usual bells could be kept, but not both, the earlier in the day is.
 - As on the regular sheets, a variation is an activity of its own. So is one that the entry adds,
-  even with the name and times of one that it drops. Each has a ● unless it's in the usual column.
+  which has a ● even with the name and times of one that it drops.
 
 ## Where the brief was silent
 
