@@ -32,15 +32,20 @@ or a change in another tab. Text in the paste box isn't saved, and opening a CSV
 These are proved, for any table, routine and calendar, of the plan that the page draws from
 (`plan_year` in site/src/rules/year.stet, and the files beside it). Each says where its proof stops.
 
+A date's **ideal times** are those that its activities would have if it had a sheet to itself. Several
+rules go by them. Choosing them is only tested, as are the order of the day and which activity gives
+way when time is short.
+
 - **Prayer times are never moved.** Each day has the times in its row of the table. A paste that's
   accepted gives one row for each line that has a readable time, in order, made of that line's own
-  times. Reading a time or a date, choosing which time is which prayer's, and refusing a doubtful
-  line are only tested.
-- **Each row has its own date,** and is a Friday, a fast or the eve of one just when that date is.
-  The estimate of when Ramadan begins, and which day of it a date is, are only tested.
+  times. Reading a time, choosing which is which prayer's, choosing the dates and refusing a doubtful
+  line are only tested, so check the dates and the first row that are read back.
+- **The rows' dates follow on from the first,** and a row is a Friday, a fast or the eve of one just
+  when its date is. The estimate of when Ramadan begins, and which day of it a date is, are only tested.
 - **Each date has the activities that the calendar gives it.** A holiday has none. A special date has
   its entry's own, and then those of the routine that aren't dropped. Any other has the routine.
-- **An entry never changes the activities or ideal times of a date outside it.**
+- **An entry never changes the activities or ideal times of a date outside it.** It can still move
+  that date's printed bells, within the leeway, and change the sheets' dates and numbers.
 - **No activity overlaps a prayer's reserved time,** on any date, special days included. A prayer has
   the minutes that were chosen, unless they run into a neighboring prayer's. Those are Jumu’ah's on
   a Friday, and Tarawih's on the eve of a fast.
@@ -49,48 +54,49 @@ These are proved, for any table, routine and calendar, of the plan that the page
   only tested.
 - **An activity that's due takes place once, or is listed as a clash,** and one that isn't due stays
   away. It's never left out while the day has free time, where it may be, that's long enough for it.
-  It's listed as having no room only for dates on which it's left out. Which activity gives way, and
-  the order of the day, are only tested.
-- **Every date on which an activity is found to be moved is listed,** and no other, and it's never
-  also one with no room. A move is always found if an activity on the clock, set wholly beyond the
-  prayer and its pause, comes between the prayer and what's tied to it, as "Ready for bed" does
-  between Isya and a late study. Finding the other moves, and finding no false ones, are only
-  tested, against a plain model.
+  It's listed as having no room only for dates on which it's left out.
+- **Every move that's found is listed,** on just its own dates, and never as "no room" too. One kind
+  is always found: an activity goes past one on the clock that's set wholly beyond its prayer and
+  pause, as when a study that's tied to Isya runs after "Ready for bed". Finding the other moves, and
+  finding no false ones, are only tested.
 - **Each day adds up to exactly twenty-four hours** of prayers, activities, free time and sleep, with
   no gap and no overlap. Telling sleep from free time on the dial, and the totals by kind, are only
   tested.
-- **Every date that falls short of the chosen sleep is listed,** and no other, with the day's rest
-  added just when it counts. That includes the table's last night, which ends as is said below.
-  Just the nights that begin on a holiday aren't counted. The night before one ends where Subuh's
-  reserved time begins, though for a holiday that begins just after the table, that's only tested.
+- **Every date that falls short of the chosen sleep is listed,** and no other. A date's sleep is the
+  night that begins on it, plus that date's rest if rest counts. So a rest after midnight is added
+  to the next night, and not to the one that it's in. The table's last night is counted, and ends as
+  is said below. A night that begins on a holiday isn't. The night before a holiday ends where
+  Subuh's reserved time begins, which is only tested for a holiday that begins just after the table.
 - **A holiday is on no sheet, and every other date is served by exactly one.** A sheet serves only
   regular dates, or only one entry's, and begins and ends on dates that it serves. It names as
   exceptions the entries of all the other dates that it spans, and none that has a date that it serves.
 - **Every bell is within the chosen leeway of its ideal time, and no fewer sheets would do,** given
   each day's activities, their order and their ideal times. Each sheet runs as long as it can, and
-  they're numbered by first date. Choosing those ideal times is only tested, as are rounding the
-  bells and the counts that are shown beside each leeway.
+  they're numbered by first date. Rounding the bells, and the counts that are shown beside each
+  leeway, are only tested.
 - **A sheet is true of every date that it serves.** That date's column has all of its activities, by
   their names and at their times, and no others. Each adhan, and lights out, is within the range on
-  its line, and whatever is left out is named. It's only tested that the lines are in order and
-  don't repeat, that a range is no wider than it need be, and that nothing else is named as left
-  out. So are the prayers' names, the columns' titles, a special sheet's name, a regular sheet's ●
-  marks, and writing times and dates as text.
-- **What an entry leaves alone keeps its usual bell,** unless no bells that keep the rules above
-  could have it, along with the usual bells that were kept earlier in the day. How the other
-  activities are timed is only tested, as is that a column with no usual one stays as it was.
+  its line, and whatever has no room is named. It's only tested that the lines are in order and
+  don't repeat, that a range is no wider than it need be, and that nothing else is said to have no
+  room. The prayers' names, the columns' titles, a special sheet's name, a regular sheet's ● marks,
+  and writing times and dates as text are only tested too.
+- **What a special entry leaves alone keeps its usual bell where it can.** That's its bell in the same
+  column of the last regular sheet that begins earlier. It's given up only if keeping it would break
+  a rule above, such as a reserved time or any bell's leeway, or cost a usual bell earlier in the day.
+  That can happen even if the entry changes nothing. How the other activities are timed is only
+  tested, as is that a column with no usual one stays as it was.
 - **Keeping the usual bells changes no regular sheet's bells, and no sheet's number or dates.** That's
   proved of the step that keeps them, `keep_usual_bells` in usual.stet.
-- **On a special sheet, a bell has a ● just when the usual column doesn't have it** for that activity,
-  with the same start and end. So one without a ● has the name and times of a bell on each of that
-  column's dates. With no usual column there's no mark. The footer is only tested.
+- **On a special sheet, an activity has a ● just when the usual column doesn't have it** with the
+  same start and end. With no usual column there's no mark. A sheet with no ● can still differ from
+  the usual one, since lights out and the adhans are never marked, and what's dropped has no line.
+  The footer is only tested.
 - **No two entries share a date,** and they're in date order. An entry is refused just when its name
   is blank, its dates are backwards or it shares one, and then the calendar is unchanged. A new
-  activity never gets an id that an entry drops. That a drop outlasts an edit, a variation or a
-  backup is only tested.
-
-It's also proved that the one function that puts a backup or the example in place of the school is
-only called after a yes to a question. What that question says is only tested.
+  activity never takes over the drop of one that was removed. That a drop outlasts an edit, a
+  variation or a backup is only tested.
+- **A backup or the example replaces the school only after a yes to a question.** That's proved of the
+  step that they share, `replace_school` in backup.stet. What the question says is only tested.
 
 The proofs say nothing of a calculation that panics. They rely on the limits in the types, such as
 that a day's five times are in order or that entries don't overlap, and those are checked whenever a
