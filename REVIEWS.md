@@ -62,3 +62,58 @@ minutes on the clock from 01:15. Rest counts as sleep already.
    the 365 dates, such an entry moves another date's bells.
 
 I left out the limits under "Where the brief was silent" that the owner has already chosen to keep.
+
+## 9 January 2027, second review, of 8a15307
+
+I tried the built page in Chromium, where the first review hadn't looked. The code is the same, so
+that review's bugs and questions still stand.
+
+- 160 generated schools of 20 days, with calendars, other reserved times and a corrected Ramadan,
+  against a separate model of README.md's rules: the ideal times, the order of the day, who gives way,
+  "Moved", the dial, the band, the totals, each night's sleep but the last, and the regular sheets' ●
+  marks. None was wrong.
+- Reordering the lists by mouse and by keyboard, and dragging along the band and off its end.
+- CSV files: two months in either order, byte order marks, other encodings and line ends, AM and PM,
+  decimal times, Arabic headings, and files that aren't tables. None was misread.
+- Numbers out of range, entries in the years 27 and 9999, a calendar of two pages, and scrolling
+  through all the short dates.
+- Storage that's blocked or cut short, a school and a backup from before the calendar, and coming
+  back by the Back button after another tab's change. Nothing was lost without a warning.
+- Arabic and emoji names, and a phone's screen in dark mode.
+- Two years with 150 activities. An edit took about a second, and opening the bell sheets about 3.
+
+### Bugs
+
+**1. Reordering Friday's list changes the other days' bells, and dragging back doesn't restore them.**
+In the example, choose Friday, open Qailulah nap and press "Vary on Fridays". Then, still in Friday's
+list, drag Lunch down one place, below Friday's own nap.
+
+- *Right:* only Fridays change. README.md says that varying gives one kind of day its own copy, and
+  Lunch passed nothing but that copy. Dragging the nap up above Lunch gives the very same Friday list,
+  and does change only the 49 Fridays.
+- *Seen:* all 286 ordinary days change too, with no word of it. On Saturday 9 January, Lunch goes from
+  12:15–12:45 to 13:00–13:30, after the nap. Drag Lunch back up, and Fridays are as they were, but
+  the 286 days keep the late lunch.
+- It needs no variation. In the fresh example's Ramadan list, drag Evening study above Iftar dinner.
+  No date in Ramadan changes, and all 335 others do. On 9 January, Dinner goes from 19:35–20:00 to
+  20:40–21:00.
+
+**2. An entry's name in Arabic script breaks up its dates on the printed sheet.** In the example, add
+a holiday from 16 to 19 May with this name (Idul Adha), and look at sheet 8:
+
+    عيد الأضحى
+
+- *Right:* from left to right, "Except NAME, 16 May – 19 May 2027", as with any other name.
+- *Seen:* "Except 16 ,NAME May – 19 May 2027", on the screen and in the print layout. The first day
+  is cut off from its month, so what follows the name is "May – 19 May 2027". A one-day entry gives
+  "Except 15 ,NAME August 2027". It shows only in a picture, since the page's text is in order.
+
+### For the owner to decide
+
+1. **Should a regular sheet keep the bells that needn't change?** The fewest sheets are proved, but
+   each is timed afresh. The example's sheet for 7 February is needed only for Tarawih, yet it also
+   moves four earlier bells: Wake from 03:40 to 03:45, Lunch from 12:15 to 12:14, the nap from 12:45
+   to 12:44, and Kitab kuning from 15:30 to 15:25. All four would have fitted as they were. SPEC.md
+   asks for schedules that change as seldom as they can, and special sheets now do keep theirs.
+2. **Should a CSV file that isn't UTF-8 be read?** A Windows-1252 one, as Excel saves, is refused with
+   "That isn't a text file" for one ° in its title. So is UTF-16. The message does say to paste instead.
