@@ -362,6 +362,37 @@ test "a row's day isn't put in the month when the table was printed" {
   expect refusal(text).starts_with("Line 1: it isn't clear that the first row is 1 January 2027.")
 }
 
+// The table's first date, or why it's refused, with a row for this day under these titles.
+fn read_under(titles: Str, day: Str = "1") -> Text {
+  text = "{titles}\nTanggal Subuh Dzuhur Ashar Maghrib Isya\n{day} 03:44 11:18 14:34 17:30 18:41"
+  table = read_table(text) catch problem { return problem.message() }
+  long_date(table.first)
+}
+
+const no_date =
+  "no date can be read. Write it as 31/01/2027, or put its month on a line above, as Januari 2027."
+
+test "Nopember and Pebruari are months" {
+  expect read_under("Jadwal Sholat Nopember 2027") == "1 November 2027"
+  expect read_under("Peb 2027") == "1 February 2027"
+}
+
+test "November's rows aren't put in October, when they were printed" {
+  expect read_under("Jadwal Sholat Nopember 2027\nDicetak 25 Oktober 2027")
+    .starts_with("Line 2: it isn't clear that the first row is 1 November 2027.")
+  expect read_under("Jadwal Sholat November 2027\nDicetak 25/10/2027") == "1 November 2027"
+}
+
+test "under titles with no month of their own, a row needs its whole date" {
+  (titles, line) = each(
+    ("Jadwal Sholat 11/2027\nDicetak 25 Oktober 2027", 4),
+    ("Periode 01/11/2027 s.d. 30/11/2027\nDicetak 25 Oktober 2027", 4),
+    ("Periode 1 - 30 November 2027", 3),
+  )
+  expect read_under(titles) == "Line {line}: {no_date}"
+  expect read_under(titles, day: "1 Nopember 2027") == "1 November 2027"
+}
+
 test "a row that gives its date twice isn't put on whichever comes first" {
   expect refusal("1/9/48 8/2/27 04:14 11:49 15:00 17:59 19:10")
     == "Line 1: there are two dates. Keep only the Gregorian one."
