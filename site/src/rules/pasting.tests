@@ -393,6 +393,49 @@ test "under titles with no month of their own, a row needs its whole date" {
   expect read_under(titles, day: "1 Nopember 2027") == "1 November 2027"
 }
 
+const whole_date_forms: List<Text> = [
+  "D N Y", "dicetak D N Y", "dicetak:D N Y", "Jombang, D. N Y", "tgl.D N Y", "(Dth N Y)",
+  "D - N Y", "1 - D N Y", "1-D N Y", "1–D N Y", "1 s.d.D N Y", "N D, Y", "D-N-Y", "D/M/Y", "Y-M-D",
+]
+
+test "a whole date on another line never gives a row its month" (day: u16, other: u16) {
+  table = table_from(days_after(Date { year: 2000, month: 1, day: 1 }, day / 2), 0)
+  elsewhere = days_after(table.first, Int(other % 800) - 400)
+  rows = List.filled_by(3, row => filled("D T", table.date(row), times_of(table.rows[row])))
+  titles = List.filled_by(3, row => filled("N Y", table.date(row)))
+  for form in whole_date_forms {
+    note = filled(form, elsewhere)
+
+    // However little the title says, the note doesn't stand in for it.
+    for title in ["", "Jadwal", filled("Jadwal M/Y", table.first), filled("N", table.first)] {
+      expect refusal("{title}\n{note}\n{rows[0]}") == "Line 3: {no_date}"
+      expect refusal("{note}\n{title}\n{rows[0]}") == "Line 3: {no_date}"
+    }
+
+    // Nor does it take a later row from its title. The dates on each side of the table are left
+    // out, since a line with one of those is taken for a row that has lost its times.
+    if time.days_between(table.first, elsewhere) is -1 | 3 { continue }
+    later = "{titles[1]}\n{note}\n{rows[1]}\n{titles[2]}\n{note}\n{rows[2]}"
+    expect read_table("{titles[0]}\n{rows[0]}\n{later}") == table
+  }
+}
+
+test "Nopember and Pebruari, however short, are read wherever November and Februari are" {
+  (old_spelling, usual) = each(("Nopember", "November"), ("PEBRUARI", "FEBRUARI"))
+  (titles, day) = each(
+    ("# 2027", "1"),
+    ("", "1 # 2027"),
+    ("", "1-#-27"),
+    ("#\nMaret 2027", "1"),
+    ("Maret 2027\nDicetak 9 # 2026", "1"),
+  )
+  for letters in 3..=8 {
+    (ours, theirs) = (old_spelling[..letters], usual[..letters])
+    expect read_under(titles.replace("#", ours), day: day.replace("#", ours))
+      == read_under(titles.replace("#", theirs), day: day.replace("#", theirs))
+  }
+}
+
 test "a row that gives its date twice isn't put on whichever comes first" {
   expect refusal("1/9/48 8/2/27 04:14 11:49 15:00 17:59 19:10")
     == "Line 1: there are two dates. Keep only the Gregorian one."
