@@ -212,6 +212,15 @@ The ticket left these open:
   - A row whose prayers aren't spaced as in Indonesia, with Subuh seven or eight hours before Dzuhur
     and Maghrib about six after it. A row of just five times under their headings is exempt. A year
     of calculated times for each of five places, from Sabang to Rote, is tested to be accepted.
+- **A row that gives only its day takes its month from the last title above it,** which is a month's
+  name and year with no day just before them, such as "Januari 2027". It never takes it from a whole
+  date, such as "Dicetak 25 Oktober 2027" or "Periode 1 - 30 November 2027", and a row that's left
+  with no date is refused. Any number from 1 to 31 is taken for a day, whatever punctuation is around
+  it. Nopember and Pebruari, and their short forms, are months wherever the others are.
+- **No rule can read every title.** "Jadwal Sholat 11/2027" gives no month. So if "Dicetak Oktober
+  2027" or "25 bulan Oktober 2027" is under it, the rows are taken for October's. Below the first row,
+  a line that gives no month is passed over, so "Periode 16 - 30 November 2027" after 15 October's
+  row leaves the next rows in October. Check the dates that are read back.
 - **A table needn't have headings or full dates,** so two wrong ones can't be told from right ones.
   With no headings, Imsak in place of Subuh makes Subuh ten minutes early. Under one month's title, a
   column that counts the rows from 1 is taken for that month's days. Paste headings and full dates,

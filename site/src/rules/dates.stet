@@ -42,6 +42,8 @@ fn read_month(word: Str) -> Int? {
   name = word.lower_ascii()
   if name.size < 3 { return none }
   if name == "agt" or name == "ags" { return 8 }
+  if "pebruari".starts_with(name) { return 2 }
+  if "nopember".starts_with(name) { return 11 }
   for at in 0..12 {
     english = time.month_names[at].lower_ascii()
     if english.starts_with(name) or indonesian_months[at].starts_with(name) { return at + 1 }
@@ -87,15 +89,25 @@ pub fn find_dates(words: [Str]) -> List<Date> {
   dates
 }
 
-// Finds a heading such as "Maret 2027", and gives the first day of that month.
+// Finds a heading such as "Maret 2027", and gives the first day of that month. With a day just
+// before it, that's a whole date, which may only say when the table was printed.
 pub fn find_month(words: [Str]) -> Date? {
   for at in 1..words.size {
     if read_month(words[at - 1]) is not none and words[at].size == 4 {
+      if ends_with_day(words[..at - 1]) { continue }
       if day_month_year("1", words[at - 1], words[at]) is some(date) { return date }
     }
   }
 
   none
+}
+
+// Punctuation doesn't hide a day, so "1-30", "tgl.25" and "25th -" all end with one.
+fn ends_with_day(words: [Str]) -> Bool {
+  last = plain_words(words.join(" ")).last() else return false
+  ["", "st", "nd", "rd", "th"].any(
+    ending => last.strip_suffix(ending)?.parse_digits(10) is some(1..=31)
+  )
 }
 
 // Whether a line names any month but this date's. That may be the same month of another year, or

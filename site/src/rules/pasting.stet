@@ -51,6 +51,9 @@ type Reader {
 const unreadable_row =
   "no times can be read. Write each as 04:21, with no seconds, or delete this line."
 
+const undated_row =
+  "no date can be read. Write it as 31/01/2027, or put its month on a line above, as Januari 2027."
+
 const mismatched_row =
   "the times don't match their headings. Check them, or keep only the five prayers' columns."
 
@@ -126,7 +129,7 @@ fn Reader.read_line(edit self, line: Str, times: [Minute]) {
     fail Unreadable { ..problem, reason: @with_advice(problem.reason, times) }
   }
 
-  date = @date_in(words) else fail @problem("no date can be read. Write it as 31/01/2027.")
+  date = @date_in(words) else fail @problem(undated_row)
   if @first is none { @expect_no_other_date(date, words) }
   @expect_next(date)
   if @columns.is_empty() { @columns = usual_columns(times) }

@@ -99,7 +99,7 @@ test "a doubtful row is refused, with its line and the reason" {
       "1/2/2027 4:11 11:49 15:03 18:01 19:11",
       "2 February 2027 should come next, but this is 1 February 2027.",
     ),
-    ("Selasa 4:11 11:49 15:03 18:01 19:11", "no date can be read. Write it as 31/01/2027."),
+    ("Selasa 4:11 11:49 15:03 18:01 19:11", no_date),
     ("2/2/2027 4:11 11:49 15:O3 18:01 19:11", "there should be 5 times, but there are 4."),
     (
       "2/2/2027 4:11 11:49 3:03 6:01 7:11",
@@ -359,7 +359,7 @@ test "Ramadan's days aren't taken for the days of a month that's named above the
 
 test "a row's day isn't put in the month when the table was printed" {
   text = "Jadwal Maret 2027\nDicetak 8 Januari 2027\n1 04:14 11:49 15:00 17:59 19:10"
-  expect refusal(text).starts_with("Line 1: it isn't clear that the first row is 1 January 2027.")
+  expect refusal(text).starts_with("Line 2: it isn't clear that the first row is 1 March 2027.")
 }
 
 // The table's first date, or why it's refused, with a row for this day under these titles.
@@ -391,6 +391,11 @@ test "under titles with no month of their own, a row needs its whole date" {
   )
   expect read_under(titles) == "Line {line}: {no_date}"
   expect read_under(titles, day: "1 Nopember 2027") == "1 November 2027"
+}
+
+test "a number that isn't a day, or isn't just before the month, leaves a title as it is" {
+  title = each("Jombang 61419", "Kelas 7A", "Angkatan 45", "MTsN 3 Bulan", "Dicetak 1 Nop 2027,")
+  expect read_under("{title} November 2027") == "1 November 2027"
 }
 
 const whole_date_forms: List<Text> = [
