@@ -1,5 +1,9 @@
+import json
 import test_tabs { BrowserTab, css, open_tab, role }
 import ../helpers { enter, open_school, small_school }
+import ../rules/example { example_school }
+import ../rules/school { School }
+import ../rules/year { plan_year }
 
 with test_tabs
 
@@ -7,6 +11,12 @@ fn listed(tab: BrowserTab) -> List<Text> { tab.texts(css(".summary .title")) }
 
 fn times_of(tab: BrowserTab, name: Str) -> List<Text> {
   tab.texts(css(".agenda li", showing: name))
+}
+
+fn move_once(tab: BrowserTab, name: Str, direction: Str) {
+  tab.press_in("Move {name}", "space")
+  tab.press(direction)
+  tab.press("space")
 }
 
 test "each activity says what it's tied to, and how long it is" {
@@ -93,11 +103,73 @@ test "moving an activity up puts it first among those with the same tie" {
   school.activities[4].tie = :after(:ashar, 0)
   school.activities[4].minutes = 30
   tab = open_school(school)
-  tab.press_in("Move Homework", "space")
-  tab.press("up")
-  tab.press("space")
+  move_once(tab, "Homework", "up")
   expect times_of(tab, "Homework") == ["15:25–15:55 Homework"]
   expect times_of(tab, "Tahfiz") == ["15:55–16:55 Tahfiz"]
+}
+
+fn stored_school(tab: BrowserTab) -> School {
+  json.try_decode<School>(tab.stored(:local, "school") else "") else panic("nothing is saved")
+}
+
+fn lists_of(school: School) -> List<List<Text>> {
+  DayKind.all.map(kind => school.activities.filter(it => it.days.has(kind)).map(it => it.name))
+}
+
+// Each date's bells, from 1 January.
+fn bells_of(school: School) -> List<List<Text>> {
+  plan_year(school).days.map(
+    today => today.day.sessions.map(it => "{it.span.label()} {today.activities[it.activity].name}")
+  )
+}
+
+fn notices(tab: BrowserTab) -> List<Text> {
+  tab.screen().lines().filter(it => it.contains("The order changed")).map(it => "{it}")
+}
+
+test "moving lunch past Friday's own nap changes only Fridays, and moving it back restores them" {
+  set_time_limit(2m)
+  tab = open_school(example_school(2027))
+  tab.click("Friday")
+  tab.click("Edit Qailulah nap")
+  tab.click("Vary on Fridays")
+  varied = stored_school(tab)
+  move_once(tab, "Lunch", "down")
+  (before, after) = (bells_of(varied), bells_of(stored_school(tab)))
+  expect after[7].has("12:40–13:25 Qailulah nap") and after[7].has("13:25–13:55 Lunch")
+  expect after[8].has("12:15–12:45 Lunch")
+  for row, occasion in varied.occasions() {
+    expect (before[row] != after[row]) == (occasion.kind() == :friday)
+  }
+
+  move_once(tab, "Lunch", "up")
+  expect lists_of(stored_school(tab)) == lists_of(varied) and bells_of(stored_school(tab)) == before
+  expect notices(tab).is_empty()
+}
+
+test "a move in Ramadan's list leaves the other months alone, and says that Fridays share it" {
+  set_time_limit(2m)
+  school = example_school(2027)
+  tab = open_school(school)
+  tab.click(role(:button, "Ramadan"))
+  move_once(tab, "Evening study", "up")
+  expect listed(tab).last_items(3) == ["Evening study", "Iftar dinner", "Ready for bed"]
+  expect lists_of(stored_school(tab))[..2] == lists_of(school)[..2]
+  expect bells_of(stored_school(tab)) == bells_of(school)
+  expect notices(tab) == ["The order changed on Ramadan Fridays too."]
+}
+
+test "a move that Fridays share says so, and one Undo takes it all back" {
+  set_time_limit(2m)
+  school = example_school(2027)
+  tab = open_school(school)
+  tab.click(role(:button, "Ordinary"))
+  move_once(tab, "Lunch", "down")
+  bells = bells_of(stored_school(tab))
+  expect bells[8].has("13:00–13:30 Lunch") and bells[7].has("13:25–13:55 Lunch")
+  expect notices(tab) == ["The order changed on Fridays too."]
+  tab.click("Undo")
+  expect stored_school(tab) == school and tab.is_disabled("Undo")
 }
 
 test "a removal can be undone and redone" {
