@@ -1,9 +1,10 @@
 // The activities of one kind of day, in an order that the head can change.
 import icons { Icon }
-import extra/sortable { Sortable }
+import extra/sortable { Move, Sortable }
 import ../rules/calendar { Entry }
 import ../rules/clock { length_text }
 import ../rules/editing { add_own, new_activity, unused_id }
+import ../rules/reordering { move_row }
 import ../rules/routine { Activity, DayKind }
 import ../saved
 import ../viewing
@@ -84,6 +85,14 @@ pub view OwnActivities(entry: Entry) {
 
 // An entry's own list has every kind of day's activities at once.
 view Rows(activities: [Activity], label: Str, is_own: Bool) {
+  fn drop_row(move: Move<Int>) {
+    shown = activities.map(it => it.id)
+    saved.change_list_with(
+      move.id,
+      list => move_row(edit list, shown, move.from.index, move.to.index),
+    )
+  }
+
   <div class="activities">
     <Sortable
       items={activities}
@@ -91,7 +100,7 @@ view Rows(activities: [Activity], label: Str, is_own: Bool) {
       name={activity => activity.title()}
       label={label}
       by_handle_only
-      on.move={saved.change_list_with(value.id, list => value.apply(edit list, it => it.id))}
+      on.move={drop_row(value)}
     >
       view row(activity) { <Row activity={activity} is_own={is_own}/> }
     </Sortable>
