@@ -95,6 +95,9 @@ way when time is short.
   is blank, its dates are backwards or it shares one, and then the calendar is unchanged. A new
   activity never takes over the drop of one that was removed. That a drop outlasts an edit, a
   variation or a backup is only tested.
+- **A move in a list never loses or repeats an activity, and never reorders another kind of day without
+  a message.** That's proved of `move_row` and `notice_of_move` in reordering.stet. Which order is
+  chosen, which kinds the message names, and showing it are only tested.
 - **A backup or the example replaces the school only after a yes to a question.** That's proved of the
   step that they share, `replace_school` in backup.stet. What the question says is only tested.
 
@@ -105,6 +108,24 @@ are only tested, mostly against a ten-day school that was worked out by hand.
 
     stet prove --thorough && stet test --thorough --scripts
     slow/plant_mistakes.py    # plants mistakes in a copy, and sees that each is caught
+
+## Reordering a list
+
+The four kinds of day take their order from one routine. An activity that's dragged in one kind's list
+**passes** the rows that it goes by, on each kind of day when both take place.
+
+- Every kind of day on which it passed nothing keeps its order, if one order for the whole routine
+  allows that.
+- Whenever a move reorders another kind than the one listed, the page names each, as in "The order
+  changed on Fridays too." One Undo takes back the whole move.
+
+The ticket left these open:
+
+- If those kinds can't all keep their order, each does if it can along with those before it: ordinary
+  days, Fridays, Ramadan days, and then Ramadan Fridays.
+- On a kind where it did pass something, the activity goes no further than it has to, and the others
+  keep their order if they can. Dragging it back needn't restore that kind's order, but Undo does.
+- An entry's own list shows every kind of day at once, so a move there has no message.
 
 ## The calendar
 

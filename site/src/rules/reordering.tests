@@ -56,3 +56,37 @@ test "a move keeps the order of each kind of day where it passed nothing, if any
     }
   }
 }
+
+// The ids in order, and the notice, once a row has been moved in the ordinary days' list.
+fn after_move(days: [List<DayKind>], from: Size, to: Size) -> (List<Int>, Text) {
+  before = routine_of(days)
+  var after = copy before
+  move_row(edit after, ids_on(:ordinary, before), from, to)
+  (after.map(it => it.id), notice_of_move(before, after, :ordinary) else "")
+}
+
+test "what has to follow an activity on another kind of day goes along with it" {
+  expect after_move([[:ordinary, :friday], [:friday], [:ramadan], [:ordinary]], 0, 1)
+    == ([3, 0, 1, 2], "")
+}
+
+test "if Fridays and Ramadan can't both keep their order, Fridays do, and Ramadan is named" {
+  expect after_move([[:ordinary, :friday], [:friday, :ramadan], [:ordinary, :ramadan]], 0, 1)
+    == ([2, 0, 1], "The order changed on Ramadan days too.")
+}
+
+test "on a kind of day where it passes something, it goes no further than it has to" {
+  both: List<DayKind> = [:ordinary, :friday]
+  expect after_move([both, [:friday], both, [:friday], [:ordinary]], 0, 2)
+    == ([1, 2, 4, 0, 3], "The order changed on Fridays too.")
+}
+
+test "the notice names each other kind of day whose order changed" {
+  (days, listed, names) = each<(List<DayKind>, DayKind, Text)>(
+    ([:ordinary, :friday], :friday, "ordinary days"),
+    ([:ordinary, :friday, :ramadan_friday], :ordinary, "Fridays and Ramadan Fridays"),
+    (DayKind.all.list(), :friday, "ordinary days, Ramadan days and Ramadan Fridays"),
+  )
+  before = routine_of([days, days])
+  expect notice_of_move(before, before.reversed(), listed) == "The order changed on {names} too."
+}

@@ -1,10 +1,11 @@
 // The activities of one kind of day, in an order that the head can change.
 import icons { Icon }
 import extra/sortable { Move, Sortable }
+import widgets/toasts
 import ../rules/calendar { Entry }
 import ../rules/clock { length_text }
 import ../rules/editing { add_own, new_activity, unused_id }
-import ../rules/reordering { move_row }
+import ../rules/reordering { move_row, notice_of_move }
 import ../rules/routine { Activity, DayKind }
 import ../saved
 import ../viewing
@@ -86,11 +87,12 @@ pub view OwnActivities(entry: Entry) {
 // An entry's own list has every kind of day's activities at once.
 view Rows(activities: [Activity], label: Str, is_own: Bool) {
   fn drop_row(move: Move<Int>) {
-    shown = activities.map(it => it.id)
-    saved.change_list_with(
-      move.id,
-      list => move_row(edit list, shown, move.from.index, move.to.index),
-    )
+    (shown, before) = (activities.map(it => it.id), copy saved.school.activities)
+    (from, to) = (move.from.index, move.to.index)
+    saved.change_list_with(move.id, list => move_row(edit list, shown, from, to))
+    if notice_of_move(before, saved.school.activities, viewing.listed_kind) is some(notice) {
+      toasts.show(notice)
+    }
   }
 
   <div class="activities">

@@ -1,6 +1,6 @@
 import json
 import test_tabs { BrowserTab, css, open_tab, role }
-import ../helpers { enter, open_school, small_school }
+import ../helpers { enter, june, open_school, own_activity, small_school, with_special }
 import ../rules/example { example_school }
 import ../rules/school { School }
 import ../rules/year { plan_year }
@@ -123,8 +123,9 @@ fn bells_of(school: School) -> List<List<Text>> {
   )
 }
 
+// What the toasts say, without their Dismiss buttons.
 fn notices(tab: BrowserTab) -> List<Text> {
-  tab.screen().lines().filter(it => it.contains("The order changed")).map(it => "{it}")
+  tab.screen().lines().filter_map(it => it.strip_suffix(" [Dismiss: ×]")).map(it => "{it}")
 }
 
 test "moving lunch past Friday's own nap changes only Fridays, and moving it back restores them" {
@@ -170,6 +171,14 @@ test "a move that Fridays share says so, and one Undo takes it all back" {
   expect notices(tab) == ["The order changed on Fridays too."]
   tab.click("Undo")
   expect stored_school(tab) == school and tab.is_disabled("Undo")
+}
+
+test "an entry's own list has every kind of day in view, so a move there needs no notice" {
+  own = [own_activity("Talk", 480, 30), Activity { ..own_activity("Quiz", 480, 30), id: 51 }]
+  tab = open_school(with_special(small_school(), "Guests", june(7), june(11), own: own))
+  move_once(tab, "Quiz", "up")
+  expect listed(tab)[..2] == ["Quiz", "Talk"] and times_of(tab, "Quiz") == ["08:00–08:30 Quiz"]
+  expect notices(tab).is_empty()
 }
 
 test "a removal can be undone and redone" {
