@@ -1,5 +1,6 @@
 import time { Date }
 import ../helpers { june, own_activity, small_school, with_holiday, with_special }
+import ./clock { length_text }
 import ./example { example_school }
 import ./legend { Tone, minutes_in }
 import ./prayers { PrayerTimes }
@@ -133,4 +134,49 @@ test "a special day's early start cuts the night before it short, even just afte
   expect worst == [Night { row: day - 8, lights_out: 21 * 60 + 10, wake_up: 2 * 60, rest: 30 }]
   expect worst[0].minutes() == 5 * 60 + 20
   expect day == 9 or year.sheets == plan_year(small_school()).sheets
+}
+
+fn watch_and_bed() -> List<Activity> {
+  [
+    Activity { ..own_activity("Watch", 60, 15), kind: :living },
+    Activity { ..own_activity("Back to bed", 75, 105), id: 51, kind: :rest },
+  ]
+}
+
+fn with_watch(school: School, date: Date) -> School {
+  with_special(school, "Night watch", date, date, own: watch_and_bed())
+}
+
+// Each date's sleep, which is blank if its night isn't counted.
+fn sleep_in(school: School) -> List<Text> {
+  year = plan_year(school)
+  List.filled_by(
+    year.days.size,
+    row => night_of(row, year, school).map(night => length_text(night.minutes())) else "",
+  )
+}
+
+test "going back to bed on 17 November counts in the night of the 16th, and both stay short" {
+  school = with_watch(example_school(2027), Date { year: 2027, month: 11, day: 17 })
+  expect sleep_in(school)[319..=320] == ["6 h 15 min", "6 h 40 min"]
+  short = short_dates(school)
+  expect short.size == 123 and short.has("2027-11-16") and short.has("2027-11-17")
+  expect sleep_in(School { ..school, rest_counts_as_sleep: false })[319..=320]
+    == ["3 h 45 min", "5 h 55 min"]
+}
+
+test "going back to bed just after the table counts in its last night" {
+  expect sleep_in(with_watch(small_school(), june(17)))[9] == "6 h 5 min"
+}
+
+test "going back to bed every night counts once in each" {
+  school = School { ..small_school(), activities: small_school().activities + watch_and_bed() }
+  for row, sleep in sleep_in(school) {
+    expect sleep == if row == 4 { "5 h 35 min" } else { "6 h 5 min" }
+  }
+}
+
+test "going back to bed in a night that isn't counted is added to no other" {
+  expect sleep_in(with_watch(small_school(), june(7)))[0] == "6 h 45 min"
+  expect sleep_in(with_watch(with_holiday(8, 8), june(9)))[1..=2] == ["", "6 h 45 min"]
 }
