@@ -15,9 +15,30 @@ pub fn Night.minutes(self) -> Int {
   day_minutes - @lights_out + @wake_up + @rest
 }
 
-spec fn rest_in(session: Session, activities: [Activity]) -> Int {
+// How many minutes of rest the session has between these times.
+spec fn rest_in(session: Session, activities: [Activity], from: Int, to: Int) -> Int {
   is_rest = activities.get(session.activity) is some(activity) and activity.kind == :rest
-  if is_rest { session.span.end - session.span.start } else { 0 }
+  if is_rest {
+    max(min(session.span.end, to) - max(session.span.start, from), 0)
+  } else {
+    0
+  }
+}
+
+// A night has the rest from its date's Subuh to midnight, and from its own end to the next Subuh.
+// So no minute is in two nights, or twice in one. After the table, that goes by the ideal times.
+spec fn rest_of(night: Night, year: Year, school: School) -> Int {
+  today = year.days[night.row]
+  times = today.day.prayers.times
+  later = today.day.sessions.sum(it => rest_in(it, today.activities, times.subuh, 24 * 60))
+  if year.days.get(night.row + 1) is some(tomorrow) {
+    subuh = tomorrow.day.prayers.times.subuh
+    later + tomorrow.day.sessions.sum(it => rest_in(it, tomorrow.activities, night.wake_up, subuh))
+  } else {
+    activities = school.activities_for(school.occasion_after().standing)
+    sessions = ideal_day(school.occasion_after(), times, school).sessions
+    later + sessions.sum(it => rest_in(it, activities, night.wake_up, times.subuh))
+  }
 }
 
 // The table's last night ends when the next date's routine would begin, by the last date's prayer
@@ -31,10 +52,9 @@ spec fn ends_last_night(wake_up: Minute, last: SchoolDay, school: School) -> Boo
 
 spec fn is_night_of(night: Night, row: Int, year: Year, school: School) -> Bool {
   today = year.days[row]
-  rest = today.day.sessions.sum(it => rest_in(it, today.activities))
   night.row == row
     and night.lights_out == today.day.lights_out()
-    and night.rest == (if school.rest_counts_as_sleep { rest } else { 0 })
+    and night.rest == (if school.rest_counts_as_sleep { rest_of(night, year, school) } else { 0 })
     and if row + 1 < year.days.size {
       night.wake_up == year.days[row + 1].day.wake_up()
     } else {
@@ -70,7 +90,7 @@ fn wake_up_after(last: SchoolDay, school: School) -> Minute {
 }
 
 fn rest_on(day: Day, activities: [Activity]) -> Int {
-  claim result == day.sessions.sum(it => rest_in(it, activities))
+  claim result == day.sessions.sum(it => rest_in(it, activities, 0, day_minutes))
 
   var total = 0
   for session in day.sessions {

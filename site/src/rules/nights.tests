@@ -2,7 +2,7 @@ import time { Date }
 import ../helpers { june, own_activity, small_school, with_holiday, with_special }
 import ./clock { length_text }
 import ./example { example_school }
-import ./legend { Tone, minutes_in }
+import ./legend { Tone, tone_of }
 import ./prayers { PrayerTimes }
 import ./school { SleepGoal }
 import ./timetable { Timetable }
@@ -55,23 +55,58 @@ test "rest is added only if it counts" {
   expect four_days(439, true) == [(1, 438), (2, 437), (3, 437)]
 }
 
-// This goes by the blocks on the dial, which the claims about nights don't mention.
+type SmallHour = Int where 0 <= it <= 270
+type EarlyLength = Int where 5 <= it <= 180
+
+// Something that's around Subuh or before it, which few generated activities are.
+data Early { start: SmallHour?, minutes: EarlyLength, is_rest: Bool, may_shorten: Bool }
+
+fn Early.activity(self) -> Activity {
+  Activity {
+    ..own_activity("Early", 0, @minutes),
+    kind: if @is_rest { :rest } else { :living },
+    tie: if @start is some(start) { :clock(start) } else { :before(:subuh, 0) },
+    shorten_to: if @may_shorten { 5 } else { none },
+  }
+}
+
+// The minutes that the dial shows in this tone, from Subuh on or else before it.
+fn minutes_of(tone: Tone, day: Day, activities: [Activity], is_early: Bool) -> List<Int> {
+  var minutes = List<Int>()
+  for block in day.blocks {
+    if tone_of(block, activities) != tone { continue }
+    for minute in block.span.start..block.span.end {
+      if (minute < day.prayers.times.subuh) == is_early { minutes.push(minute) }
+    }
+  }
+
+  minutes
+}
+
+// This goes by the blocks on the dial, which the claims about nights don't mention. It counts the
+// minutes that are slept from one Subuh to the next.
 test "the dates that are listed are those whose dials show too little sleep" (
   more: List<Activity>,
+  early: [Early?; 3],
   sleep_goal: SleepGoal,
   rest_counts_as_sleep: Bool,
 ) {
   usual = part_of_example(34, 44)
-  activities = usual.activities + more
+  activities = early.filter_map(it => it?.activity()) + usual.activities + more
   school = School { ..usual, activities, sleep_goal, rest_counts_as_sleep }
   year = plan_year(school)
   var short = List<(Size, Int)>()
   for row, today in year.days {
     tomorrow = year.days.get(row + 1) else today
-    evening = today.day.blocks.filter(it => it.use == :sleep and it.span.start >= 720)
-    morning = tomorrow.day.blocks.filter(it => it.use == :sleep and it.span.start < 720)
-    rest = if rest_counts_as_sleep { minutes_in(Tone.rest, today.day, activities) } else { 0 }
-    sleep = (evening + morning).sum(it => it.span.minutes()) + rest
+    var evening = minutes_of(:sleep, today.day, activities, false)
+    var morning = minutes_of(:sleep, tomorrow.day, activities, true)
+    if rest_counts_as_sleep {
+      ideal = ideal_day(school.occasion_after(), today.day.prayers.times, school)
+      evening += minutes_of(:rest, today.day, activities, false)
+      morning += minutes_of(:rest, year.days.get(row + 1)?.day else ideal, activities, true)
+    }
+
+    sleep = evening.size + Set.of(morning).size
     if sleep < sleep_goal { short.push((row, sleep)) }
   }
 
