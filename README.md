@@ -63,10 +63,11 @@ way when time is short.
   no gap and no overlap. Telling sleep from free time on the dial, and the totals by kind, are only
   tested.
 - **Every date that falls short of the chosen sleep is listed,** and no other. A date's sleep is the
-  night that begins on it, plus that date's rest if rest counts. So a rest after midnight is added
-  to the next night, and not to the one that it's in. The table's last night is counted, and ends as
-  is said below. A night that begins on a holiday isn't. The night before a holiday ends where
-  Subuh's reserved time begins, which is only tested for a holiday that begins just after the table.
+  night that begins on it, plus the rest from that date's Subuh to the next, if rest counts. So rest
+  before Subuh is counted once, in the night that it's in. The table's last night is counted, as is
+  said below. A night that begins on a holiday, or before the table, isn't, and nor is the rest in it.
+  The night before a holiday ends where Subuh's reserved time begins, which is only tested for a
+  holiday that begins just after the table.
 - **A holiday is on no sheet, and every other date is served by exactly one.** A sheet serves only
   regular dates, or only one entry's, and begins and ends on dates that it serves. It names as
   exceptions the entries of all the other dates that it spans, and none that has a date that it serves.
@@ -181,10 +182,11 @@ The ticket left these open:
 - A night runs from a date's last activity or prayer to the next date's first, so there's no activity
   for sleep. The table's last night ends when the next date's routine would begin, going by the last
   date's prayer times. If the last date's would begin then too, it ends at that date's printed bell,
-  even if the next is a special day.
+  even if the next is a special day. It takes its rest before Subuh from that next date's ideal times,
+  leaving out any minutes that come before the bell, which it has already.
 - **Students don't go back to bed.** A 15-minute watch at 01:00 ends the night, and the hours until
   Subuh are free time. To have them count, leave the watch out of the routine, or fill them with an
-  activity of the kind Rest and let rest count as sleep.
+  activity of the kind Rest and let rest count as sleep. It goes to the night that began the date before.
 - **Leeway can cost sleep,** since sheets are chosen without regard to it. The example for 2027 has
   101 short nights with no leeway, and 123 with 15 minutes. All are listed. For more sleep, choose
   less leeway, and so more sheets.

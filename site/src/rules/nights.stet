@@ -6,7 +6,8 @@ import ./routine { Activity }
 import ./school { School }
 import ./year { SchoolDay, Year, ideal_day }
 
-// The night that begins on a date. `rest` is that day's rest, if it counts as sleep.
+// The night that begins on a date. `rest` is the rest from that date's Subuh to the next, if it
+// counts as sleep.
 pub data Night { row: Size, lights_out: Minute, wake_up: Minute, rest: Int }
 
 pub fn Night.minutes(self) -> Int {
@@ -77,7 +78,7 @@ pub fn night_of(row: Size, year: Year, school: School) -> Night? {
   today = year.days[row]
   if today.occasion.standing is :holiday(_) { return none }
   wake_up = year.days.get(row + 1)?.day.wake_up() else wake_up_after(today, school)
-  rest = if school.rest_counts_as_sleep { rest_on(today.day, today.activities) } else { 0 }
+  rest = if school.rest_counts_as_sleep { rest_for(row, wake_up, year, school) } else { 0 }
   Night { row, lights_out: today.day.lights_out(), wake_up, rest }
 }
 
@@ -89,12 +90,28 @@ fn wake_up_after(last: SchoolDay, school: School) -> Minute {
   if next == ideal_day(last.occasion, times, school).wake_up() { last.day.wake_up() } else { next }
 }
 
-fn rest_on(day: Day, activities: [Activity]) -> Int {
-  claim result == day.sessions.sum(it => rest_in(it, activities, 0, day_minutes))
+fn rest_for(row: Size, wake_up: Minute, year: Year, school: School) -> Int {
+  today = year.days[row]
+  times = today.day.prayers.times
+  later = rest_on(today.day, today.activities, times.subuh, day_minutes)
+  if year.days.get(row + 1) is some(tomorrow) {
+    return later
+      + rest_on(tomorrow.day, tomorrow.activities, wake_up, tomorrow.day.prayers.times.subuh)
+  }
+
+  // The last night may end at a printed bell, by when an ideal rest has already begun.
+  next = school.occasion_after()
+  activities = school.activities_for(next.standing)
+  later + rest_on(ideal_day(next, times, school), activities, wake_up, times.subuh)
+}
+
+fn rest_on(day: Day, activities: [Activity], from: Minute, to: Minute) -> Int {
+  claim result == day.sessions.sum(it => rest_in(it, activities, from, to))
 
   var total = 0
   for session in day.sessions {
-    if activities[session.activity].kind == :rest { total += session.span.minutes() }
+    minutes = min(session.span.end, to) - max(session.span.start, from)
+    if activities[session.activity].kind == :rest and minutes > 0 { total += minutes }
   }
 
   total

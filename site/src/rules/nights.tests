@@ -212,6 +212,18 @@ test "going back to bed every night counts once in each" {
 }
 
 test "going back to bed in a night that isn't counted is added to no other" {
-  expect sleep_in(with_watch(small_school(), june(7)))[0] == "6 h 45 min"
+  // The regular sheet now runs from 8 to 13 June, so it wakes at 03:24.
+  expect sleep_in(with_watch(small_school(), june(7)))[0] == "6 h 44 min"
   expect sleep_in(with_watch(with_holiday(8, 8), june(9)))[1..=2] == ["", "6 h 45 min"]
+}
+
+test "if the last night ends after its ideal rest begins, those minutes count only once" {
+  rest = Activity { ..own_activity("Lie in", 2 * 60 + 38, 43), kind: :rest, shorten_to: 5 }
+  usual = part_of_example(34, 44)
+  school = School { ..usual, activities: [rest] + usual.activities }
+  night = night_of(9, plan_year(school), school) else panic("it isn't a holiday")
+
+  // The bell is rounded to 02:40. Sleep runs on to 03:21, after 1 h 45 min of rest in the day.
+  expect (night.lights_out, night.wake_up) == (21 * 60 + 15, 2 * 60 + 40)
+  expect length_text(night.minutes()) == "7 h 51 min"
 }
