@@ -1,8 +1,10 @@
 import test_tabs { BrowserTab, css, open_tab }
+import time { Date }
 import ../helpers {
   enter, june, open_school, own_activity, small_school, with_exams, with_holiday, with_special,
 }
 import ../rules/calendar { Details }
+import ../rules/example { example_school }
 import ../rules/school { School }
 
 with test_tabs
@@ -173,4 +175,36 @@ test "the marks on a regular sheet pass over a special one just before it" {
       .filter(line => line.contains("●"))
       .map(line => line.cut_text("● ").1 else "")
     == ["Wake", "Tahfiz"]
+}
+
+// The example, with a holiday of this name on each of these runs of dates.
+fn with_holidays(name: Str, runs: [(Date, Date)]) -> School {
+  var school = example_school(2027)
+  for (first, last) in runs {
+    school.calendar.put(school.calendar.unused_id(), Details { name, kind: :holiday, first, last })
+  }
+
+  school
+}
+
+fn at_sheet(number: Int, school: School) -> BrowserTab {
+  tab = at_sheets(open_school(school))
+  tab.click(css(".index li:nth-child({number}) button"))
+  tab
+}
+
+// How many pixels of its line are to the left of a holiday's name, and to the right.
+fn room_around(name: Str) -> (F64, F64) {
+  may = (Date { year: 2027, month: 5, day: 16 }, Date { year: 2027, month: 5, day: 19 })
+  tab = at_sheet(8, with_holidays(name, [may]))
+  expect tab.texts(css(".exception"))[0].ends_with(", 16 May – 19 May 2027")
+  (line, shown) = (tab.bounding_box(css(".exception")), tab.bounding_box(css(".exception b")))
+  tab.close()
+  (shown.x - line.x, line.x + line.width - shown.x - shown.width)
+}
+
+test "a name in Arabic script has Except on its left, and all of its dates on its right" {
+  set_time_limit(2m)
+  (usual, arabic) = (room_around("Idul Adha"), room_around("عيد الأضحى"))
+  expect (arabic.0 - usual.0).abs() < 1.0 and (arabic.1 - usual.1).abs() < 1.0
 }
