@@ -1,7 +1,9 @@
-import test_tabs { css, open_tab }
+import test_tabs { BrowserTab, css, open_tab }
+import ./rules/calendar { Details }
 import ./viewing { Screen }
 import ./helpers {
-  june, open_school, school_with_snack, small_school, with_exams, with_holiday, with_special,
+  add_entry, june, open_school, own_activity, school_with_snack, small_school, with_exams,
+  with_holiday, with_special,
 }
 
 with test_tabs
@@ -52,4 +54,51 @@ test "if every date is a holiday, nothing is short or clashes, and every screen 
   tab.click("Sleep and clashes")
   expect tab.is_visible("Every activity fits on every date.")
   expect tab.texts(css(".verdict")) == ["Every date has at least 6 h 45 min of sleep."]
+}
+
+const arabic = "عيد"
+
+// How often the name is in these texts, other than between Unicode's marks that isolate it.
+fn bare_names(texts: [Text]) -> Int {
+  texts.join("\n").replace("\u{2068}{arabic}\u{2069}", "").split_text(arabic).list().size - 1
+}
+
+// A <bdi> keeps a name's direction to itself, and so does a label of its own on the dial.
+fn expect_names_apart(tab: BrowserTab) {
+  apart = bare_names(tab.texts(css("bdi, svg text")))
+  expect apart > 0 and bare_names(tab.texts(css("body"))) == apart
+}
+
+test "no name on any screen can disturb the words and numbers beside it" {
+  set_time_limit(2m)
+  own = [own_activity(arabic, 570, 60)]
+  var school = with_special(school_with_snack(), arabic, june(7), june(8), own: own)
+  school = with_special(school, arabic, june(10), june(10), own: own)
+  school.calendar.put(9, Details { name: arabic, kind: :holiday, first: june(16), last: june(16) })
+  school.name = arabic
+  for edit activity in school.activities { activity.name = arabic }
+  tab = open_school(school)
+  expect tab.has_text(css(".findings"), "No room for") and tab.has_text(css(".agenda"), "Moved")
+  expect bare_names([tab.attribute(css("[data-kind=holiday]"), "title") else arabic]) == 0
+  for screen in Screen.all {
+    tab.click(screen.label)
+    expect_names_apart(tab)
+  }
+
+  tab.click("Show all")
+  expect tab.count(css(".exception")) > 0 and tab.count(css(".omitted")) > 0
+  expect_names_apart(tab)
+
+  tab.click("Calendar")
+  tab.click(css(".entries tbody tr:first-child .link"))
+  add_entry(tab, "Trip", "Holiday", 8, 9)
+  expect tab.has_text(css("dialog"), "That shares a date with")
+  expect_names_apart(tab)
+
+  tab.click("Cancel")
+  tab.click("Day and year")
+  tab.press_in("Day of the year", "end")
+  tab.click("Bell sheets")
+  expect tab.has_text(css(".papers"), "which is in the holiday")
+  expect_names_apart(tab)
 }

@@ -203,6 +203,16 @@ fn room_around(name: Str) -> (F64, F64) {
   (shown.x - line.x, line.x + line.width - shown.x - shown.width)
 }
 
+// Text that's pasted from elsewhere can bring marks that set its direction, and half of a pair.
+test "no marks in a name reach its dates" {
+  set_time_limit(2m)
+  usual = room_around("Idul Adha")
+  for name in ["\u{202e}Adha", "\u{2067}عيد", "\u{2069}عيد", "عيد\u{2029}عيد", "10 عيد 2"] {
+    marked_up = room_around(name)
+    expect (marked_up.0 - usual.0).abs() < 1.0 and (marked_up.1 - usual.1).abs() < 1.0
+  }
+}
+
 test "a name in Arabic script has Except on its left, and all of its dates on its right" {
   set_time_limit(2m)
   (usual, arabic) = (room_around("Idul Adha"), room_around("عيد الأضحى"))
