@@ -248,6 +248,9 @@ The ticket left these open:
   With no headings, Imsak in place of Subuh makes Subuh ten minutes early. Under one month's title, a
   column that counts the rows from 1 is taken for that month's days. Paste headings and full dates,
   or check the dates and the first row that are read back before "Use this table".
+- **A name may be in any script.** One that runs from right to left doesn't disturb the words and
+  numbers beside it, on paper or on the screen. So a view draws each name with `Name`, and a rule that
+  joins one into plain text calls `isolated`.
 - The example table is a rough calculation for Jombang, and isn't for praying by.
 
 ## Stet's parts

@@ -11,6 +11,7 @@ import ./views/bell_sheets { BellSheets }
 import ./views/calendar_card { CalendarCard, EntryCard }
 import ./views/clash_card { ClashCard }
 import ./views/day_card { DayCard }
+import ./views/name { Name }
 import ./views/prayer_table { PrayerTable }
 import ./views/reserves { RamadanCard, ReservesCard }
 import ./views/routine_list { RoutineCard }
@@ -67,7 +68,7 @@ view Masthead() {
           "These prayer times are an example. "
           <button class="link" on.click={viewing.go_to(:prayers)}>"Paste your own"</button>
         } else {
-          {saved.school.name}
+          <Name text={saved.school.name}/>
         }
       </p>
     </hgroup>

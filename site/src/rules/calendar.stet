@@ -3,6 +3,7 @@ import json { Json }
 import time { Date }
 import unicode
 import ./dates { date_range }
+import ./names { isolated }
 import ./routine { Activity }
 
 pub table EntryKind | label: Str {
@@ -144,7 +145,7 @@ pub fn Refusal.message(self) -> Text {
   match self {
     :no_name => "Give the entry a name."
     :backwards => "The last date is before the first."
-    :shared(other) => "That shares a date with {other.name}, {other.dates()}."
+    :shared(other) => "That shares a date with {isolated(other.name)}, {other.dates()}."
   }
 }
 

@@ -6,6 +6,7 @@ import ./clock { Span, clock_text }
 import ./dates { date_range, weekday_name }
 import ./day { Block, Use }
 import ./legend { Tone, name_of, tone_of }
+import ./names { isolated }
 import ./prayers { Prayer }
 import ./routine { service_for }
 import ./usual { is_usual_for, usual_sheet }
@@ -201,7 +202,7 @@ fn exceptions_to(sheet: Size, year: Year) -> List<Entry> {
 pub fn title_of(sheet: Size, year: Year) -> Text {
   season = season_of(sheet, year)
   :special(entry) = year.sheets[sheet].standing else return season
-  name = year.calendar.entries[entry].name
+  name = isolated(year.calendar.entries[entry].name)
   if season.is_empty() { name } else { "{name} · {season}" }
 }
 

@@ -4,6 +4,7 @@ import ../rules/clock { length_text }
 import ../rules/day { Block }
 import ../rules/legend { Tone, minutes_in, name_of, tone_of }
 import ../viewing
+import ./name { Name }
 
 pub view Agenda() {
   <ol class="agenda" aria-label="The day in order" on.pointerleave={viewing.point_at(none)}>
@@ -31,7 +32,7 @@ view Entry(block: Block) {
     <span class="span">"{block.span.label()} "</span>
     if block.use is :activity(_) {
       <button class="plain name" class.moved={@is_marked} on.click={viewing.reveal_block(block)}>
-        "{@name} "
+        <Name text={@name}/> " "
         if @is_marked {
           <b title="This runs out of the order of the day">"Moved "</b>
         }

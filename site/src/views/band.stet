@@ -3,10 +3,12 @@ import icons { Icon }
 import ../rules/clock { clock_text, day_minutes }
 import ../rules/dates { date_range, long_date, short_month }
 import ../rules/legend { Tone }
+import ../rules/names { isolated }
 import ../rules/prayers { Prayer }
 import ../saved
 import ../viewing
 import ./band_shapes { Stretch, adhan_line, areas, months, sheet_stretches, stretch_of, stretches }
+import ./name { Name }
 
 live table = saved.school.table
 live size = @table.rows.size
@@ -130,8 +132,12 @@ view Entries() {
   <div class="strip calendar">
     for entry in saved.school.calendar.entries key entry.first {
       stretch = stretch_of(entry, @table) else continue
-      <Mark stretch={stretch} data-kind={entry.kind.name} title="{entry.name}, {entry.dates()}">
-        <span>{entry.name}</span>
+      <Mark
+        stretch={stretch}
+        data-kind={entry.kind.name}
+        title="{isolated(entry.name)}, {entry.dates()}"
+      >
+        <span><Name text={entry.name}/></span>
       </Mark>
     }
   </div>

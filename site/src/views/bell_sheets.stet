@@ -7,6 +7,7 @@ import ../rules/year { count_sheets }
 import ../saved
 import ../viewing
 import ./paper { Paper }
+import ./name { Name }
 
 const leeways: List<Leeway> = [0, 5, 10, 15, 20, 30]
 
@@ -70,7 +71,8 @@ pub view BellSheets() {
         <Paper sheet={sheet}/>
       } else if viewing.entry is some(holiday) {
         <p class="empty">
-          "There's no sheet for {long_date(viewing.today.occasion.date)}, which is in the holiday {holiday.name}."
+          "There's no sheet for {long_date(viewing.today.occasion.date)}, which is in the holiday "
+          <Name text={holiday.name}/> "."
         </p>
       }
     </div>

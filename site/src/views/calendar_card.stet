@@ -8,6 +8,7 @@ import ../saved
 import ../viewing
 import ./entry_form { EntryForm }
 import ./special_days { SpecialDays }
+import ./name { Name }
 
 data Line { id: Int, name: Text, kind: Text, dates: Text, warning: Text? }
 Line is fields.Fields
@@ -75,7 +76,7 @@ view Entries() {
           aria-current={viewing.chosen_entry?.id == line.id}
           on.click={viewing.choose_entry(line.id)}
         >
-          {line.name}
+          <Name text={line.name}/>
         </button>
         "kind" => "{line.kind}"
         else => <span class="dates">
@@ -99,7 +100,7 @@ pub view EntryCard(entry: Entry) {
 
   <section class="card stack chosen" aria-label="The chosen entry">
     <hgroup>
-      <h2>{entry.name}</h2>
+      <h2><Name text={entry.name}/></h2>
       <p class="note">"{entry.kind.label}, {entry.dates()}"</p>
     </hgroup>
     <div class="row">

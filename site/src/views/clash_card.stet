@@ -7,6 +7,7 @@ import ../rules/dates { date_range }
 import ../rules/year { Year }
 import ../saved
 import ../viewing
+import ./name { Name }
 
 data Line { id: Int, activity: Text, first: Date, last: Date, dates: Int }
 Line is fields.Fields
@@ -57,7 +58,9 @@ view ClashTable(title: Str, clashes: [Clash]) {
   <data_table.Table table={@table} label={title} class="clashes">
     view cell(line, field) {
       match field {
-        "activity" => <button class="link" on.click={show(line)}>{line.activity}</button>
+        "activity" => <button class="link" on.click={show(line)}>
+          <Name text={line.activity}/>
+        </button>
         "first" => "{date_range(line.first, line.last)}"
         else => "{line.dates}"
       }

@@ -8,6 +8,7 @@ import ../saved
 import ../viewing
 import ./agenda { Agenda, Totals }
 import ./dial { Dial }
+import ./name { Name }
 
 pub view DayCard() {
   live date = viewing.today.occasion.date
@@ -26,7 +27,9 @@ pub view DayCard() {
 
 view Findings() {
   <ul class="findings">
-    if viewing.entry is some(entry) { <li class="badge primary entry">{entry.name}</li> }
+    if viewing.entry is some(entry) {
+      <li class="badge primary entry"><Name text={entry.name}/></li>
+    }
     if viewing.night is some(night) {
       <Sleep night={night}/>
     } else {
@@ -34,7 +37,7 @@ view Findings() {
     }
     for position, activity in viewing.today.activities {
       if is_left_out(position, viewing.today) {
-        <li class="badge warning">"No room for {activity.title()}"</li>
+        <li class="badge warning"><span>"No room for " <Name text={activity.title()}/></span></li>
       }
     }
   </ul>

@@ -4,6 +4,7 @@ import extra/data_table
 import ../rules/legend { Tone }
 import ../rules/notice { Column, notice_for }
 import ../saved
+import ./name { Name }
 
 pub view Paper(sheet: Size) {
   live notice = notice_for(sheet, saved.year)
@@ -11,14 +12,14 @@ pub view Paper(sheet: Size) {
 
   <article class="paper light">
     <header>
-      <p class="school">{saved.school.name}</p>
+      <p class="school"><Name text={saved.school.name}/></p>
       <h2>{@notice.dates}</h2>
       <p class="number" class.special={saved.year.sheets[sheet].standing is :special(_)}>
         "Bell sheet {sheet + 1} of {saved.year.sheets.size}"
         if not @notice.title.is_empty() { " · {@notice.title}" }
       </p>
       for entry in @notice.exceptions key entry.first {
-        <p class="exception">"Except " <b>{entry.name}</b> ", {entry.dates()}"</p>
+        <p class="exception">"Except " <b><Name text={entry.name}/></b> ", {entry.dates()}"</p>
       }
     </header>
     <div class="timetables">
@@ -71,12 +72,18 @@ view Bells(column: Column) {
             {row.time} if row.has_changed { " ●" }
           </span>
         } else {
-          <span class="what" data-tone={row.tone.name}>{row.name}</span>
+          <span class="what" data-tone={row.tone.name}><Name text={row.name}/></span>
         }
       }
     </data_table.Table>
     if not column.left_out.is_empty() {
-      <p class="omitted">"No room for: {column.left_out.join(", ")}"</p>
+      <p class="omitted">
+        "No room for: "
+        for at, name in column.left_out key at {
+          if at > 0 { ", " }
+          <Name text={name}/>
+        }
+      </p>
     }
   </section>
 }

@@ -10,6 +10,7 @@ import ../rules/routine { Activity, DayKind }
 import ../saved
 import ../viewing
 import ./activity_fields { ActivityFields }
+import ./name { Name }
 
 pub view RoutineCard() {
   // The open activity stays in the list, even if it's just been taken off this kind of day.
@@ -69,7 +70,7 @@ pub view OwnActivities(entry: Entry) {
 
   <div class="own">
     <header>
-      <h3>"Added for {entry.name}"</h3>
+      <h3>"Added for " <Name text={entry.name}/></h3>
       <button class="small" on.click={add()}>
         <Icon name={icons.plus}/>"Add its own activity"
       </button>
@@ -124,7 +125,7 @@ view Row(activity: Activity, is_own: Bool) {
       aria-expanded={@is_open}
       on.click={viewing.open(if @is_open { none } else { activity.id })}
     >
-      <span class="title">"{activity.title()} "</span>
+      <span class="title"><Name text={activity.title()}/> " "</span>
       if viewing.listed_entry is some(entry) and entry.dropped.has(activity.id) {
         <span class="badge">"Dropped "</span>
       }

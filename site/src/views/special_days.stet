@@ -4,6 +4,7 @@ import ../rules/editing { set_dropped }
 import ../rules/routine { Activity }
 import ../saved
 import ./routine_list { OwnActivities }
+import ./name { Name }
 
 pub view SpecialDays(entry: Entry) {
   <OwnActivities entry={entry}/>
@@ -28,7 +29,7 @@ view Drop(entry: Entry, activity: Activity) {
       on.change={set(checked)}
     />
     <span>
-      <span class="title">"{activity.title()} "</span>
+      <span class="title"><Name text={activity.title()}/> " "</span>
       <small>"{activity.tie.label()} · {activity.days_label()}"</small>
     </span>
   </label>
