@@ -4,6 +4,7 @@ import ../helpers {
   enter, june, open_school, own_activity, small_school, with_exams, with_holiday, with_special,
 }
 import ../rules/calendar { Details }
+import ../rules/dates { days_after }
 import ../rules/example { example_school }
 import ../rules/school { School }
 
@@ -217,4 +218,30 @@ test "a name in Arabic script has Except on its left, and all of its dates on it
   set_time_limit(2m)
   (usual, arabic) = (room_around("Idul Adha"), room_around("عيد الأضحى"))
   expect (arabic.0 - usual.0).abs() < 1.0 and (arabic.1 - usual.1).abs() < 1.0
+}
+
+// A4 is 718 by 1,047 pixels inside the margins.
+fn printed_height(tab: BrowserTab) -> F64 {
+  tab.resize(718, 1047)
+  tab.set_printing(true)
+  tab.bounding_boxes(css(".paper")).map(it => it.height).max() else panic("there's no sheet")
+}
+
+// The example, with a holiday each week from this day of January.
+fn with_weekly_holiday(name: Str, first: Int) -> School {
+  dates =
+    List.filled_by(52, week => days_after(Date { year: 2027, month: 1, day: first }, week * 7))
+  with_holidays(name, dates.map(date => (date, date)))
+}
+
+test "with a holiday each Sunday, the longest sheet's 22 exceptions run on, and it fits on A4" {
+  set_time_limit(2m)
+  tab = at_sheet(7, with_weekly_holiday("Libur Ahad", 3))
+  expect tab.texts(css(".paper h2, .paper .number"))
+    == ["10 April – 11 September 2027", "Bell sheet 7 of 11"]
+  expect printed_height(tab) <= 1047.0
+  [exceptions] = tab.texts(css(".exception")) else panic("they should be one paragraph")
+  expect exceptions.starts_with("Except Libur Ahad, 11 April 2027; Libur Ahad, 18 April 2027; ")
+  expect exceptions.ends_with("; Libur Ahad, 5 September 2027")
+  expect exceptions.split(';').list().size == 22
 }
