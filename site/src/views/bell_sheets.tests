@@ -245,3 +245,10 @@ test "with a holiday each Sunday, the longest sheet's 22 exceptions run on, and 
   expect exceptions.ends_with("; Libur Ahad, 5 September 2027")
   expect exceptions.split(';').list().size == 22
 }
+
+test "whichever day of the week is a holiday, each of the example's sheets fits on A4" {
+  set_time_limit(3m)
+  tab = at_sheets(open_school(with_weekly_holiday("Libur", each(1..=7))))
+  tab.click("Show all")
+  expect printed_height(tab) <= 1047.0
+}
