@@ -18,8 +18,14 @@ pub view Paper(sheet: Size) {
         "Bell sheet {sheet + 1} of {saved.year.sheets.size}"
         if not @notice.title.is_empty() { " · {@notice.title}" }
       </p>
-      for entry in @notice.exceptions key entry.first {
-        <p class="exception">"Except " <b><Name text={entry.name}/></b> ", {entry.dates()}"</p>
+      if not @notice.exceptions.is_empty() {
+        <p class="exception">
+          "Except "
+          for at, entry in @notice.exceptions key entry.first {
+            if at > 0 { "; " }
+            <b><Name text={entry.name}/></b> ", {entry.dates()}"
+          }
+        </p>
       }
     </header>
     <div class="timetables">
