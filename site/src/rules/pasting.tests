@@ -633,3 +633,11 @@ test "nor does any later column, in any place or season" {
     }
   }
 }
+
+test "a word processor's headings are read" {
+  headings = "Tanggal Subuh Dzuhur {each("‘Ashar", "`Ashar")} Maghrib ‘Isya’"
+  text = "{headings}\n01/11/2027 03:44 11:18 14:34 17:30 18:41"
+  expect refusal(text) == "accepted"
+  expect read_table(text).as_text().lines()[1..]
+    == ["2027-11-01\t03:44\t11:18\t14:34\t17:30\t18:41"]
+}
