@@ -641,3 +641,18 @@ test "a word processor's headings are read" {
   expect read_table(text).as_text().lines()[1..]
     == ["2027-11-01\t03:44\t11:18\t14:34\t17:30\t18:41"]
 }
+
+// What's read, or why it's refused.
+fn outcome(text: Str) -> Text {
+  table = read_table(text) catch problem { return problem.message() }
+  table.as_text()
+}
+
+test "wherever an apostrophe is, it doesn't matter which kind it is" {
+  text =
+    "Maret 2027\nTgl Subuh Thulu Dzuhur Ashar Maghrib Isya\n1 4:20 5:35 11:48 14:50 17:55 19:05"
+  at = each(0..=text.size)
+  for mark in ["’", "‘", "`"] {
+    expect outcome("{text[..at]}{mark}{text[at..]}") == outcome("{text[..at]}'{text[at..]}")
+  }
+}
