@@ -222,7 +222,8 @@ The ticket left these open:
 - Ramadan is estimated by the arithmetical Hijri calendar. Tarawih is on the night before each fast,
   so the eve of Ramadan and its last day often have a sheet each.
 - A table has up to two years of dates, day first and with none missing, and adhans from 01:00 to
-  21:00. A time that jumps is pointed out, and kept. These lines are refused as doubtful:
+  21:00. A time that jumps is pointed out, and kept. The apostrophes of 'Ashar and Isya' are passed
+  over, and so are ‘, ’ and `` ` ``. These lines are refused as doubtful:
   - Headings over a row, if they name two or more columns but miss a prayer or name one twice.
   - A line with no readable time that looks like a row: it has a row's worth of numbers, or the date
     just before or after the table. Any other line without a time is taken for a title or a note.

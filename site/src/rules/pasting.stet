@@ -153,7 +153,7 @@ fn Reader.read_line(edit self, line: Str, times: [Minute]) {
 // Turns whatever separates the cells into spaces, and drops the apostrophe of Isya' or 'Ashar.
 fn with_spaces(line: Str) -> Text {
   var spaced: Text = line
-  for mark in [",", ";", "|", "\"", "'", "’", "(", ")", "\u{a0}", "\u{feff}"] {
+  for mark in [",", ";", "|", "\"", "'", "’", "‘", "`", "(", ")", "\u{a0}", "\u{feff}"] {
     spaced = spaced.replace(mark, " ")
   }
 
