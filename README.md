@@ -153,7 +153,8 @@ The ticket left these open:
 - Two variations of an activity are dropped or put back one at a time.
 - A run of clashes goes on over a holiday or a drop, as over any date when its activity isn't due.
 - An entry can move the printed bells of other dates, within the leeway, since its own dates no
-  longer have a say in them.
+  longer have a say in them. The page doesn't say when that happens, so after changing the calendar,
+  check any regular sheet that's already on the wall.
 - The buttons for a kind of day go to the nearest such date that isn't a holiday, if there is one.
 
 ## The usual bells on special days
@@ -174,7 +175,10 @@ The ticket left these open:
 - **A usual bell gives way to the prayers, the ties and the leeway.** The usual sheet wasn't made for
   the special dates, so on one of them its bell may run into a prayer, be beyond the leeway, or leave
   another activity no time that it may have. Its activity is then timed like the others, and has a ●.
-  An activity that may shorten does so, within the leeway, to let a usual bell stay.
+  An activity that may shorten does so, within the leeway, to let a usual bell stay. So even an entry
+  that changes nothing can have a ●, for a usual bell that's a minute beyond the leeway.
+- **A special sheet doesn't point out a changed lights out, or what's dropped.** If it only drops the
+  evening's activities, it has no ● and no note. Compare it with the usual sheet.
 - If either of two usual bells could be kept, but not both, the earlier in the day is.
 - As on the regular sheets, a variation is an activity of its own. So is one that the entry adds,
   which has a ● even with the name and times of one that it drops.
@@ -219,6 +223,9 @@ The ticket left these open:
   just fits comes and goes, so a Tahfiz of 44 minutes that may not shorten takes the example from 12
   sheets to 50. Let it shorten, or make it shorter. A Ramadan variation starts a new sheet even if
   it's unchanged, so remove it and put the original back on those days.
+- **Each regular sheet is timed afresh.** There are as few as will do, but a new one may move bells
+  that could have stayed. The example's sheet for 7 February is needed only for Tarawih, yet it moves
+  four earlier bells by 1 to 5 minutes.
 - Ramadan is estimated by the arithmetical Hijri calendar. Tarawih is on the night before each fast,
   so the eve of Ramadan and its last day often have a sheet each.
 - A table has up to two years of dates, day first and with none missing, and adhans from 01:00 to
@@ -251,6 +258,8 @@ The ticket left these open:
   With no headings, Imsak in place of Subuh makes Subuh ten minutes early. Under one month's title, a
   column that counts the rows from 1 is taken for that month's days. Paste headings and full dates,
   or check the dates and the first row that are read back before "Use this table".
+- **A CSV file has to be UTF-8.** One in UTF-16, or in Windows-1252 with a character such as °, is
+  refused as not a text file. Copy its cells and paste them instead.
 - **A name may be in any script.** One that runs from right to left doesn't disturb the words and
   numbers beside it, on paper or on the screen. So a view draws each name with `Name`, and a rule that
   joins one into plain text calls `isolated`.
