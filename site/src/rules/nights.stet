@@ -133,6 +133,17 @@ pub fn short_nights(year: Year, school: School) -> List<Night> {
 
   var short = List<Night>()
   for row in 0..year.days.size {
+    invariant every at in 1..short.size { short[at - 1].row < short[at].row }
+    invariant every night in short {
+      night.row < row and night_of(night.row, year, school) == night
+    }
+
+    invariant every done in 0..row {
+      if night_of(done, year, school) is some(night) {
+        short.has(night) == (night.minutes() < school.sleep_goal)
+      }
+    }
+
     night = night_of(row, year, school) else continue
     if night.minutes() < school.sleep_goal { short.push(night) }
   }
