@@ -78,6 +78,11 @@ MISTAKES = [
      "{ last.day.wake_up() } else { next }", "{ next } else { next }", tests("views/sleep_card")),
     ("the last night is cut by the leeway", "rules/nights",
      "else { next }", "else { max(next - school.leeway, 0) }", proof("night_of")),
+    ("rest before Subuh is counted in both nights", "rules/nights",
+     "rest_on(today.day, today.activities, times.subuh,", "rest_on(today.day, today.activities, 0,",
+     proof("night_of")),
+    ("the last night has some minutes as both sleep and rest", "rules/nights",
+     "school), activities, wake_up,", "school), activities, 0,", tests("rules/nights")),
     # The sheets.
     ("Friday's column has a weekday's bells", "rules/notice",
      "sheet and it.occasion.is_friday == is_friday)", "sheet and (is_friday or not it.occasion.is_friday))",
@@ -90,6 +95,10 @@ MISTAKES = [
      proof("notice_for")),
     ("the paper has the first sheet's bells", "views/paper",
      "notice_for(sheet,", "notice_for(0,", tests("views/bell_sheets")),
+    ("a name can end its own isolation", "views/name",
+     "{contained(text)}", "{if text.is_empty() { contained(text) } else { text }}", tests("views/bell_sheets")),
+    ("a special sheet's name isn't isolated", "rules/notice",
+     "isolated(year.calendar.entries[entry].name)", 'isolated("") + year.calendar.entries[entry].name', tests("app")),
     # The calendar.
     ("an entry may begin on another's last date", "rules/calendar",
      "and details.first.day_number() <= @last.day_number()", "and details.first.day_number() < @last.day_number()",
@@ -149,6 +158,8 @@ MISTAKES = [
      '"maghrib" or "magrib" ', '"maghrib" or "magrib" or "isyak" ', tests("rules/pasting")),
     ("the same month of another year casts no doubt", "rules/dates",
      " or (year else date.year) != date.year", " or year == 0", tests("rules/pasting")),
+    ("the last day of a range, as in 1-30, isn't seen", "rules/dates",
+     'plain_words(words.join(" ")).last()', "words.last()", tests("rules/pasting")),
     ("sunset may be taken for Maghrib", "rules/pasting",
      "prayers.isya - prayers.maghrib >= 45", "prayers.isya - prayers.maghrib >= 0", tests("rules/pasting")),
     ("Isya may be taken for Maghrib", "rules/pasting",
@@ -162,6 +173,11 @@ MISTAKES = [
     # Editing and saving.
     ("a pause after a prayer is saved as one before it", "views/activity_fields",
      "set(:after(prayer, value))", "set(:before(prayer, value))", tests("views/routine_list")),
+    ("a move leaves behind what has to follow on another kind of day", "rules/reordering",
+     "passed.has(other.id) or follows", "passed.has(other.id) or (follows and held.size > 4)",
+     tests("rules/reordering")),
+    ("a move's notice leaves out ordinary days", "rules/reordering",
+     "it => it != listed", "it => it != listed and it != :ordinary", proof("notice_of_move")),
     ("Jumu'ah's minutes are saved as Isya's", "views/reserves",
      "it.reserves[Int(service)].after", "it.reserves[min(Int(service), 4)].after", tests("views/reserves")),
     ("a backup keeps ids that repeat", "views/backup",
