@@ -2,6 +2,7 @@
 import ./calendar { Details, EntryKind }
 import ./clashes { Trouble, clashes_in }
 import ./clock { Span }
+import ./day { Block }
 import ./example { example_school }
 import ./nights { short_nights }
 import ./notice { Column, notice_for }
@@ -174,6 +175,10 @@ fn regular_sheets(year: Year) -> List<(Text, List<Column>)> {
     .map(sheet => (notice_for(sheet, year).dates, notice_for(sheet, year).columns))
 }
 
+fn rests_on(today: SchoolDay) -> List<Block> {
+  today.day.blocks.filter(it => it.use is :activity(at) and today.activities[at].kind == :rest)
+}
+
 test "every short night is listed, unless it begins on a holiday" (events: Events, leeway: Leeway) {
   school = school_with(events, leeway)
   year = plan_year(school)
@@ -182,9 +187,8 @@ test "every short night is listed, unless it begins on a holiday" (events: Event
     (today, tomorrow) = (year.days[row], year.days[row + 1])
     asleep = today.day.blocks.filter(it => it.use == :sleep and it.span.start > 0)
       + tomorrow.day.blocks.filter(it => it.use == :sleep and it.span.start == 0)
-      + today.day.blocks.filter(
-        it => it.use is :activity(at) and today.activities[at].kind == :rest
-      )
+      + rests_on(today).filter(it => it.span.start > today.day.prayers.times.subuh)
+      + rests_on(tomorrow).filter(it => it.span.start < tomorrow.day.prayers.times.subuh)
     is_holiday = event_on(row, events) is some(at) and events[at].kind == :holiday
     expect short.any(night => night.row == row)
       == (not is_holiday and asleep.sum(it => it.span.minutes()) < school.sleep_goal)
