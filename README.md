@@ -143,7 +143,7 @@ table is kept, and marked so. An entry never changes the activities or ideal tim
   dates, begin and end on dates that they serve, and name the entries in between as exceptions.
   Their ● marks compare with earlier regular sheets. All are numbered by first date.
 - **A sheet's exceptions run on in one paragraph,** with one "Except" and semicolons between them. So
-  the example's sheets fit on A4 with a holiday each week. One that's too long even so runs over.
+  the example's sheets fit on A4 with Libur Ahad each Sunday. One that's too long even so runs over.
 - The date after the table follows the calendar too, for the table's last night.
 
 The ticket left these open:
