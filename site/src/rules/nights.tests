@@ -227,3 +227,13 @@ test "if the last night ends after its ideal rest begins, those minutes count on
   expect (night.lights_out, night.wake_up) == (21 * 60 + 15, 2 * 60 + 40)
   expect length_text(night.minutes()) == "7 h 51 min"
 }
+
+test "a special day after the table ends its last night at the printed bell, unless it wakes later" {
+  (dropped, wake_up, sleep, short) = each<(List<Int>, Minute, Text, Int)>(
+    ([], 3 * 60 + 20, "6 h 40 min", 6),
+    ([1], 3 * 60 + 41, "7 h 1 min", 5),
+  )
+  school = with_special(small_school(), "Guests", june(17), june(17), dropped: dropped)
+  expect night_of(9, plan_year(school), school)?.wake_up == wake_up
+  expect sleep_in(school)[9] == sleep and short_dates(school).size == short
+}

@@ -656,3 +656,25 @@ test "wherever an apostrophe is, it doesn't matter which kind it is" {
     expect outcome("{text[..at]}{mark}{text[at..]}") == outcome("{text[..at]}'{text[at..]}")
   }
 }
+
+const five_headings = "Tanggal Subuh Dzuhur Ashar Maghrib Isya"
+const first_row = "01/11/2027 03:44 11:18 14:34 17:30 18:41"
+
+test "of two things that are wrong with a row, headings come first, then its date, then its times" {
+  expect refusal("{five_headings}\n{first_row}\n03/11/2027 03:44 11:18 14:34 17:30")
+    == "Line 3: 2 November 2027 should come next, but this is 3 November 2027."
+  undated = "{five_headings}\nSenin 03:44 11:18 14:34 17:30"
+  expect refusal(undated) == "Line 2: {no_date}"
+  expect refusal(undated.replace(" Isya", ""))
+    == "Line 1: no heading says Isya. Spell it that way, or delete this line if it's a note."
+}
+
+test "Dzuhur may be as late as 14:00, and Subuh as early as 01:00" {
+  text = "{five_headings}\n{first_row}"
+  expect read_table(text.replace("11:18", "14:00")).rows[0].dzuhur == 14 * 60
+  expect read_table(text.replace("03:44", "01:00")).rows[0].subuh == 60
+  expect refusal(text.replace("11:18", "14:01"))
+    == "Line 2: Dzuhur at 14:01 isn't near noon. Add a line of headings to name the columns."
+  expect refusal(text.replace("03:44", "00:59"))
+    == "Line 2: Subuh at 00:59 isn't between 01:00 and 21:00."
+}

@@ -178,6 +178,32 @@ test "the marks on a regular sheet pass over a special one just before it" {
     == ["Wake", "Tahfiz"]
 }
 
+test "a regular Friday's marks go back to the last sheet that had a Friday" {
+  var school = School { ..small_school(), leeway: 0 }
+  school.table.rows.extend(List.filled(2, school.table.rows[9]))
+  tab = at_sheet(8, school)
+  expect not tab.texts(css(".bells h3")).has("Friday")
+  tab.click("9 16 June – 18 June 2027")
+  expect tab.texts(css(".paper .number")) == ["Bell sheet 9 of 9"]
+  expect tab.texts(css(".bells h3")) == ["Saturday to Thursday", "Friday"]
+  expect column(tab, 2).filter(line => line.contains("–"))
+    == ["03:21–03:41 ● Wake", "09:30–11:00 Fiqh", "15:29–16:29 ● Tahfiz", "20:00–21:10 Homework"]
+}
+
+test "a blank name is Unnamed activity everywhere, and a sheet for one date has its weekday" {
+  set_time_limit(2m)
+  var school = with_special(small_school(), "Guests", june(8), june(8))
+  school.activities[2].name = " "
+  tab = open_school(school)
+  tab.click("Day after")
+  expect tab.texts(css(".summary .title"))[2] == "Unnamed activity"
+  expect tab.texts(css(".agenda li")).has("13:00–13:30 Unnamed activity")
+  tab.click("Bell sheets")
+  expect tab.texts(css(".paper .number")) == ["Bell sheet 2 of 3 · Guests"]
+  expect tab.texts(css(".bells h3")) == ["Tuesday"]
+  expect column(tab, 1).has("13:00–13:30 Unnamed activity")
+}
+
 // The example, with a holiday of this name on each of these runs of dates.
 fn with_holidays(name: Str, runs: [(Date, Date)]) -> School {
   var school = example_school(2027)

@@ -179,3 +179,46 @@ test "starting over empties the calendar" {
   tab.click("Calendar")
   expect tab.is_visible("There are no holidays or special days yet.")
 }
+
+// The headings in the routine's card, its rows' names, and the rows that are marked as dropped.
+fn routine_card(tab: BrowserTab) -> (List<Text>, List<Text>, List<Text>) {
+  rows = tab.texts(css(".routine .summary"))
+  (
+    tab.texts(css(".routine h3")),
+    tab.texts(css(".routine .title")),
+    rows.filter_map(it => if it.cut_text(" Dropped") is (name, some(_)) { "{name}" } else { none }),
+  )
+}
+
+fn expect_exams_listed(tab: BrowserTab) {
+  (headings, names, dropped) = routine_card(tab)
+  expect headings == ["Added for Exams", "From the routine"] and dropped == ["Fiqh"]
+  expect names == ["Exam", "Wake", "Fiqh", "Nap", "Tahfiz", "Homework"]
+}
+
+test "the list keeps what exams add and drop during a drag from them, until it's let go" {
+  set_time_limit(2m)
+  tab = open_school(with_exams())
+  enter(tab, "Date", "2027-06-09")
+  width = tab.bounding_box("Day of the year").width
+  tab.point_at("Day of the year", width * 0.25, 100.0)
+  tab.pointer_down()
+  tab.point_at("Day of the year", width * 0.75, 100.0)
+  expect tab.texts(css(".day h2")) == ["Monday 14 June 2027"]
+  expect_exams_listed(tab)
+  tab.pointer_up()
+  expect routine_card(tab) == ([], ["Wake", "Fiqh", "Nap", "Tahfiz", "Homework"], [])
+}
+
+test "a kind of day that has no date is listed without the exams, until another date is shown" {
+  set_time_limit(2m)
+  tab = open_school(with_exams())
+  enter(tab, "Date", "2027-06-09")
+  tab.click("Ramadan")
+  expect tab.texts(css(".day h2")) == ["Wednesday 9 June 2027"]
+  expect tab.texts(css(".segmented [aria-pressed=true]")) == ["Ramadan"]
+  expect routine_card(tab) == ([], [], [])
+  tab.click("Day after")
+  expect tab.texts(css(".segmented [aria-pressed=true]")) == ["Ordinary"]
+  expect_exams_listed(tab)
+}

@@ -95,3 +95,21 @@ test "damaged storage gives the example, and says so" {
   tab.reload()
   expect tab.has_text(role(:alert), "couldn't be read") and tab.is_visible("Paste your own")
 }
+
+test "a move of four minutes is pointed out and one of three isn't, and only four are listed" {
+  tab = at_prayer_times(open_school())
+  rows = """
+    01/11/2027 03:44 11:18 14:34 17:30 18:41
+    02/11/2027 03:48 11:22 14:38 17:34 18:45
+    03/11/2027 03:51 11:25 14:41 17:37 18:48
+    """
+  tab.paste("Prayer table", rows)
+  tab.click("Use this table")
+  expect tab.texts(css(".jumps li")) == [
+    "Subuh moves by 4 minutes on 2 November 2027.",
+    "Dzuhur moves by 4 minutes on 2 November 2027.",
+    "Ashar moves by 4 minutes on 2 November 2027.",
+    "Maghrib moves by 4 minutes on 2 November 2027.",
+    "And 1 more.",
+  ]
+}
