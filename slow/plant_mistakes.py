@@ -104,7 +104,7 @@ MISTAKES = [
      "and details.first.day_number() <= @last.day_number()", "and details.first.day_number() < @last.day_number()",
      proof("put")),
     ("an entry's last date isn't in it", "rules/calendar",
-     "<= day <= @last.day_number()", "<= day < @last.day_number()", tests("rules/school")),
+     "<= day <= @last.day_number()", "<= day < @last.day_number()", tests("rules/calendar_model")),
     ("editing an entry forgets what it drops", "rules/calendar",
      "dropped: @find(id)?.dropped else []", "dropped: []", tests("views/special_days")),
     ("a dropped activity still runs on Fridays", "rules/school",
@@ -138,7 +138,7 @@ MISTAKES = [
      "!= ideal.span { return false }", "!= ideal.span { return false } else { break }", tests("rules/usual")),
     ("without its entry, a date has the ordinary routine", "rules/year",
      "lay_out(school.activities, need.occasion.kind(),", "lay_out(school.activities, :ordinary,",
-     tests("rules/school")),
+     tests("rules/calendar_model")),
     ("the later of two usual bells is kept", "rules/chain",
      "for at, time in wanted {", "for at, time in reverse wanted {", tests("rules/usual")),
     ("a bell that only ends at another time has no mark", "rules/notice",

@@ -3,6 +3,8 @@ import json
 import test_tabs { BrowserTab, css, open_blank_tab }
 import time { Date }
 import ./rules/calendar { Details }
+import ./rules/editing { renumber }
+import ./rules/example { example_school }
 import ./rules/prayers { PrayerTimes, Reserve }
 import ./rules/routine { Activity, DayKind, Length, StartTime }
 import ./rules/school { School }
@@ -90,12 +92,21 @@ pub fn school_with_snack() -> School {
   school
 }
 
+// The example for 2027, with only the rows of its table from `first` up to `end`. Row 31 is Monday
+// 1 February, and Ramadan is in rows 38 to 67.
+pub fn part_of_example(first: Int, end: Int) -> School {
+  usual = example_school(2027)
+  table = Timetable { first: usual.table.date(first), rows: usual.table.rows[first..end] }
+  School { ..usual, table }
+}
+
 pub fn with_holiday(first: Int, last: Int, take school: School = small_school()) -> School {
   details = Details { name: "Home visit", kind: :holiday, first: june(first), last: june(last) }
   school.calendar.put(school.calendar.unused_id(), details)
   school
 }
 
+// The first entry's own activities get ids from 50, and the next one's from 100.
 pub fn with_special(
   take school: School,
   name: Str,
@@ -107,13 +118,13 @@ pub fn with_special(
   id = school.calendar.unused_id()
   school.calendar.put(id, Details { name, kind: :special, first, last })
   at = school.calendar.entries.find_where(it => it.id == id) else panic("it was refused")
-  school.calendar.set_routine(at, dropped, own)
+  school.calendar.set_routine(at, dropped, renumber(own, after: 50 * id - 1))
   school
 }
 
-// An activity on the clock, for an entry's own list.
+// An activity on the clock, for an entry's own list. `with_special` gives it its id.
 pub fn own_activity(name: Str, start: StartTime, minutes: Length) -> Activity {
-  Activity { id: 50, name, kind: :lesson, tie: :clock(start), minutes, days: DayKind.all.list() }
+  Activity { id: 0, name, kind: :lesson, tie: :clock(start), minutes, days: DayKind.all.list() }
 }
 
 // Exams are from 9 to 11 June. They drop Fiqh, and have Exam from 08:00 to 10:00 on ordinary days.

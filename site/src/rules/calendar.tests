@@ -10,14 +10,14 @@ fn listed(calendar: Calendar) -> List<Text> {
   calendar.entries.map(it => "{it.name} {it.first.day}-{it.last.day}")
 }
 
-fn with_exams() -> Calendar {
+fn exams_calendar() -> Calendar {
   var calendar = Calendar()
   calendar.put(1, days("Exams", 9, 11))
   calendar
 }
 
 test "entries are kept in date order, and may touch" {
-  var calendar = with_exams()
+  var calendar = exams_calendar()
   calendar.put(2, days("Visit", 12, 13))
   calendar.put(3, days(" Sports ", 8, 8))
   expect listed(calendar) == ["Sports 8-8", "Exams 9-11", "Visit 12-13"]
@@ -38,10 +38,10 @@ test "a blank name, dates out of order or a shared date is refused with the reas
     (days("Visit", 10, 10), shared),
     (days("Visit", 1, 30), shared),
   )
-  var calendar = with_exams()
+  var calendar = exams_calendar()
   expect calendar.refusal(2, details)?.message() == reason
   calendar.put(2, details)
-  expect calendar == with_exams()
+  expect calendar == exams_calendar()
 }
 
 test "a school from before the calendar has an empty one" {
@@ -51,7 +51,7 @@ test "a school from before the calendar has an empty one" {
 }
 
 test "a calendar that breaks its rules can't be read" {
-  var calendar = with_exams()
+  var calendar = exams_calendar()
   calendar.put(2, days("Visit", 12, 13))
   text = json.encode(calendar)
   expect json.try_decode<Calendar>(text) == calendar

@@ -1,4 +1,4 @@
-import ../helpers { june, own_activity, small_school, with_exams, with_special }
+import ../helpers { june, small_school, with_exams, with_special }
 
 test "varying an activity leaves each kind of day with the routine that it had" (
   before: List<Activity>,
@@ -28,9 +28,10 @@ fn due(school: School, entry: Size, kind: DayKind) -> List<Text> {
 
 test "varying any activity leaves special days with what they had" {
   var school = with_exams()
-  add_own(edit school, 1, 51)
+  added = unused_id(school)
+  add_own(edit school, 1, added)
   before = copy school
-  vary_in(edit school, each(1, 2, 51), :friday, unused_id(school))
+  vary_in(edit school, each(1, 2, added), :friday, unused_id(school))
   expect school.activities_for(:special(0)).size == before.activities_for(:special(0)).size + 1
   for kind in DayKind.all { expect due(school, 0, kind) == due(before, 0, kind) }
 }
@@ -49,7 +50,10 @@ test "renumbering makes every id unique, and changes nothing that's due" (
 ) {
   ids = dropped + activities.first_items(2).map(it => it.id)
   usual = with_exams(School { ..small_school(), activities })
-  before = with_special(usual, "Retreat", june(1), june(2), dropped: ids, own: own)
+  var before = with_special(usual, "Retreat", june(1), june(2))
+
+  // These keep the ids that they were generated with, which may repeat.
+  before.calendar.set_routine(0, ids, own)
   after = renumber_school(before)
   all = after.activities + after.calendar.entries.flat_map(it => it.activities)
   expect Set.of(all.map(it => it.id)).size == all.size

@@ -1,5 +1,5 @@
 import time { Date }
-import ../helpers { june, own_activity, small_school, with_holiday, with_special }
+import ../helpers { june, own_activity, part_of_example, small_school, with_holiday, with_special }
 import ./clock { length_text }
 import ./example { example_school }
 import ./legend { Tone, tone_of }
@@ -113,13 +113,6 @@ test "the dates that are listed are those whose dials show too little sleep" (
   expect short_nights(year, school).map(night => (night.row, night.minutes())) == short
 }
 
-// The example school, with only the rows of its table from `first` up to `end`.
-fn part_of_example(first: Int, end: Int) -> School {
-  usual = example_school(2027)
-  table = Timetable { first: usual.table.date(first), rows: usual.table.rows[first..end] }
-  School { ..usual, table }
-}
-
 fn short_dates(school: School) -> List<Text> {
   short_nights(plan_year(school), school).map(night => "{school.table.date(night.row)}")
 }
@@ -174,7 +167,7 @@ test "a special day's early start cuts the night before it short, even just afte
 fn watch_and_bed() -> List<Activity> {
   [
     Activity { ..own_activity("Watch", 60, 15), kind: :living },
-    Activity { ..own_activity("Back to bed", 75, 105), id: 51, kind: :rest },
+    Activity { ..own_activity("Back to bed", 75, 105), kind: :rest },
   ]
 }
 

@@ -1,19 +1,17 @@
 import time { Date }
-import ../helpers { own_activity, with_special }
+import ../helpers { own_activity, part_of_example, with_special }
 import ./calendar { Details }
 import ./demand { Leeway }
 import ./example { example_school }
 import ./legend { name_of }
 import ./routine { Activity }
 import ./school { School }
-import ./timetable { Timetable }
 import ./year { plan_year }
 
 // Three weeks from Monday 1 February 2027. Ramadan begins a week in.
 fn three_weeks(more: [Activity], leeway: Leeway) -> School {
-  usual = example_school(2027)
-  table = Timetable { first: usual.table.date(31), rows: usual.table.rows[31..52] }
-  School { ..usual, table, activities: usual.activities + more, leeway }
+  usual = part_of_example(31, 52)
+  School { ..usual, activities: usual.activities + more, leeway }
 }
 
 // The claims don't cover the lines' order, repeats, the prayers' names or the columns' titles.

@@ -1,9 +1,9 @@
+import ../helpers { part_of_example }
 import ./clock { day_minutes }
 import ./demand { Leeway }
 import ./example { example_school }
 import ./prayers { Prayer }
 import ./routine { Reserves }
-import ./timetable { Timetable }
 
 const example_year = 2027
 
@@ -32,9 +32,7 @@ test "in any routine, every minute is used once and no activity is in a prayer" 
   reserves: Reserves,
   leeway: Leeway,
 ) {
-  usual = example_school(example_year)
-  table = Timetable { first: usual.table.date(34), rows: usual.table.rows[34..44] }
-  school = School { ..usual, table, activities, reserves, leeway }
+  school = School { ..part_of_example(34, 44), activities, reserves, leeway }
   for row, today in plan_year(school).days {
     var uses = List.filled(day_minutes, 0)
     for block in today.day.blocks {
@@ -47,7 +45,9 @@ test "in any routine, every minute is used once and no activity is in a prayer" 
         block => block.span == session.span and block.use == :activity(session.activity)
       )
       expect activities[session.activity].days.has(today.occasion.kind())
-      for prayer in Prayer.all { expect not session.span.has(table.rows[row].at(prayer)) }
+      for prayer in Prayer.all {
+        expect not session.span.has(school.table.rows[row].at(prayer))
+      }
     }
   }
 }
@@ -56,9 +56,8 @@ test "the count beside each leeway is the number of sheets that it then gives" (
   activities: List<Activity>,
   leeway: Leeway,
 ) {
-  usual = example_school(example_year)
-  table = Timetable { first: usual.table.date(30), rows: usual.table.rows[30..50] }
-  school = School { ..usual, table, activities: activities + usual.activities[..3] }
+  usual = part_of_example(30, 50)
+  school = School { ..usual, activities: activities + usual.activities[..3] }
   expect count_sheets(school, [leeway, 0])
     == [leeway, 0].map(chosen => Int(plan_year(School { ..school, leeway: chosen }).sheets.size))
 }

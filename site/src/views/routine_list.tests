@@ -174,7 +174,7 @@ test "a move that Fridays share says so, and one Undo takes it all back" {
 }
 
 test "an entry's own list has every kind of day in view, so a move there needs no notice" {
-  own = [own_activity("Talk", 480, 30), Activity { ..own_activity("Quiz", 480, 30), id: 51 }]
+  own = [own_activity("Talk", 480, 30), own_activity("Quiz", 480, 30)]
   tab = open_school(with_special(small_school(), "Guests", june(7), june(11), own: own))
   move_once(tab, "Quiz", "up")
   expect listed(tab)[..2] == ["Quiz", "Talk"] and times_of(tab, "Quiz") == ["08:00–08:30 Quiz"]

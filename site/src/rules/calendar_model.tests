@@ -1,11 +1,15 @@
-// Whole years with generated calendars, against a plain model of the ticket's words.
+// Schools with generated calendars, against a plain model of README.md's rules for holidays,
+// special days and their sheets.
+import ../helpers { part_of_example }
 import ./calendar { Details, EntryKind }
 import ./clashes { Trouble, clashes_in }
 import ./clock { Span }
 import ./day { Block }
-import ./example { example_school }
+import ./demand { Leeway }
 import ./nights { short_nights }
 import ./notice { Column, notice_for }
+import ./routine { Activity }
+import ./school { School }
 import ./ties { room_for }
 import ./year { SchoolDay, Year, count_sheets, plan_year }
 
@@ -20,9 +24,7 @@ data Event { kind: EntryKind, first: Row, more: MoreDays, dropped: List<RoutineI
 type Events = List<Event> where it.size <= 5
 
 fn plain_school(leeway: Leeway) -> School {
-  usual = example_school(2027)
-  table = Timetable { first: usual.table.date(32), rows: usual.table.rows[32..32 + table_size] }
-  School { ..usual, table, leeway }
+  School { ..part_of_example(32, 32 + table_size), leeway }
 }
 
 // The event on a row. One that shares a date with an earlier one that was accepted is refused.
