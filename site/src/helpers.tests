@@ -1,12 +1,12 @@
-// A school that's small enough to work out by hand.
+// What the tests share, beginning with a school that's small enough to work out by hand.
 import json
 import test_tabs { BrowserTab, css, open_blank_tab }
 import time { Date }
 import ./rules/calendar { Details }
 import ./rules/editing { renumber }
 import ./rules/example { example_school }
-import ./rules/prayers { PrayerTimes, Reserve }
-import ./rules/routine { Activity, DayKind, Length, StartTime }
+import ./rules/prayers { PrayerDay, PrayerTimes, Reserve }
+import ./rules/routine { Activity, DayKind, Length, StartTime, Tie }
 import ./rules/school { School }
 import ./rules/timetable { Timetable }
 
@@ -120,6 +120,17 @@ pub fn with_special(
   at = school.calendar.entries.find_where(it => it.id == id) else panic("it was refused")
   school.calendar.set_routine(at, dropped, renumber(own, after: 50 * id - 1))
   school
+}
+
+// The prayers take 03:50–04:20, 11:20–11:50, 14:50–15:20, 17:30–18:00 and 18:40–19:10.
+pub const sample_day = PrayerDay(
+  PrayerTimes { subuh: 240, dzuhur: 690, ashar: 900, maghrib: 1060, isya: 1130 },
+  [Reserve { before: 10, after: 20 }; 5],
+)
+
+// An activity for ordinary days, to be laid out by itself. It has no id of its own.
+pub fn activity(name: Str, tie: Tie, minutes: Length, shorten_to: Length? = none) -> Activity {
+  Activity { id: 0, name, kind: :study, tie, minutes, shorten_to, days: [:ordinary] }
 }
 
 // An activity on the clock, for an entry's own list. `with_special` gives it its id.

@@ -1,8 +1,9 @@
 import time { Date }
-import ../helpers { school_with_snack, with_exams, with_holiday }
+import ../helpers { activity, school_with_snack, with_exams, with_holiday }
+import ./clock { Span }
+import ./crowds { Crowd, crowding }
 import ./example { example_school }
 import ./prayers { PrayerTimes }
-import ./routine { Length, Tie }
 import ./school { School }
 import ./timetable { Timetable }
 import ./year { plan_year }
@@ -112,10 +113,6 @@ test "an Evening study that may not shorten is moved whenever it runs after Read
   }
 }
 
-fn activity(name: Str, tie: Tie, minutes: Length, shorten_to: Length? = none) -> Activity {
-  Activity { id: 0, name, kind: :study, tie, minutes, shorten_to, days: [:ordinary] }
-}
-
 // On 7 June, the afternoon is free from 15:20 to 17:30.
 fn moved_on_first_day(activities: [Activity]) -> List<Text> {
   year = plan_year(School { ..school_with_snack(), activities })
@@ -147,33 +144,22 @@ test "one that's level with an activity on the clock goes by the list" {
   expect moved_on_first_day([read, tea]) == ["read"]
 }
 
-// Activities that crowd the afternoon, on a coarse grid so that they're often level.
-type Notch = Int where 0 <= it <= 12
-type Hook = clock | after | before
-data Crowder { hook: Hook, offset: Notch, least: Notch, spare: Notch }
-type Crowd = List<Crowder> where it.size <= 6
-
-fn crowder_as_activity(crowder: Crowder) -> Activity {
-  tie: Tie = match crowder.hook {
-    :clock => :clock(900 + 10 * crowder.offset)
-    :after => :after(:ashar, 5 * crowder.offset)
-    :before => :before(:maghrib, 5 * crowder.offset)
-  }
-
-  activity("", tie, 5 + 5 * (crowder.least + crowder.spare), shorten_to: 5 + 5 * crowder.least)
+// The middle of the longest stretch that the prayers leave of a fixed time. It may run on past
+// Maghrib, whose reserved time is followed by 40 free minutes.
+fn middle_of(start: Int, end: Int, afternoon: Span) -> Int {
+  sides = [afternoon, Span { start: 1080, end: 1120 }].map(
+    free => (max(start, free.start), min(end, free.end))
+  )
+  (from, until) = sides.sorted_by(side => side.0 - side.1)[0]
+  (from + until) / 2
 }
 
-// README.md's words, for an afternoon that's free from `from` until `until`.
-fn plainly_moved(
-  activities: [Activity],
-  running_order: [Size],
-  from: Int,
-  until: Int,
-) -> List<Size> {
+// README.md's words, for a day whose free time between Ashar and Maghrib is `afternoon`.
+fn plainly_moved(activities: [Activity], running_order: [Size], afternoon: Span) -> List<Size> {
   proper_order = running_order.sorted().sorted_by(at => match activities[at].tie {
-    :after(_, pause) => from + pause
-    :before(_, pause) => until - pause
-    :clock(start) => (max(start, from) + min(start + activities[at].minutes, until)) / 2
+    :after(_, pause) => afternoon.start + pause
+    :before(_, pause) => afternoon.end - pause
+    :clock(start) => middle_of(start, start + activities[at].minutes, afternoon)
   })
 
   var fitted = running_order.filter(at => activities[at].tie is :clock(_)), moved = List<Size>()
@@ -192,8 +178,8 @@ fn plainly_moved(
   moved
 }
 
-test "in a crowded afternoon, the moves that are listed are those of a plain model" (crowd: Crowd) {
-  school = School { ..school_with_snack(), activities: crowd.map(crowder_as_activity) }
+fn expect_plain_moves(activities: [Activity]) {
+  school = School { ..school_with_snack(), activities }
   year = plan_year(school)
   moves = clashes_in(year, :moved)
   for row, today in year.days {
@@ -201,6 +187,19 @@ test "in a crowded afternoon, the moves that are listed are those of a plain mod
     order = today.day.sessions.map(session => session.activity)
     found = moves.filter(it => it.first <= row <= it.last)
     expect found.map(it => today.position_of(it.activity) else panic("it's due")).sorted()
-      == plainly_moved(school.activities, order, 920 + row, 1050)
+      == plainly_moved(school.activities, order, Span { start: 920 + row, end: 1050 })
   }
+}
+
+test "in a crowded afternoon, the moves that are listed are those of a plain model" (crowd: Crowd) {
+  expect_plain_moves(crowding(crowd))
+}
+
+test "a lesson whose longer side is after Maghrib moves nothing that leads up to Maghrib" {
+  activities = [
+    activity("lesson", :clock(1020), 95, shorten_to: 35),
+    activity("bath", :before(:maghrib, 0), 5),
+  ]
+  expect moved_on_first_day(activities).is_empty()
+  expect_plain_moves(activities)
 }

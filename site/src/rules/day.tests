@@ -1,9 +1,4 @@
-import ./prayers { PrayerTimes, Reserve }
-
-const sample_day = PrayerDay(
-  PrayerTimes { subuh: 240, dzuhur: 690, ashar: 900, maghrib: 1060, isya: 1130 },
-  [Reserve { before: 10, after: 20 }; 5],
-)
+import ../helpers { sample_day }
 
 fn described(day: Day) -> List<Text> {
   day.blocks.map(block => {

@@ -1,15 +1,5 @@
-import ./prayers { PrayerTimes, Reserve }
-import ./routine { Length, Tie }
-
-// The prayers take 03:50–04:20, 11:20–11:50, 14:50–15:20, 17:30–18:00 and 18:40–19:10.
-const sample_day = PrayerDay(
-  PrayerTimes { subuh: 240, dzuhur: 690, ashar: 900, maghrib: 1060, isya: 1130 },
-  [Reserve { before: 10, after: 20 }; 5],
-)
-
-fn activity(name: Str, tie: Tie, minutes: Length, shorten_to: Length? = none) -> Activity {
-  Activity { id: 0, name, kind: :study, tie, minutes, shorten_to, days: [:ordinary] }
-}
+import ../helpers { activity, sample_day }
+import ./crowds { Crowd, crowding }
 
 fn laid_out(activities: [Activity]) -> List<Text> {
   layout = lay_out(activities, :ordinary, sample_day)
@@ -116,24 +106,6 @@ test "what's listed below it still follows it, unless there's only room ahead" {
     == ["19:30–19:40 snack", "19:40–20:55 study", "20:55–21:10 wash"]
   expect laid_out([study, snack, wash, activity("watch", :clock(1260), 180)])
     == ["19:10–19:25 wash", "19:30–19:40 snack", "19:40–20:55 study", "21:00–24:00 watch"]
-}
-
-// Activities that crowd the afternoon, so that they often get in one another's way.
-type Notch = Int where 0 <= it <= 12
-type Hook = clock | after | before
-data Crowder { hook: Hook, offset: Notch, least: Notch, spare: Notch }
-type Crowd = List<Crowder> where it.size <= 8
-
-fn crowding(crowd: Crowd) -> List<Activity> {
-  crowd.map(it => {
-    tie: Tie = match it.hook {
-      :clock => :clock(920 + 10 * it.offset)
-      :after => :after(:ashar, 5 * it.offset)
-      :before => :before(:maghrib, 5 * it.offset)
-    }
-
-    activity("", tie, 5 + 5 * (it.least + it.spare), shorten_to: 5 + 5 * it.least)
-  })
 }
 
 fn admitted(activities: [Activity]) -> List<Size> {
