@@ -150,15 +150,15 @@ MISTAKES = [
      "if @doubt is some(problem) {", "if @doubt is some(problem) and times.size == 99 {", tests("rules/pasting")),
     ("the advice gives the row's line for the headings'", "rules/pasting",
      "on line {headings.line}", "on line {@line}", tests("rules/pasting")),
-    ("a date with no times is dropped from the top", "rules/pasting",
+    ("a date with no times is dropped from the top", "rules/pasting/dating",
      "row == -1 or ", "", tests("rules/pasting")),
     ("a stray number is stepped over", "rules/pasting",
      "has_stray_number = true", "has_stray_number = false", tests("rules/pasting")),
     ("a spelling names the wrong prayer", "rules/pasting",
      '"maghrib" or "magrib" ', '"maghrib" or "magrib" or "isyak" ', tests("rules/pasting")),
-    ("the same month of another year casts no doubt", "rules/dates",
+    ("the same month of another year casts no doubt", "rules/pasting/dating",
      " or (year else date.year) != date.year", " or year == 0", tests("rules/pasting")),
-    ("the last day of a range, as in 1-30, isn't seen", "rules/dates",
+    ("the last day of a range, as in 1-30, isn't seen", "rules/pasting/dating",
      'plain_words(words.join(" ")).last()', "words.last()", tests("rules/pasting")),
     ("sunset may be taken for Maghrib", "rules/pasting",
      "prayers.isya - prayers.maghrib >= 45", "prayers.isya - prayers.maghrib >= 0", tests("rules/pasting")),

@@ -1,17 +1,11 @@
 // Reads a prayer table that was pasted from a spreadsheet, a web page or a PDF. A doubtful row is
 // refused rather than guessed at, since a wrong guess would move a prayer.
-import time { Date }
 import ./clock { Minute, clock_text, read_clock }
-import ./dates { days_after, find_dates, find_month, long_date, names_another_month }
+import ./pasting/dating { Dating }
+import ./pasting/lines { Line, Unreadable, lost_times }
+import ./pasting/written_dates { has_digit }
 import ./prayers { Adhan, Prayer, PrayerTimes }
-import ./timetable { Timetable, max_days }
-
-// `line` counts from 1, and is none if the trouble is with the whole text.
-pub data Unreadable { line: Int?, reason: Text }
-
-pub fn Unreadable.message(self) -> Text {
-  if @line is some(number) { "Line {number}: {@reason}" } else { @reason }
-}
+import ./timetable { Timetable }
 
 // A column of times is either a prayer's or one that the page has no use for, such as sunrise.
 type Column = prayer(Prayer) | other
@@ -39,20 +33,9 @@ type Reader {
   headings: Headings? = none,
   // What's wrong with the latest headings. It only matters if a row comes under them.
   doubt: Unreadable? = none,
-  month: Date? = none,
-  // The lines from the top down to the first row.
-  opening: List<Text> = [],
-  first: Date? = none,
+  dating: Dating = Dating(),
   rows: List<PrayerTimes> = [],
-  // The lines that have a date and no times, by their numbers.
-  bare_dates: List<(Int, Date)> = [],
 }
-
-const unreadable_row =
-  "no times can be read. Write each as 04:21, with no seconds, or delete this line."
-
-const undated_row =
-  "no date can be read. Write it as 31/01/2027, or put its month on a line above, as Januari 2027."
 
 const mismatched_row =
   "the times don't match their headings. Check them, or keep only the five prayers' columns."
@@ -82,15 +65,9 @@ pub fn read_table(text: Str) -> Timetable {
     reader.read_line(line, times[at])
   }
 
-  first = reader.first else fail Unreadable {
+  first = reader.dating.finish(reader.rows.size) else fail Unreadable {
     line: none,
     reason: "No prayer times were found. Each line needs a date and five times, such as 04:21.",
-  }
-
-  // A title may name the table's own dates, but a date just outside them has lost its times.
-  for (line, date) in reader.bare_dates {
-    row = time.days_between(first, date)
-    if row == -1 or row == reader.rows.size { fail Unreadable { line, reason: unreadable_row } }
   }
 
   Timetable { first, rows: reader.rows }
@@ -117,11 +94,11 @@ fn Reader.read_line(edit self, line: Str, times: [Minute]) {
   }
 
   @line += 1
-  if @first is none { @opening.push(line) }
   words = line.words().list()
+  whole = Line { number: @line, text: line, words, times }
   if times.is_empty() {
-    if has_a_row_of_numbers(words) { fail @problem(unreadable_row) }
-    if @date_in(words) is some(date) { @bare_dates.push((@line, date)) }
+    if has_a_row_of_numbers(words) { fail @problem(lost_times) }
+    @dating.read_note(whole)
     return @read_heading(words)
   }
 
@@ -129,9 +106,7 @@ fn Reader.read_line(edit self, line: Str, times: [Minute]) {
     fail Unreadable { ..problem, reason: @with_advice(problem.reason, times) }
   }
 
-  date = @date_in(words) else fail @problem(undated_row)
-  if @first is none { @expect_no_other_date(date, words) }
-  @expect_next(date)
+  @dating.read_row(whole, @rows.size)
   if @columns.is_empty() { @columns = usual_columns(times) }
   if times.size != @columns.size {
     miscount = "there should be {@columns.size} times, but there are {times.size}."
@@ -167,7 +142,6 @@ fn has_a_row_of_numbers(words: [Str]) -> Bool {
 }
 
 fn Reader.read_heading(edit self, words: [Str]) {
-  if find_month(words) is some(month) { @month = month }
   columns = words.filter_map(word => column_named(word.lower_ascii()))
 
   // One name is likely to be in a title, such as "Jadwal Imsak".
@@ -191,49 +165,6 @@ fn flaw_in(columns: [Column]) -> Text? {
   }
 
   none
-}
-
-// Under a month's heading, a row may give only its day.
-fn Reader.date_in(self, words: [Str]) -> Date? {
-  if find_dates(words).first() is some(date) { return date }
-  month = try @month
-  [day] = words.filter_map(word => word.parse_digits(10)) else return none
-  Date.of(month.year, month.month, day)
-}
-
-// Every later row has to follow on from the first, so the first one's date places the whole table.
-fn Reader.expect_no_other_date(self, date: Date, words: [Str]) {
-  written = find_dates(words)
-  if written.any(other => other != date) {
-    fail @problem("there are two dates. Keep only the Gregorian one.")
-  }
-
-  if not written.is_empty() { return }
-
-  // A number by itself may count the rows, or the days of some other month.
-  if words.count(word => has_digit(word) and read_clock(word) is none) > 1 {
-    fail @problem("it isn't clear which number is the date. Write each date as 31/01/2027.")
-  }
-
-  if @opening.find_where(line => names_another_month(line, date)) is some(at) {
-    fail Unreadable {
-      line: at + 1,
-      reason: "it isn't clear that the first row is {long_date(date)}. If it is, delete the other month or the Hijri words here. If not, write each date as 31/01/2027.",
-    }
-  }
-}
-
-fn has_digit(word: Str) -> Bool { word.bytes.any(byte => byte.is_digit()) }
-
-fn Reader.expect_next(edit self, date: Date) {
-  first = @first else date
-  @first = first
-  next = days_after(first, @rows.size)
-  if date != next {
-    fail @problem("{long_date(next)} should come next, but this is {long_date(date)}.")
-  }
-
-  if @rows.size == max_days { fail @problem("a table can cover two years at most.") }
 }
 
 // Without headings, a table is taken to be in the Ministry's order: perhaps Imsak, which is just

@@ -1,4 +1,7 @@
+import time { Date }
 import ./almanac { Place, almanac, eight_headings }
+import ./dates { days_after, long_date }
+import ./timetable { max_days }
 
 const two_days = """
   Date\tSubuh\tDzuhur\tAshar\tMaghrib\tIsya
@@ -149,15 +152,15 @@ test "a first or last line whose times can't be read is refused, and not dropped
     "",
   )
   row = "31/1/2027 4:10 11:48 15:04 18:00 19:12"
-  expect refusal("30/01/2027 {times}\n{row}") == "Line 1: {unreadable_row}"
-  expect refusal("{row}\n01/02/2027 {times}") == "Line 2: {unreadable_row}"
+  expect refusal("30/01/2027 {times}\n{row}") == "Line 1: {lost_times}"
+  expect refusal("{row}\n01/02/2027 {times}") == "Line 2: {lost_times}"
 }
 
 test "so is one that gives only its day" {
   line =
     each("2 Selasa 355 1138 1504 1755 1910", "2 Selasa 3 55 11 38 15 04 17 55 19 10", "2 Selasa")
   expect refusal("Februari 2027\n1 Senin 4.11 11.49 15.03 18.01 19.11\n{line}")
-    == "Line 3: {unreadable_row}"
+    == "Line 3: {lost_times}"
 }
 
 test "titles and notes may have dates and numbers in them" {
