@@ -146,29 +146,29 @@ MISTAKES = [
     ("the footer names the sheet just before", "views/paper",
      "sheet {usual + 1}.", "sheet {max(usual + 1, sheet)}.", tests("views/bell_sheets")),
     # The paste.
-    ("doubtful headings are let through", "rules/pasting",
-     "if @doubt is some(problem) {", "if @doubt is some(problem) and times.size == 99 {", tests("rules/pasting")),
-    ("the advice gives the row's line for the headings'", "rules/pasting",
-     "on line {headings.line}", "on line {@line}", tests("rules/pasting")),
+    ("doubtful headings are let through", "rules/pasting/headings",
+     "if @flaw is some(flaw) {", "if @flaw is some(flaw) and row.times.size == 99 {", tests("rules/pasting")),
+    ("the advice gives the row's line for the headings'", "rules/pasting/headings",
+     "on line {@line}", "on line {row.number}", tests("rules/pasting")),
     ("a date with no times is dropped from the top", "rules/pasting/dating",
      "row == -1 or ", "", tests("rules/pasting")),
-    ("a stray number is stepped over", "rules/pasting",
+    ("a stray number is stepped over", "rules/pasting/row_times",
      "has_stray_number = true", "has_stray_number = false", tests("rules/pasting")),
-    ("a spelling names the wrong prayer", "rules/pasting",
+    ("a spelling names the wrong prayer", "rules/pasting/headings",
      '"maghrib" or "magrib" ', '"maghrib" or "magrib" or "isyak" ', tests("rules/pasting")),
     ("the same month of another year casts no doubt", "rules/pasting/dating",
      " or (year else date.year) != date.year", " or year == 0", tests("rules/pasting")),
     ("the last day of a range, as in 1-30, isn't seen", "rules/pasting/dating",
      'plain_words(words.join(" ")).last()', "words.last()", tests("rules/pasting")),
-    ("sunset may be taken for Maghrib", "rules/pasting",
+    ("sunset may be taken for Maghrib", "rules/pasting/row_times",
      "prayers.isya - prayers.maghrib >= 45", "prayers.isya - prayers.maghrib >= 0", tests("rules/pasting")),
-    ("Isya may be taken for Maghrib", "rules/pasting",
+    ("Isya may be taken for Maghrib", "rules/pasting/row_times",
      "prayers.dzuhur <= 410", "prayers.dzuhur <= 900", tests("rules/pasting")),
-    ("Isya may be taken for Maghrib, if the evening is short", "rules/pasting",
+    ("Isya may be taken for Maghrib, if the evening is short", "rules/pasting/row_times",
      "prayers.dzuhur <= 410", "prayers.dzuhur <= 425", tests("rules/pasting")),
-    ("Rote's long mornings are refused", "rules/pasting",
+    ("Rote's long mornings are refused", "rules/pasting/row_times",
      "prayers.subuh <= 500", "prayers.subuh <= 470", tests("rules/pasting")),
-    ("Rote's short mornings are refused", "rules/pasting",
+    ("Rote's short mornings are refused", "rules/pasting/row_times",
      "400 <= prayers.dzuhur", "425 <= prayers.dzuhur", tests("rules/pasting")),
     # Editing and saving.
     ("a pause after a prayer is saved as one before it", "views/activity_fields",

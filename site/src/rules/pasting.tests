@@ -1,5 +1,7 @@
 import time { Date }
 import ./almanac { Place, almanac, eight_headings }
+import ./clock { clock_text }
+import ./prayers { Prayer }
 import ./dates { days_after, long_date }
 import ./timetable { max_days }
 
@@ -28,6 +30,9 @@ test "without headings, an extra column is Imsak or sunrise by how near it is to
   morning = each("04:00 04:10", "04:10 05:26", "04:10 05:26 05:55", "04:00 04:10 05:26")
   expect read_table("31/1/2027 {morning} 11:48 15:04 18:00 19:12").rows[0].subuh == 250
 }
+
+const mismatched_row =
+  "the times don't match their headings. Check them, or keep only the five prayers' columns."
 
 const unclear = "it isn't clear which time is which. Check them, or add a line of headings."
 
