@@ -147,29 +147,29 @@ MISTAKES = [
      "sheet {usual + 1}.", "sheet {max(usual + 1, sheet)}.", tests("views/bell_sheets")),
     # The paste.
     ("doubtful headings are let through", "rules/pasting/headings",
-     "if @flaw is some(flaw) {", "if @flaw is some(flaw) and row.times.size == 99 {", tests("rules/pasting")),
+     "if @flaw is some(flaw) {", "if @flaw is some(flaw) and row.times.size == 99 {", tests("rules/pasting/headings")),
     ("the advice gives the row's line for the headings'", "rules/pasting/headings",
-     "on line {@line}", "on line {row.number}", tests("rules/pasting")),
+     "on line {@line}", "on line {row.number}", tests("rules/pasting/headings")),
     ("a date with no times is dropped from the top", "rules/pasting/dating",
      "row == -1 or ", "", tests("rules/pasting")),
     ("a stray number is stepped over", "rules/pasting/row_times",
      "has_stray_number = true", "has_stray_number = false", tests("rules/pasting")),
     ("a spelling names the wrong prayer", "rules/pasting/headings",
-     '"maghrib" or "magrib" ', '"maghrib" or "magrib" or "isyak" ', tests("rules/pasting")),
+     '"maghrib" or "magrib" ', '"maghrib" or "magrib" or "isyak" ', tests("rules/pasting/headings")),
     ("the same month of another year casts no doubt", "rules/pasting/dating",
-     " or (year else date.year) != date.year", " or year == 0", tests("rules/pasting")),
+     " or (year else date.year) != date.year", " or year == 0", tests("rules/pasting/dating")),
     ("the last day of a range, as in 1-30, isn't seen", "rules/pasting/dating",
-     'plain_words(words.join(" ")).last()', "words.last()", tests("rules/pasting")),
+     'plain_words(words.join(" ")).last()', "words.last()", tests("rules/pasting/dating")),
     ("sunset may be taken for Maghrib", "rules/pasting/row_times",
-     "prayers.isya - prayers.maghrib >= 45", "prayers.isya - prayers.maghrib >= 0", tests("rules/pasting")),
+     "prayers.isya - prayers.maghrib >= 45", "prayers.isya - prayers.maghrib >= 0", tests("rules/pasting/row_times")),
     ("Isya may be taken for Maghrib", "rules/pasting/row_times",
-     "prayers.dzuhur <= 410", "prayers.dzuhur <= 900", tests("rules/pasting")),
+     "prayers.dzuhur <= 410", "prayers.dzuhur <= 900", tests("rules/pasting/row_times")),
     ("Isya may be taken for Maghrib, if the evening is short", "rules/pasting/row_times",
-     "prayers.dzuhur <= 410", "prayers.dzuhur <= 425", tests("rules/pasting")),
+     "prayers.dzuhur <= 410", "prayers.dzuhur <= 425", tests("rules/pasting/row_times")),
     ("Rote's long mornings are refused", "rules/pasting/row_times",
-     "prayers.subuh <= 500", "prayers.subuh <= 470", tests("rules/pasting")),
+     "prayers.subuh <= 500", "prayers.subuh <= 470", tests("rules/pasting/row_times")),
     ("Rote's short mornings are refused", "rules/pasting/row_times",
-     "400 <= prayers.dzuhur", "425 <= prayers.dzuhur", tests("rules/pasting")),
+     "400 <= prayers.dzuhur", "425 <= prayers.dzuhur", tests("rules/pasting/row_times")),
     # Editing and saving.
     ("a pause after a prayer is saved as one before it", "views/activity_fields",
      "set(:after(prayer, value))", "set(:before(prayer, value))", tests("views/routine_list")),
