@@ -69,20 +69,20 @@ MISTAKES = [
      "if saved.crowded.is_empty()", "if saved.left_out.is_empty()", tests("views/clash_card")),
     ("meals count as sleep", "rules/nights",
      "activities[session.activity].kind == :rest", "activities[session.activity].kind != :study",
-     proof("rest_on")),
+     proof("count_rest")),
     ("Ramadan is estimated a day late", "rules/ramadan",
      "-491_912", "-491_911", tests("rules/ramadan")),
     ("the last night ends by its own date's routine", "rules/nights",
-     "next = ideal_day(school.occasion_after(),", "next = ideal_day(last.occasion,", tests("rules/nights")),
+     "next = ideal_day(occasion,", "next = ideal_day(last.occasion,", tests("rules/nights")),
     ("the last night forgets its sheet's bell", "rules/nights",
-     "{ last.day.wake_up() } else { next }", "{ next } else { next }", tests("views/sleep_card")),
+     "if has_same_bell { last.day.wake_up() }", "if has_same_bell { next.wake_up() }", tests("views/sleep_card")),
     ("the last night is cut by the leeway", "rules/nights",
-     "else { next }", "else { max(next - school.leeway, 0) }", proof("night_of")),
+     "else { next.wake_up() }", "else { max(next.wake_up() - school.leeway, 0) }", proof("night_of")),
     ("rest before Subuh is counted in both nights", "rules/nights",
-     "rest_on(today.day, today.activities, times.subuh,", "rest_on(today.day, today.activities, 0,",
+     "today.activities, subuh, day_minutes", "today.activities, min(subuh, 0), day_minutes",
      proof("night_of")),
     ("the last night has some minutes as both sleep and rest", "rules/nights",
-     "school), activities, wake_up,", "school), activities, 0,", tests("rules/nights")),
+     "count_rest(day, activities, wake_up,", "count_rest(day, activities, 0,", tests("rules/nights")),
     # The sheets.
     ("Friday's column has a weekday's bells", "rules/notice",
      "sheet and it.occasion.is_friday == is_friday)", "sheet and (is_friday or not it.occasion.is_friday))",

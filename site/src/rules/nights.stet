@@ -17,7 +17,7 @@ pub fn Night.minutes(self) -> Int {
 }
 
 // How many minutes of rest the session has between these times.
-spec fn rest_in(session: Session, activities: [Activity], from: Int, to: Int) -> Int {
+spec fn spec_session_rest(session: Session, activities: [Activity], from: Int, to: Int) -> Int {
   is_rest = activities.get(session.activity) is some(activity) and activity.kind == :rest
   if is_rest {
     max(min(session.span.end, to) - max(session.span.start, from), 0)
@@ -28,17 +28,19 @@ spec fn rest_in(session: Session, activities: [Activity], from: Int, to: Int) ->
 
 // A night has the rest from its date's Subuh to midnight, and from its own end to the next Subuh.
 // So no minute is in two nights, or twice in one. After the table, that goes by the ideal times.
-spec fn rest_of(night: Night, year: Year, school: School) -> Int {
+spec fn spec_night_rest(night: Night, year: Year, school: School) -> Int {
   today = year.days[night.row]
   times = today.day.prayers.times
-  later = today.day.sessions.sum(it => rest_in(it, today.activities, times.subuh, 24 * 60))
+  later =
+    today.day.sessions.sum(it => spec_session_rest(it, today.activities, times.subuh, 24 * 60))
   if year.days.get(night.row + 1) is some(tomorrow) {
     subuh = tomorrow.day.prayers.times.subuh
-    later + tomorrow.day.sessions.sum(it => rest_in(it, tomorrow.activities, night.wake_up, subuh))
+    sessions = tomorrow.day.sessions
+    later + sessions.sum(it => spec_session_rest(it, tomorrow.activities, night.wake_up, subuh))
   } else {
     activities = school.activities_for(school.occasion_after().standing)
     sessions = ideal_day(school.occasion_after(), times, school).sessions
-    later + sessions.sum(it => rest_in(it, activities, night.wake_up, times.subuh))
+    later + sessions.sum(it => spec_session_rest(it, activities, night.wake_up, times.subuh))
   }
 }
 
@@ -55,7 +57,8 @@ spec fn is_night_of(night: Night, row: Int, year: Year, school: School) -> Bool 
   today = year.days[row]
   night.row == row
     and night.lights_out == today.day.lights_out()
-    and night.rest == (if school.rest_counts_as_sleep { rest_of(night, year, school) } else { 0 })
+    and night.rest
+      == (if school.rest_counts_as_sleep { spec_night_rest(night, year, school) } else { 0 })
     and if row + 1 < year.days.size {
       night.wake_up == year.days[row + 1].day.wake_up()
     } else {
@@ -77,37 +80,44 @@ pub fn night_of(row: Size, year: Year, school: School) -> Night? {
 
   today = year.days[row]
   if today.occasion.standing is :holiday(_) { return none }
-  wake_up = year.days.get(row + 1)?.day.wake_up() else wake_up_after(today, school)
-  rest = if school.rest_counts_as_sleep { rest_for(row, wake_up, year, school) } else { 0 }
-  Night { row, lights_out: today.day.lights_out(), wake_up, rest }
+  morning = if year.days.get(row + 1) is some(tomorrow) {
+    morning_of(tomorrow.day, tomorrow.activities, tomorrow.day.wake_up(), school)
+  } else {
+    morning_after_table(today, school)
+  }
+
+  subuh = today.day.prayers.times.subuh
+  rest = count_rest(today.day, today.activities, subuh, day_minutes, school) + morning.rest
+  Night { row, lights_out: today.day.lights_out(), wake_up: morning.wake_up, rest }
+}
+
+// What the next date gives to a night: its end, and the rest from then until Subuh.
+data Morning { wake_up: Minute, rest: Int }
+
+fn morning_of(day: Day, activities: [Activity], wake_up: Minute, school: School) -> Morning {
+  Morning { wake_up, rest: count_rest(day, activities, wake_up, day.prayers.times.subuh, school) }
 }
 
 // The date after the table has its own routine, which goes by the last date's prayer times. If that
-// begins when the last date's does, the same bell would be rung for it.
-fn wake_up_after(last: SchoolDay, school: School) -> Minute {
-  times = last.day.prayers.times
-  next = ideal_day(school.occasion_after(), times, school).wake_up()
-  if next == ideal_day(last.occasion, times, school).wake_up() { last.day.wake_up() } else { next }
+// begins when the last date's does, the same bell would be rung for it. An ideal rest may have
+// begun before that bell, and those minutes are in the night already.
+fn morning_after_table(last: SchoolDay, school: School) -> Morning {
+  (occasion, times) = (school.occasion_after(), last.day.prayers.times)
+  next = ideal_day(occasion, times, school)
+  has_same_bell = next.wake_up() == ideal_day(last.occasion, times, school).wake_up()
+  wake_up = if has_same_bell { last.day.wake_up() } else { next.wake_up() }
+  morning_of(next, school.activities_for(occasion.standing), wake_up, school)
 }
 
-fn rest_for(row: Size, wake_up: Minute, year: Year, school: School) -> Int {
-  today = year.days[row]
-  times = today.day.prayers.times
-  later = rest_on(today.day, today.activities, times.subuh, day_minutes)
-  if year.days.get(row + 1) is some(tomorrow) {
-    return later
-      + rest_on(tomorrow.day, tomorrow.activities, wake_up, tomorrow.day.prayers.times.subuh)
+// The minutes of rest between these times that count as sleep.
+fn count_rest(day: Day, activities: [Activity], from: Minute, to: Minute, school: School) -> Int {
+  claim if school.rest_counts_as_sleep {
+    result == day.sessions.sum(it => spec_session_rest(it, activities, from, to))
+  } else {
+    result == 0
   }
 
-  // The last night may end at a printed bell, by when an ideal rest has already begun.
-  next = school.occasion_after()
-  activities = school.activities_for(next.standing)
-  later + rest_on(ideal_day(next, times, school), activities, wake_up, times.subuh)
-}
-
-fn rest_on(day: Day, activities: [Activity], from: Minute, to: Minute) -> Int {
-  claim result == day.sessions.sum(it => rest_in(it, activities, from, to))
-
+  if not school.rest_counts_as_sleep { return 0 }
   var total = 0
   for session in day.sessions {
     minutes = min(session.span.end, to) - max(session.span.start, from)
