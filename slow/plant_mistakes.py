@@ -34,7 +34,7 @@ MISTAKES = [
     ("choosing a kind does nothing", "views/activity_fields",
      "it.kind = value", "it.kind = activity.kind", tests("views/routine_list")),
     ("the routine's list follows a drag", "viewing",
-     "(:scrubbing, @listed_kind)", "(:scrubbing, none)", tests("views/band")),
+     "(:scrubbing, @listing)", "(:scrubbing, none)", tests("views/band")),
     # The plan.
     ("every day has the ordinary routine", "rules/year",
      "layout = lay_out(activities, occasion.kind()",

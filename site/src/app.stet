@@ -42,7 +42,9 @@ view Page() {
           </div>
           :calendar => <div class="halves">
             <CalendarCard/>
-            if viewing.chosen_entry is some(entry) { <EntryCard key={entry.id} entry={entry}/> }
+            if viewing.entry_open_in_calendar is some(entry) {
+              <EntryCard key={entry.id} entry={entry}/>
+            }
           </div>
           :checks => <div class="halves">
             <div class="stack"><SleepCard/><ClashCard/></div>

@@ -18,7 +18,7 @@ pub table Screen | label: Str {
 pub var screen = Screen.planner
 
 pub fn go_to(wanted: Screen) {
-  (@screen, @motion, @pointed_at, @held_kind) = (wanted, :still, none, none)
+  (@screen, @motion, @pointed_at, @held_listing) = (wanted, :still, none, none)
 }
 
 // This is a date and not a row, so that it still means the same day after another table is pasted.
@@ -26,7 +26,7 @@ var date: Date = saved.opened_on
 
 pub live row = saved.school.table.row_of(@date) else 0
 pub live today = saved.year.days[@row]
-pub live entry = @today.occasion.standing.entry().map(at => saved.year.calendar.entries[at])
+pub live todays_entry = @today.occasion.standing.entry().map(at => saved.year.calendar.entries[at])
 pub live night = night_of(@row, saved.year, saved.school)
 
 // The minute of the day that the pointer is on, in the dial or the list beside it.
@@ -37,7 +37,7 @@ pub fn point_at(minute: Int?) { @pointed_at = minute }
 pub fn show_row(wanted: Int) {
   table = saved.school.table
   @date = table.date(wanted.clamp(0, table.rows.size - 1))
-  if not @is_scrubbing { @held_kind = none }
+  if not @is_scrubbing { @held_listing = none }
 }
 
 pub fn show_date(wanted: Date) {
@@ -59,13 +59,10 @@ var motion = Motion.still
 pub live is_scrubbing = @motion == :scrubbing
 pub live is_playing = @motion == :playing
 
-pub fn begin_scrubbing() {
-  @held_entry = @listed_entry
-  (@motion, @held_kind) = (:scrubbing, @listed_kind)
-}
+pub fn begin_scrubbing() { (@motion, @held_listing) = (:scrubbing, @listing) }
 
 pub fn end_scrubbing() {
-  if @is_scrubbing { (@motion, @held_kind) = (:still, none) }
+  if @is_scrubbing { (@motion, @held_listing) = (:still, none) }
 }
 
 pub fn play_or_pause() {
@@ -82,28 +79,28 @@ task play {
   }
 }
 
-// The routine that's listed is the chosen day's. It's held still during a drag along the year, and
-// can be held on a kind of day that the table has no date for.
-var held_kind: DayKind? = none
-var held_entry: Entry? = none
+// What the routine's card lists: one kind of day's activities, under any that special days add.
+data Listing { kind: DayKind, special_days: Entry? }
 
-pub live listed_kind = @held_kind else @today.occasion.kind()
+// The card follows the day that's shown, unless it's held. It's held still during a drag along the
+// year, and can be held on a kind of day that the table has no date for.
+var held_listing: Listing? = none
 
-// The special days whose own activities are listed above the routine.
-pub live listed_entry: Entry? = if @held_kind is not none {
-  @held_entry
-} else if @today.occasion.standing is :special(_) {
-  @entry
-} else {
-  none
+live listing = @held_listing else Listing {
+  kind: @today.occasion.kind(),
+  special_days: if @today.occasion.standing is :special(_) { @todays_entry } else { none },
 }
 
-// The calendar's entry that's open on its own screen.
-var chosen_id: Int? = none
+pub live listed_kind = @listing.kind
+pub live listed_special_days = @listing.special_days
 
-pub live chosen_entry = saved.school.calendar.entries.first_where(it => @chosen_id == it.id)
+// The entry that's open on the Calendar screen, whichever day is shown.
+var open_entry_id: Int? = none
 
-pub fn choose_entry(id: Int) { @chosen_id = id }
+pub live entry_open_in_calendar =
+  saved.school.calendar.entries.first_where(it => @open_entry_id == it.id)
+
+pub fn open_in_calendar(id: Int) { @open_entry_id = id }
 
 // The id of the activity whose fields are showing.
 pub var open_activity: Int? = none
@@ -125,6 +122,6 @@ pub fn show_kind(kind: DayKind) {
   if nearest_row(saved.year, kind, @row) is some(found) {
     show_row(found)
   } else {
-    (@held_kind, @held_entry) = (kind, none)
+    @held_listing = Listing { kind, special_days: none }
   }
 }

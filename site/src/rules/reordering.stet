@@ -8,8 +8,15 @@ pub fn move_row(edit activities: List<Activity>, shown: [Int], from: Size, to: S
   if to < from {
     activities = moved_up(activities, shown[from], shown[to..from])
   } else {
-    activities = moved_up(activities.reversed(), shown[from], shown[from + 1..=to]).reversed()
+    activities = moved_down(activities, shown[from], shown[from + 1..=to])
   }
+}
+
+// The rule for a move is the same in both directions. So that it's written only once, a move down
+// is made as a move up in the list turned upside down.
+fn moved_down(activities: [Activity], id: Int, passed: [Int]) -> List<Activity> {
+  upside_down = activities.reversed()
+  moved_up(upside_down, id, passed).reversed()
 }
 
 // The kinds of day on which it passes nothing keep their order, and on the rest only it changes

@@ -69,7 +69,7 @@ pub view BellSheets() {
         }
       } else if viewing.today.sheet is some(sheet) {
         <Paper sheet={sheet}/>
-      } else if viewing.entry is some(holiday) {
+      } else if viewing.todays_entry is some(holiday) {
         <p class="empty">
           "There's no sheet for {long_date(viewing.today.occasion.date)}, which is in the holiday "
           <Name text={holiday.name}/> "."

@@ -73,8 +73,8 @@ view Entries() {
       match field {
         "name" => <button
           class="link"
-          aria-current={viewing.chosen_entry?.id == line.id}
-          on.click={viewing.choose_entry(line.id)}
+          aria-current={viewing.entry_open_in_calendar?.id == line.id}
+          on.click={viewing.open_in_calendar(line.id)}
         >
           <Name text={line.name}/>
         </button>

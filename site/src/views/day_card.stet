@@ -27,7 +27,7 @@ pub view DayCard() {
 
 view Findings() {
   <ul class="findings">
-    if viewing.entry is some(entry) {
+    if viewing.todays_entry is some(entry) {
       <li class="badge primary entry"><Name text={entry.name}/></li>
     }
     if viewing.night is some(night) {

@@ -25,7 +25,7 @@ pub view EntryForm(id: Int?, details: Details, on.close) {
     @problem = saved.school.calendar.refusal(chosen, typed)?.message()
     if @problem is not none { return }
     saved.change(it => it.calendar.put(chosen, typed))
-    viewing.choose_entry(chosen)
+    viewing.open_in_calendar(chosen)
     on.close()
   }
 

@@ -45,7 +45,7 @@ pub view RoutineCard() {
       </p>
     }
     <div class="rows" tabindex="-1">
-      if viewing.listed_entry is some(entry) {
+      if viewing.listed_special_days is some(entry) {
         <OwnActivities entry={entry}/>
         <h3>"From the routine"</h3>
       }
@@ -85,12 +85,15 @@ pub view OwnActivities(entry: Entry) {
   </div>
 }
 
-// An entry's own list has every kind of day's activities at once.
+// `is_own` is true of an entry's own list, which has every kind of day's activities at once.
 view Rows(activities: [Activity], label: Str, is_own: Bool) {
   fn drop_row(move: Move<Int>) {
     (shown, before) = (activities.map(it => it.id), copy saved.school.activities)
     (from, to) = (move.from.index, move.to.index)
     saved.change_list_with(move.id, list => move_row(edit list, shown, from, to))
+
+    // The notice is of an order that changed out of sight, and an entry's own list hides none.
+    if is_own { return }
     if notice_of_move(before, saved.school.activities, viewing.listed_kind) is some(notice) {
       toasts.show(notice)
     }
@@ -126,7 +129,7 @@ view Row(activity: Activity, is_own: Bool) {
       on.click={viewing.open(if @is_open { none } else { activity.id })}
     >
       <span class="title"><Name text={activity.title()}/> " "</span>
-      if viewing.listed_entry is some(entry) and entry.dropped.has(activity.id) {
+      if viewing.listed_special_days is some(entry) and entry.dropped.has(activity.id) {
         <span class="badge">"Dropped "</span>
       }
       if @missed > 0 {
