@@ -36,7 +36,7 @@ MISTAKES = [
     ("the routine's list follows a drag", "viewing",
      "(:scrubbing, @listing)", "(:scrubbing, none)", tests("views/band")),
     # The plan.
-    ("every day has the ordinary routine", "rules/year",
+    ("every day has the ordinary routine", "rules/year/needs",
      "layout = lay_out(activities, occasion.kind()",
      "layout = lay_out(activities, :ordinary", proof("need_on")),
     ("the last activity is never fitted", "rules/layout",
@@ -48,7 +48,7 @@ MISTAKES = [
      "@table.date(row)", "@table.date(row + 1)", proof("occasions")),
     ("a Ramadan that begins just after the table is missed", "rules/ramadan",
      "if eve > last", "if eve >= last", proof("ramadans_near")),
-    ("the chosen leeway is ignored", "rules/year",
+    ("the chosen leeway is ignored", "rules/year/needs",
      "is_friday, school.leeway)", "is_friday, 0)", proof("need_on")),
     ("the count of sheets ignores its leeway", "rules/year",
      "is_friday, leeway)", "is_friday, min(leeway, 15))", tests("rules/year")),
@@ -136,7 +136,7 @@ MISTAKES = [
      "time_of(bells[at].activity - own, usual.weekday)", proof("column_like")),
     ("only a column's first date says what's left alone", "rules/usual",
      "!= ideal.span { return false }", "!= ideal.span { return false } else { break }", tests("rules/usual")),
-    ("without its entry, a date has the ordinary routine", "rules/year",
+    ("without its entry, a date has the ordinary routine", "rules/year/needs",
      "lay_out(school.activities, need.occasion.kind(),", "lay_out(school.activities, :ordinary,",
      tests("rules/calendar_model")),
     ("the later of two usual bells is kept", "rules/chain",

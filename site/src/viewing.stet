@@ -4,7 +4,7 @@ import ./rules/calendar { Entry }
 import ./rules/day { Block }
 import ./rules/nights { night_of }
 import ./rules/routine { DayKind }
-import ./rules/year { nearest_row }
+import ./rules/year { Year }
 import ./saved
 
 pub table Screen | label: Str {
@@ -124,4 +124,14 @@ pub fn show_kind(kind: DayKind) {
   } else {
     @held_listing = Listing { kind, special_days: none }
   }
+}
+
+// The row nearest to `from` that's of this kind. A holiday shows no routine, so it comes last.
+fn nearest_row(year: Year, kind: DayKind, from: Int) -> Int? {
+  var rows = List<Int>()
+  for row, today in year.days {
+    if today.occasion.kind() == kind { rows.push(row) }
+  }
+
+  rows.min_by(row => (year.days[row].occasion.standing is :holiday(_), (row - from).abs()))
 }

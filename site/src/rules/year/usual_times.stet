@@ -1,16 +1,73 @@
-// Restates what `keep_usual_bells` claims of the days' demands, as a claim about the days.
+// What `plan_year` promises of the usual bells on special days, and the proof of it.
 part of year
 
-// The demand and the plain ideal times are this day's.
-spec fn is_asked_by(today: SchoolDay, demand: Demand, plain: [Session], school: School) -> Bool {
-  demand.is_in_column(today.occasion.standing, today.occasion.is_friday)
-    and demand.ideal == today.ideal
-    and (today.occasion.standing is not :special(_)
-      or plain == lay_out(school.activities, today.occasion.kind(), today.day.prayers).ideal)
-    and every bells: List<Session> {
-      fits(bells, demand.slots)
-        == would_do(bells, today.ideal, today.activities, today.day.prayers, school.leeway)
+spec fn SchoolDay.shares_column(self, other: SchoolDay) -> Bool {
+  @sheet == other.sheet and @occasion.is_friday == other.occasion.is_friday
+}
+
+// What's at this place in the order of the day has the ideal times that it would without the entry.
+spec fn SchoolDay.leaves_alone(self, at: Int, school: School) -> Bool {
+  plain = lay_out(school.activities, @occasion.kind(), @day.prayers).ideal
+  time_of(@ideal[at].activity - @own, plain) == @ideal[at].span
+}
+
+// The time that the day's bell at this place should have. It's the one in the usual column, if the
+// activity is there and the entry leaves it alone on every date of this day's column.
+spec fn usual_time(
+  at: Int,
+  today: SchoolDay,
+  usual: Sheet,
+  days: [SchoolDay],
+  school: School,
+) -> Span? {
+  is_alone = every other in days {
+    not other.shares_column(today) or other.leaves_alone(at, school)
+  }
+
+  if not is_alone { return none }
+  time_of(today.ideal[at].activity - today.own, usual.bells(today.occasion.is_friday))
+}
+
+spec fn would_do_for_column(
+  bells: [Session],
+  today: SchoolDay,
+  days: [SchoolDay],
+  leeway: Int,
+) -> Bool {
+  every other in days {
+    not other.shares_column(today)
+      or would_do(bells, other.ideal, other.activities, other.day.prayers, leeway)
+  }
+}
+
+// The day has each usual time that any bells for its column could, without losing an earlier one.
+spec fn keeps_usual_times(
+  today: SchoolDay,
+  usual: Sheet,
+  days: [SchoolDay],
+  school: School,
+) -> Bool {
+  opaque
+  ours = today.day.sessions
+  every rival: List<Session> {
+    if would_do_for_column(rival, today, days, school.leeway) {
+      rival.size == ours.size == today.ideal.size and every at in 0..ours.size {
+        time = usual_time(at, today, usual, days, school)
+        time != rival[at].span or time == ours[at].span or any earlier in 0..at {
+          kept = usual_time(earlier, today, usual, days, school)
+          kept == ours[earlier].span and kept != rival[earlier].span
+        }
+      }
     }
+  }
+}
+
+// The rest restates what `keep_usual_bells` claims of the demands, as that claim about the days.
+
+// If the day is special, these are the ideal times that it would have without its entry.
+spec fn is_plain_ideal_of(plain: [Session], today: SchoolDay, school: School) -> Bool {
+  today.occasion.standing is not :special(_)
+    or plain == lay_out(school.activities, today.occasion.kind(), today.day.prayers).ideal
 }
 
 proof fn following_keeps_usual_times(
@@ -25,7 +82,10 @@ proof fn following_keeps_usual_times(
 ) {
   require row < year.days.size and demands.size == year.days.size and plain.size == year.days.size
   require at < fewest.size and year.days[row].sheet == at and year.calendar == school.calendar
-  require every other, day in year.days { is_asked_by(day, demands[other], plain[other], school) }
+  require every other, day in year.days {
+    is_demand_of(demands[other], day, school.leeway)
+      and is_plain_ideal_of(plain[other], day, school)
+  }
 
   spec (ours, sheet) = (year.sheets[at], fewest[at])
 
@@ -57,7 +117,10 @@ proof fn like_keeps_usual_times(
   spec is_friday = today.occasion.is_friday
 
   require sheet.standing is :special(_) and suits(sheet, demands)
-  require every at, day in days { is_asked_by(day, demands[at], plain[at], school) }
+  require every at, day in days {
+    is_demand_of(demands[at], day, school.leeway) and is_plain_ideal_of(plain[at], day, school)
+  }
+
   require every at, other in days {
     (other.sheet == today.sheet) == sheet.is_for(at, other.occasion.standing)
       and (other.sheet != today.sheet or other.own == today.own)
