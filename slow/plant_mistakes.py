@@ -132,8 +132,7 @@ MISTAKES = [
     ("the first regular sheet is taken for the usual one", "rules/usual",
      "sheets[..sheet].find_last_where(", "sheets[..sheet].find_where(", proof("usual_sheet")),
     ("a Friday keeps a weekday's bells", "rules/usual",
-     "time_of(bells[at].activity - own, usual.bells(is_friday))",
-     "time_of(bells[at].activity - own, usual.weekday)", proof("column_like")),
+     "usual.bells(@column.is_friday))\n  })", "usual.weekday)\n  })", proof("bells_following")),
     ("only a column's first date says what's left alone", "rules/usual",
      "!= ideal.span { return false }", "!= ideal.span { return false } else { break }", tests("rules/usual")),
     ("without its entry, a date has the ordinary routine", "rules/year/needs",

@@ -7,7 +7,7 @@ import ./clock { Span }
 import ./day { Block }
 import ./demand { Leeway }
 import ./nights { short_nights }
-import ./notice { Column, notice_for }
+import ./notice { PrintedColumn, notice_for }
 import ./routine { Activity }
 import ./school { School }
 import ./ties { room_for }
@@ -170,7 +170,7 @@ test "the regular sheets are as they'd be if every entry were a holiday" (
     == regular_sheets(plan_year(school_with(holidays, leeway)))
 }
 
-fn regular_sheets(year: Year) -> List<(Text, List<Column>)> {
+fn regular_sheets(year: Year) -> List<(Text, List<PrintedColumn>)> {
   List
     .filled_by(year.sheets.size, sheet => sheet)
     .filter(sheet => year.sheets[sheet].standing == :regular)

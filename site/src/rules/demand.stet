@@ -35,10 +35,6 @@ pub fn Demand.new(layout: Layout, standing: Standing, is_friday: Bool, leeway: L
   Demand { standing, is_friday, slots, ideal: layout.ideal }
 }
 
-pub fn Demand.is_in_column(self, standing: Standing, is_friday: Bool) -> Bool {
-  @is_friday == is_friday and @standing == standing
-}
-
 fn near(slot: Slot, ideal: Session, leeway: Leeway) -> Slot {
   start = slot.start.within(around(ideal.span.start, leeway))
   end = slot.end.within(around(ideal.span.end, leeway))

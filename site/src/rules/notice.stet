@@ -26,7 +26,7 @@ pub fn When.label(self) -> Text {
 // `has_changed` is true of a bell that's not as it was on the regular sheet before.
 pub data Line { use: Use, when: When, name: Text, tone: Tone, has_changed: Bool = false }
 
-pub data Column { is_friday: Bool, title: Text, lines: List<Line>, left_out: List<Text> }
+pub data PrintedColumn { is_friday: Bool, title: Text, lines: List<Line>, left_out: List<Text> }
 
 // `exceptions` are the calendar's entries that the sheet skips. `usual` is the place of the sheet
 // that a special one's marks compare with.
@@ -35,7 +35,7 @@ pub data Notice {
   title: Text,
   exceptions: List<Entry>,
   usual: Size?,
-  columns: List<Column>,
+  columns: List<PrintedColumn>,
 }
 
 spec fn When.includes(self, minute: Int) -> Bool {
@@ -56,7 +56,7 @@ spec fn Line.is_true_of(self, today: SchoolDay) -> Bool {
 }
 
 // Every line is true of the day, and the column has all of its bells and prayers, and its clashes.
-spec fn Column.tells(self, today: SchoolDay) -> Bool {
+spec fn PrintedColumn.tells(self, today: SchoolDay) -> Bool {
   (every line in @lines { line.is_true_of(today) })
     and (every session in today.day.sessions {
       any line in @lines {
@@ -96,7 +96,7 @@ spec fn is_in_usual_column(day: SchoolDay, sheet: Size, is_friday: Bool, year: Y
 
 // A special sheet's marks are true of every date in its usual column. With no such date, it has
 // none.
-spec fn Column.is_marked_truly(self, sheet: Size, year: Year) -> Bool {
+spec fn PrintedColumn.is_marked_truly(self, sheet: Size, year: Year) -> Bool {
   own = year.calendar.own_count(year.sheets[sheet].standing)
   (every day in year.days {
     if is_in_usual_column(day, sheet, @is_friday, year) { are_marked_against(@lines, day, own) }
@@ -134,7 +134,7 @@ pub fn notice_for(sheet: Size, year: Year) -> Notice {
     every column in result.columns { column.is_marked_truly(sheet, year) }
   }
 
-  var columns = List<Column>()
+  var columns = List<PrintedColumn>()
   if column_for(sheet, false, year) is some(weekdays) { columns.push(weekdays) }
   if column_for(sheet, true, year) is some(fridays) { columns.push(fridays) }
   Notice {
@@ -153,7 +153,7 @@ pub proof fn no_mark_is_no_surprise(
   sheet: Size,
   today: SchoolDay,
   usual: SchoolDay,
-  column: Column,
+  column: PrintedColumn,
   line: Line,
 ) {
   require year.days.has(today) and today.sheet == sheet and column.tells(today)
@@ -217,7 +217,7 @@ fn season_of(sheet: Size, year: Year) -> Text {
 }
 
 // It's none if the sheet has no such days.
-fn column_for(sheet: Size, is_friday: Bool, year: Year) -> Column? {
+fn column_for(sheet: Size, is_friday: Bool, year: Year) -> PrintedColumn? {
   require sheet < year.sheets.size
   claim if result is some(column) { column.is_friday == is_friday }
   claim every today in year.days {
@@ -239,7 +239,7 @@ fn column_for(sheet: Size, is_friday: Bool, year: Year) -> Column? {
     "Saturday to Thursday"
   }
 
-  Column { is_friday, title, lines, left_out: left_out_of(days) }
+  PrintedColumn { is_friday, title, lines, left_out: left_out_of(days) }
 }
 
 // A date whose bells a column's marks compare with. A regular sheet looks back as far as it must

@@ -26,18 +26,21 @@ pub fn Sheet.bells(self, is_friday: Bool) -> read List<Session> {
   if is_friday { @friday } else { @weekday }
 }
 
-// These bells suit every day of one column, in the rows from `first` up to `end`.
-pub spec fn serves(
-  bells: [Session],
-  days: [Demand],
-  first: Int,
-  end: Int,
-  standing: Standing,
-  is_friday: Bool,
-) -> Bool {
-  every row in first..end {
-    not days[row].is_in_column(standing, is_friday) or fits(bells, days[row].slots)
-  }
+// A sheet has one column for its Fridays, and one for its other days. A column is for the rows from
+// `first` up to `end` that it doesn't skip.
+pub data Column { standing: Standing, is_friday: Bool, first: Size, end: Size }
+
+pub fn Sheet.column(self, is_friday: Bool) -> Column {
+  Column { standing: @standing, is_friday, first: @first, end: @end }
+}
+
+pub fn Column.skips(self, day: Demand) -> Bool {
+  day.is_friday != @is_friday or day.standing != @standing
+}
+
+// These bells suit every day of the column.
+pub spec fn serves(bells: [Session], column: Column, days: [Demand]) -> Bool {
+  every row in column.first..column.end { column.skips(days[row]) or fits(bells, days[row].slots) }
 }
 
 pub spec fn suits(sheet: Sheet, days: [Demand]) -> Bool {
@@ -45,8 +48,8 @@ pub spec fn suits(sheet: Sheet, days: [Demand]) -> Bool {
     and sheet.standing is not :holiday(_)
     and days[sheet.first].standing == sheet.standing
     and days[sheet.end - 1].standing == sheet.standing
-    and serves(sheet.weekday, days, sheet.first, sheet.end, sheet.standing, false)
-    and serves(sheet.friday, days, sheet.first, sheet.end, sheet.standing, true)
+    and serves(sheet.weekday, sheet.column(false), days)
+    and serves(sheet.friday, sheet.column(true), days)
 }
 
 // The sheets go by their first rows, and no row has two.
@@ -120,12 +123,13 @@ fn longest_sheet(days: [Demand], first: Size) -> Sheet {
   claim result.first == first and suits(result, days) and is_longest(result, days)
 
   standing = days[first].standing
-  weekdays = longest_run(days, first, days.size, false)
-  fridays = longest_run(days, first, weekdays.end, true)
+  widest = Column { standing, is_friday: false, first, end: days.size }
+  weekdays = longest_run(widest, days)
+  fridays = longest_run(Column { ..widest, is_friday: true, end: weekdays.end }, days)
 
   // If the Fridays end the sheet, the other days' bells needn't allow for what comes after.
   fewer = if fridays.end < weekdays.end {
-    longest_run(days, first, fridays.end, false)
+    longest_run(Column { ..widest, end: fridays.end }, days)
   } else {
     weekdays
   }
@@ -136,69 +140,51 @@ fn longest_sheet(days: [Demand], first: Size) -> Sheet {
 }
 
 // No bells that would serve this column have another wanted time without losing an earlier one.
-pub spec fn serve_best(
-  bells: [Session],
-  wanted: [Span?],
-  days: [Demand],
-  first: Int,
-  end: Int,
-  standing: Standing,
-  is_friday: Bool,
-) -> Bool {
-  (every row in first..end { not days[row].is_in_column(standing, is_friday) })
+pub spec fn serve_best(bells: [Session], wanted: [Span?], column: Column, days: [Demand]) -> Bool {
+  (every row in column.first..column.end { column.skips(days[row]) })
     or every rival: List<Session> {
-      if serves(rival, days, first, end, standing, is_friday) { keep_as_much(bells, rival, wanted) }
+      if serves(rival, column, days) { keep_as_much(bells, rival, wanted) }
     }
 }
 
-// New bells for one of a sheet's columns, which have the wanted times where they can.
-pub fn retimed(sheet: Sheet, is_friday: Bool, wanted: [Span?], days: [Demand]) -> List<Session> {
-  proved require suits(sheet, days)
-  claim serves(result, days, sheet.first, sheet.end, sheet.standing, is_friday)
-  claim serve_best(result, wanted, days, sheet.first, sheet.end, sheet.standing, is_friday)
+// New bells for a column that some bells serve, which have the wanted times where they can.
+pub fn retimed(column: Column, wanted: [Span?], days: [Demand]) -> List<Session> {
+  proved require column.first < column.end <= days.size
+  proved require any bells: List<Session> { serves(bells, column, days) }
+  claim serves(result, column, days) and serve_best(result, wanted, column, days)
 
-  longest_run(days, sheet.first, sheet.end, is_friday, wanted: wanted).bells
+  longest_run(column, days, wanted: wanted).bells
 }
 
 data Run { end: Size, bells: List<Session> }
 
-// Follows one column from `first`, toward `limit`, for as long as any bells could serve it.
-fn longest_run(
-  days: [Demand],
-  first: Size,
-  limit: Size,
-  is_friday: Bool,
-  wanted: [Span?] = [],
-) -> Run {
-  require first < limit <= days.size
-  claim first < result.end <= limit
-  claim serves(result.bells, days, first, result.end, days[first].standing, is_friday)
-  claim serve_best(result.bells, wanted, days, first, result.end, days[first].standing, is_friday)
-  claim result.end == limit or every bells: List<Session> {
-    not serves(bells, days, first, result.end + 1, days[first].standing, is_friday)
+// Follows a column from its first row, for as long as any bells could serve it.
+fn longest_run(column: Column, days: [Demand], wanted: [Span?] = []) -> Run {
+  require column.first < column.end <= days.size
+  claim column.first < result.end <= column.end
+  claim serves(result.bells, Column { ..column, end: result.end }, days)
+  claim serve_best(result.bells, wanted, Column { ..column, end: result.end }, days)
+  claim result.end == column.end or every bells: List<Session> {
+    not serves(bells, Column { ..column, end: result.end + 1 }, days)
   }
 
-  standing = days[first].standing
-  var shared: Chain? = none, end = first
-  while end < limit {
+  var shared: Chain? = none, end = column.first
+  while end < column.end {
     invariant if shared is some(chain) {
-      first < end and every bells: List<Session> {
-        fits(bells, chain.slots) == serves(bells, days, first, end, standing, is_friday)
+      column.first < end and every bells: List<Session> {
+        fits(bells, chain.slots) == serves(bells, Column { ..column, end }, days)
       }
     } else {
-      every row in first..end { not days[row].is_in_column(standing, is_friday) }
+      every row in column.first..end { column.skips(days[row]) }
     }
 
-    if days[end].is_in_column(standing, is_friday) {
-      shared = with_day(shared, days[end]) else break
-    }
-
+    if not column.skips(days[end]) { shared = with_day(shared, days[end]) else break }
     end += 1
   }
 
   var found = shared else return Run { end, bells: [] }
   found.hold(wanted)
-  wishes = tidy_wishes(found, days[first..end].filter(day => day.is_in_column(standing, is_friday)))
+  wishes = tidy_wishes(found, days[column.first..end].filter(day => not column.skips(day)))
   Run { end, bells: found.settle(wishes) }
 }
 

@@ -3,7 +3,7 @@ import ./calendar { Calendar }
 import ./chain { Session, time_of }
 import ./clock { Span }
 import ./demand { Demand }
-import ./sheets { Sheet, are_in_order, retimed, serve_best, serves, suits }
+import ./sheets { Column, Sheet, are_in_order, retimed, serve_best, serves, suits }
 
 // The sheet is special, and `usual` is the last regular one that begins before it.
 pub spec fn is_usual_for(usual: Int, sheet: Int, sheets: [Sheet]) -> Bool {
@@ -24,37 +24,35 @@ pub fn usual_sheet(sheets: [Sheet], sheet: Size) -> Size? {
   sheets[..sheet].find_last_where(it => it.standing == :regular)
 }
 
-// What's at this place in the order of the day has its plain ideal times on all the column's dates.
-pub spec fn keeps_its_ideal(
-  at: Int,
-  sheet: Sheet,
-  is_friday: Bool,
-  own: Size,
+// A column of a special sheet. `own` is how many activities its entry adds. For each special row,
+// `plain` has the ideal times that it would have without its entry.
+pub data SpecialColumn { column: Column, own: Size, days: [Demand], plain: [List<Session>] }
+
+pub fn SpecialColumn.of(
+  column: Column,
   days: [Demand],
   plain: [List<Session>],
-) -> Bool {
-  every row in sheet.first..sheet.end {
-    not days[row].is_in_column(sheet.standing, is_friday)
-      or time_of(days[row].ideal[at].activity - own, plain[row]) == days[row].ideal[at].span
+  calendar: Calendar,
+) -> SpecialColumn {
+  SpecialColumn { column, own: calendar.own_count(column.standing), days, plain }
+}
+
+// What's at this place in the order of the day has its plain ideal times on all the column's dates.
+pub spec fn SpecialColumn.keeps_ideal_at(self, at: Int) -> Bool {
+  every row in @column.first..@column.end {
+    @column.skips(@days[row])
+      or time_of(@days[row].ideal[at].activity - @own, @plain[row]) == @days[row].ideal[at].span
   }
 }
 
-// Each bell that's left alone is wanted at its time in the usual column, if it's there.
-pub spec fn are_wanted(
-  wanted: [Span?],
-  usual: Sheet,
-  sheet: Sheet,
-  is_friday: Bool,
-  own: Size,
-  days: [Demand],
-  plain: [List<Session>],
-) -> Bool {
-  every row in sheet.first..sheet.end {
-    if days[row].is_in_column(sheet.standing, is_friday) {
-      wanted.size == days[row].ideal.size and every at, ideal in days[row].ideal {
+// Each bell that's left alone is wanted at its time among the usual bells, if it's there.
+pub spec fn SpecialColumn.wants(self, wanted: [Span?], usual: Sheet) -> Bool {
+  every row in @column.first..@column.end {
+    if not @column.skips(@days[row]) {
+      wanted.size == @days[row].ideal.size and every at, ideal in @days[row].ideal {
         wanted[at]
-          == if keeps_its_ideal(at, sheet, is_friday, own, days, plain) {
-            time_of(ideal.activity - own, usual.bells(is_friday))
+          == if @keeps_ideal_at(at) {
+            time_of(ideal.activity - @own, usual.bells(@column.is_friday))
           } else {
             none
           }
@@ -63,23 +61,15 @@ pub spec fn are_wanted(
   }
 }
 
-pub spec fn is_like(
-  bells: [Session],
-  usual: Sheet,
-  sheet: Sheet,
-  is_friday: Bool,
-  own: Size,
-  days: [Demand],
-  plain: [List<Session>],
-) -> Bool {
+// These bells have as many of the wanted times as any that would serve the column.
+pub spec fn SpecialColumn.follows(self, usual: Sheet, bells: [Session]) -> Bool {
   opaque
   any wanted: List<Span?> {
-    are_wanted(wanted, usual, sheet, is_friday, own, days, plain)
-      and serve_best(bells, wanted, days, sheet.first, sheet.end, sheet.standing, is_friday)
+    @wants(wanted, usual) and serve_best(bells, wanted, @column, @days)
   }
 }
 
-// Both columns of this sheet, which replaces the one at `at`, are like those of its usual sheet.
+// Both columns of this sheet, which replaces the one at `at`, follow those of its usual sheet.
 pub spec fn follows_its_usual(
   sheet: Sheet,
   at: Int,
@@ -91,14 +81,15 @@ pub spec fn follows_its_usual(
   opaque
   every place, usual in sheets {
     if is_usual_for(place, at, sheets) {
-      own = calendar.own_count(sheets[at].standing)
-      is_like(sheet.weekday, usual, sheets[at], false, own, days, plain)
-        and is_like(sheet.friday, usual, sheets[at], true, own, days, plain)
+      SpecialColumn.of(sheets[at].column(false), days, plain, calendar)
+          .follows(usual, sheet.weekday)
+        and SpecialColumn.of(sheets[at].column(true), days, plain, calendar)
+          .follows(usual, sheet.friday)
     }
   }
 }
 
-// For each special row, `plain` has the ideal times that it would have without its entry.
+// Retimes each special sheet that has a usual one. `plain` is as in a SpecialColumn.
 pub fn keep_usual_bells(
   sheets: [Sheet],
   days: [Demand],
@@ -124,53 +115,43 @@ pub fn keep_usual_bells(
   List.filled_by(sheets.size, at => {
     sheet = sheets[at]
     usual = sheets[usual_sheet(sheets, at) else return sheet]
-    own = calendar.own_count(sheet.standing)
+    weekdays = SpecialColumn.of(sheet.column(false), days, plain, calendar)
+    fridays = SpecialColumn.of(sheet.column(true), days, plain, calendar)
     Sheet {
       ..sheet,
-      weekday: column_like(usual, sheet, false, own, days, plain),
-      friday: column_like(usual, sheet, true, own, days, plain),
+      weekday: weekdays.bells_following(usual, sheet.weekday),
+      friday: fridays.bells_following(usual, sheet.friday),
     }
   })
 }
 
-// A special date's list has its entry's `own` activities ahead of the routine's.
-fn column_like(
-  usual: Sheet,
-  sheet: Sheet,
-  is_friday: Bool,
-  own: Size,
-  days: [Demand],
-  plain: [List<Session>],
-) -> List<Session> {
-  proved require suits(sheet, days) and plain.size == days.size
-  claim serves(result, days, sheet.first, sheet.end, sheet.standing, is_friday)
-  claim is_like(result, usual, sheet, is_friday, own, days, plain)
+// The column can be served, and these bells do serve it.
+spec fn SpecialColumn.is_served_by(self, bells: [Session]) -> Bool {
+  @column.first < @column.end <= @days.size == @plain.size and serves(bells, @column, @days)
+}
 
-  bells = sheet.bells(is_friday)
+// Bells to replace the column's own, which stay as they are if no usual time is wanted.
+fn SpecialColumn.bells_following(self, usual: Sheet, bells: [Session]) -> List<Session> {
+  proved require @is_served_by(bells)
+  claim @is_served_by(result) and @follows(usual, result)
+
   wanted: List<Span?> = List.filled_by(bells.size, at => {
-    if not is_left_alone(at, sheet, is_friday, own, days, plain) { return none }
-    time_of(bells[at].activity - own, usual.bells(is_friday))
+    if not @is_left_alone(at) { return none }
+    time_of(bells[at].activity - @own, usual.bells(@column.is_friday))
   })
 
-  if wanted.all(it => it is none) { bells } else { retimed(sheet, is_friday, wanted, days) }
+  if wanted.all(it => it is none) { bells } else { retimed(@column, wanted, @days) }
 }
 
 // `at` is a place in the order of the day, which is the same on all of a column's dates.
-fn is_left_alone(
-  at: Size,
-  sheet: Sheet,
-  is_friday: Bool,
-  own: Size,
-  days: [Demand],
-  plain: [List<Session>],
-) -> Bool {
-  proved require suits(sheet, days) and plain.size == days.size and at < sheet.bells(is_friday).size
-  claim result == keeps_its_ideal(at, sheet, is_friday, own, days, plain)
+fn SpecialColumn.is_left_alone(self, at: Size) -> Bool {
+  proved require any bells: List<Session> { @is_served_by(bells) and at < bells.size }
+  claim result == @keeps_ideal_at(at)
 
-  for row in sheet.first..sheet.end {
-    if not days[row].is_in_column(sheet.standing, is_friday) { continue }
-    ideal = days[row].ideal[at]
-    if time_of(ideal.activity - own, plain[row]) != ideal.span { return false }
+  for row in @column.first..@column.end {
+    if @column.skips(@days[row]) { continue }
+    ideal = @days[row].ideal[at]
+    if time_of(ideal.activity - @own, @plain[row]) != ideal.span { return false }
   }
 
   true

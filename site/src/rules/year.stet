@@ -11,11 +11,9 @@ import ./layout { Layout, are_like, is_complete, lay_out }
 import ./prayers { PrayerDay, PrayerTimes }
 import ./routine { Activity }
 import ./school { Occasion, School, is_occasion_of }
-import ./sheets { Sheet, are_in_order, cover, fewest_sheets, serve_best, serves, suits }
+import ./sheets { Column, Sheet, are_in_order, cover, fewest_sheets, serve_best, serves, suits }
 import ./ties { obeys }
-import ./usual {
-  are_wanted, follows_its_usual, is_like, is_usual_for, keep_usual_bells, keeps_its_ideal,
-}
+import ./usual { SpecialColumn, follows_its_usual, is_usual_for, keep_usual_bells }
 
 part year/days, year/needs, year/origins, year/promises, year/usual_times
 
@@ -54,7 +52,7 @@ pub fn plan_year(school: School) -> Year {
   claim every today in result.days {
     every at, usual in result.sheets {
       if today.sheet is some(sheet) and is_usual_for(at, sheet, result.sheets) {
-        keeps_usual_times(today, usual, result.days, school)
+        keeps_usual_times(today, result.sheets[sheet], usual, result.days, school)
       }
     }
   }
@@ -89,7 +87,7 @@ pub fn plan_year(school: School) -> Year {
   prove every row, today in year.days { is_plain_ideal_of(plain[row], today, school) }
   prove every row in 0..year.days.size, usual in 0..fewest.size, at in 0..fewest.size {
     if year.days[row].sheet == at and is_usual_for(usual, at, year.sheets) {
-      keeps_usual_times(year.days[row], year.sheets[usual], year.days, school)
+      keeps_usual_times(year.days[row], year.sheets[at], year.sheets[usual], year.days, school)
     }
   } by {
     prove is_usual_for(usual, at, fewest) and year.sheets[usual] == fewest[usual]

@@ -2,7 +2,7 @@
 import fields
 import extra/data_table
 import ../rules/legend { Tone }
-import ../rules/notice { Column, notice_for }
+import ../rules/notice { PrintedColumn, notice_for }
 import ../saved
 import ./name { Name }
 
@@ -50,7 +50,7 @@ pub view Paper(sheet: Size) {
 data Row { at: Int, time: Text, name: Text, tone: Tone, has_changed: Bool }
 Row is fields.Fields
 
-view Bells(column: Column) {
+view Bells(column: PrintedColumn) {
   live rows = List.filled_by(column.lines.size, at => {
     line = column.lines[at]
     Row {

@@ -51,9 +51,10 @@ fn plain_ideal(need: Need, school: School) -> List<Session> {
 
 // Any bells that meet the demand make a day.
 spec fn Need.allows_only_orderly_bells(self) -> Bool {
-  @demand.is_in_column(@occasion.standing, @occasion.is_friday) and every bells: List<Session> {
-    if fits(bells, @demand.slots) { are_orderly(bells, @prayers) }
-  }
+  (@demand.standing, @demand.is_friday) == (@occasion.standing, @occasion.is_friday)
+    and every bells: List<Session> {
+      if fits(bells, @demand.slots) { are_orderly(bells, @prayers) }
+    }
 }
 
 // It has the activities of its standing, so a holiday asks for no bells.
@@ -92,7 +93,7 @@ spec fn Need.demands_just_the_rules(self, school: School, row: Int) -> Bool {
 
 // The demand allows just the bells that would do for this day.
 spec fn is_demand_of(demand: Demand, today: SchoolDay, leeway: Int) -> Bool {
-  demand.is_in_column(today.occasion.standing, today.occasion.is_friday)
+  (demand.standing, demand.is_friday) == (today.occasion.standing, today.occasion.is_friday)
     and demand.ideal == today.ideal
     and every bells: List<Session> {
       fits(bells, demand.slots)

@@ -1,8 +1,21 @@
 // What `plan_year` promises of the usual bells on special days, and the proof of it.
 part of year
 
-spec fn SchoolDay.shares_column(self, other: SchoolDay) -> Bool {
-  @sheet == other.sheet and @occasion.is_friday == other.occasion.is_friday
+spec fn is_in_column(row: Int, column: Column, days: [SchoolDay]) -> Bool {
+  column.first <= row < column.end
+    and days[row].occasion.standing == column.standing
+    and days[row].occasion.is_friday == column.is_friday
+}
+
+// A sheet's column has just the Fridays, or just the other days, on which that sheet is on the
+// wall.
+pub proof fn columns_have_their_sheets_days(year: Year, is_friday: Bool) {
+  claim every at, sheet in year.sheets {
+    every row, today in year.days {
+      is_in_column(row, sheet.column(is_friday), year.days)
+        == (today.sheet == at and today.occasion.is_friday == is_friday)
+    }
+  }
 }
 
 // What's at this place in the order of the day has the ideal times that it would without the entry.
@@ -16,12 +29,13 @@ spec fn SchoolDay.leaves_alone(self, at: Int, school: School) -> Bool {
 spec fn usual_time(
   at: Int,
   today: SchoolDay,
+  column: Column,
   usual: Sheet,
   days: [SchoolDay],
   school: School,
 ) -> Span? {
-  is_alone = every other in days {
-    not other.shares_column(today) or other.leaves_alone(at, school)
+  is_alone = every row, other in days {
+    not is_in_column(row, column, days) or other.leaves_alone(at, school)
   }
 
   if not is_alone { return none }
@@ -30,31 +44,32 @@ spec fn usual_time(
 
 spec fn would_do_for_column(
   bells: [Session],
-  today: SchoolDay,
+  column: Column,
   days: [SchoolDay],
   leeway: Int,
 ) -> Bool {
-  every other in days {
-    not other.shares_column(today)
-      or would_do(bells, other.ideal, other.activities, other.day.prayers, leeway)
+  every row, today in days {
+    not is_in_column(row, column, days)
+      or would_do(bells, today.ideal, today.activities, today.day.prayers, leeway)
   }
 }
 
 // The day has each usual time that any bells for its column could, without losing an earlier one.
 spec fn keeps_usual_times(
   today: SchoolDay,
+  sheet: Sheet,
   usual: Sheet,
   days: [SchoolDay],
   school: School,
 ) -> Bool {
   opaque
-  ours = today.day.sessions
+  (ours, column) = (today.day.sessions, sheet.column(today.occasion.is_friday))
   every rival: List<Session> {
-    if would_do_for_column(rival, today, days, school.leeway) {
+    if would_do_for_column(rival, column, days, school.leeway) {
       rival.size == ours.size == today.ideal.size and every at in 0..ours.size {
-        time = usual_time(at, today, usual, days, school)
+        time = usual_time(at, today, column, usual, days, school)
         time != rival[at].span or time == ours[at].span or any earlier in 0..at {
-          kept = usual_time(earlier, today, usual, days, school)
+          kept = usual_time(earlier, today, column, usual, days, school)
           kept == ours[earlier].span and kept != rival[earlier].span
         }
       }
@@ -93,75 +108,70 @@ proof fn following_keeps_usual_times(
   require suits(sheet, demands) and is_usual_for(usual, at, fewest)
   require follows_its_usual(ours, at, fewest, demands, plain, school.calendar)
 
-  claim keeps_usual_times(year.days[row], fewest[usual], year.days, school)
+  claim keeps_usual_times(year.days[row], ours, fewest[usual], year.days, school)
 
-  own = year.days[row].own
-  prove own == school.calendar.own_count(sheet.standing)
-  prove is_like(ours.weekday, fewest[usual], sheet, false, own, demands, plain)
-  prove is_like(ours.friday, fewest[usual], sheet, true, own, demands, plain)
-  like_keeps_usual_times(row, fewest[usual], sheet, year.days, demands, plain, school)
+  spec today = year.days[row]
+  spec special =
+    SpecialColumn.of(sheet.column(today.occasion.is_friday), demands, plain, school.calendar)
+  prove special.follows(fewest[usual], today.day.sessions)
+  column_keeps_usual_times(row, ours, fewest[usual], special, year.days, school)
 }
 
-proof fn like_keeps_usual_times(
+proof fn column_keeps_usual_times(
   row: Size,
-  usual: Sheet,
   sheet: Sheet,
+  usual: Sheet,
+  special: SpecialColumn,
   days: [SchoolDay],
-  demands: [Demand],
-  plain: [List<Session>],
   school: School,
 ) {
-  require row < days.size and demands.size == days.size and plain.size == days.size
+  require row < days.size and special.days.size == days.size and special.plain.size == days.size
 
-  spec today = days[row]
-  spec is_friday = today.occasion.is_friday
+  spec (today, column) = (days[row], special.column)
 
-  require sheet.standing is :special(_) and suits(sheet, demands)
+  require column == sheet.column(today.occasion.is_friday) and column.standing is :special(_)
+  require column.end <= days.size and is_in_column(row, column, days)
+  require any bells: List<Session> { serves(bells, column, special.days) }
   require every at, day in days {
-    is_demand_of(demands[at], day, school.leeway) and is_plain_ideal_of(plain[at], day, school)
+    is_demand_of(special.days[at], day, school.leeway)
+      and is_plain_ideal_of(special.plain[at], day, school)
+      and (not is_in_column(at, column, days) or day.own == special.own)
   }
 
-  require every at, other in days {
-    (other.sheet == today.sheet) == sheet.is_for(at, other.occasion.standing)
-      and (other.sheet != today.sheet or other.own == today.own)
+  require special.follows(usual, today.day.sessions)
+
+  claim keeps_usual_times(today, sheet, usual, days, school)
+
+  prove every at in column.first..column.end {
+    is_in_column(at, column, days) == not column.skips(special.days[at])
   }
-
-  require is_like(today.day.sessions, usual, sheet, is_friday, today.own, demands, plain)
-
-  claim keeps_usual_times(today, usual, days, school)
 
   prove every at, other in days {
-    other.shares_column(today)
-      == (sheet.first <= at < sheet.end and demands[at].is_in_column(sheet.standing, is_friday))
-  }
-
-  prove every other in days {
-    if other.shares_column(today) { other.ideal.size == today.ideal.size }
+    if is_in_column(at, column, days) { other.ideal.size == today.ideal.size }
   }
 
   prove every at in 0..today.ideal.size {
-    keeps_its_ideal(at, sheet, is_friday, today.own, demands, plain) == every other in days {
-      not other.shares_column(today) or other.leaves_alone(at, school)
+    special.keeps_ideal_at(at) == every place, other in days {
+      not is_in_column(place, column, days) or other.leaves_alone(at, school)
     }
   }
 
   prove every rival: List<Session> {
-    would_do_for_column(rival, today, days, school.leeway)
-      == serves(rival, demands, sheet.first, sheet.end, sheet.standing, is_friday)
+    would_do_for_column(rival, column, days, school.leeway) == serves(rival, column, special.days)
   }
 
   prove every wanted: List<Span?> {
-    if are_wanted(wanted, usual, sheet, is_friday, today.own, demands, plain)
-        and serve_best(
-          today.day.sessions, wanted, demands, sheet.first, sheet.end, sheet.standing, is_friday,
-        ) {
-      keeps_usual_times(today, usual, days, school)
+    if special.wants(wanted, usual)
+        and serve_best(today.day.sessions, wanted, column, special.days) {
+      keeps_usual_times(today, sheet, usual, days, school)
     }
   } by {
-    prove wanted.size == today.ideal.size
-      and every at in 0..wanted.size { wanted[at] == usual_time(at, today, usual, days, school) }
+    prove wanted.size == today.ideal.size and every at in 0..wanted.size {
+      wanted[at] == usual_time(at, today, column, usual, days, school)
+    }
+
     prove every rival: List<Session> {
-      if would_do_for_column(rival, today, days, school.leeway) {
+      if would_do_for_column(rival, column, days, school.leeway) {
         rival.size == wanted.size and keep_as_much(today.day.sessions, rival, wanted)
       }
     }
