@@ -118,7 +118,7 @@ pub fn with_special(
   id = school.calendar.unused_id()
   school.calendar.put(id, Details { name, kind: :special, first, last })
   at = school.calendar.entries.find_where(it => it.id == id) else panic("it was refused")
-  school.calendar.set_routine(at, dropped, renumber(own, after: 50 * id - 1))
+  school.calendar.set_dropped_and_own(at, dropped, renumber(own, after: 50 * id - 1))
   school
 }
 

@@ -216,7 +216,7 @@ pub fn Calendar.remove(edit self, id: Int) {
 }
 
 // Sets what the entry at this place drops and adds.
-pub fn Calendar.set_routine(edit self, at: Size, dropped: [Int], activities: [Activity]) {
+pub fn Calendar.set_dropped_and_own(edit self, at: Size, dropped: [Int], activities: [Activity]) {
   require at < @entries.size
   claim @entries.size == old @entries.size
   claim every other, entry in old @entries {

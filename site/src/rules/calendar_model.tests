@@ -47,7 +47,7 @@ fn school_with(events: [Event], leeway: Leeway) -> School {
     (first, last) = (school.table.date(event.first), school.table.date(event.first + event.more))
     school.calendar.put(id, Details { name: "Event {id}", kind: event.kind, first, last })
     at = school.calendar.entries.find_where(it => it.id == id) else continue
-    school.calendar.set_routine(at, event.dropped.map(it => Int(it)), event.own)
+    school.calendar.set_dropped_and_own(at, event.dropped.map(it => Int(it)), event.own)
   }
 
   school

@@ -12,7 +12,7 @@ pub fn Range.within(self, other: Range) -> Range {
 }
 
 // When an activity may start and end, and how long it may be. `activity` is its place in the
-// routine.
+// date's list, which on special days has more than the routine.
 pub data Slot { activity: Size, start: Range, end: Range, length: Range }
 
 // When an activity does take place.

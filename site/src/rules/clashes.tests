@@ -73,7 +73,7 @@ test "a run of moves goes on through special days, and their own activities have
   expect listed(school, :moved) == ["Tahfiz 2027-06-07 2027-06-16 10"]
   expect listed(school, :left_out).is_empty()
   own = [activity("Exam", :after(:ashar, 0), 60), activity("Oral", :clock(680), 30)]
-  school.calendar.set_routine(0, [4], own)
+  school.calendar.set_dropped_and_own(0, [4], own)
 
   expect listed(school, :moved)
     == ["Tahfiz 2027-06-07 2027-06-16 7", "Exam 2027-06-09 2027-06-10 2"]

@@ -3,7 +3,7 @@ import ./chain { Session }
 import ./clock { Minute, Span, day_minutes }
 import ./prayers { Prayer, PrayerDay }
 
-// `activity` holds a place in the routine.
+// `activity` holds a place in the date's list of activities.
 pub type Use = prayer(Prayer) | activity(Size) | free | sleep
 
 pub data Block { span: Span, use: Use }

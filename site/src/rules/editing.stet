@@ -41,7 +41,7 @@ pub fn renumber_school(school: School) -> School {
       if entry.dropped.has(activity.id) { dropped.push(renumbered.activities[position].id) }
     }
 
-    renumbered.calendar.set_routine(at, dropped, renumber(entry.activities, after: used))
+    renumbered.calendar.set_dropped_and_own(at, dropped, renumber(entry.activities, after: used))
     used += entry.activities.size
   }
 
@@ -60,14 +60,14 @@ pub fn change_list_of(edit school: School, id: Int, make_change: pure fn(edit Li
     else return
   var entry = copy school.calendar.entries[at]
   make_change(edit entry.activities)
-  school.calendar.set_routine(at, entry.dropped, entry.activities)
+  school.calendar.set_dropped_and_own(at, entry.dropped, entry.activities)
 }
 
 pub fn add_own(edit school: School, entry_id: Int, id: Int) {
   at = school.calendar.entries.find_where(it => it.id == entry_id) else return
   entry = copy school.calendar.entries[at]
   added = Activity { ..new_activity(id, :ordinary), days: DayKind.all.list() }
-  school.calendar.set_routine(at, entry.dropped, entry.activities + [added])
+  school.calendar.set_dropped_and_own(at, entry.dropped, entry.activities + [added])
 }
 
 pub fn set_dropped(edit school: School, entry_id: Int, id: Int, is_dropped: Bool) {
@@ -75,7 +75,7 @@ pub fn set_dropped(edit school: School, entry_id: Int, id: Int, is_dropped: Bool
   entry = copy school.calendar.entries[at]
   var dropped = entry.dropped.filter(it => it != id)
   if is_dropped { dropped.push(id) }
-  school.calendar.set_routine(at, dropped, entry.activities)
+  school.calendar.set_dropped_and_own(at, dropped, entry.activities)
 }
 
 pub fn new_activity(id: Int, day: DayKind) -> Activity {
@@ -103,7 +103,7 @@ pub fn vary_in(edit school: School, id: Int, day: DayKind, copy_id: Int) {
   change_list_of(edit school, id, list => vary(edit list, id, day, copy_id))
   for at, entry in copy school.calendar.entries {
     if entry.dropped.has(id) {
-      school.calendar.set_routine(at, entry.dropped + [copy_id], entry.activities)
+      school.calendar.set_dropped_and_own(at, entry.dropped + [copy_id], entry.activities)
     }
   }
 }

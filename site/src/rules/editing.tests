@@ -53,7 +53,7 @@ test "renumbering makes every id unique, and changes nothing that's due" (
   var before = with_special(usual, "Retreat", june(1), june(2))
 
   // These keep the ids that they were generated with, which may repeat.
-  before.calendar.set_routine(0, ids, own)
+  before.calendar.set_dropped_and_own(0, ids, own)
   after = renumber_school(before)
   all = after.activities + after.calendar.entries.flat_map(it => it.activities)
   expect Set.of(all.map(it => it.id)).size == all.size

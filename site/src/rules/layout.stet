@@ -36,7 +36,7 @@ pub spec fn is_complete(
 }
 
 // These are the same activities as the ideal's, in its order, and each is where it may be.
-pub spec fn are_like(
+pub spec fn are_retiming_of(
   sessions: [Session],
   ideal: [Session],
   activities: [Activity],
@@ -87,7 +87,7 @@ pub fn lay_out(activities: [Activity], kind: DayKind, prayers: PrayerDay) -> Lay
   }
 
   claim every sessions: List<Session> {
-    fits(sessions, result.slots) == are_like(sessions, result.ideal, activities, prayers)
+    fits(sessions, result.slots) == are_retiming_of(sessions, result.ideal, activities, prayers)
   }
 
   ranked = by_priority(activities, kind)
@@ -112,8 +112,8 @@ spec fn are_each_due_once(ranked: [Size], activities: [Activity], kind: DayKind)
   }
 }
 
-// The places in the routine of this day's activities. When time is short, those that are fixed to
-// the clock come first, and then those that are higher in the list.
+// The places in the date's list of the activities that are due. When time is short, those that are
+// fixed to the clock come first, and then those that are higher in the list.
 fn by_priority(activities: [Activity], kind: DayKind) -> List<Size> {
   claim are_each_due_once(result, activities, kind)
   claim every position, activity in activities {

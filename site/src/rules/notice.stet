@@ -7,6 +7,7 @@ import ./dates { date_range, weekday_name }
 import ./day { Block, Use }
 import ./legend { Tone, name_of, tone_of }
 import ./names { isolated }
+import ./places { place_in_list, place_in_routine, spec_place_in_routine }
 import ./prayers { Prayer }
 import ./routine { service_for }
 import ./usual { is_usual_for, usual_sheet }
@@ -76,7 +77,7 @@ spec fn PrintedColumn.tells(self, today: SchoolDay) -> Bool {
 spec fn Line.is_rung_on(self, regular: SchoolDay, own: Size) -> Bool {
   any session in regular.day.sessions {
     @use is :activity(position)
-      and position == own + session.activity
+      and spec_place_in_routine(position, own) == session.activity
       and @when == :rung(session.span)
   }
 }
@@ -167,7 +168,7 @@ pub proof fn no_mark_is_no_surprise(
   prove usual.activities == year.routine and line.is_true_of(today)
   prove line.has_changed or line.use is not :activity(_) or line.is_rung_on(usual, today.own)
   prove every at, activity in year.routine {
-    today.activities[today.own + at].title() == activity.title()
+    today.activities[place_in_list(at, today.own)].title() == activity.title()
   }
 }
 
@@ -322,15 +323,14 @@ fn lines_for(days: [SchoolDay], before: read SchoolDay?) -> List<Line> {
 }
 
 fn bell_line(block: Block, position: Size, today: SchoolDay, before: read SchoolDay?) -> Line {
+  place = place_in_routine(position, today.own)
   Line {
     use: block.use,
     when: :rung(block.span),
     name: name_of(block, today.occasion, today.activities),
     tone: tone_of(block, today.activities),
     has_changed: before is some(earlier)
-      and not earlier.day.sessions.any(
-        it => today.own + it.activity == position and it.span == block.span
-      ),
+      and not earlier.day.sessions.any(it => place == it.activity and it.span == block.span),
   }
 }
 

@@ -42,7 +42,7 @@ pub spec fn may_take(span: Span, activity: Activity, prayers: PrayerDay) -> Bool
     }
 }
 
-// `position` is the activity's place in the routine.
+// `position` is the activity's place in the date's list.
 pub fn slot_for(position: Size, activity: Activity, prayers: PrayerDay) -> Slot {
   claim result.activity == position
   claim every session: Session {

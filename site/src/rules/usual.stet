@@ -3,6 +3,7 @@ import ./calendar { Calendar }
 import ./chain { Session, time_of }
 import ./clock { Span }
 import ./demand { Demand }
+import ./places { place_in_routine, spec_place_in_routine }
 import ./sheets { Column, Sheet, are_in_order, retimed, serve_best, serves, suits }
 
 // The sheet is special, and `usual` is the last regular one that begins before it.
@@ -41,7 +42,8 @@ pub fn SpecialColumn.of(
 pub spec fn SpecialColumn.keeps_ideal_at(self, at: Int) -> Bool {
   every row in @column.first..@column.end {
     @column.skips(@days[row])
-      or time_of(@days[row].ideal[at].activity - @own, @plain[row]) == @days[row].ideal[at].span
+      or time_of(spec_place_in_routine(@days[row].ideal[at].activity, @own), @plain[row])
+        == @days[row].ideal[at].span
   }
 }
 
@@ -52,7 +54,7 @@ pub spec fn SpecialColumn.wants(self, wanted: [Span?], usual: Sheet) -> Bool {
       wanted.size == @days[row].ideal.size and every at, ideal in @days[row].ideal {
         wanted[at]
           == if @keeps_ideal_at(at) {
-            time_of(ideal.activity - @own, usual.bells(@column.is_friday))
+            time_of(spec_place_in_routine(ideal.activity, @own), usual.bells(@column.is_friday))
           } else {
             none
           }
@@ -137,7 +139,7 @@ fn SpecialColumn.bells_following(self, usual: Sheet, bells: [Session]) -> List<S
 
   wanted: List<Span?> = List.filled_by(bells.size, at => {
     if not @is_left_alone(at) { return none }
-    time_of(bells[at].activity - @own, usual.bells(@column.is_friday))
+    @regular_time(bells[at], usual.bells(@column.is_friday))
   })
 
   if wanted.all(it => it is none) { bells } else { retimed(@column, wanted, @days) }
@@ -151,8 +153,13 @@ fn SpecialColumn.is_left_alone(self, at: Size) -> Bool {
   for row in @column.first..@column.end {
     if @column.skips(@days[row]) { continue }
     ideal = @days[row].ideal[at]
-    if time_of(ideal.activity - @own, @plain[row]) != ideal.span { return false }
+    if @regular_time(ideal, @plain[row]) != ideal.span { return false }
   }
 
   true
+}
+
+// When this session's activity takes place among those of a date that has only the routine.
+fn SpecialColumn.regular_time(self, session: Session, regular: [Session]) -> Span? {
+  time_of(try place_in_routine(session.activity, @own), regular)
 }

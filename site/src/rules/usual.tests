@@ -41,7 +41,7 @@ test "exams keep the usual bells, except in a column that the usual sheet hasn't
 
 test "a lesson that's put back gives way to the exam, and the rest are as usual" {
   var school = with_exams(one_sheet_school())
-  school.calendar.set_routine(0, [], copy school.calendar.entries[0].activities)
+  school.calendar.set_dropped_and_own(0, [], copy school.calendar.entries[0].activities)
   expect printed(school, 2) == [
     "03:20–03:40 Wake",
     "08:00–10:00 ● Exam",

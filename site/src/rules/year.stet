@@ -7,7 +7,8 @@ import ./chain { Session, fits, keep_as_much, time_of }
 import ./clock { Span }
 import ./day { Day, are_orderly }
 import ./demand { Demand, Leeway, are_near }
-import ./layout { Layout, are_like, is_complete, lay_out }
+import ./layout { Layout, are_retiming_of, is_complete, lay_out }
+import ./places { place_in_list, spec_place_in_routine }
 import ./prayers { PrayerDay, PrayerTimes }
 import ./routine { Activity }
 import ./school { Occasion, School, is_occasion_of }

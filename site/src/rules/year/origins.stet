@@ -7,7 +7,7 @@ pub type Origin = routine(position: Size) | entry(entry: Size, position: Size)
 // Its place in this day's list, if it's due.
 pub fn SchoolDay.position_of(self, origin: Origin) -> Size? {
   position: Size = match origin {
-    :routine(at) => @own + at
+    :routine(at) => place_in_list(at, @own)
     :entry(entry, at) if @occasion.standing == :special(entry) and at < @own => at
     :entry(_, _) => return none
   }
@@ -62,17 +62,16 @@ pub fn Year.origins(self) -> List<Origin> {
 
   prove every today in @days {
     every position in today.own..today.activities.size {
-      position - today.own < @routine.size
-        and origins[origins.size - @routine.size + position - today.own]
-          == :routine(position - today.own)
+      at = spec_place_in_routine(position, today.own)
+      at < @routine.size and origins[origins.size - @routine.size + at] == :routine(at)
     }
   }
 
   prove every today in @days {
     every position in today.own..today.activities.size {
-      origins.has(:routine(position - today.own))
-        and (not today.is_due(position)
-          or today.position_of(:routine(position - today.own)) == position)
+      at = spec_place_in_routine(position, today.own)
+      origins.has(:routine(at))
+        and (not today.is_due(position) or today.position_of(:routine(at)) == position)
     }
   }
 

@@ -23,7 +23,7 @@ spec fn would_do(
   leeway: Int,
 ) -> Bool {
   opaque
-  are_like(bells, ideal, activities, prayers) and are_near(bells, ideal, leeway)
+  are_retiming_of(bells, ideal, activities, prayers) and are_near(bells, ideal, leeway)
 }
 
 // The school could live by this sheet on each day that it serves.

@@ -21,7 +21,7 @@ pub proof fn columns_have_their_sheets_days(year: Year, is_friday: Bool) {
 // What's at this place in the order of the day has the ideal times that it would without the entry.
 spec fn SchoolDay.leaves_alone(self, at: Int, school: School) -> Bool {
   plain = lay_out(school.activities, @occasion.kind(), @day.prayers).ideal
-  time_of(@ideal[at].activity - @own, plain) == @ideal[at].span
+  time_of(spec_place_in_routine(@ideal[at].activity, @own), plain) == @ideal[at].span
 }
 
 // The time that the day's bell at this place should have. It's the one in the usual column, if the
@@ -39,7 +39,8 @@ spec fn usual_time(
   }
 
   if not is_alone { return none }
-  time_of(today.ideal[at].activity - today.own, usual.bells(today.occasion.is_friday))
+  place = spec_place_in_routine(today.ideal[at].activity, today.own)
+  time_of(place, usual.bells(today.occasion.is_friday))
 }
 
 spec fn would_do_for_column(
