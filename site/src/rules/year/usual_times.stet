@@ -143,20 +143,18 @@ proof fn column_keeps_usual_times(
 
   claim keeps_usual_times(today, sheet, usual, days, school)
 
-  prove every at in column.first..column.end {
-    is_in_column(at, column, days) == not column.skips(special.days[at])
-  }
-
   prove every at, other in days {
     if is_in_column(at, column, days) { other.ideal.size == today.ideal.size }
   }
 
+  // The demands and the days agree on what's left alone.
   prove every at in 0..today.ideal.size {
     special.keeps_ideal_at(at) == every place, other in days {
       not is_in_column(place, column, days) or other.leaves_alone(at, school)
     }
   }
 
+  // They also agree on which bells would do.
   prove every rival: List<Session> {
     would_do_for_column(rival, column, days, school.leeway) == serves(rival, column, special.days)
   }
